@@ -1,0 +1,21 @@
+# Notes
+
+## Open questions about the spec
+- **Which pattern is wanted?** The spec gives lengths and a repeat time, but no counts of swings.
+  Each pendulum gets the whole number of swings per repeat that is nearest to what its designed
+  length gives by the textbook formula, 2π√(L/g). The sculptor can state the count instead.
+- **Can a magnet push?** One that only pulls toward the middle can hurry a ball but never delay it,
+  so a string that is too short could not be corrected. Here a magnet can pull or push.
+- **May a nudge be interrupted?** Yes. The greatest timing error has the supply at every instant,
+  and the part of a nudge that loses is dropped.
+- **How far is "within reach", and what is the tolerance?** The spec gives no numbers, so both are
+  options.
+
+## Rules that must always hold
+1. Only one magnet is powered at a time.
+2. A magnet is powered only while its ball is within reach.
+3. When nudges compete, the pendulum with the greatest timing error gets the supply.
+4. Every pendulum that drifts beyond the tolerance is named, and none that kept its place is.
+5. The pattern that the controller aims for repeats exactly on time, however long the run.
+6. The simulated balls move as real pendulums would under the same pulses.
+7. Making a suggested string adjustment puts that pendulum on its beat.
