@@ -1,0 +1,67 @@
+// What the sculptor asks for, and the formulas that relate a string's length to its period.
+// Distances are in millimeters, and a swing's width is measured along the ball's arc.
+import math { tau }
+
+pub const gravity_mm = 9806.65  // Per second squared.
+
+// The simulation's integers are sized for these ranges.
+const min_length_mm = 10.0
+const max_length_mm = 50_000.0
+pub type Span = Duration where 0s < it <= 8760h, "must be above 0s, and at most a year"
+pub type Distance = F64 where 1.0 <= it <= 25_000.0, "must be from 1 to 25000"
+pub type Friction = F64 where 0.0 <= it <= 5.0, "must be from 0 to 5"
+
+// What all the pendulums share.
+pub data Settings {
+  repeat: Span,
+  swing_mm: Distance,          // How far to the side each ball is released.
+  friction_percent: Friction,  // How much of that width a ball loses in one swing, out and back.
+}
+
+pub data Pendulum {
+  length_mm: F64,  // As designed.
+  error_mm: F64,   // How much longer the string really is.
+  swings: Int,     // How often it should swing out and back in one repeat.
+} where swings >= 1
+
+pub fn Pendulum.real_length_mm(self) -> F64 { @length_mm + @error_mm }
+
+// The period formula loses accuracy once a ball swings out by more than half its string's length.
+pub fn Settings.shortest_mm(self) -> F64 { max(min_length_mm, 2.0 * @swing_mm) }
+
+pub fn Settings.longest_mm(self) -> F64 { max_length_mm }
+
+pub fn Settings.allows_length(self, length_mm: F64) -> Bool {
+  @shortest_mm() <= length_mm <= @longest_mm()
+}
+
+// Whether some allowed string swings this often in one repeat.
+pub fn Settings.allows_swings(self, swings: Int) -> Bool {
+  swings >= 1
+    and @period(@shortest_mm(), @swing_mm) <= @target_period(swings)
+    and @target_period(swings) <= @period(@longest_mm(), @swing_mm)
+}
+
+fn textbook_period(length_mm: F64) -> F64 { tau * (length_mm / gravity_mm).sqrt() }
+
+// Sculptors grade their strings by the textbook formula, so that is what reveals the count they
+// meant, even where a wide swing would bring the real count nearer to its neighbor.
+pub fn Settings.intended_swings(self, length_mm: F64) -> Int {
+  require @allows_length(length_mm)
+
+  (@repeat.float_seconds() / textbook_period(length_mm)).round().to_int()
+    else panic("the ranges of lengths and repeats bound the count")
+}
+
+pub fn Settings.target_period(self, swings: Int) -> F64 { @repeat.float_seconds() / F64(swings) }
+
+// The fraction by which friction shrinks a swing's width per radian of its cycle.
+pub fn Settings.damping(self) -> F64 { -(1.0 - @friction_percent / 100.0).ln() / tau }
+
+// The seconds that a swing out and back takes. A wide swing is slower than the textbook says, and
+// friction slows it a little more.
+pub fn Settings.period(self, length_mm: F64, swing_mm: F64) -> F64 {
+  angle_squared = (swing_mm / length_mm).powi(2)
+  widening = 1.0 + angle_squared / 16.0 + 11.0 * angle_squared.powi(2) / 3072.0
+  textbook_period(length_mm) * widening * (1.0 + @damping().powi(2)).sqrt()
+}

@@ -1,0 +1,52 @@
+// The command: reads the options and the sculptor's file, and prints the report.
+import cli
+import io
+import system
+import ./design { Settings }
+import ./input
+
+// Simulates a pendulum wave that small magnets keep in time. FILE is CSV, with a row for each
+// pendulum and the columns length_mm, error_mm and optionally swings.
+data Options {
+  file: cli.FileOrDash,
+  repeat: design.Span,              // how often the pattern should repeat, such as 60s
+  swing: design.Distance = 50.0,    // how far to the side the balls are released
+  friction: design.Friction = 0.5,  // how much of its width a ball loses in each swing
+}
+
+Options is cli.Cli {
+  file as "FILE", swing as "--swing MM", friction as "--friction PERCENT"
+}
+
+table Exit    | code: u8 {
+  success     | 0
+  bad_input   | 2
+  output_lost | 3
+}
+
+fn Options.settings(self) -> Settings {
+  Settings { repeat: @repeat, swing_mm: @swing, friction_percent: @friction }
+}
+
+fn report_error(exit: Exit, message: Str) -> u8 {
+  io.report(exit.code, "pendulum-wave: {system.unquoted_line(message)}")
+}
+
+fn main() -> u8 {
+  options = cli.read<Options>("pendulum-wave") catch e { return cli.report(e) }
+  bytes = io.reader_or_stdin(options.file.path()).read_all() catch e {
+    return report_error(:bad_input, "{e}")
+  }
+
+  pendulums = input.parse(bytes, options.settings()) catch e {
+    return report_error(:bad_input, e.message)
+  }
+
+  io.with_stdout(write => {
+    for pendulum in pendulums { write("{pendulum.length_mm} mm: {pendulum.swings} swings\n") }
+  }) catch e {
+    return report_error(:output_lost, "the output is incomplete: {e}")
+  }
+
+  Exit.success.code
+}
