@@ -10,12 +10,16 @@ const max_length_mm = 50_000.0
 pub type Span = Duration where 0s < it <= 8760h, "must be above 0s, and at most a year"
 pub type Distance = F64 where 1.0 <= it <= 25_000.0, "must be from 1 to 25000"
 pub type Friction = F64 where 0.0 <= it <= 5.0, "must be from 0 to 5"
+pub type Strength = F64 where 0.0 <= it <= 100.0, "must be from 0 to 100"
 
 // What all the pendulums share.
 pub data Settings {
   repeat: Span,
   swing_mm: Distance,          // How far to the side each ball is released.
-  friction_percent: Friction,  // How much of that width a ball loses in one swing, out and back.
+  reach_mm: Distance,          // How far to the side a ball is still within its magnet's reach.
+  friction_percent: Friction,  // How much of its width a ball loses in one swing, out and back.
+  // A magnet's force at the edge of its reach, against a ball's weight.
+  strength_percent: Strength,
 }
 
 pub data Pendulum {
@@ -64,4 +68,15 @@ pub fn Settings.period(self, length_mm: F64, swing_mm: F64) -> F64 {
   angle_squared = (swing_mm / length_mm).powi(2)
   widening = 1.0 + angle_squared / 16.0 + 11.0 * angle_squared.powi(2) / 3072.0
   textbook_period(length_mm) * widening * (1.0 + @damping().powi(2)).sqrt()
+}
+
+// A ball shades its light sensor while it's this near the middle. That stops short of the magnet's
+// reach, since a push at the shadow's very edge carries the ball a little past it.
+pub fn Settings.shadow_mm(self) -> F64 { 0.9 * @reach_mm }
+
+// A magnet's sideways force grows with the ball's distance from the middle, as gravity's does. This
+// is the first over the second.
+pub fn Settings.stiffness(self, length_mm: F64) -> F64 {
+  magnet = @strength_percent / 100.0 * gravity_mm / @reach_mm
+  magnet / (tau / @period(length_mm, @swing_mm)).powi(2)
 }

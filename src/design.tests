@@ -1,4 +1,6 @@
-const minute = Settings { repeat: 60s, swing_mm: 50.0, friction_percent: 0.0 }
+import ./samples
+
+const minute = Settings { ..samples.settings, friction_percent: 0.0 }
 
 test "a seconds pendulum is 993.6 mm long" {
   expect (minute.period(993.621, 0.0) - 2.0).abs() < 1e-6

@@ -1,4 +1,6 @@
-const minute = Settings { repeat: 60s, swing_mm: 50.0, friction_percent: 0.5 }
+import ./samples
+
+const minute = samples.settings
 
 fn refusal(text: Str) -> Text {
   _ = parse(text, minute) catch e { return e.message }

@@ -9,13 +9,19 @@ import ./input
 // pendulum and the columns length_mm, error_mm and optionally swings.
 data Options {
   file: cli.FileOrDash,
-  repeat: design.Span,              // how often the pattern should repeat, such as 60s
-  swing: design.Distance = 50.0,    // how far to the side the balls are released
-  friction: design.Friction = 0.5,  // how much of its width a ball loses in each swing
-}
+  repeat: design.Span,               // how often the pattern should repeat, such as 60s
+  swing: design.Distance = 50.0,     // how far to the side the balls are released
+  friction: design.Friction = 0.5,   // how much of its width a ball loses in each swing
+  reach: design.Distance = 25.0,     // how far to the side a magnet reaches
+  strength: design.Strength = 15.0,  // a magnet's force against a ball's weight, or 0 for none
+} where reach < swing, "--reach must be less than --swing"
 
 Options is cli.Cli {
-  file as "FILE", swing as "--swing MM", friction as "--friction PERCENT"
+  file as "FILE",
+  swing as "--swing MM",
+  friction as "--friction PERCENT",
+  reach as "--reach MM",
+  strength as "--strength PERCENT"
 }
 
 table Exit    | code: u8 {
@@ -25,7 +31,13 @@ table Exit    | code: u8 {
 }
 
 fn Options.settings(self) -> Settings {
-  Settings { repeat: @repeat, swing_mm: @swing, friction_percent: @friction }
+  Settings {
+    repeat: @repeat,
+    swing_mm: @swing,
+    reach_mm: @reach,
+    friction_percent: @friction,
+    strength_percent: @strength,
+  }
 }
 
 fn report_error(exit: Exit, message: Str) -> u8 {

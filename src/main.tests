@@ -25,7 +25,13 @@ test "bad input is explained, and exits with 2" with scenarios {
 }
 
 test "an option outside its range is named, and exits with 2" with scenarios {
-  (name, value) = each(("--swing", "0.5"), ("--friction", "6"), ("--repeat", "0s"))
+  (name, value) = each(
+    ("--swing", "0.5"),
+    ("--friction", "6"),
+    ("--repeat", "0s"),
+    ("--reach", "50"),
+    ("--strength", "101"),
+  )
   with_tool(() => {
     outcome = run_command("pair.csv --repeat 60s {name} {value}")
     expect outcome.exit_code == 2 and outcome.stdout == "" and outcome.stderr.contains(name)

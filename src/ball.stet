@@ -1,0 +1,141 @@
+// The physics of one ball. Its state is a sine wave's height and timing, which change only at a
+// pulse and once in each half swing, so it can jump from one edge of its shadow to the next.
+import math { pi, tau }
+import ./design { Settings }
+import ./fixed { Fixed, Nanos, one, ratio, scale }
+import ./supply { Pulse }
+
+pub type Stage =
+  | outside  // The light sensor is lit.
+  | shading  // The ball is over its sensor and magnet.
+  | stalled  // The ball no longer swings clear of the sensor, which will never see it move again.
+
+// What never changes. Distances are fractions of the width at which the ball was released.
+type Body {
+  narrow_half_period: Nanos,  // Half the period of a very narrow swing.
+  release_angle: Fixed,
+  narrow_quarter_loss: Fixed,  // How much of its width that loses in a quarter of its period.
+  shadow: Fixed,
+  stiffness: Fixed,
+}
+
+pub type Ball {
+  body: Body,
+  pub readonly amplitude: Fixed = one,  // The width of the swing, as of `crossing`.
+  crossing: Nanos = 0,                  // When the ball crosses the middle in this half swing.
+  heading: Int = -1,                    // Which way it crosses: 1 to the right, -1 to the left.
+  half_period: Nanos = 0,
+  quarter_decay: Fixed = one,  // How much of its width the ball keeps over a quarter of a swing.
+  pub readonly stage: Stage = :outside,
+  pub readonly last_edge: Nanos = 0,  // When the stage began.
+  pub readonly next_edge: Nanos = 0,  // When `advance` is due.
+}
+
+// Releases a ball from the right, at time 0.
+pub fn Ball.new(length_mm: F64, settings: Settings) -> Ball {
+  var ball = Ball {
+    body: Body {
+      narrow_half_period: fixed.from_seconds(settings.period(length_mm, 0.0) / 2.0),
+      release_angle: fixed.from_float(settings.swing_mm / length_mm),
+      narrow_quarter_loss: fixed.from_float(1.0 - (-settings.damping() * tau / 4.0).exp()),
+      shadow: fixed.from_float(settings.shadow_mm() / settings.swing_mm),
+      stiffness: fixed.from_float(settings.stiffness(length_mm)),
+    },
+  }
+
+  ball.turn()
+
+  // Friction makes the fall to the middle a little slower than the rise from it.
+  ball.crossing = ball.half_period / 2 + scale(ball.radian(), fixed.from_float(settings.damping()))
+  ball.next_edge = ball.crossing - ball.half_shadow()
+  ball
+}
+
+const inverse_pi: Fixed = fixed.from_float(1.0 / pi)
+
+// The time that one radian of the ball's cycle takes.
+fn Ball.radian(self) -> Nanos { scale(@half_period, inverse_pi) }
+
+fn Ball.phase_at(self, time: Nanos) -> Fixed { ratio(time - @crossing, @radian()) }
+
+// The time between the shadow's edge and the middle, or a quarter swing if the ball won't get out.
+fn Ball.half_shadow(self) -> Nanos {
+  if @amplitude <= @body.shadow { return @half_period / 2 }
+  scale(@radian(), fixed.arcsine(ratio(@body.shadow, @amplitude)))
+}
+
+// Takes the ball from the far end of its swing to the middle. Its width there sets its period.
+fn Ball.turn(edit self) {
+  angle = scale(@amplitude, @body.release_angle)
+  angle_squared = scale(angle, angle)
+  widening = angle_squared / 16 + 11 * scale(angle_squared, angle_squared) / 3072
+  @half_period = scale(@body.narrow_half_period, one + widening)
+
+  // A wide swing loses more of its width. Friction has longer to act on it (6/6 of the widening),
+  // and the last of its width holds less energy (5/6).
+  @quarter_decay = one - scale(@body.narrow_quarter_loss, one + 11 * widening / 6)
+  @amplitude = scale(@amplitude, @quarter_decay)
+}
+
+fn Ball.start_next_half_swing(edit self) {
+  @amplitude = scale(@amplitude, @quarter_decay)
+  @turn()
+  @crossing += @half_period
+  @heading = -@heading
+}
+
+// Moves on to `next_edge`, where the ball enters or leaves its shadow. A stalled ball just turns.
+pub fn Ball.advance(edit self) {
+  claim @last_edge == old @next_edge
+
+  @last_edge = @next_edge
+  if @stage is :outside {
+    @stage = :shading
+    @next_edge = @crossing + @half_shadow()
+    return
+  }
+
+  @start_next_half_swing()
+  entry = @crossing - @half_shadow()
+  if @stage is :shading and @amplitude > @body.shadow and entry > @last_edge {
+    @stage = :outside
+    @next_edge = entry
+  } else {
+    @stage = :stalled
+    @next_edge = @crossing + @half_period / 2
+  }
+}
+
+// Whether the ball is over its sensor for all of this time, going by its course so far.
+pub fn Ball.shades(self, start: Nanos, end: Nanos) -> Bool {
+  @stage is :shading and @last_edge <= start and end <= @next_edge
+}
+
+// Applies a pulse, as one kick at its midpoint.
+pub fn Ball.feel(edit self, pulse: Pulse) {
+  proved require @shades(pulse.start, pulse.end)
+  claim @stage == old @stage and @last_edge == old @last_edge and @next_edge >= pulse.end
+
+  phase = @phase_at((pulse.start + pulse.end) / 2)
+  sine = fixed.sine(phase)
+  impulse = scale(scale(@body.stiffness, ratio(pulse.end - pulse.start, @radian())), sine)
+  kick = match pulse.nudge.polarity {
+    :pull => -impulse
+    :push => impulse
+  }
+
+  // The ball's position and speed are a point that goes around a circle. The part of the kick
+  // that's along the radius changes the amplitude, and the part across it changes the timing.
+  along = one + scale(kick, fixed.cosine(phase))
+  across = scale(kick, sine)
+  @amplitude = scale(@amplitude, along + scale(across, across) / 2)
+  @crossing += scale(@radian(), ratio(across, along))
+  @next_edge = max(@crossing + @half_shadow(), pulse.end)
+}
+
+// Where the ball is at a time between its last edge and its next, from -1 (left) to 1 (right).
+pub fn Ball.position_at(self, time: Nanos) -> Fixed {
+  phase = @phase_at(time)
+  decay = one - (one - @quarter_decay) * phase / fixed.right_angle
+  @heading * scale(scale(@amplitude, decay), fixed.sine(phase))
+}
