@@ -19,3 +19,13 @@
 5. The pattern that the controller aims for repeats exactly on time, however long the run.
 6. The simulated balls move as real pendulums would under the same pulses.
 7. Making a suggested string adjustment puts that pendulum on its beat.
+
+## Other rules
+- A timing error is how late or early a ball turns at the far end of its swing. It's measured when
+  the ball next reaches its sensor, and a whole swing gained or lost counts in full.
+- When timing errors tie, the pendulum that comes first in the row gets the supply.
+- No ball is nudged on its first three passes, while the controller times it.
+- A ball that's more than an eighth of a swing off is kept swinging, but its timing is left alone,
+  so that it can't starve the others of the supply.
+- The sensor covers the inner 90% of the magnet's reach. A ball that no longer swings clear of it
+  has stalled, and is never nudged again.

@@ -25,31 +25,33 @@ fn Feedback.update(edit self, error: Nanos, limit: Fixed) -> Fixed {
   (@steady_effort + needed / 2).clamp(-limit, limit)
 }
 
-// How a ball swings when it's left alone.
-pub data FreeSwing { half_period: Nanos, shadow: Nanos }
+// The two loops, which start once the swing has been learned.
+type Lock { tuning: Tuning, timing: Feedback, width: Feedback }
+
+// `slowness` is how much longer than its beat the ball takes for half a swing.
+fn Lock.new(tuning: Tuning, slowness: Nanos) -> Lock {
+  var timing = Feedback { full_effect: tuning.timing_effect }
+  timing.steady_effort = timing.effort_for(slowness).clamp(-one, one)
+  Lock { tuning, timing, width: Feedback { full_effect: tuning.width_effect } }
+}
 
 pub type Controller {
-  tuning: Tuning,
+  settings: Settings,
   beat: Beat,
-  timing: Feedback,
-  width: Feedback,
   went_dark: Nanos = 0,
   went_lit: Nanos? = none,
   first_turn: Nanos = 0,
   earlier_shadow: Nanos = 0,
-  pub readonly learned: FreeSwing? = none,
+  lock: Lock? = none,
   pub readonly lateness: Nanos = 0,  // The timing error at the latest turn. Early is negative.
 }
 
-pub fn Controller.new(length_mm: F64, swings: Int, settings: Settings) -> Controller {
-  tuning = Tuning(length_mm, settings)
-  Controller {
-    tuning,
-    beat: Beat(fixed.from_duration(settings.repeat), swings),
-    timing: Feedback { full_effect: tuning.timing_effect },
-    width: Feedback { full_effect: tuning.width_effect },
-  }
+pub fn Controller.new(swings: Int, settings: Settings) -> Controller {
+  Controller { settings, beat: Beat(fixed.from_duration(settings.repeat), swings) }
 }
+
+// The string's real length, once the controller has timed it.
+pub fn Controller.learned_length_mm(self) -> F64? { @lock?.tuning.length_mm }
 
 // The ball has left the sensor.
 pub fn Controller.see_light(edit self, now: Nanos) {
@@ -74,52 +76,49 @@ pub fn Controller.see_dark(edit self, now: Nanos, pendulum: Size) -> [Nudge?; 2]
   turn = (went_lit + now) / 2
   @beat.count_turn()
   @lateness = turn - @beat.due
-  if @learned is none { @listen(turn, shadow) }
-  free = @learned else return [none, none]
+  if @lock is none { @listen(turn, shadow) }
+  is_lost = @is_lost()
+  edit lock = @lock else return [none, none]
 
-  // The width comes first, since a ball that stalls is lost for good.
-  widen = @width.update(scale(free.half_period, @tuning.lit_share) - (now - went_lit), one)
-  hurry = @timing.update(@lateness, one - widen.abs())
-  [
-    @nudge(pendulum, :inward, hurry + widen, shadow),
-    @nudge(pendulum, :outward, hurry - widen, shadow),
-  ]
+  // The width comes first, since a ball that stalls is gone for good.
+  widen = lock.width.update(lock.tuning.lit - (now - went_lit), one)
+  hurry = if is_lost { 0 } else { lock.timing.update(@lateness, one - widen.abs()) }
+
+  // A long shadow means a slow ball, which the same nudge would affect more.
+  longest = min(scale(lock.tuning.longest_nudge, ratio(lock.tuning.shadow, shadow)), shadow / 4)
+  inward = scale(longest, hurry + widen)
+  outward = scale(longest, hurry - widen)
+
+  // The outward nudge ends early, in case this shadow is shorter than the last.
+  outward_end = now + shadow - shadow / 16
+  [@nudge(pendulum, now, inward), @nudge(pendulum, outward_end - outward.abs(), outward)]
 }
 
-// Times one whole free swing, from the first turn to the third, and starts the timing loop at the
-// effort which that calls for.
+// Times one whole free swing, from the first turn to the third.
 fn Controller.listen(edit self, turn: Nanos, shadow: Nanos) {
   if @beat.turns == 1 {
     @first_turn = turn
   } else if @beat.turns == 2 {
     @earlier_shadow = shadow
   } else {
-    half_period = (turn - @first_turn) / 2
-    @learned = FreeSwing { half_period, shadow: (@earlier_shadow + shadow) / 2 }
-    @timing.steady_effort = @timing.effort_for(half_period - @beat.interval).clamp(-one, one)
+    period = turn - @first_turn
+    tuning = Tuning(period, (@earlier_shadow + shadow) / 2, @settings)
+    @lock = Lock(tuning, slowness: period / 2 - @beat.interval)
   }
 }
 
-type Leg = inward | outward
+// A ball that's an eighth of a swing off is more than its magnet can manage, and is only kept
+// swinging. Its long nudges would win every contest, and starve any neighbor that it fell in with.
+fn Controller.is_lost(self) -> Bool { @lateness.abs() > @beat.interval / 4 }
 
-// Schedules a pull, or for a negative effort a push, expecting as long a shadow as the last.
-fn Controller.nudge(self, pendulum: Size, leg: Leg, effort: Fixed, shadow: Nanos) -> Nudge? {
-  // A long shadow means a slow ball, which the same nudge would affect more.
-  longest = min(scale(@tuning.longest_nudge, ratio(@tuning.shadow, shadow)), shadow / 4)
-  length = scale(longest, effort.abs())
-  if length <= 0 { return none }
-
-  // The outward nudge ends early, in case this shadow is shorter.
-  delay = match leg {
-    :inward => 0
-    :outward => shadow - shadow / 16 - length
-  }
-
+// A pull of this length, or a push if that's negative.
+fn Controller.nudge(self, pendulum: Size, start: Nanos, length: Nanos) -> Nudge? {
+  if length == 0 { return none }
   Nudge {
     pendulum,
-    start: @went_dark + delay,
-    end: @went_dark + delay + length,
-    polarity: if effort > 0 { :pull } else { :push },
+    start,
+    end: start + length.abs(),
+    polarity: if length > 0 { :pull } else { :push },
     urgency: @lateness.abs(),
   }
 }

@@ -4,8 +4,7 @@ import ./supply { Polarity, Pulse }
 
 const ms = 1_000_000
 
-// 343.8 mm is the textbook length for 51 swings a minute.
-fn first_controller() -> Controller { Controller(343.8, 51, samples.settings) }
+fn first_controller() -> Controller { Controller(51, samples.settings) }
 
 // Feeds in the sensor's times for a ball with this half period and shadow, and returns the
 // polarities that are planned for its fourth pass.
@@ -18,7 +17,7 @@ fn first_polarities(half_period: Nanos, shadow: Nanos) -> List<Polarity> {
   }
 
   nudges = controller.see_dark(7 * half_period / 2 - shadow / 2, 0)
-  expect controller.learned == FreeSwing { half_period, shadow }
+  expect controller.learned_length_mm() is not none
   nudges.filter_map(nudge => nudge?.polarity)
 }
 
@@ -31,7 +30,8 @@ test first_polarities {
 }
 
 test "with a supply to itself, a ball locks to its beat and keeps its width" {
-  var ball = Ball(343.8 + each(-5.0, 0.0, 4.0), samples.settings), controller = first_controller()
+  length_mm = 343.8 + each(-5.0, 0.0, 4.0)
+  var ball = Ball(length_mm, samples.settings), controller = first_controller()
   for pass in 0..300 {
     ball.advance()
     for planned in controller.see_dark(ball.last_edge, 0) {
@@ -44,5 +44,6 @@ test "with a supply to itself, a ball locks to its beat and keeps its width" {
     expect controller.lateness.abs() < if pass < 100 { 20 * ms } else { ms / 100 }
   }
 
+  expect controller.learned_length_mm() is some(learned) and (learned - length_mm).abs() < 0.01
   expect (fixed.to_float(ball.amplitude) - 1.0).abs() < 0.01
 }

@@ -15,6 +15,7 @@ pub type Strength = F64 where 0.0 <= it <= 100.0, "must be from 0 to 100"
 // What all the pendulums share.
 pub data Settings {
   repeat: Span,
+  tolerance: Span,             // How far off its beat a pendulum may be.
   swing_mm: Distance,          // How far to the side each ball is released.
   reach_mm: Distance,          // How far to the side a ball is still within its magnet's reach.
   friction_percent: Friction,  // How much of its width a ball loses in one swing, out and back.
@@ -79,4 +80,11 @@ pub fn Settings.shadow_mm(self) -> F64 { 0.9 * @reach_mm }
 pub fn Settings.stiffness(self, length_mm: F64) -> F64 {
   magnet = @strength_percent / 100.0 * gravity_mm / @reach_mm
   magnet / (tau / @period(length_mm, @swing_mm)).powi(2)
+}
+
+// Inverts `period`. The swing's width is a small correction, so a few rounds settle it.
+pub fn Settings.length_for(self, period: F64, swing_mm: F64) -> F64 {
+  var length_mm = gravity_mm * (period / tau).powi(2)
+  for _ in 0..12 { length_mm *= (period / @period(length_mm, swing_mm)).powi(2) }
+  length_mm
 }

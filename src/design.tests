@@ -11,6 +11,11 @@ test "a wide swing is as slow as the elliptic integral says" {
   expect (slowing - 1.015853).abs() < 1e-5
 }
 
+test "a length can be found from its period" {
+  length_mm = each(100.0, 343.8, 50_000.0)
+  expect (minute.length_for(minute.period(length_mm, 50.0), 50.0) - length_mm).abs() < 1e-6
+}
+
 test "the intended count ignores how wide the swing is" {
   // This string really swings only 647.8 times.
   expect Settings { ..minute, repeat: 10m }.intended_swings(211.66) == 650

@@ -4,12 +4,16 @@ import io
 import system
 import ./design { Settings }
 import ./input
+import ./fixed
+import ./rig { Rig }
 
 // Simulates a pendulum wave that small magnets keep in time. FILE is CSV, with a row for each
 // pendulum and the columns length_mm, error_mm and optionally swings.
 data Options {
   file: cli.FileOrDash,
   repeat: design.Span,               // how often the pattern should repeat, such as 60s
+  run: design.Span = 24h,            // how long to simulate
+  tolerance: design.Span = 20ms,     // how far off its beat a pendulum may be
   swing: design.Distance = 50.0,     // how far to the side the balls are released
   friction: design.Friction = 0.5,   // how much of its width a ball loses in each swing
   reach: design.Distance = 25.0,     // how far to the side a magnet reaches
@@ -33,6 +37,7 @@ table Exit    | code: u8 {
 fn Options.settings(self) -> Settings {
   Settings {
     repeat: @repeat,
+    tolerance: @tolerance,
     swing_mm: @swing,
     reach_mm: @reach,
     friction_percent: @friction,
@@ -54,8 +59,12 @@ fn main() -> u8 {
     return report_error(:bad_input, e.message)
   }
 
+  var rig = Rig(pendulums, options.settings())
+  rig.run_until(fixed.from_duration(options.run))
   io.with_stdout(write => {
-    for pendulum in pendulums { write("{pendulum.length_mm} mm: {pendulum.swings} swings\n") }
+    for index, station in rig.stations {
+      write("{pendulums[index].swings} swings, at most {station.drift.worst / 1_000_000} ms off\n")
+    }
   }) catch e {
     return report_error(:output_lost, "the output is incomplete: {e}")
   }

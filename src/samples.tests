@@ -1,11 +1,71 @@
 // Inputs that several modules' tests share.
-import ./design { Settings }
+import ./design { Pendulum, Settings }
 
 // The command's defaults.
 pub const settings = Settings {
   repeat: 60s,
+  tolerance: 20ms,
   swing_mm: 50.0,
   reach_mm: 25.0,
   friction_percent: 0.5,
   strength_percent: 15.0,
+}
+
+// The classic wave: fifteen pendulums that swing 51 to 65 times a minute, each a little off.
+pub fn classic() -> List<Pendulum> {
+  errors = [0.8, -1.1, 0.3, 1.6, -0.4, -1.9, 0.9, 0.0, -0.7, 1.2, -1.4, 0.5, -0.2, 1.0, -0.9]
+  List.filled_by(15, i => Pendulum {
+    length_mm: 894_259.0 / F64((51 + i) * (51 + i)),
+    error_mm: errors[i],
+    swings: 51 + i,
+  })
+}
+
+// A place in a range, from its low end to its high end.
+pub type Notch = Int where 0 <= it <= 12
+
+fn between(low: F64, high: F64, notch: Notch) -> F64 {
+  (low * (high / low).pow(F64(notch) / 12.0)).clamp(low, high)
+}
+
+// A sculpture from anywhere in the ranges that the command accepts.
+pub data Sketch {
+  swing: Notch,
+  reach: Notch,
+  friction: Notch,
+  strength: Notch,
+  first: SketchedPendulum,
+  others: List<SketchedPendulum>,
+} where others.size <= 5
+
+// Each of these is a length. `tuned` is the one that would keep the count of swings.
+pub data SketchedPendulum { designed: Notch, real: Notch?, tuned: Notch? }
+
+pub fn Sketch.settings(self) -> Settings {
+  swing_mm = between(1.01, 25_000.0, @swing)
+  Settings {
+    repeat: 1h,
+    tolerance: 20ms,
+    swing_mm,
+    reach_mm: between(1.0, swing_mm - 0.001, @reach),
+    friction_percent: if @friction == 0 { 0.0 } else { between(0.01, 5.0, @friction) },
+    strength_percent: if @strength == 0 { 0.0 } else { between(0.01, 100.0, @strength) },
+  }
+}
+
+pub fn Sketch.pendulums(self) -> List<Pendulum> {
+  shared = @settings()
+  (low, high) = (shared.shortest_mm(), shared.longest_mm())
+  var rows = List<Pendulum>()
+  for index in 0..=@others.size {
+    row = if index == 0 { @first } else { @others[index - 1] }
+    length_mm = between(low, high, row.designed)
+    rows.push(Pendulum {
+      length_mm,
+      error_mm: between(low, high, row.real else row.designed) - length_mm,
+      swings: shared.intended_swings(between(low, high, row.tuned else row.designed)),
+    })
+  }
+
+  rows
 }

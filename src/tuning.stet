@@ -1,20 +1,25 @@
-// The controller's constants, which come from a pendulum's design and never from its error.
+// What the controller works out, once, from timing a ball's free swing.
 import math { pi, tau }
 import ./design { Settings }
-import ./fixed { Fixed, Nanos }
+import ./fixed { Nanos }
 
 // No nudge changes a ball's speed by more than this fraction.
 const max_kick = 0.05
 
 pub data Tuning {
-  shadow: Nanos,     // How long a ball shades the sensor when its swing is the right width.
-  lit_share: Fixed,  // The share of each half swing for which the sensor is then lit.
+  length_mm: F64,  // How long the string must really be.
+  shadow: Nanos,   // How long a ball shades the sensor when its swing is the right width.
+  lit: Nanos,      // How long the sensor is then lit between passes.
   longest_nudge: Nanos,
   timing_effect: Nanos,  // The most that one pass's nudges can hurry or delay the ball.
   width_effect: Nanos,   // The most that they can change the lit time, by changing the width.
 }
 
-pub fn Tuning.new(length_mm: F64, settings: Settings) -> Tuning {
+pub fn Tuning.new(period: Nanos, shadow: Nanos, settings: Settings) -> Tuning {
+  // Friction had narrowed the swing a little by the time it was timed. The shadow says how much.
+  timed_width_mm = settings.shadow_mm() / (pi * F64(shadow) / F64(period)).sin()
+  length_mm = settings.length_for(fixed.to_seconds(period), timed_width_mm)
+
   radian = settings.period(length_mm, settings.swing_mm) / tau
   edge = (settings.shadow_mm() / settings.swing_mm).asin()
   stiffness = settings.stiffness(length_mm)
@@ -28,8 +33,9 @@ pub fn Tuning.new(length_mm: F64, settings: Settings) -> Tuning {
   // A wider swing is lit for longer, as it's quicker through the shadow and has a longer period.
   lit_per_width = 2.0 * edge.tan() + pi * (settings.swing_mm / length_mm).powi(2) / 8.0
   Tuning {
+    length_mm,
     shadow: fixed.from_seconds(2.0 * edge * radian),
-    lit_share: fixed.from_float(1.0 - 2.0 * edge / pi),
+    lit: fixed.from_seconds((pi - 2.0 * edge) * radian),
     longest_nudge: fixed.from_seconds(longest * radian),
     timing_effect: fixed.from_seconds(both_kicks * phase.sin() * radian),
     width_effect: fixed.from_seconds(both_kicks * phase.cos() * lit_per_width * radian),

@@ -1,0 +1,33 @@
+// A record of how far one pendulum has strayed from its beat.
+import ./fixed { Nanos }
+
+pub type Drift {
+  pub readonly tolerance: Nanos,
+  pub readonly worst: Nanos = 0,           // The greatest error so far, whether early or late.
+  pub readonly strayed_at: Nanos? = none,  // When an error was first beyond the tolerance.
+}
+  claim (@strayed_at is not none) == (@worst > @tolerance)
+
+pub fn Drift.new(tolerance: Nanos) -> Drift {
+  require tolerance >= 0
+  claim result.tolerance == tolerance and result.worst == 0
+
+  Drift { tolerance }
+}
+
+pub fn Drift.record(edit self, now: Nanos, lateness: Nanos) {
+  claim @worst == max(old @worst, lateness.abs()) and @tolerance == old @tolerance
+  claim if old @strayed_at is not none { @strayed_at == old @strayed_at }
+
+  @worst = max(@worst, lateness.abs())
+  if @strayed_at is none and @worst > @tolerance { @strayed_at = now }
+}
+
+test "an error just at the tolerance is allowed, and one beyond it is never forgotten" {
+  sign = each(1, -1)
+  var drift = Drift(20)
+  drift.record(1, sign * 20)
+  expect drift.strayed_at is none
+  for (now, error) in [(2, 21), (3, 30), (4, 0)] { drift.record(now, sign * error) }
+  expect drift.strayed_at == 2 and drift.worst == 30
+}

@@ -1,0 +1,80 @@
+// The whole sculpture: every ball with its sensor and controller, and the supply that they share.
+// It runs from one event to the next, which is a pulse or a ball reaching an edge of its shadow.
+import ./agenda { Agenda }
+import ./ball { Ball }
+import ./controller { Controller }
+import ./design { Pendulum, Settings }
+import ./drift { Drift }
+import ./fixed { Nanos }
+import ./supply { Pulse, Supply }
+
+// All that belongs to one pendulum.
+pub data Station {
+  ball: Ball,
+  controller: Controller,
+  drift: Drift,
+  powered: Nanos = 0,  // How long its magnet has been on, in all.
+  stalled_at: Nanos? = none,
+}
+
+pub type Rig { pub readonly stations: List<Station>, pub readonly supply: Supply, agenda: Agenda }
+
+pub fn Rig.new(pendulums: [Pendulum], settings: Settings) -> Rig {
+  require pendulums.size >= 1
+
+  stations = pendulums.map(pendulum => Station {
+    ball: Ball(pendulum.real_length_mm(), settings),
+    controller: Controller(pendulum.swings, settings),
+    drift: Drift(fixed.from_duration(settings.tolerance)),
+  })
+
+  agenda = Agenda(stations.map(station => station.ball.next_edge))
+  Rig { stations, supply: Supply(), agenda }
+}
+
+// Runs every event up to and including the last edge by `time`. A pause never splits a pulse, so
+// looking at the rig can't change what it does.
+pub fn Rig.run_until(edit self, time: Nanos) {
+  while @agenda.first().time <= time { _ = @step() }
+}
+
+// Runs the next event, and returns it if it's a pulse.
+fn Rig.step(edit self) -> Pulse? {
+  edge = @agenda.first()
+  pulse = @supply.fire(until: edge.time) else {
+    @cross_edge(edge.pendulum)
+    return none
+  }
+
+  edit station = @stations[pulse.nudge.pendulum]
+  station.ball.feel(pulse)
+  station.powered += pulse.end - pulse.start
+  @agenda.reschedule(pulse.nudge.pendulum, station.ball.next_edge)
+  pulse
+}
+
+fn Rig.cross_edge(edit self, pendulum: Size) {
+  edit station = @stations[pendulum]
+  station.ball.advance()
+  now = station.ball.last_edge
+  match station.ball.stage {
+    :shading => {
+      for planned in station.controller.see_dark(now, pendulum) {
+        if planned is some(nudge) { @supply.book(nudge) }
+      }
+
+      station.drift.record(now, station.controller.lateness)
+    }
+    :outside => {
+      // The sensor cuts the power, whatever the controller expected.
+      @supply.cancel(pendulum)
+      station.controller.see_light(now)
+    }
+    :stalled => {
+      @supply.cancel(pendulum)
+      if station.stalled_at is none { station.stalled_at = now }
+    }
+  }
+
+  @agenda.reschedule(pendulum, station.ball.next_edge)
+}

@@ -1,0 +1,111 @@
+import ./newton { PlainBall }
+import ./samples { Sketch }
+
+const ms = 1_000_000
+const second = 1000 * ms
+const minute = 60 * second
+
+// Runs the rig, checks its pulses, and replays them on plain balls, which it returns as they are at
+// the end. No sensor corrects the replay, so the plain balls slowly part from the simulated ones.
+fn audit(edit rig: Rig, pendulums: [Pendulum], settings: Settings, end: Nanos) -> List<PlainBall> {
+  var plain = pendulums.map(pendulum => PlainBall(pendulum.real_length_mm(), settings))
+  var free_from = 0
+  while rig.agenda.first().time <= end {
+    pulse = rig.step() else continue
+    expect free_from <= pulse.start < pulse.end
+    free_from = pulse.end
+
+    index = pulse.nudge.pendulum
+    expect rig.position_mm(index, pulse.end, settings).abs() <= settings.reach_mm
+    expect plain[index].feel(pulse) <= settings.reach_mm + settings.swing_mm / 1000.0
+  }
+
+  for edit ball in plain { ball.coast_to(end) }
+  plain
+}
+
+fn Rig.position_mm(self, index: Size, time: Nanos, settings: Settings) -> F64 {
+  settings.swing_mm * fixed.to_float(@stations[index].ball.position_at(time))
+}
+
+test "under the same pulses, Newton's balls are where the simulated ones are" {
+  var rig = Rig(samples.classic(), samples.settings)
+  for index, plain in audit(edit rig, samples.classic(), samples.settings, 13 * second) {
+    expect (plain.position_mm - rig.position_mm(index, 13 * second, samples.settings)).abs() < 0.1
+  }
+}
+
+test "under the same pulses, Newton's balls are back in line after a repeat" {
+  var rig = Rig(samples.classic(), samples.settings)
+  for plain in audit(edit rig, samples.classic(), samples.settings, minute) {
+    expect (plain.position_mm - 50.0).abs() < 1.5
+  }
+}
+
+test "the classic wave keeps its pattern and its width" {
+  var rig = Rig(samples.classic(), samples.settings)
+  rig.run_until(10 * minute)
+  for station in rig.stations {
+    expect station.drift.worst < 10 * ms and station.controller.lateness.abs() < ms
+    expect (fixed.to_float(station.ball.amplitude) - 1.0).abs() < 0.02
+  }
+}
+
+test "without magnets, every pendulum strays and then stalls" {
+  var rig = Rig(samples.classic(), Settings { ..samples.settings, strength_percent: 0.0 })
+  rig.run_until(4 * minute)
+  for station in rig.stations {
+    expect station.powered == 0 and station.stalled_at is not none
+    expect station.drift.strayed_at is not none
+  }
+}
+
+test "a hopeless pendulum wins every contest, and strays without taking the others along" {
+  var pendulums = samples.classic(), wins = 0
+  pendulums[7].error_mm = each(-18.0, -9.0, 9.0, 15.0)
+  var rig = Rig(pendulums, samples.settings)
+  rig.run_until(10 * second)
+  while rig.agenda.first().time <= 3 * minute {
+    booked = copy rig.supply.booked
+    pulse = rig.step() else continue
+    rivals = booked.filter(nudge => nudge.start < pulse.end and pulse.start < nudge.end)
+    if rivals.size > 1 and rivals.any(nudge => nudge.pendulum == 7) {
+      expect pulse.nudge.pendulum == 7
+      wins += 1
+    }
+  }
+
+  expect wins > 20
+  for index, station in rig.stations {
+    expect (station.drift.strayed_at is not none) == (index == 7) and station.stalled_at is none
+  }
+}
+
+test "twins, which always want the supply at the same time, take turns" {
+  twin = samples.classic()[0]
+  var rig = Rig([twin, twin], samples.settings)
+  rig.run_until(10 * minute)
+  expect rig.stations.all(station => station.drift.worst < 10 * ms and station.stalled_at is none)
+}
+
+test "pausing changes nothing" {
+  var paused = Rig(samples.classic(), samples.settings), straight = copy paused
+  for time in 0..=10 * second by ms { paused.run_until(time) }
+  straight.run_until(10 * second)
+  expect paused == straight
+}
+
+test "in any sculpture, a magnet is on only while its ball is within reach" (sketch: Sketch) {
+  (pendulums, settings) = (sketch.pendulums(), sketch.settings())
+  shortest = pendulums.map(pendulum => pendulum.real_length_mm()).min() else panic("there's one")
+  var rig = Rig(pendulums, settings)
+  _ = audit(edit rig, pendulums, settings, fixed.from_seconds(5.0 * settings.period(shortest, 0.0)))
+}
+
+test "in any sculpture, no swing grows wild" (sketch: Sketch) {
+  var rig = Rig(sketch.pendulums(), sketch.settings())
+  for _ in 0..3000 {
+    _ = rig.step()
+    expect rig.stations.all(station => station.ball.amplitude < 3 * fixed.one / 2)
+  }
+}
