@@ -40,8 +40,8 @@ pub type Controller {
   beat: Beat,
   went_dark: Nanos = 0,
   went_lit: Nanos? = none,
-  first_turn: Nanos = 0,
-  earlier_shadow: Nanos = 0,
+  first_crossing: Nanos = 0,
+  second_shadow: Nanos = 0,
   lock: Lock? = none,
   pub readonly lateness: Nanos = 0,  // The timing error at the latest turn. Early is negative.
 }
@@ -73,10 +73,12 @@ pub fn Controller.see_dark(edit self, now: Nanos, pendulum: Size) -> [Nudge?; 2]
   shadow = went_lit - went_dark
 
   // The ball turned halfway through the lit time, and no magnet can have disturbed that.
-  turn = (went_lit + now) / 2
   @beat.count_turn()
-  @lateness = turn - @beat.due
-  if @lock is none { @listen(turn, shadow) }
+  @lateness = (went_lit + now) / 2 - @beat.due
+  if @lock is none {
+    @listen(crossing: (went_dark + went_lit) / 2, shadow: shadow)
+  }
+
   is_lost = @is_lost()
   edit lock = @lock else return [none, none]
 
@@ -94,15 +96,15 @@ pub fn Controller.see_dark(edit self, now: Nanos, pendulum: Size) -> [Nudge?; 2]
   [@nudge(pendulum, now, inward), @nudge(pendulum, outward_end - outward.abs(), outward)]
 }
 
-// Times one whole free swing, from the first turn to the third.
-fn Controller.listen(edit self, turn: Nanos, shadow: Nanos) {
+// Times one whole free swing, from the first pass to the third.
+fn Controller.listen(edit self, crossing: Nanos, shadow: Nanos) {
   if @beat.turns == 1 {
-    @first_turn = turn
+    @first_crossing = crossing
   } else if @beat.turns == 2 {
-    @earlier_shadow = shadow
+    @second_shadow = shadow
   } else {
-    period = turn - @first_turn
-    tuning = Tuning(period, (@earlier_shadow + shadow) / 2, @settings)
+    period = crossing - @first_crossing
+    tuning = Tuning(period, @second_shadow, @settings)
     @lock = Lock(tuning, slowness: period / 2 - @beat.interval)
   }
 }

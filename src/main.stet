@@ -3,8 +3,9 @@ import cli
 import io
 import system
 import ./design { Settings }
-import ./input
 import ./fixed
+import ./input
+import ./report
 import ./rig { Rig }
 
 // Simulates a pendulum wave that small magnets keep in time. FILE is CSV, with a row for each
@@ -28,10 +29,11 @@ Options is cli.Cli {
   strength as "--strength PERCENT"
 }
 
-table Exit    | code: u8 {
-  success     | 0
-  bad_input   | 2
-  output_lost | 3
+table Exit     | code: u8 {
+  success      | 0
+  pattern_lost | 1
+  bad_input    | 2
+  output_lost  | 3
 }
 
 fn Options.settings(self) -> Settings {
@@ -55,19 +57,18 @@ fn main() -> u8 {
     return report_error(:bad_input, "{e}")
   }
 
-  pendulums = input.parse(bytes, options.settings()) catch e {
-    return report_error(:bad_input, e.message)
-  }
+  settings = options.settings()
+  pendulums = input.parse(bytes, settings) catch e { return report_error(:bad_input, e.message) }
 
-  var rig = Rig(pendulums, options.settings())
-  rig.run_until(fixed.from_duration(options.run))
+  run = fixed.from_duration(options.run)
+  var rig = Rig(pendulums, settings)
+  rig.run_until(run)
   io.with_stdout(write => {
-    for index, station in rig.stations {
-      write("{pendulums[index].swings} swings, at most {station.drift.worst / 1_000_000} ms off\n")
-    }
+    write(report.drift_table(pendulums, rig.stations, settings, run))
+    write("\n{report.verdict(rig.stations, settings, run)}")
   }) catch e {
     return report_error(:output_lost, "the output is incomplete: {e}")
   }
 
-  Exit.success.code
+  if report.failures(rig.stations).is_empty() { Exit.success.code } else { Exit.pattern_lost.code }
 }

@@ -8,13 +8,47 @@ fn with_tool(scene: fn()) {
 }
 
 test "the pendulums come from a file or from standard input" with scenarios {
-  with_tool(() => {
-    expected = CommandResult {
-      stdout: "51 swings, at most 4 ms off\n52 swings, at most 0 ms off\n",
-    }
+  stdout = """
+    #    length  swings  worst drift  last drift  magnet on  string
+    1  343.8 mm      51       4.4 ms      0.0 ms       0.7%  shorten 1.70 mm
+    2  330.7 mm      52       0.4 ms      0.0 ms       0.1%  lengthen 0.17 mm
 
-    expect run_command("pair.csv --repeat 60s --run 2m") == expected
-    expect run_command("- --repeat 60s --run 2m", input: pair) == expected
+    2 of 2 pendulums stayed within 20ms for 0:02:00. The supply was on for 0.8% of it.
+
+    """
+  with_tool(() => {
+    expect run_command("pair.csv --repeat 60s --run 2m") == CommandResult { stdout }
+    expect run_command("- --repeat 60s --run 2m", input: pair) == CommandResult { stdout }
+  })
+}
+
+test "a pendulum that drifts is named, and the exit code is 1" with scenarios {
+  stdout = """
+    #    length  swings  worst drift  last drift  magnet on  string
+    1  343.8 mm      51       4.4 ms      0.0 ms       0.7%  shorten 1.70 mm
+    2  330.7 mm      52    1869.0 ms  -1869.0 ms       0.6%  lengthen 11.07 mm
+
+    Pendulum 2 drifted beyond tolerance at 0:00:01.9.
+    1 of 2 pendulums stayed within 20ms for 0:02:00. The supply was on for 1.2% of it.
+
+    """
+  with_tool(() => {
+    expect run_command("- --repeat 60s --run 2m", input: pair.replace("-1.1", "-12"))
+      == CommandResult { exit_code: 1, stdout }
+  })
+}
+
+test "a pendulum is named even if it got back in time" with scenarios {
+  with_tool(() => {
+    outcome = run_command("pair.csv --repeat 60s --run 2m --tolerance 4ms")
+    expect outcome.exit_code == 1 and outcome.stdout.contains("Pendulum 1 drifted")
+    expect not outcome.stdout.contains("Pendulum 2")
+  })
+}
+
+test "a run that's too short to time a swing suggests nothing" with scenarios {
+  with_tool(() => {
+    expect run_command("pair.csv --repeat 60s --run 1s").stdout.count("not timed") == 2
   })
 }
 

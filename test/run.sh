@@ -20,7 +20,7 @@ expect_text() {
 
 printf 'length_mm,error_mm\n343.8,0.8\n' > one.csv
 expect_exit 0 "$PROGRAM" one.csv --repeat 60s
-expect_text out '51 swings'
+expect_text out 'shorten 1.70 mm'
 
 expect_exit 2 "$PROGRAM" missing --repeat 60s
 expect_text err 'no such file or folder'

@@ -1,0 +1,100 @@
+// What the sculptor reads after a run: each pendulum's drift and adjustment, and which ones failed.
+import unicode
+import ./design { Pendulum, Settings }
+import ./fixed { Nanos }
+import ./rig { Station }
+
+// The positions in the row of the pendulums that have to be named.
+pub fn failures(stations: [Station]) -> List<Size> {
+  claim every index, station in stations {
+    result.has(index)
+      == (station.drift.worst > station.drift.tolerance or station.stalled_at is not none)
+  }
+
+  var indexes = List<Size>()
+  for index, station in stations {
+    if station.drift.strayed_at is not none or station.stalled_at is not none {
+      indexes.push(index)
+    }
+  }
+
+  indexes
+}
+
+// How much longer the string should be, going only by what the controller measured.
+fn adjustment_mm(pendulum: Pendulum, station: Station, settings: Settings) -> F64? {
+  ideal_mm = settings.length_for(settings.target_period(pendulum.swings), settings.swing_mm)
+  ideal_mm - try station.controller.learned_length_mm()
+}
+
+fn advice(adjustment_mm: F64?) -> Text {
+  change = adjustment_mm else return "not timed"
+  amount = change.abs().to_fixed(2)
+  if amount == "0.00" { return "leave as it is" }
+  "{if change > 0.0 { "lengthen" } else { "shorten" }} {amount} mm"
+}
+
+// Such as 24:00:00 or 0:01:07.25.
+pub fn clock(time: Nanos) -> Text {
+  ms = time / 1_000_000
+  whole = "{ms / 3_600_000}:{(ms / 60_000 % 60).zero_pad(2)}:{(ms / 1000 % 60).zero_pad(2)}"
+  if ms % 1000 == 0 { whole } else { "{whole}.{(ms % 1000).zero_pad(3).trim_end_chars("0")}" }
+}
+
+fn milliseconds(time: Nanos) -> Text { "{(F64(time) / 1e6).round_to(1).to_fixed(1)} ms" }
+
+fn percent(part: Nanos, whole: Nanos) -> Text { "{(100.0 * F64(part) / F64(whole)).to_fixed(1)}%" }
+
+pub fn drift_table(
+  pendulums: [Pendulum],
+  stations: [Station],
+  settings: Settings,
+  run: Nanos,
+) -> Text {
+  require pendulums.size == stations.size
+
+  var rows: List<List<Text>> = [
+    ["#", "length", "swings", "worst drift", "last drift", "magnet on", "string"],
+  ]
+  for index, station in stations {
+    pendulum = pendulums[index]
+    rows.push([
+      "{index + 1}",
+      "{pendulum.length_mm.to_fixed(1)} mm",
+      "{pendulum.swings}",
+      milliseconds(station.drift.worst),
+      if station.stalled_at is none {
+        milliseconds(station.controller.lateness)
+      } else {
+        "stalled"
+      },
+      percent(station.powered, run),
+      advice(adjustment_mm(pendulum, station, settings)),
+    ])
+  }
+
+  unicode.format_table(rows, [:right, :right, :right, :right, :right, :right])
+}
+
+fn what_went_wrong(station: Station) -> Text {
+  var events = List<Text>()
+  if station.drift.strayed_at is some(time) {
+    events.push("drifted beyond tolerance at {clock(time)}")
+  }
+
+  if station.stalled_at is some(time) { events.push("stalled at {clock(time)}") }
+  events.join(", and ")
+}
+
+pub fn verdict(stations: [Station], settings: Settings, run: Nanos) -> Text {
+  var text = ""
+  failed = failures(stations)
+  for index in failed {
+    text.add("Pendulum {index + 1} {what_went_wrong(stations[index])}.\n")
+  }
+
+  kept = "{stations.size - failed.size} of {stations.size.with_noun("pendulum")}"
+  busy = percent(stations.sum(station => station.powered), run)
+  text
+    + "{kept} stayed within {settings.tolerance} for {clock(run)}. The supply was on for {busy} of it.\n"
+}

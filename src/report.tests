@@ -1,0 +1,64 @@
+import ./rig { Rig }
+import ./samples { Sketch }
+
+const second = 1_000_000_000
+
+test clock {
+  0                   => "0:00:00"
+  67_250_999_999      => "0:01:07.25"
+  3_600_001_000_000   => "1:00:00.001"
+  100 * 3600 * second => "100:00:00"
+}
+
+test advice {
+  1.254  => "lengthen 1.25 mm"
+  -0.006 => "shorten 0.01 mm"
+  -0.004 => "leave as it is"
+  none   => "not timed"
+}
+
+test milliseconds {
+  -1_260_000 => "-1.3 ms"
+  -40_000    => "0.0 ms"
+}
+
+// Runs the sculpture, and returns it with each string adjusted as suggested.
+fn adjusted(take pendulums: List<Pendulum>, settings: Settings, run: Nanos) -> List<Pendulum> {
+  var rig = Rig(pendulums, settings)
+  rig.run_until(run)
+  for index, station in rig.stations {
+    pendulums[index].error_mm += adjustment_mm(pendulums[index], station, settings)
+      else panic("the run is long enough to time it")
+  }
+
+  pendulums
+}
+
+test "after the adjustments, a frictionless wave keeps its pattern with no magnets" {
+  var pendulums = samples.classic()
+  pendulums[7].error_mm = 15.0
+  var rig = Rig(adjusted(pendulums, samples.settings, 5 * second), Settings {
+    ..samples.settings,
+    friction_percent: 0.0,
+    strength_percent: 0.0,
+  })
+
+  rig.run_until(600 * second)
+  expect rig.stations.all(station => station.drift.worst < second / 1000)
+}
+
+test "in any sculpture, an adjustment gives the right period to 1 part in 10,000" (sketch: Sketch) {
+  (pendulum, settings) = (sketch.pendulums()[0], sketch.settings())
+  var rig = Rig([pendulum], settings)
+  rig.run_until(45 * second)
+  change = adjustment_mm(pendulum, rig.stations[0], settings) else panic("it has been timed")
+  period = settings.period(pendulum.real_length_mm() + change, settings.swing_mm)
+  expect (period / settings.target_period(pendulum.swings) - 1.0).abs() < 1e-4
+}
+
+test "a ball that stalls is named, even though it never drifted" {
+  settings = Settings { ..samples.settings, tolerance: 1h, strength_percent: 0.0 }
+  var rig = Rig(samples.classic()[..1], settings)
+  rig.run_until(200 * second)
+  expect verdict(rig.stations, settings, 200 * second).starts_with("Pendulum 1 stalled at 0:03:0")
+}
