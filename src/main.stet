@@ -4,6 +4,7 @@ import io
 import system
 import ./design { Settings }
 import ./fixed
+import ./frames { Schedule }
 import ./input
 import ./report
 import ./rig { Rig }
@@ -12,13 +13,15 @@ import ./rig { Rig }
 // pendulum and the columns length_mm, error_mm and optionally swings.
 data Options {
   file: cli.FileOrDash,
-  repeat: design.Span,               // how often the pattern should repeat, such as 60s
-  run: design.Span = 24h,            // how long to simulate
-  tolerance: design.Span = 20ms,     // how far off its beat a pendulum may be
-  swing: design.Distance = 50.0,     // how far to the side the balls are released
-  friction: design.Friction = 0.5,   // how much of its width a ball loses in each swing
-  reach: design.Distance = 25.0,     // how far to the side a magnet reaches
+  repeat: design.Span,  // how often the pattern should repeat, such as 60s
+  run: design.Span = 24h,  // how long to simulate
+  tolerance: design.Span = 20ms,  // how far off its beat a pendulum may be
+  swing: design.Distance = 50.0,  // how far to the side the balls are released
+  friction: design.Friction = 0.5,  // how much of its width a ball loses in each swing
+  reach: design.Distance = 25.0,  // how far to the side a magnet reaches
   strength: design.Strength = 15.0,  // a magnet's force against a ball's weight, or 0 for none
+  frames: Size = 6,  // how many frames to draw, leading up to the end of the run
+  every: design.Span?,  // the time between frames (by default, what half a wave takes to form)
 } where reach < swing, "--reach must be less than --swing"
 
 Options is cli.Cli {
@@ -47,6 +50,14 @@ fn Options.settings(self) -> Settings {
   }
 }
 
+// In a graded row, each ball gains one swing on its neighbor per repeat, so the row gains half a
+// wave in this default interval.
+fn Options.schedule(self, pendulum_count: Size) -> Schedule {
+  half_wave = fixed.from_duration(@repeat).ceil_div(2 * pendulum_count)
+  interval = @every.map(span => fixed.from_duration(span)) else half_wave
+  Schedule(@frames, interval, fixed.from_duration(@run))
+}
+
 fn report_error(exit: Exit, message: Str) -> u8 {
   io.report(exit.code, "pendulum-wave: {system.unquoted_line(message)}")
 }
@@ -62,8 +73,9 @@ fn main() -> u8 {
 
   run = fixed.from_duration(options.run)
   var rig = Rig(pendulums, settings)
-  rig.run_until(run)
   io.with_stdout(write => {
+    frames.film(edit rig, options.schedule(pendulums.size), write)
+    rig.run_until(run)
     write(report.drift_table(pendulums, rig.stations, settings, run))
     write("\n{report.verdict(rig.stations, settings, run)}")
   }) catch e {

@@ -17,8 +17,9 @@ test "the pendulums come from a file or from standard input" with scenarios {
 
     """
   with_tool(() => {
-    expect run_command("pair.csv --repeat 60s --run 2m") == CommandResult { stdout }
-    expect run_command("- --repeat 60s --run 2m", input: pair) == CommandResult { stdout }
+    expect run_command("pair.csv --repeat 60s --run 2m --frames 0") == CommandResult { stdout }
+    expect run_command("- --repeat 60s --run 2m --frames 0", input: pair)
+      == CommandResult { stdout }
   })
 }
 
@@ -33,8 +34,26 @@ test "a pendulum that drifts is named, and the exit code is 1" with scenarios {
 
     """
   with_tool(() => {
-    expect run_command("- --repeat 60s --run 2m", input: pair.replace("-1.1", "-12"))
+    expect run_command("- --repeat 60s --run 2m --frames 0", input: pair.replace("-1.1", "-12"))
       == CommandResult { exit_code: 1, stdout }
+  })
+}
+
+test "frames come in strips of three, before the table" with scenarios {
+  strips = """
+      | 0:00:58.5             | 0:00:59               | 0:00:59.5             |
+    1 |         O .           |           .     O     | O         .           |
+    2 |        O  .           |           .      O    | O         .           |
+
+      | 0:01:00               |
+    1 |           .          O|
+    2 |           .          O|
+
+    #
+    """
+  with_tool(() => {
+    stdout = run_command("pair.csv --repeat 60s --run 60s --frames 4 --every 500ms").stdout
+    expect stdout.first_bytes(strips.size) == strips
   })
 }
 
