@@ -15,7 +15,7 @@
 1. Only one magnet is powered at a time.
 2. A magnet is powered only while its ball is within reach.
 3. When nudges compete, the pendulum with the greatest timing error gets the supply.
-4. Every pendulum that drifts beyond the tolerance is named, and none that kept its place is.
+4. Every pendulum that drifts beyond the tolerance is named, and none is wrongly said to have.
 5. The pattern that the controller aims for repeats exactly on time, however long the run.
 6. The simulated balls move as real pendulums would under the same pulses.
 7. Making a suggested string adjustment puts that pendulum on its beat.

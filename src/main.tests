@@ -65,9 +65,11 @@ test "a pendulum is named even if it got back in time" with scenarios {
   })
 }
 
-test "a run that's too short to time a swing suggests nothing" with scenarios {
+test "a run that's too short to time a swing suggests nothing, and isn't a success" with scenarios {
   with_tool(() => {
-    expect run_command("pair.csv --repeat 60s --run 1s").stdout.count("not timed") == 2
+    outcome = run_command("pair.csv --repeat 60s --run 1s")
+    expect outcome.exit_code == 1 and outcome.stdout.count("not timed") == 2
+    expect outcome.stdout.contains("Pendulum 2 swung too few times to be timed.\n0 of 2 pendulums")
   })
 }
 

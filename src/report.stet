@@ -4,16 +4,21 @@ import ./design { Pendulum, Settings }
 import ./fixed { Nanos }
 import ./rig { Station }
 
-// The positions in the row of the pendulums that have to be named.
+// The positions in the row of the pendulums that have to be named. One that was never timed may be
+// far off its beat without having reached its sensor to show it.
 pub fn failures(stations: [Station]) -> List<Size> {
   claim every index, station in stations {
     result.has(index)
-      == (station.drift.worst > station.drift.tolerance or station.stalled_at is not none)
+      == (station.drift.worst > station.drift.tolerance
+        or station.stalled_at is not none
+        or not station.is_timed())
   }
 
   var indexes = List<Size>()
   for index, station in stations {
-    if station.drift.strayed_at is not none or station.stalled_at is not none {
+    if station.drift.strayed_at is not none
+        or station.stalled_at is not none
+        or not station.is_timed() {
       indexes.push(index)
     }
   }
@@ -83,6 +88,7 @@ fn what_went_wrong(station: Station) -> Text {
   }
 
   if station.stalled_at is some(time) { events.push("stalled at {clock(time)}") }
+  if not station.is_timed() { events.push("swung too few times to be timed") }
   events.join(", and ")
 }
 

@@ -17,6 +17,8 @@ pub data Station {
   stalled_at: Nanos? = none,
 }
 
+pub fn Station.is_timed(self) -> Bool { @controller.learned_length_mm() is not none }
+
 pub type Rig { pub readonly stations: List<Station>, pub readonly supply: Supply, agenda: Agenda }
 
 pub fn Rig.new(pendulums: [Pendulum], settings: Settings) -> Rig {
