@@ -26,11 +26,12 @@ pub fn Agenda.first(self) -> Event { @nodes[1] }
 pub fn Agenda.reschedule(edit self, pendulum: Size, time: Nanos) {
   require pendulum < @size
 
-  var k = @size + pendulum
-  @nodes[k] = Event { time, pendulum }
+  var k = @size + pendulum, winner = Event { time, pendulum }
+  @nodes[k] = winner
   while k > 1 {
-    k /= 2
-    @nodes[k] = earlier(@nodes[2 * k], @nodes[2 * k + 1])
+    winner = earlier(winner, @nodes[k ^ 1])
+    k >>= 1
+    @nodes[k] = winner
   }
 }
 

@@ -25,6 +25,7 @@ pub type Ball {
   crossing: Nanos = 0,                  // When the ball crosses the middle in this half swing.
   heading: Int = -1,                    // Which way it crosses: 1 to the right, -1 to the left.
   half_period: Nanos = 0,
+  radian: Nanos = 0,           // The time that one radian of its cycle takes.
   quarter_decay: Fixed = one,  // How much of its width the ball keeps over a quarter of a swing.
   pub readonly stage: Stage = :outside,
   pub readonly last_edge: Nanos = 0,  // When the stage began.
@@ -46,22 +47,19 @@ pub fn Ball.new(length_mm: F64, settings: Settings) -> Ball {
   ball.turn()
 
   // Friction makes the fall to the middle a little slower than the rise from it.
-  ball.crossing = ball.half_period / 2 + scale(ball.radian(), fixed.from_float(settings.damping()))
+  ball.crossing = ball.half_period / 2 + scale(ball.radian, fixed.from_float(settings.damping()))
   ball.next_edge = ball.crossing - ball.half_shadow()
   ball
 }
 
 const inverse_pi: Fixed = fixed.from_float(1.0 / pi)
 
-// The time that one radian of the ball's cycle takes.
-fn Ball.radian(self) -> Nanos { scale(@half_period, inverse_pi) }
-
-fn Ball.phase_at(self, time: Nanos) -> Fixed { ratio(time - @crossing, @radian()) }
+fn Ball.phase_at(self, time: Nanos) -> Fixed { ratio(time - @crossing, @radian) }
 
 // The time between the shadow's edge and the middle, or a quarter swing if the ball won't get out.
 fn Ball.half_shadow(self) -> Nanos {
   if @amplitude <= @body.shadow { return @half_period / 2 }
-  scale(@radian(), fixed.arcsine(ratio(@body.shadow, @amplitude)))
+  scale(@radian, fixed.arcsine(ratio(@body.shadow, @amplitude)))
 }
 
 // Takes the ball from the far end of its swing to the middle. Its width there sets its period.
@@ -70,6 +68,7 @@ fn Ball.turn(edit self) {
   angle_squared = scale(angle, angle)
   widening = angle_squared / 16 + 11 * scale(angle_squared, angle_squared) / 3072
   @half_period = scale(@body.narrow_half_period, one + widening)
+  @radian = scale(@half_period, inverse_pi)
 
   // A wide swing loses more of its width. Friction has longer to act on it (6/6 of the widening),
   // and the last of its width holds less energy (5/6).
@@ -91,7 +90,7 @@ pub fn Ball.advance(edit self) {
   @last_edge = @next_edge
   if @stage is :outside {
     @stage = :shading
-    @next_edge = @crossing + @half_shadow()
+    @next_edge = 2 * @crossing - @last_edge
     return
   }
 
@@ -118,7 +117,7 @@ pub fn Ball.feel(edit self, pulse: Pulse) {
 
   phase = @phase_at((pulse.start + pulse.end) / 2)
   sine = fixed.sine(phase)
-  impulse = scale(scale(@body.stiffness, ratio(pulse.end - pulse.start, @radian())), sine)
+  impulse = scale(scale(@body.stiffness, ratio(pulse.end - pulse.start, @radian)), sine)
   kick = match pulse.nudge.polarity {
     :pull => -impulse
     :push => impulse
@@ -129,7 +128,7 @@ pub fn Ball.feel(edit self, pulse: Pulse) {
   along = one + scale(kick, fixed.cosine(phase))
   across = scale(kick, sine)
   @amplitude = scale(@amplitude, along + scale(across, across) / 2)
-  @crossing += scale(@radian(), ratio(across, along))
+  @crossing += scale(@radian, ratio(across, along))
   @next_edge = max(@crossing + @half_shadow(), pulse.end)
 }
 
