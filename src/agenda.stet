@@ -7,13 +7,28 @@ pub data Event { time: Nanos, pendulum: Size }
 // the first half is the earlier of nodes 2k and 2k + 1, so node 1 is the earliest of all.
 pub type Agenda { nodes: List<Event>, pub readonly size: Size }
   where size >= 1, nodes.size == 2 * size
+  claim every k in 2..2 * @size { @nodes[k / 2].time <= @nodes[k].time }
+
+pub spec fn Agenda.time_of(self, pendulum: Int) -> Int {
+  if 0 <= pendulum < @size { @nodes[@size + pendulum].time } else { 0 }
+}
 
 pub fn Agenda.new(times: [Nanos]) -> Agenda {
   require times.size >= 1
+  claim result.size == times.size
+  claim every pendulum, time in times { result.time_of(pendulum) == time }
 
   size = times.size
-  var nodes = List.filled_by(2 * size, k => Event { time: times[k % size], pendulum: k % size })
-  for k in reverse 1..size { nodes[k] = earlier(nodes[2 * k], nodes[2 * k + 1]) }
+  events = List.filled_by(size, pendulum => Event { time: times[pendulum], pendulum })
+  var nodes = events + events
+  for k in reverse 1..size {
+    invariant nodes.size == 2 * size
+    invariant every j in 0..size { nodes[size + j].time == times[j] }
+    invariant every j in 2 * k..2 * size { nodes[j / 2].time <= nodes[j].time }
+
+    nodes[k] = earlier(nodes[2 * k], nodes[2 * k + 1])
+  }
+
   Agenda { nodes, size }
 }
 
@@ -21,14 +36,35 @@ fn earlier(a: Event, b: Event) -> Event {
   if b.time < a.time { b } else { a }
 }
 
-pub fn Agenda.first(self) -> Event { @nodes[1] }
+pub fn Agenda.first(self) -> Event {
+  claim every pendulum in 0..@size { result.time <= @time_of(pendulum) } by {
+    root_is_earliest(self, @size + pendulum)
+  }
+
+  @nodes[1]
+}
+
+proof fn root_is_earliest(agenda: Agenda, k: Int) {
+  require 1 <= k < 2 * agenda.size
+  claim agenda.nodes[1].time <= agenda.nodes[k].time
+
+  if k > 1 { root_is_earliest(agenda, k / 2) }
+}
 
 pub fn Agenda.reschedule(edit self, pendulum: Size, time: Nanos) {
   require pendulum < @size
+  claim @size == old @size
+  claim every other in 0..@size {
+    @time_of(other) == if other == pendulum { time } else { (old self).time_of(other) }
+  }
 
   var k = @size + pendulum, winner = Event { time, pendulum }
   @nodes[k] = winner
   while k > 1 {
+    invariant 1 <= k < 2 * @size and @nodes[k] == winner and @nodes[@size + pendulum].time == time
+    invariant every j in @size..2 * @size { j == @size + pendulum or @nodes[j] == old @nodes[j] }
+    invariant every j in 2..2 * @size { j == k or @nodes[j / 2].time <= @nodes[j].time }
+
     winner = earlier(winner, @nodes[k ^ 1])
     k >>= 1
     @nodes[k] = winner

@@ -70,7 +70,7 @@ pub fn Controller.see_dark(edit self, now: Nanos, pendulum: Size) -> [Nudge?; 2]
 
   went_dark = replace(edit @went_dark, now)
   went_lit = @went_lit else return [none, none]
-  shadow = went_lit - went_dark
+  shadow: Size = went_lit - went_dark
 
   // The ball turned halfway through the lit time, and no magnet can have disturbed that.
   @beat.count_turn()
@@ -87,7 +87,8 @@ pub fn Controller.see_dark(edit self, now: Nanos, pendulum: Size) -> [Nudge?; 2]
   hurry = if is_lost { 0 } else { lock.timing.update(@lateness, one - widen.abs()) }
 
   // A long shadow means a slow ball, which the same nudge would affect more.
-  longest = min(scale(lock.tuning.longest_nudge, ratio(lock.tuning.shadow, shadow)), shadow / 4)
+  gentle: Size = scale(lock.tuning.longest_nudge, ratio(lock.tuning.shadow, shadow))
+  longest = min(gentle, shadow / 4)
   inward = scale(longest, hurry + widen)
   outward = scale(longest, hurry - widen)
 

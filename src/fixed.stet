@@ -26,7 +26,11 @@ fn rounded(x: F64) -> Int {
 }
 
 // Multiplies a Fixed or a Nanos by a factor, rounding down.
-pub fn scale(value: Int, factor: Fixed) -> Int { Int((i128(value) * i128(factor)) >> places) }
+pub fn scale(value: Int, factor: Fixed) -> Int {
+  claim if value >= 0 and -one <= factor <= one { -value <= result <= value }
+
+  Int((i128(value) * i128(factor)) >> places)
+}
 
 // Divides two numbers of the same kind, rounding toward zero. The first has to be below 2^33.
 pub fn ratio(part: Int, whole: Int) -> Fixed { part * one / whole }

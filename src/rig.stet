@@ -6,7 +6,7 @@ import ./controller { Controller }
 import ./design { Pendulum, Settings }
 import ./drift { Drift }
 import ./fixed { Nanos }
-import ./supply { Pulse, Supply }
+import ./supply { Nudge, Pulse, Supply }
 
 // All that belongs to one pendulum.
 pub data Station {
@@ -20,6 +20,19 @@ pub data Station {
 pub fn Station.is_timed(self) -> Bool { @controller.learned_length_mm() is not none }
 
 pub type Rig { pub readonly stations: List<Station>, pub readonly supply: Supply, agenda: Agenda }
+  claim @agenda.size == @stations.size
+  claim every index, station in @stations { @agenda.time_of(index) == station.ball.next_edge }
+  claim every station in @stations { station.timing_error() <= station.drift.worst }
+  claim every nudge in @supply.booked {
+    nudge.pendulum < @stations.size and @stations[nudge.pendulum].stands_behind(nudge)
+  }
+
+// A nudge is booked only during its ball's pass, and is as urgent as the ball is off its beat.
+spec fn Station.stands_behind(self, nudge: Nudge) -> Bool {
+  @ball.stage is :shading and @ball.last_edge <= nudge.start and nudge.urgency == @timing_error()
+}
+
+spec fn Station.timing_error(self) -> Int { @controller.lateness.abs() }
 
 pub fn Rig.new(pendulums: [Pendulum], settings: Settings) -> Rig {
   require pendulums.size >= 1
@@ -42,6 +55,33 @@ pub fn Rig.run_until(edit self, time: Nanos) {
 
 // Runs the next event, and returns it if it's a pulse.
 fn Rig.step(edit self) -> Pulse? {
+  // Only one magnet is powered at a time, as each pulse starts after the last has ended.
+  claim if result is some(pulse) {
+    old @supply.now <= pulse.start < pulse.end and @supply.now == pulse.end
+  } else {
+    @supply.now == old @supply.now
+  }
+
+  // A magnet is powered only while its ball is over it.
+  claim if result is some(pulse) {
+    (old @stations)[pulse.nudge.pendulum].ball.shades(pulse.start, pulse.end)
+  }
+
+  // No pendulum with a greater timing error wanted any of that time.
+  claim if result is some(pulse) {
+    every rival in old @supply.booked {
+      if rival.start < pulse.end and pulse.start < rival.end {
+        @stations[rival.pendulum].timing_error() <= @stations[pulse.nudge.pendulum].timing_error()
+      }
+    }
+  }
+
+  // Every timing error that's measured goes on record, and nothing else does.
+  claim @stations.size == old @stations.size
+  claim every index, station in @stations {
+    station.drift.worst == max((old @stations)[index].drift.worst, station.timing_error())
+  }
+
   edge = @agenda.first()
   pulse = @supply.fire(until: edge.time) else {
     @cross_edge(edge.pendulum)
