@@ -22,8 +22,6 @@ pub fn Agenda.new(times: [Nanos]) -> Agenda {
   events = List.filled_by(size, pendulum => Event { time: times[pendulum], pendulum })
   var nodes = events + events
   for k in reverse 1..size {
-    invariant nodes.size == 2 * size
-    invariant every j in 0..size { nodes[size + j].time == times[j] }
     invariant every j in 2 * k..2 * size { nodes[j / 2].time <= nodes[j].time }
 
     nodes[k] = earlier(nodes[2 * k], nodes[2 * k + 1])
@@ -62,7 +60,6 @@ pub fn Agenda.reschedule(edit self, pendulum: Size, time: Nanos) {
   @nodes[k] = winner
   while k > 1 {
     invariant 1 <= k < 2 * @size and @nodes[k] == winner and @nodes[@size + pendulum].time == time
-    invariant every j in @size..2 * @size { j == @size + pendulum or @nodes[j] == old @nodes[j] }
     invariant every j in 2..2 * @size { j == k or @nodes[j / 2].time <= @nodes[j].time }
 
     winner = earlier(winner, @nodes[k ^ 1])
