@@ -13,7 +13,8 @@ test "the pendulums come from a file or from standard input" with scenarios {
     1  343.8 mm      51       4.4 ms      0.0 ms       0.7%  shorten 1.70 mm
     2  330.7 mm      52       0.4 ms      0.0 ms       0.1%  lengthen 0.17 mm
 
-    2 of 2 pendulums stayed within 20ms for 0:02:00. The supply was on for 0.8% of it.
+    2 of 2 pendulums stayed within 20ms for 0:02:00.
+    The supply was on for 0.8% of that time.
 
     """
   with_tool(() => {
@@ -30,7 +31,8 @@ test "a pendulum that drifts is named, and the exit code is 1" with scenarios {
     2  330.7 mm      52    1869.0 ms  -1869.0 ms       0.6%  lengthen 11.07 mm
 
     Pendulum 2 drifted beyond tolerance at 0:00:01.9.
-    1 of 2 pendulums stayed within 20ms for 0:02:00. The supply was on for 1.2% of it.
+    1 of 2 pendulums stayed within 20ms for 0:02:00.
+    The supply was on for 1.2% of that time.
 
     """
   with_tool(() => {

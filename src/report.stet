@@ -99,8 +99,8 @@ pub fn verdict(stations: [Station], settings: Settings, run: Nanos) -> Text {
     text.add("Pendulum {index + 1} {what_went_wrong(stations[index])}.\n")
   }
 
-  kept = "{stations.size - failed.size} of {stations.size.with_noun("pendulum")}"
+  kept = "{(stations.size - failed.size).with_commas()} of {stations.size.with_noun("pendulum")}"
   busy = percent(stations.sum(station => station.powered), run)
-  text
-    + "{kept} stayed within {settings.tolerance} for {clock(run)}. The supply was on for {busy} of it.\n"
+  text.add("{kept} stayed within {settings.tolerance} for {clock(run)}.\n")
+  text + "The supply was on for {busy} of that time.\n"
 }
