@@ -36,6 +36,9 @@ spec fn Station.timing_error(self) -> Int { @controller.lateness.abs() }
 
 pub fn Rig.new(pendulums: [Pendulum], settings: Settings) -> Rig {
   require pendulums.size >= 1
+  claim every station in result.stations {
+    station.drift.worst == 0 and station.drift.tolerance == 1000 * settings.tolerance.micros()
+  }
 
   stations = pendulums.map(pendulum => Station {
     ball: Ball(pendulum.real_length_mm(), settings),
@@ -76,10 +79,17 @@ fn Rig.step(edit self) -> Pulse? {
     }
   }
 
+  // The supply is never idle while a nudge wants it.
+  claim every nudge in old @supply.booked {
+    max(nudge.start, old @supply.now)
+      >= if result is some(pulse) { pulse.start } else { (old @agenda).first().time }
+  }
+
   // Every timing error that's measured goes on record, and nothing else does.
   claim @stations.size == old @stations.size
   claim every index, station in @stations {
     station.drift.worst == max((old @stations)[index].drift.worst, station.timing_error())
+      and station.drift.tolerance == (old @stations)[index].drift.tolerance
   }
 
   edge = @agenda.first()
