@@ -29,3 +29,10 @@
   so that it can't starve the others of the supply.
 - The sensor covers the inner 90% of the magnet's reach. A ball that no longer swings clear of it
   has stalled, and is never nudged again.
+- The balls are released together from the right, all the same distance along their arcs. The
+  sensors have no noise, and the strings don't change during a run.
+- A pendulum is also named if it stalls, or if the run ends before it has been timed.
+- The model's ranges are enforced: a string is from 10 mm to 50 m, and at least twice as long as the
+  swing is wide. Friction is at most 5% a swing, and a run or a repeat at most a year. A count of
+  swings is refused if no such string could keep it.
+- Frames lead up to the end of the run, and any that would come before the release are left out.
