@@ -36,9 +36,9 @@ pub fn scale(value: Int, factor: Fixed) -> Int {
 pub fn ratio(part: Int, whole: Int) -> Fixed { part * one / whole }
 
 // The tables have an entry every 1/1024, and run just past the largest argument.
-const step_places = places - 10
-const sines: List<i32> = tabulate(right_angle, x => x.sin())
-const arcsines: List<i32> = tabulate(one / 2, x => x.asin())
+pub const step_places = places - 10
+pub const sines: List<i32> = tabulate(right_angle, x => x.sin())
+pub const arcsines: List<i32> = tabulate(one / 2, x => x.asin())
 
 fn tabulate(limit: Fixed, f: fn(F64) -> F64) -> List<i32> {
   List.filled_by((limit >> step_places) + 2, i => i32(from_float(f(to_float(i << step_places)))))

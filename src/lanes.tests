@@ -1,0 +1,59 @@
+test "a product that passes its check is the integer one" (value: i32, factor: i32) {
+  var check = Check {}
+  product = check.scale(F64(value), F64(factor))
+  expect (check.slack >= 0.0) == (to_int(product) == fixed.scale(value, factor))
+}
+
+test "a quotient that passes its check is the integer one" (part: i32, whole: u32) {
+  divisor = Int(whole) + 1024
+  var check = Check {}
+  quotient = check.ratio(F64(part), F64(divisor))
+  expect (check.slack >= 0.0) == (to_int(quotient) == fixed.ratio(part, divisor))
+}
+
+test "an answer that has rounded up to the next integer fails its check" {
+  sign = each(1.0, -1.0)
+  var scaling = Check {}, dividing = Check {}, exact = Check {}
+  _ = scaling.scale(sign * (one + 1.0), sign * (one - 1.0))
+  _ = dividing.ratio(sign * one, one - 1.0)
+  _ = dividing.ratio(sign * (one - 2.0), one - 1.0)
+  expect scaling.slack < 0.0 and dividing.slack < 0.0
+  expect exact.scale(sign * 12.0, one / 4.0) == sign * 3.0 and exact.ratio(7.0, 7.0) == one
+  expect exact.slack == 0.0
+}
+
+// The numbers up to `limit` that are at, just before and partway through each step of a table.
+fn across_a_table(limit: Int) -> List<Int> {
+  step = 1 << fixed.step_places
+  var xs: List<Int> = [limit]
+  for x in 0..limit by step {
+    xs.extend([x, min(x + step / 3, limit), min(x + step - 1, limit)])
+  }
+
+  xs
+}
+
+test "sine and cosine are the integer ones, in every step of the table" {
+  sign = each(1, -1)
+  var check = Check {}
+  for size in across_a_table(fixed.right_angle) {
+    (sine, cosine) = check.sine_and_cosine(F64(sign * size))
+    expect to_int(sine) == fixed.sine(sign * size) and to_int(cosine) == fixed.cosine(sign * size)
+  }
+
+  expect check.slack == 0.0
+  _ = check.sine_and_cosine(F64(sign) * (right_angle + 1.0))
+  expect check.slack < 0.0
+}
+
+test "arcsine is the integer one, in every step of the table, unless its root has rounded up" {
+  var refused = List<Int>()
+  for x in across_a_table(fixed.one) {
+    var check = Check {}
+    angle = check.arcsine(F64(x))
+    if check.slack < 0.0 { refused.push(x) } else { expect to_int(angle) == fixed.arcsine(x) }
+  }
+
+  // These need the roots of numbers that are 1 and 4 short of a square.
+  expect refused == [939_524_095, 1_040_187_391]
+}
