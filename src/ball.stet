@@ -1,5 +1,7 @@
 // The physics of one ball. Its state is a sine wave's height and timing, which change only at a
 // pulse and once in each half swing, so it can jump from one edge of its shadow to the next.
+part ball_lanes
+
 import math { pi, tau }
 import ./design { Settings }
 import ./fixed { Fixed, Nanos, one, ratio, scale }

@@ -56,3 +56,83 @@ test "a ball that friction slows to its shadow's width stalls, and swings on dow
   while ball.next_edge < 600 * second { ball.advance() }
   expect ball.stage is :stalled and ball.amplitude == 0
 }
+
+// Takes a ball through one pass in a lane, with these pulses. Returns none if a check fails.
+fn pass_in_a_lane(ball: Ball, pulses: [Pulse]) -> Ball? {
+  origin = ball.last_edge
+  var balls = Balls {}, slack = zeros
+  for k in 0..lane_count { balls.load(k, ball, origin) }
+  var courses = balls.courses
+  for pulse in pulses {
+    var row = Pulses {}
+    row.start[5] = F64(pulse.start - origin)
+    row.end[5] = F64(pulse.end - origin)
+    row.sign[5] = if pulse.nudge.polarity is :push { 1.0 } else { -1.0 }
+    balls.feel(edit courses, row, edit slack)
+  }
+
+  // The other lanes had no pulses.
+  expect courses.amplitude[4] == F64(ball.amplitude)
+  expect courses.crossing[4] == F64(ball.crossing - origin)
+  balls.courses = courses
+  exits = balls.exits(courses, edit slack)
+  entries = balls.turn(exits, F64.infinity(), edit slack)
+  if slack[5] < 0.0 or entries[5] <= exits[5] { return none }
+
+  var after = ball
+  (exit, entry) = (origin + lanes.to_int(exits[5]), origin + lanes.to_int(entries[5]))
+  balls.store(5, edit after, origin, Progress { passes: 1, exit, entry, is_shading: false })
+  after
+}
+
+fn pulse_of(start: Nanos, end: Nanos, polarity: Polarity) -> Pulse {
+  Pulse { nudge: Nudge { pendulum: 0, start, end, polarity, urgency: 0 }, start, end }
+}
+
+test "in any sculpture, a lane that passes its checks moves exactly as a ball does" (
+  sketch: samples.Sketch,
+  place: u8,
+  polarity: Polarity,
+) {
+  var ball = Ball(sketch.pendulums()[0].real_length_mm(), sketch.settings())
+  for _ in 0..4 {
+    if ball.entry() is none { return }
+    ball.advance()
+    shadow = ball.next_edge - ball.last_edge
+    start = ball.last_edge + shadow * Int(place) / 256
+    pulse = pulse_of(start, start + shadow / 100_000 + 1, polarity)
+    in_lane = pass_in_a_lane(ball, [pulse]) else return
+    ball.feel(pulse)
+    ball.advance()
+    expect in_lane == ball
+  }
+}
+
+test "a lane takes ordinary pulses, under a narrow sensor or a wide one" {
+  var ball = Ball(300.0, Settings { ..samples.settings, reach_mm: each(5.0, 25.0, 45.0) })
+  for pass in 0..20 {
+    ball.advance()
+    (start, step) = (ball.last_edge, (ball.next_edge - ball.last_edge) / 64)
+    pulses = [
+      pulse_of(start, start + step + pass, :pull),
+      pulse_of(start + 59 * step, start + 60 * step, if pass % 3 == 0 { :pull } else { :push }),
+    ]
+    in_lane = pass_in_a_lane(ball, pulses)
+    for pulse in pulses { ball.feel(pulse) }
+    ball.advance()
+    expect in_lane == ball
+  }
+}
+
+test "a lane refuses a pulse that outlasts the shadow, and a ball that stalls" {
+  var ball = Ball(300.0, Settings { ..samples.settings, friction_percent: 5.0 })
+  ball.advance()
+  expect pass_in_a_lane(ball, [pulse_of(ball.next_edge - 9, ball.next_edge + 1, :pull)]) is none
+  while pass_in_a_lane(ball, []) is not none {
+    ball.advance()
+    ball.advance()
+  }
+
+  ball.advance()
+  expect ball.stage is :stalled and ball.entry() is none
+}

@@ -1,0 +1,177 @@
+// Sixteen balls side by side. Each step gives exactly what Ball's step of the same name does,
+// unless it makes that lane's slack negative. Times are counted from an origin, to keep them small.
+part of ball
+
+import masks
+import ./lanes { Check, Lane, Row, Whole, lane_count, zeros }
+
+// What a pulse changes.
+pub data Courses { amplitude: Row = zeros, crossing: Row = zeros }
+
+pub type Balls {
+  narrow_half_period: Row = zeros,
+  release_angle: Row = zeros,
+  narrow_quarter_loss: Row = zeros,
+  shadow: Row = zeros,
+  stiffness: Row = zeros,
+  pub courses: Courses = Courses {},
+  pub readonly half_period: Row = zeros,
+  radian: Row = zeros,
+  quarter_decay: Row = zeros,
+}
+
+// When the ball enters its shadow, or entered it. This is none unless it's swinging freely, with
+// edges that follow from its course.
+pub fn Ball.entry(self) -> Nanos? {
+  match @stage {
+    :outside => @next_edge
+    :shading if @amplitude > @body.shadow and @next_edge == @crossing + @half_shadow() => @last_edge
+    :shading | :stalled => none
+  }
+}
+
+pub fn Balls.load(edit self, k: Lane, ball: Ball, origin: Nanos) {
+  @narrow_half_period[k] = F64(ball.body.narrow_half_period)
+  @release_angle[k] = F64(ball.body.release_angle)
+  @narrow_quarter_loss[k] = F64(ball.body.narrow_quarter_loss)
+  @shadow[k] = F64(ball.body.shadow)
+  @stiffness[k] = F64(ball.body.stiffness)
+  @courses.amplitude[k] = F64(ball.amplitude)
+  @courses.crossing[k] = F64(ball.crossing - origin)
+  @half_period[k] = F64(ball.half_period)
+  @radian[k] = F64(ball.radian)
+  @quarter_decay[k] = F64(ball.quarter_decay)
+}
+
+// Where a lane has got to since it was loaded.
+pub data Progress {
+  passes: Int,       // How many times its ball has left the shadow.
+  exit: Nanos,       // The last of those, if there was one.
+  entry: Nanos,      // When it comes in for the pass after that.
+  is_shading: Bool,  // Whether that has happened.
+}
+
+// Brings the ball that was loaded in lane k up to date.
+pub fn Balls.store(self, k: Lane, edit ball: Ball, origin: Nanos, progress: Progress) {
+  ball.amplitude = lanes.to_int(@courses.amplitude[k])
+  ball.crossing = origin + lanes.to_int(@courses.crossing[k])
+  ball.half_period = lanes.to_int(@half_period[k])
+  ball.radian = lanes.to_int(@radian[k])
+  ball.quarter_decay = lanes.to_int(@quarter_decay[k])
+  if progress.passes % 2 == 1 { ball.heading = -ball.heading }
+  if progress.is_shading {
+    ball.stage = :shading
+    ball.last_edge = progress.entry
+    ball.next_edge = ball.crossing + ball.half_shadow()
+  } else if progress.passes > 0 {
+    ball.stage = :outside
+    ball.last_edge = progress.exit
+    ball.next_edge = progress.entry
+  }
+}
+
+// A pulse for each lane. `sign` is 1 for a push and -1 for a pull, or 0 if the lane has none.
+pub data Pulses { start: Row = zeros, end: Row = zeros, sign: Row = zeros }
+
+// Applies the pulses to `courses`, and checks that each ends before its ball leaves the shadow.
+pub inline fn Balls.feel(self, edit courses: Courses, pulses: Pulses, edit slack: Row) {
+  for k in 0..lane_count {
+    var check = Check { slack: slack[k] }
+    (amplitude, crossing, radian) = (courses.amplitude[k], courses.crossing[k], @radian[k])
+    has_pulse = pulses.sign[k] != 0.0
+    middle = ((pulses.start[k] + pulses.end[k]) * 0.5).floor()
+    width = check.ratio(if has_pulse { pulses.end[k] - pulses.start[k] } else { 0.0 }, radian)
+    phase = check.ratio(if has_pulse { middle - crossing } else { 0.0 }, radian)
+    check_within_shadow(edit check, width.mul_add(0.5, phase), amplitude, @shadow[k])
+
+    (sine, cosine) = check.sine_and_cosine(phase)
+    kick = pulses.sign[k] * check.scale(sine, check.scale(width, @stiffness[k]))
+    along = lanes.one + check.scale(kick, cosine)
+    across = check.scale(kick, sine)
+    growth = along + (check.scale(across, across) * 0.5).floor()
+    courses.amplitude[k] = check.scale(growth, amplitude)
+    courses.crossing[k] = crossing + check.scale(check.ratio(across, along), radian)
+    slack[k] = check.slack
+  }
+}
+
+// This is far cheaper than finding the shadow's edge. Up to 1.5 radians, x - x³/7 is at least
+// sin x. The margin is some 30 times what the tables and rounding can move that edge.
+inline fn check_within_shadow(edit check: Check, phase: F64, amplitude: Whole, shadow: Whole) {
+  margin = 1e-5
+  x = lanes.greater(phase.mul_add(lanes.unit, margin), 0.0)
+  check.at_most(x, 1.5)
+  check.at_most(amplitude * x * (x * x).mul_add(-1.0 / 7.0, 1.0), shadow)
+}
+
+// Checks that each ball swings clear of its shadow.
+inline fn Balls.half_shadows(self, amplitude: Row, radian: Row, edit slack: Row) -> Row {
+  var sine = zeros, angle = zeros, time = zeros
+  for k in 0..lane_count {
+    var check = Check { slack: slack[k] }
+    check.at_most(@shadow[k] + 1.0, amplitude[k])
+    sine[k] = check.ratio(@shadow[k], amplitude[k])
+    slack[k] = check.slack
+  }
+
+  if masks.bitmask_x16(k => sine[k] > lanes.one / 2.0) == 0 {
+    for k in 0..lane_count { angle[k] = lanes.low_arcsine(sine[k]) }
+  } else {
+    for k in 0..lane_count {
+      var check = Check { slack: slack[k] }
+      angle[k] = check.arcsine(sine[k])
+      slack[k] = check.slack
+    }
+  }
+
+  for k in 0..lane_count {
+    var check = Check { slack: slack[k] }
+    time[k] = check.scale(angle[k], radian[k])
+    slack[k] = check.slack
+  }
+
+  time
+}
+
+// When each ball leaves its shadow, if it keeps to this course.
+pub inline fn Balls.exits(self, courses: Courses, edit slack: Row) -> Row {
+  var exits = @half_shadows(courses.amplitude, @radian, edit slack)
+  for k in 0..lane_count { exits[k] += courses.crossing[k] }
+  exits
+}
+
+// Starts the next half swing of each ball whose exit is before `horizon`, and returns when those
+// balls next enter their shadows.
+pub inline fn Balls.turn(edit self, exits: Row, horizon: Whole, edit slack: Row) -> Row {
+  var amplitude = zeros, half_period = zeros, radian = zeros, quarter_decay = zeros
+  for k in 0..lane_count {
+    var check = Check { slack: slack[k] }
+    at_end = check.scale(@courses.amplitude[k], @quarter_decay[k])
+    angle = check.scale(at_end, @release_angle[k])
+    squared = check.scale(angle, angle)
+    widening = (squared / 16.0).floor() + elevenfold(check.scale(squared, squared), over: 3072.0)
+    half_period[k] = check.scale(lanes.one + widening, @narrow_half_period[k])
+    radian[k] = check.scale(half_period[k], F64(inverse_pi))
+    loss = check.scale(lanes.one + elevenfold(widening, over: 6.0), @narrow_quarter_loss[k])
+    quarter_decay[k] = lanes.one - loss
+    amplitude[k] = check.scale(quarter_decay[k], at_end)
+    slack[k] = check.slack
+  }
+
+  var entries = @half_shadows(amplitude, radian, edit slack)
+  for k in 0..lane_count {
+    crossing = @courses.crossing[k] + half_period[k]
+    entries[k] = crossing - entries[k]
+    has_left = exits[k] < horizon
+    @courses.crossing[k] = if has_left { crossing } else { @courses.crossing[k] }
+    @courses.amplitude[k] = if has_left { amplitude[k] } else { @courses.amplitude[k] }
+    @half_period[k] = if has_left { half_period[k] } else { @half_period[k] }
+    @radian[k] = if has_left { radian[k] } else { @radian[k] }
+    @quarter_decay[k] = if has_left { quarter_decay[k] } else { @quarter_decay[k] }
+  }
+
+  entries
+}
+
+// 11x / over, rounded down, for x up to 2^36. Adding half a step makes up for any rounding.
+inline fn elevenfold(x: Whole, over: Whole) -> Whole { x.mul_add(11.0 / over, 0.5 / over).floor() }
