@@ -7,7 +7,7 @@ pub type Beat {
   pub readonly turns: Int = 0,   // How many have been counted since the release.
   pub readonly due: Nanos = 0,   // When the last of those should have happened.
   pub readonly interval: Nanos,  // The time between turns, rounded down.
-  owed: Int = 0,                 // What rounding has left out of `due`, in 1/turns_per_repeat ns.
+  pub readonly owed: Int = 0,    // What rounding has left out of `due`, in 1/turns_per_repeat ns.
 }
   claim @turns_per_repeat >= 1 and @repeat >= 0 and @interval == @repeat / @turns_per_repeat
   // Rounding never adds up: every turn is due within a nanosecond of its exact time.
@@ -34,6 +34,16 @@ pub fn Beat.count_turn(edit self) {
   }
 }
 
+pub fn Beat.count_turns(edit self, count: Size) {
+  claim @turns == old @turns + count
+  claim @repeat == old @repeat and @turns_per_repeat == old @turns_per_repeat
+
+  @turns += count
+  exact = i128(@turns) * i128(@repeat)
+  @due = Int(exact / i128(@turns_per_repeat))
+  @owed = Int(exact % i128(@turns_per_repeat))
+}
+
 // Whatever its count of swings, a pendulum is due back in line at the very end of every repeat.
 pub proof fn lines_up(beat: Beat, repeats: Int) {
   require beat.turns == repeats * beat.turns_per_repeat
@@ -48,4 +58,11 @@ test "a beat that doesn't divide the repeat still ends on it" {
   }
 
   expect times == [16, 33, 50, 66, 83, 100, 116]
+}
+
+test "counting turns at once is the same as counting them singly" (repeat: u32, swings: u8, n: u8) {
+  var singly = Beat(repeat, Int(swings) + 1), at_once = copy singly
+  for _ in 0..n { singly.count_turn() }
+  at_once.count_turns(n)
+  expect at_once == singly
 }

@@ -4,6 +4,8 @@
 // ball and a push delays it, wherever it is. But a pull widens the swing on the way in and narrows
 // it on the way out, and a push does the opposite. So the nudges' sum corrects the timing, which is
 // the phase-locked loop, and their difference makes up for friction.
+part controller_lanes
+
 import ./beat { Beat }
 import ./design { Settings }
 import ./fixed { Fixed, Nanos, one, ratio, scale }

@@ -1,6 +1,7 @@
 import ./ball { Ball }
 import ./samples
 import ./supply { Polarity, Pulse }
+import ./supply_lanes
 
 const ms = 1_000_000
 
@@ -46,4 +47,51 @@ test "with a supply to itself, a ball locks to its beat and keeps its width" {
 
   expect controller.learned_length_mm() is some(learned) and (learned - length_mm).abs() < 0.01
   expect (fixed.to_float(ball.amplitude) - 1.0).abs() < 0.01
+}
+
+// The start, end and sign of a nudge, as a lane has them.
+fn nudge_in_lane(nudges: supply_lanes.Nudges, k: Lane, origin: Nanos) -> (Int, Int, Bool)? {
+  if nudges.start[k] == nudges.end[k] { return none }
+  (start, end) = (lanes.to_int(nudges.start[k]), lanes.to_int(nudges.end[k]))
+  (origin + start, origin + end, nudges.sign[k] > 0.0)
+}
+
+// The errors are in microseconds and then in tens of them, which saturates the loops and loses
+// balls.
+test "a lane plans exactly as a controller does" (errors: List<(i16, i16)>, is_wild: Bool) {
+  var controller = first_controller(), now = 200 * ms
+  while not controller.is_in_control() {
+    controller.see_light(now + 175 * ms)
+    now += 588 * ms
+    _ = controller.see_dark(now, 0)
+  }
+
+  origin = now + 7
+  var controllers = Controllers {}, bookings = Bookings {}, stored = controller
+  for k in 0..lane_count { controllers.load(k, controller, controller, origin) }
+  for pass, (early, late) in errors {
+    step = if is_wild { 4001 } else { 101 }
+    went_lit = now + 175 * ms + step * Int(early)
+    now = went_lit + 413 * ms + step * Int(late)
+    var exits = [1e15; lane_count], entries = copy exits, slack = zeros
+    (exits[3], entries[3]) = (F64(went_lit - origin), F64(now - origin))
+    controllers.plan(exits, entries, 1e14, edit bookings, edit slack)
+    if not lanes.all_passed(slack) { return }
+
+    // It can be stored from before the pass begins, or from after.
+    controller.see_light(went_lit)
+    var before = copy stored, after = copy stored
+    before.see_light(went_lit)
+    after.see_light(went_lit)
+    controllers.store(3, edit before, origin, sightings: pass, is_dark: false)
+    controllers.store(3, edit after, origin, sightings: pass + 1, is_dark: true)
+    expect before == controller
+    nudges = controller.see_dark(now, 0)
+    expect after == controller
+    expect [
+      nudge_in_lane(bookings.inward, 3, origin),
+      nudge_in_lane(bookings.outward, 3, origin),
+    ][..] == nudges.map(nudge => nudge.map(n => (n.start, n.end, n.polarity is :push)))[..]
+    expect bookings.inward.start[4] == 0.0
+  }
 }
