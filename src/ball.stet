@@ -26,7 +26,7 @@ pub type Ball {
   pub readonly amplitude: Fixed = one,  // The width of the swing, as of `crossing`.
   crossing: Nanos = 0,                  // When the ball crosses the middle in this half swing.
   heading: Int = -1,                    // Which way it crosses: 1 to the right, -1 to the left.
-  half_period: Nanos = 0,
+  pub readonly half_period: Nanos = 0,
   radian: Nanos = 0,           // The time that one radian of its cycle takes.
   quarter_decay: Fixed = one,  // How much of its width the ball keeps over a quarter of a swing.
   pub readonly stage: Stage = :outside,

@@ -20,6 +20,8 @@ pub type Balls {
   quarter_decay: Row = zeros,
 }
 
+pub fn Balls.new() -> Balls { Balls {} }
+
 // When the ball enters its shadow, or entered it. This is none unless it's swinging freely, with
 // edges that follow from its course.
 pub fn Ball.entry(self) -> Nanos? {

@@ -30,7 +30,9 @@ pub type Controllers {
   planned: Sightings = Sightings {},   // As of the pass after that, which may not have begun.
 }
 
-pub fn Controllers.lateness(self, k: Lane) -> Whole { @planned.lateness[k] }
+pub fn Controllers.new() -> Controllers { Controllers {} }
+
+pub inline fn Controllers.lateness(self, k: Lane) -> Whole { @planned.lateness[k] }
 
 // Whether it has learned its swing, and has a magnet that can change it.
 pub fn Controller.is_in_control(self) -> Bool {

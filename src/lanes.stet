@@ -31,6 +31,17 @@ pub inline fn greater(a: F64, b: F64) -> F64 {
 
 pub inline fn within(x: F64, limit: F64) -> F64 { lesser(greater(x, -limit), limit) }
 
+pub inline fn least(row: Row) -> F64 { reduce(row, (a, b) => lesser(a, b)) }
+
+pub inline fn greatest(row: Row) -> F64 { reduce(row, (a, b) => greater(a, b)) }
+
+inline fn reduce(row: Row, choose: fn(F64, F64) -> F64) -> F64 {
+  var eight = [0.0; 8], four = [0.0; 4]
+  for k in 0..8 { eight[k] = choose(row[k], row[k + 8]) }
+  for k in 0..4 { four[k] = choose(eight[k], eight[k + 4]) }
+  choose(choose(four[0], four[2]), choose(four[1], four[3]))
+}
+
 // The record of one lane's checks. Its answers are those of fixed.stet unless `slack` is negative.
 pub data Check { slack: F64 = 0.0 }
 

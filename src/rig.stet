@@ -6,6 +6,7 @@ import ./controller { Controller }
 import ./design { Pendulum, Settings }
 import ./drift { Drift }
 import ./fixed { Nanos }
+import ./sprint
 import ./supply { Nudge, Pulse, Supply }
 
 // All that belongs to one pendulum.
@@ -53,7 +54,32 @@ pub fn Rig.new(pendulums: [Pendulum], settings: Settings) -> Rig {
 // Runs every event up to and including the last edge by `time`. A pause never splits a pulse, so
 // looking at the rig can't change what it does.
 pub fn Rig.run_until(edit self, time: Nanos) {
+  // The quickest ball reaches an edge well within any two of its half swings.
+  pace = @stations.map(station => station.ball.half_period).min() else panic("there's a station")
+  shortest_rest = sprint.leg * pace
+  var rest = shortest_rest
+  while time - @agenda.first().time > shortest_rest {
+    start = @agenda.first().time
+    @sprint_toward(time - 2 * pace)
+
+    // Step past whatever ended the sprint. The sooner sprints end, the less often they're tried.
+    reached = @agenda.first().time
+    rest = if reached - start > rest { shortest_rest } else { min(2 * rest, 64 * shortest_rest) }
+    @step_until(min(reached + rest, time))
+  }
+
+  @step_until(time)
+}
+
+// This is the plain way to do what `run_until` does.
+fn Rig.step_until(edit self, time: Nanos) {
   while @agenda.first().time <= time { _ = @step() }
+}
+
+fn Rig.sprint_toward(edit self, end: Nanos) {
+  finished = sprint.run(@stations, @supply, @agenda.first().time, end) else return
+  @supply = finished.store(edit @stations)
+  @agenda = Agenda(@stations.map(station => station.ball.next_edge))
 }
 
 // Runs the next event, and returns it if it's a pulse.

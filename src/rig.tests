@@ -109,3 +109,57 @@ test "in any sculpture, no swing grows wild" (sketch: Sketch) {
     expect rig.stations.all(station => station.ball.amplitude < 3 * fixed.one / 2)
   }
 }
+
+// Runs one copy of the rig as the command does and another a step at a time, and compares them.
+// Only the order of the booked nudges may differ, which decides nothing.
+fn expect_same_as_stepping(edit rig: Rig, time: Nanos) {
+  var stepped = copy rig
+  stepped.step_until(time)
+  rig.run_until(time)
+  for index, station in rig.stations { expect station == stepped.stations[index] }
+  expect rig.supply.now == stepped.supply.now
+  expect rig.supply.booked.sorted_by(nudge => (nudge.pendulum, nudge.start))
+    == stepped.supply.booked.sorted_by(nudge => (nudge.pendulum, nudge.start))
+}
+
+// How long a sprint from here lasts, if it's asked to last this long.
+fn Rig.sprint_length(self, wanted: Nanos) -> Nanos {
+  var rig = copy self
+  rig.sprint_toward(@agenda.first().time + wanted)
+  rig.agenda.first().time - @agenda.first().time
+}
+
+test "a graded row sprints through a repeat, to exactly where its steps lead" {
+  (count, swings, repeat) = each((15, 51, 60s), (16, 51, 60s), (40, 100, 120s))
+  settings = Settings { ..samples.settings, repeat }
+  var rig = Rig(samples.graded(count, swings, settings), settings)
+  rig.step_until(fixed.from_duration(repeat) - 20 * second)
+  expect rig.sprint_length(40 * second) >= 40 * second
+  expect_same_as_stepping(edit rig, fixed.from_duration(repeat) + 20 * second)
+}
+
+test "sprints change nothing where pendulums tie, stray, get lost or stall" {
+  var pendulums = samples.classic(), settings = samples.settings
+  match each(0..5) {
+    0 => pendulums = List.filled(3, pendulums[0]) + pendulums
+    1 => settings.tolerance = 3ms
+    2 => pendulums[7].error_mm = -18.0
+    3 => settings = Settings { ..settings, friction_percent: 2.0, strength_percent: 0.5 }
+    else => settings.reach_mm = 45.0
+  }
+
+  var rig = Rig(pendulums, settings)
+  for time in [50 * second, 71 * second, 120 * second] { expect_same_as_stepping(edit rig, time) }
+}
+
+test "in any sculpture, sprints change nothing" (sketch: Sketch) {
+  var rig = Rig(sketch.pendulums(), sketch.settings())
+  pace = rig.stations.map(station => station.ball.half_period).min() else panic("there's one")
+  expect_same_as_stepping(edit rig, 120 * pace)
+}
+
+test "in any graded row, sprints change nothing" (row: samples.GradedRow, pause: u16) {
+  var rig = Rig(row.pendulums(), row.settings())
+  expect_same_as_stepping(edit rig, Int(pause) * ms)
+  expect_same_as_stepping(edit rig, 70 * second)
+}

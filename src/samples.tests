@@ -21,6 +21,15 @@ pub fn classic() -> List<Pendulum> {
   })
 }
 
+// A row whose first pendulum swings this often in a repeat, with errors of up to 1 mm.
+pub fn graded(count: Size, swings: Int, shared: Settings) -> List<Pendulum> {
+  List.filled_by(count, i => Pendulum {
+    length_mm: 248.405 * shared.target_period(swings + i).powi(2),
+    error_mm: F64(i * 8 % 21 - 10) / 10.0,
+    swings: swings + i,
+  })
+}
+
 // A place in a range, from its low end to its high end.
 pub type Notch = Int where 0 <= it <= 12
 
@@ -69,3 +78,25 @@ pub fn Sketch.pendulums(self) -> List<Pendulum> {
 
   rows
 }
+
+// A graded row under settings near the defaults, which it may or may not cope with.
+pub data GradedRow {
+  count: Int where 1 <= it <= 36,
+  swings: Int where 20 <= it <= 50,
+  reach: Notch,
+  friction: Notch,
+  strength: Notch,
+  tolerance_ms: Int where 1 <= it <= 30,
+}
+
+pub fn GradedRow.settings(self) -> Settings {
+  Settings {
+    ..settings,
+    tolerance: Duration.from_ms(@tolerance_ms),
+    reach_mm: between(10.0, 48.0, @reach),
+    friction_percent: between(0.1, 3.0, @friction),
+    strength_percent: between(2.0, 100.0, @strength),
+  }
+}
+
+pub fn GradedRow.pendulums(self) -> List<Pendulum> { graded(@count, @swings, @settings()) }

@@ -25,6 +25,14 @@ pub type Supply {
 
 pub fn Supply.new() -> Supply { Supply {} }
 
+// A supply whose last pulse ended at `now`, with these nudges still to finish.
+pub fn Supply.resume(now: Nanos, take booked: List<Nudge>) -> Supply {
+  require every nudge in booked { nudge.start < nudge.end and now < nudge.end }
+  claim result.now == now and result.booked == booked
+
+  Supply { now, booked }
+}
+
 pub fn Supply.book(edit self, nudge: Nudge) {
   require @now <= nudge.start < nudge.end
   claim @booked == old @booked + [nudge] and @now == old @now

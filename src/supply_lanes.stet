@@ -62,11 +62,14 @@ pub inline fn Window.tick(self, time: Whole) -> Tick {
 }
 
 // The first and last tick of each slot's nudge.
-pub type Spans { first: [Tick; slot_count], last: [Tick; slot_count] }
+pub data Spans {
+  first: [Tick; slot_count] = [0; slot_count],
+  last: [Tick; slot_count] = [0; slot_count],
+}
 
 // A nudge that's outside the window gets a span that overlaps nothing.
 pub inline fn Spans.new(bookings: Bookings, window: Window) -> Spans {
-  var spans = Spans { first: [0; slot_count], last: [0; slot_count] }
+  var spans = Spans {}
   spans.mark(0, bookings.inward, window)
   spans.mark(lane_count, bookings.outward, window)
   spans

@@ -1,0 +1,190 @@
+// Sixteen stations that run side by side, one in each lane.
+import ./ball { Balls, Courses, Progress, Pulses }
+import ./controller { Controllers }
+import ./fixed { Nanos }
+import ./lanes { Check, Lane, Row, Whole, greater, lane_count, zeros }
+import ./rig { Station }
+import ./supply { Nudge }
+import ./supply_lanes { Bookings, Nudges, Rival, Window }
+
+// A time that no window reaches.
+pub const never_due: Whole = 1e18
+
+pub type Squad {
+  row_size: Whole,  // How many pendulums there are, in all the squads.
+  index: Row = zeros,
+  balls: Balls = Balls(),
+  controllers: Controllers = Controllers(),
+  pub readonly bookings: Bookings = Bookings {},
+  passes: Row = zeros,     // How many times each ball has left its shadow since it was loaded.
+  last_exit: Row = zeros,  // The last of those.
+  powered: Row = zeros,    // Since it was loaded.
+  worst: Row = zeros,
+  // A greater error needs a note of its time, or would spoil the ranks.
+  worst_allowed: Row = zeros,
+}
+
+// What a window does to a squad, if no more rivals turn up.
+pub data Outcome {
+  courses: Courses = Courses {},
+  powered: Row = zeros,
+  last_pulse_end: Row = zeros,
+  exits: Row = [never_due; lane_count],
+}
+
+pub fn fits_a_lane(station: Station) -> Bool {
+  station.ball.entry() is not none and station.controller.is_in_control()
+}
+
+// Loads the sixteen stations from `first` on. Any lanes past the end of the row get a ball that
+// never arrives.
+pub fn Squad.new(stations: [Station], first: Size, booked: [Nudge], origin: Nanos) -> Squad {
+  var squad = Squad { row_size: F64(stations.size) }
+  for k in 0..lane_count {
+    if first + k < stations.size {
+      squad.load(k, stations[first + k], first + k, booked, origin)
+    } else {
+      squad.load(k, stations[first], first, booked, origin - lanes.to_int(never_due))
+    }
+  }
+
+  squad.rank()
+  squad
+}
+
+fn Squad.load(edit self, k: Lane, station: Station, index: Size, booked: [Nudge], origin: Nanos) {
+  entry = station.ball.entry() else panic("the station fits a lane")
+  var planned = station.controller
+  nudges = if station.ball.stage is :shading {
+    booked.filter(nudge => nudge.pendulum == index)
+  } else {
+    planned.see_dark(entry, index).filter_map(nudge => nudge)
+  }
+
+  @index[k] = F64(index)
+  @balls.load(k, station.ball, origin)
+  @controllers.load(k, station.controller, planned, origin)
+  load_nudge(edit @bookings.inward, k, nudges.first_where(n => n.start == entry), entry, origin)
+  load_nudge(edit @bookings.outward, k, nudges.first_where(n => n.start != entry), entry, origin)
+  has_strayed = station.drift.strayed_at is not none
+  rankable = (1 << 52) / lanes.to_int(@row_size)
+  @worst_allowed[k] =
+    F64(if has_strayed { rankable } else { min(station.drift.tolerance, rankable) })
+}
+
+fn load_nudge(edit nudges: Nudges, k: Lane, nudge: read Nudge?, entry: Nanos, origin: Nanos) {
+  nudges.start[k] = F64((nudge?.start else entry) - origin)
+  nudges.end[k] = F64((nudge?.end else entry) - origin)
+  nudges.sign[k] = if nudge?.polarity is some(:push) { 1.0 } else { -1.0 }
+}
+
+// Brings lane k's station up to date with every edge before `horizon`, and returns the nudges of
+// the pass that it's in, if it's in one. Some of them may be over.
+pub fn Squad.store(
+  self,
+  k: Lane,
+  edit station: Station,
+  origin: Nanos,
+  horizon: Whole,
+) -> List<Nudge> {
+  progress = Progress {
+    passes: lanes.to_int(@passes[k]),
+    exit: origin + lanes.to_int(@last_exit[k]),
+    entry: origin + lanes.to_int(@bookings.inward.start[k]),
+    is_shading: @bookings.inward.start[k] < horizon,
+  }
+
+  sightings = progress.passes + Int(progress.is_shading) - Int(station.ball.stage is :shading)
+  @balls.store(k, edit station.ball, origin, progress)
+  @controllers.store(k, edit station.controller, origin, sightings, is_dark: progress.is_shading)
+  if progress.passes > 0 { station.controller.see_light(progress.exit) }
+  station.powered += lanes.to_int(@powered[k])
+
+  // The time isn't used, since no lane strays for the first time.
+  station.drift.record(progress.entry, lanes.to_int(@worst[k]))
+  if not progress.is_shading { return [] }
+
+  [@bookings.inward, @bookings.outward].map(nudges => Nudge {
+    pendulum: lanes.to_int(@index[k]),
+    start: origin + lanes.to_int(nudges.start[k]),
+    end: origin + lanes.to_int(nudges.end[k]),
+    polarity: if nudges.sign[k] > 0.0 { :push } else { :pull },
+    urgency: station.controller.lateness.abs(),
+  })
+}
+
+// The greater timing error comes first, and then the earlier place in the row.
+inline fn Squad.rank(edit self) {
+  for k in 0..lane_count {
+    @bookings.rank[k] = @controllers.lateness(k).abs().mul_add(@row_size, -@index[k])
+  }
+}
+
+// A time before which no ball should begin a pass that isn't planned yet. `finish` checks that.
+pub inline fn Squad.horizons(self) -> Row {
+  var horizons = zeros
+  for k in 0..lane_count {
+    horizons[k] = @bookings.inward.start[k] + (@balls.half_period[k] * (31.0 / 32.0)).floor()
+  }
+
+  horizons
+}
+
+// Gives out the window's pulses, and finds when each ball then leaves its shadow. Returns false if
+// a check fails.
+pub inline fn Squad.rehearse(self, window: Window, rivals: [Rival], edit outcome: Outcome) -> Bool {
+  var courses = @balls.courses, cursor = [window.now; lane_count], pulses = Pulses {}
+  var powered = zeros, last_pulse_end = [window.now; lane_count], slack = zeros
+  while @bookings.fire(rivals, window.horizon, edit cursor, edit pulses) {
+    @balls.feel(edit courses, pulses, edit slack)
+    for k in 0..lane_count {
+      has_pulse = pulses.sign[k] != 0.0
+      powered[k] += if has_pulse { pulses.end[k] - pulses.start[k] } else { 0.0 }
+      last_pulse_end[k] = if has_pulse { pulses.end[k] } else { last_pulse_end[k] }
+    }
+  }
+
+  exits = @balls.exits(courses, edit slack)
+  for k in 0..lane_count {
+    // A ball that leaves early would cancel its nudge, and one that left as a pulse ended would
+    // leave later than its course says.
+    var check = Check { slack: slack[k] }
+    is_due = exits[k] < window.horizon
+    nudges_end = greater(@bookings.inward.end[k], @bookings.outward.end[k])
+    check.at_most(
+      if is_due { greater(nudges_end, last_pulse_end[k]) } else { last_pulse_end[k] },
+      exits[k],
+    )
+    slack[k] = check.slack
+    outcome.exits[k] = if is_due { exits[k] } else { never_due }
+  }
+
+  outcome.courses = courses
+  outcome.powered = powered
+  outcome.last_pulse_end = last_pulse_end
+  lanes.all_passed(slack)
+}
+
+// Keeps the outcome, and plans the next pass of each ball that has left its shadow. Returns false
+// if a check fails, which leaves the squad of no use.
+pub inline fn Squad.finish(edit self, outcome: Outcome, horizon: Whole) -> Bool {
+  var slack = zeros
+  @balls.courses = outcome.courses
+  entries = @balls.turn(outcome.exits, horizon, edit slack)
+  for k in 0..lane_count {
+    var check = Check { slack: slack[k] }
+    has_left = outcome.exits[k] < horizon
+    error = if @bookings.inward.start[k] < horizon { @controllers.lateness(k).abs() } else { 0.0 }
+    @worst[k] = greater(@worst[k], error)
+    check.at_most(error, @worst_allowed[k])
+    check.at_most(horizon, if has_left { entries[k] } else { horizon })
+    @powered[k] += outcome.powered[k]
+    @passes[k] += if has_left { 1.0 } else { 0.0 }
+    @last_exit[k] = if has_left { outcome.exits[k] } else { @last_exit[k] }
+    slack[k] = check.slack
+  }
+
+  @controllers.plan(outcome.exits, entries, horizon, edit @bookings, edit slack)
+  @rank()
+  lanes.all_passed(slack)
+}
