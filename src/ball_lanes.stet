@@ -2,7 +2,6 @@
 // unless it makes that lane's slack negative. Times are counted from an origin, to keep them small.
 part of ball
 
-import masks
 import ./lanes { Check, Lane, Row, Whole, lane_count, zeros }
 
 // What a pulse changes.
@@ -77,17 +76,24 @@ pub data Pulses { start: Row = zeros, end: Row = zeros, sign: Row = zeros }
 
 // Applies the pulses to `courses`, and checks that each ends before its ball leaves the shadow.
 pub inline fn Balls.feel(self, edit courses: Courses, pulses: Pulses, edit slack: Row) {
+  var phase = zeros, strength = zeros
+  for k in 0..lane_count {
+    var check = Check { slack: slack[k] }
+    has_pulse = pulses.sign[k] != 0.0
+    middle = ((pulses.start[k] + pulses.end[k]) * 0.5).floor()
+    phase[k] = check.ratio(if has_pulse { middle - courses.crossing[k] } else { 0.0 }, @radian[k])
+    width = check.ratio(if has_pulse { pulses.end[k] - pulses.start[k] } else { 0.0 }, @radian[k])
+    strength[k] = check.scale(width, @stiffness[k])
+    check_within_shadow(edit check, width.mul_add(0.5, phase[k]), courses.amplitude[k], @shadow[k])
+    slack[k] = check.slack
+  }
+
+  (sines, cosines) = lanes.sines_and_cosines(phase, edit slack)
   for k in 0..lane_count {
     var check = Check { slack: slack[k] }
     (amplitude, crossing, radian) = (courses.amplitude[k], courses.crossing[k], @radian[k])
-    has_pulse = pulses.sign[k] != 0.0
-    middle = ((pulses.start[k] + pulses.end[k]) * 0.5).floor()
-    width = check.ratio(if has_pulse { pulses.end[k] - pulses.start[k] } else { 0.0 }, radian)
-    phase = check.ratio(if has_pulse { middle - crossing } else { 0.0 }, radian)
-    check_within_shadow(edit check, width.mul_add(0.5, phase), amplitude, @shadow[k])
-
-    (sine, cosine) = check.sine_and_cosine(phase)
-    kick = pulses.sign[k] * check.scale(sine, check.scale(width, @stiffness[k]))
+    (sine, cosine) = (sines[k], cosines[k])
+    kick = pulses.sign[k] * check.scale(sine, strength[k])
     along = lanes.one + check.scale(kick, cosine)
     across = check.scale(kick, sine)
     growth = along + (check.scale(across, across) * 0.5).floor()
@@ -108,7 +114,7 @@ inline fn check_within_shadow(edit check: Check, phase: F64, amplitude: Whole, s
 
 // Checks that each ball swings clear of its shadow.
 inline fn Balls.half_shadows(self, amplitude: Row, radian: Row, edit slack: Row) -> Row {
-  var sine = zeros, angle = zeros, time = zeros
+  var sine = zeros, time = zeros
   for k in 0..lane_count {
     var check = Check { slack: slack[k] }
     check.at_most(@shadow[k] + 1.0, amplitude[k])
@@ -116,16 +122,7 @@ inline fn Balls.half_shadows(self, amplitude: Row, radian: Row, edit slack: Row)
     slack[k] = check.slack
   }
 
-  if masks.bitmask_x16(k => sine[k] > lanes.one / 2.0) == 0 {
-    for k in 0..lane_count { angle[k] = lanes.low_arcsine(sine[k]) }
-  } else {
-    for k in 0..lane_count {
-      var check = Check { slack: slack[k] }
-      angle[k] = check.arcsine(sine[k])
-      slack[k] = check.slack
-    }
-  }
-
+  angle = lanes.arcsines(sine, edit slack)
   for k in 0..lane_count {
     var check = Check { slack: slack[k] }
     time[k] = check.scale(angle[k], radian[k])

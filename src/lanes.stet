@@ -68,8 +68,8 @@ pub inline fn Check.ratio(edit self, part: Whole, whole: Whole) -> Whole {
 }
 
 // Each entry is one of fixed.stet's, in the upper 32 bits, and the rise to the next in the lower.
-const sines = with_rises(fixed.sines)
-const arcsines = with_rises(fixed.arcsines)
+const sine_table = with_rises(fixed.sines)
+const arcsine_table = with_rises(fixed.arcsines)
 const steps_per_unit = 1.0 / F64(1 << fixed.step_places)
 
 fn with_rises(entries: [i32]) -> List<Int> {
@@ -78,32 +78,57 @@ fn with_rises(entries: [i32]) -> List<Int> {
   })
 }
 
-// A lane that has failed a check may hold anything, so the index is kept inside the table.
-inline fn interpolate(entries: [Int], x: Whole) -> Whole {
+inline fn interpolate(entries: [Int], xs: Row) -> Row {
   require entries.size >= 1
 
-  steps = x * steps_per_unit
-  entry = entries[steps.to_int_clamped(0, entries.size - 1)]
-  F64(i32.wrap(entry)).mul_add(steps - steps.floor(), F64(entry >> 32)).floor()
+  // The lookup needs a loop to itself, to become one instruction. A lane that has failed a check
+  // may hold anything, so its index is kept inside the table.
+  var found = [0; lane_count], ys = zeros
+  for k in 0..lane_count {
+    found[k] = entries[(xs[k] * steps_per_unit).to_int_clamped(0, entries.size - 1)]
+  }
+
+  for k in 0..lane_count {
+    steps = xs[k] * steps_per_unit
+    ys[k] = F64(i32.wrap(found[k])).mul_add(steps - steps.floor(), F64(found[k] >> 32)).floor()
+  }
+
+  ys
 }
 
-// Checks that the angle is at most a right angle either way.
-pub inline fn Check.sine_and_cosine(edit self, angle: Whole) -> (Whole, Whole) {
-  size = angle.abs()
-  @at_most(size, right_angle)
-  height = interpolate(sines, size)
-  (if angle < 0.0 { -height } else { height }, interpolate(sines, right_angle - size))
+// Checks that each angle is at most a right angle either way.
+pub inline fn sines_and_cosines(angles: Row, edit slack: Row) -> (Row, Row) {
+  var sizes = zeros, complements = zeros
+  for k in 0..lane_count {
+    sizes[k] = angles[k].abs()
+    complements[k] = right_angle - sizes[k]
+    slack[k] = lesser(complements[k], slack[k])
+  }
+
+  var heights = interpolate(sine_table, sizes)
+  for k in 0..lane_count {
+    heights[k] = if angles[k] < 0.0 { -heights[k] } else { heights[k] }
+  }
+
+  (heights, interpolate(sine_table, complements))
 }
 
-// Takes a number from 0 to a half, which needs no check.
-pub inline fn low_arcsine(x: Whole) -> Whole { interpolate(arcsines, x) }
+// Takes numbers from 0 to 1.
+pub inline fn arcsines(xs: Row, edit slack: Row) -> Row {
+  if masks.bitmask_x16(k => xs[k] > one / 2.0) == 0 { return interpolate(arcsine_table, xs) }
 
-// Takes a number from 0 to 1.
-pub inline fn Check.arcsine(edit self, x: Whole) -> Whole {
-  is_low = x <= one / 2.0
-  square = (one - x) * (one / 2.0)
-  root = square.sqrt().floor()
-  @not_negative(root.mul_add(-root, square))
-  angle = low_arcsine(if is_low { x } else { root })
-  if is_low { angle } else { right_angle - 2.0 * angle }
+  var lows = zeros
+  for k in 0..lane_count {
+    square = (one - xs[k]) * (one / 2.0)
+    root = square.sqrt().floor()
+    slack[k] = lesser(if xs[k] <= one / 2.0 { 0.0 } else { root.mul_add(-root, square) }, slack[k])
+    lows[k] = if xs[k] <= one / 2.0 { xs[k] } else { root }
+  }
+
+  var angles = interpolate(arcsine_table, lows)
+  for k in 0..lane_count {
+    angles[k] = if xs[k] <= one / 2.0 { angles[k] } else { right_angle - 2.0 * angles[k] }
+  }
+
+  angles
 }

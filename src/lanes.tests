@@ -35,23 +35,25 @@ fn across_a_table(limit: Int) -> List<Int> {
 
 test "sine and cosine are the integer ones, in every step of the table" {
   sign = each(1, -1)
-  var check = Check {}
+  var slack = zeros
   for size in across_a_table(fixed.right_angle) {
-    (sine, cosine) = check.sine_and_cosine(F64(sign * size))
-    expect to_int(sine) == fixed.sine(sign * size) and to_int(cosine) == fixed.cosine(sign * size)
+    angle = sign * size
+    (sines, cosines) = sines_and_cosines([F64(angle); lane_count], edit slack)
+    expect to_int(sines[7]) == fixed.sine(angle) and to_int(cosines[7]) == fixed.cosine(angle)
   }
 
-  expect check.slack == 0.0
-  _ = check.sine_and_cosine(F64(sign) * (right_angle + 1.0))
-  expect check.slack < 0.0
+  expect all_passed(slack)
+  _ = sines_and_cosines([F64(sign) * (right_angle + 1.0); lane_count], edit slack)
+  expect not all_passed(slack)
 }
 
 test "arcsine is the integer one, in every step of the table, unless its root has rounded up" {
-  var refused = List<Int>()
+  var refused = List<Int>(), xs = [each(0.0, one); lane_count]
   for x in across_a_table(fixed.one) {
-    var check = Check {}
-    angle = check.arcsine(F64(x))
-    if check.slack < 0.0 { refused.push(x) } else { expect to_int(angle) == fixed.arcsine(x) }
+    var slack = zeros
+    xs[7] = F64(x)
+    angle = arcsines(xs, edit slack)[7]
+    if slack[7] < 0.0 { refused.push(x) } else { expect to_int(angle) == fixed.arcsine(x) }
   }
 
   // These need the roots of numbers that are 1 and 4 short of a square.
