@@ -64,18 +64,18 @@ fn pass_in_a_lane(ball: Ball, pulses: [Pulse]) -> Ball? {
   for k in 0..lane_count { balls.load(k, ball, origin) }
   var courses = balls.courses
   for pulse in pulses {
-    var row = Pulses {}
+    var row = Pulses<lane_count> {}
     row.start[5] = F64(pulse.start - origin)
     row.end[5] = F64(pulse.end - origin)
     row.sign[5] = if pulse.nudge.polarity is :push { 1.0 } else { -1.0 }
-    balls.feel(edit courses, row, edit slack)
+    courses.feel(row, edit slack)
   }
 
   // The other lanes had no pulses.
   expect courses.amplitude[4] == F64(ball.amplitude)
   expect courses.crossing[4] == F64(ball.crossing - origin)
   balls.courses = courses
-  exits = balls.exits(courses, edit slack)
+  exits = courses.exits(edit slack)
   entries = balls.turn(exits, F64.infinity(), edit slack)
   if slack[5] < 0.0 or entries[5] <= exits[5] { return none }
 

@@ -2,20 +2,23 @@
 // unless it makes that lane's slack negative. Times are counted from an origin, to keep them small.
 part of ball
 
-import ./lanes { Check, Lane, Row, Whole, lane_count, zeros }
+import ./lanes { Check, Lane, Row, Whole, greater, lane_count, zeros }
 
-// What a pulse changes.
-pub data Courses { amplitude: Row = zeros, crossing: Row = zeros }
+// All that decides how n balls go through their present half swings.
+pub data Courses<n> {
+  shadow: [Whole; n] = [0.0; n],
+  stiffness: [Whole; n] = [0.0; n],
+  radian: [Whole; n] = [0.0; n],
+  amplitude: [Whole; n] = [0.0; n],
+  crossing: [Whole; n] = [0.0; n],
+}
 
 pub type Balls {
   narrow_half_period: Row = zeros,
   release_angle: Row = zeros,
   narrow_quarter_loss: Row = zeros,
-  shadow: Row = zeros,
-  stiffness: Row = zeros,
-  pub courses: Courses = Courses {},
+  pub courses: Courses<lane_count> = Courses {},
   pub readonly half_period: Row = zeros,
-  radian: Row = zeros,
   quarter_decay: Row = zeros,
 }
 
@@ -35,12 +38,12 @@ pub fn Balls.load(edit self, k: Lane, ball: Ball, origin: Nanos) {
   @narrow_half_period[k] = F64(ball.body.narrow_half_period)
   @release_angle[k] = F64(ball.body.release_angle)
   @narrow_quarter_loss[k] = F64(ball.body.narrow_quarter_loss)
-  @shadow[k] = F64(ball.body.shadow)
-  @stiffness[k] = F64(ball.body.stiffness)
+  @courses.shadow[k] = F64(ball.body.shadow)
+  @courses.stiffness[k] = F64(ball.body.stiffness)
   @courses.amplitude[k] = F64(ball.amplitude)
   @courses.crossing[k] = F64(ball.crossing - origin)
   @half_period[k] = F64(ball.half_period)
-  @radian[k] = F64(ball.radian)
+  @courses.radian[k] = F64(ball.radian)
   @quarter_decay[k] = F64(ball.quarter_decay)
 }
 
@@ -57,7 +60,7 @@ pub fn Balls.store(self, k: Lane, edit ball: Ball, origin: Nanos, progress: Prog
   ball.amplitude = lanes.to_int(@courses.amplitude[k])
   ball.crossing = origin + lanes.to_int(@courses.crossing[k])
   ball.half_period = lanes.to_int(@half_period[k])
-  ball.radian = lanes.to_int(@radian[k])
+  ball.radian = lanes.to_int(@courses.radian[k])
   ball.quarter_decay = lanes.to_int(@quarter_decay[k])
   if progress.passes % 2 == 1 { ball.heading = -ball.heading }
   if progress.is_shading {
@@ -71,34 +74,62 @@ pub fn Balls.store(self, k: Lane, edit ball: Ball, origin: Nanos, progress: Prog
   }
 }
 
-// A pulse for each lane. `sign` is 1 for a push and -1 for a pull, or 0 if the lane has none.
-pub data Pulses { start: Row = zeros, end: Row = zeros, sign: Row = zeros }
+pub inline fn Courses.put<n, m>(edit self, k: Size, other: Courses<m>, j: Size) {
+  require k < n, j < m
 
-// Applies the pulses to `courses`, and checks that each ends before its ball leaves the shadow.
-pub inline fn Balls.feel(self, edit courses: Courses, pulses: Pulses, edit slack: Row) {
-  var phase = zeros, strength = zeros
-  for k in 0..lane_count {
+  @shadow[k] = other.shadow[j]
+  @stiffness[k] = other.stiffness[j]
+  @radian[k] = other.radian[j]
+  @amplitude[k] = other.amplitude[j]
+  @crossing[k] = other.crossing[j]
+}
+
+// A pulse for each lane. `sign` is 1 for a push and -1 for a pull, or 0 if the lane has none.
+pub data Pulses<n> {
+  start: [Whole; n] = [0.0; n],
+  end: [Whole; n] = [0.0; n],
+  sign: [F64; n] = [0.0; n],
+}
+
+pub inline fn Pulses.add_to<n>(self, edit powered: [Whole; n], edit last_end: [Whole; n]) {
+  for k in 0..n {
+    powered[k] += if @sign[k] != 0.0 { @end[k] - @start[k] } else { 0.0 }
+    last_end[k] = if @sign[k] != 0.0 { @end[k] } else { last_end[k] }
+  }
+}
+
+// Applies the pulses, and checks that each ends before its ball leaves the shadow.
+pub inline fn Courses.feel<n>(edit self, pulses: Pulses<n>, edit slack: [F64; n]) {
+  // Each pulse has to wait for the last one's crossing, so as little as possible depends on that.
+  // A lane with no pulse divides everything to 0, and so gets no kick.
+  var offset = [0.0; n], inverse = [0.0; n], phase = [0.0; n], side = [0.0; n], strength = [0.0; n]
+  for k in 0..n {
+    inverse[k] = if pulses.sign[k] != 0.0 { lanes.inverse(@radian[k]) } else { 0.0 }
+    offset[k] = ((pulses.start[k] + pulses.end[k]) * 0.5).floor() - @crossing[k]
+    phase[k] = offset[k].abs() * inverse[k]
+  }
+
+  (heights, cosines) = lanes.sines_and_cosines(phase, edit slack)
+  for k in 0..n {
     var check = Check { slack: slack[k] }
-    has_pulse = pulses.sign[k] != 0.0
-    middle = ((pulses.start[k] + pulses.end[k]) * 0.5).floor()
-    phase[k] = check.ratio(if has_pulse { middle - courses.crossing[k] } else { 0.0 }, @radian[k])
-    width = check.ratio(if has_pulse { pulses.end[k] - pulses.start[k] } else { 0.0 }, @radian[k])
+    _ = check.ratio_by(offset[k].abs(), @radian[k], inverse[k])
+    width = check.ratio_by(greater(pulses.end[k] - pulses.start[k], 0.0), @radian[k], inverse[k])
     strength[k] = check.scale(width, @stiffness[k])
-    check_within_shadow(edit check, width.mul_add(0.5, phase[k]), courses.amplitude[k], @shadow[k])
+    side[k] = if offset[k] < 0.0 { -1.0 } else { 1.0 }
+    last_phase = (pulses.end[k] - @crossing[k]) * inverse[k]
+    check_within_shadow(edit check, last_phase, @amplitude[k], @shadow[k])
     slack[k] = check.slack
   }
 
-  (sines, cosines) = lanes.sines_and_cosines(phase, edit slack)
-  for k in 0..lane_count {
+  for k in 0..n {
     var check = Check { slack: slack[k] }
-    (amplitude, crossing, radian) = (courses.amplitude[k], courses.crossing[k], @radian[k])
-    (sine, cosine) = (sines[k], cosines[k])
-    kick = pulses.sign[k] * check.scale(sine, strength[k])
-    along = lanes.one + check.scale(kick, cosine)
-    across = check.scale(kick, sine)
-    growth = along + (check.scale(across, across) * 0.5).floor()
-    courses.amplitude[k] = check.scale(growth, amplitude)
-    courses.crossing[k] = crossing + check.scale(check.ratio(across, along), radian)
+    impulse = check.times(heights[k], strength[k] * lanes.unit * side[k])
+    kick = impulse * (pulses.sign[k] * lanes.unit)
+    along = lanes.one + check.times(cosines[k], kick)
+    across = check.times(heights[k] * side[k], kick)
+    @crossing[k] += check.scale(check.ratio(across, along), @radian[k])
+    growth = along + check.times(across, across * (lanes.unit / 2.0))
+    @amplitude[k] = check.scale(growth, @amplitude[k])
     slack[k] = check.slack
   }
 }
@@ -107,23 +138,28 @@ pub inline fn Balls.feel(self, edit courses: Courses, pulses: Pulses, edit slack
 // sin x. The margin is some 30 times what the tables and rounding can move that edge.
 inline fn check_within_shadow(edit check: Check, phase: F64, amplitude: Whole, shadow: Whole) {
   margin = 1e-5
-  x = lanes.greater(phase.mul_add(lanes.unit, margin), 0.0)
+  x = greater(phase.mul_add(lanes.unit, margin), 0.0)
   check.at_most(x, 1.5)
   check.at_most(amplitude * x * (x * x).mul_add(-1.0 / 7.0, 1.0), shadow)
 }
 
 // Checks that each ball swings clear of its shadow.
-inline fn Balls.half_shadows(self, amplitude: Row, radian: Row, edit slack: Row) -> Row {
-  var sine = zeros, time = zeros
-  for k in 0..lane_count {
+inline fn half_shadows<n>(
+  shadow: [Whole; n],
+  amplitude: [Whole; n],
+  radian: [Whole; n],
+  edit slack: [Whole; n],
+) -> [Whole; n] {
+  var sine = [0.0; n], time = [0.0; n]
+  for k in 0..n {
     var check = Check { slack: slack[k] }
-    check.at_most(@shadow[k] + 1.0, amplitude[k])
-    sine[k] = check.ratio(@shadow[k], amplitude[k])
+    check.at_most(shadow[k] + 1.0, amplitude[k])
+    sine[k] = check.ratio(shadow[k], amplitude[k])
     slack[k] = check.slack
   }
 
   angle = lanes.arcsines(sine, edit slack)
-  for k in 0..lane_count {
+  for k in 0..n {
     var check = Check { slack: slack[k] }
     time[k] = check.scale(angle[k], radian[k])
     slack[k] = check.slack
@@ -133,9 +169,9 @@ inline fn Balls.half_shadows(self, amplitude: Row, radian: Row, edit slack: Row)
 }
 
 // When each ball leaves its shadow, if it keeps to this course.
-pub inline fn Balls.exits(self, courses: Courses, edit slack: Row) -> Row {
-  var exits = @half_shadows(courses.amplitude, @radian, edit slack)
-  for k in 0..lane_count { exits[k] += courses.crossing[k] }
+pub inline fn Courses.exits<n>(self, edit slack: [Whole; n]) -> [Whole; n] {
+  var exits = half_shadows(@shadow, @amplitude, @radian, edit slack)
+  for k in 0..n { exits[k] += @crossing[k] }
   exits
 }
 
@@ -157,7 +193,7 @@ pub inline fn Balls.turn(edit self, exits: Row, horizon: Whole, edit slack: Row)
     slack[k] = check.slack
   }
 
-  var entries = @half_shadows(amplitude, radian, edit slack)
+  var entries = half_shadows(@courses.shadow, amplitude, radian, edit slack)
   for k in 0..lane_count {
     crossing = @courses.crossing[k] + half_period[k]
     entries[k] = crossing - entries[k]
@@ -165,7 +201,7 @@ pub inline fn Balls.turn(edit self, exits: Row, horizon: Whole, edit slack: Row)
     @courses.crossing[k] = if has_left { crossing } else { @courses.crossing[k] }
     @courses.amplitude[k] = if has_left { amplitude[k] } else { @courses.amplitude[k] }
     @half_period[k] = if has_left { half_period[k] } else { @half_period[k] }
-    @radian[k] = if has_left { radian[k] } else { @radian[k] }
+    @courses.radian[k] = if has_left { radian[k] } else { @courses.radian[k] }
     @quarter_decay[k] = if has_left { quarter_decay[k] } else { @quarter_decay[k] }
   }
 

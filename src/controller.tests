@@ -50,7 +50,11 @@ test "with a supply to itself, a ball locks to its beat and keeps its width" {
 }
 
 // The start, end and sign of a nudge, as a lane has them.
-fn nudge_in_lane(nudges: supply_lanes.Nudges, k: Lane, origin: Nanos) -> (Int, Int, Bool)? {
+fn nudge_in_lane(
+  nudges: supply_lanes.Nudges<lane_count>,
+  k: Lane,
+  origin: Nanos,
+) -> (Int, Int, Bool)? {
   if nudges.start[k] == nudges.end[k] { return none }
   (start, end) = (lanes.to_int(nudges.start[k]), lanes.to_int(nudges.end[k]))
   (origin + start, origin + end, nudges.sign[k] > 0.0)
@@ -67,7 +71,7 @@ test "a lane plans exactly as a controller does" (errors: List<(i16, i16)>, is_w
   }
 
   origin = now + 7
-  var controllers = Controllers {}, bookings = Bookings {}, stored = controller
+  var controllers = Controllers {}, bookings = Bookings<lane_count> {}, stored = controller
   for k in 0..lane_count { controllers.load(k, controller, controller, origin) }
   for pass, (early, late) in errors {
     step = if is_wild { 4001 } else { 101 }

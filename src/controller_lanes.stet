@@ -109,7 +109,7 @@ pub inline fn Controllers.plan(
   exits: Row,
   entries: Row,
   horizon: Whole,
-  edit bookings: Bookings,
+  edit bookings: Bookings<lane_count>,
   edit slack: Row,
 ) {
   for k in 0..lane_count {

@@ -2,7 +2,10 @@
 // at once. Vectors can't divide integers, so each integer is held in an F64, which is exact up to
 // 2^53. A product or a quotient has more bits than that, and about once in ten million it rounds up
 // to the next integer. So each one is checked, and a caller throws away work that fails a check.
+import arrays
+import hint
 import masks
+import math
 import ./fixed
 
 // A lane is one pendulum's place in a row.
@@ -42,6 +45,11 @@ inline fn reduce(row: Row, choose: fn(F64, F64) -> F64) -> F64 {
   choose(choose(four[0], four[2]), choose(four[1], four[3]))
 }
 
+// Whether something is true of any of n lanes, where n is at most 16.
+pub inline fn any<n>(is_true: fn(Lane) -> Bool) -> Bool {
+  masks.bitmask_x16(k => k < n and is_true(k)) != 0
+}
+
 // The record of one lane's checks. Its answers are those of fixed.stet unless `slack` is negative.
 pub data Check { slack: F64 = 0.0 }
 
@@ -49,11 +57,15 @@ pub inline fn Check.at_most(edit self, low: F64, high: F64) { @not_negative(high
 
 inline fn Check.not_negative(edit self, x: F64) { @slack = lesser(x, @slack) }
 
-pub inline fn all_passed(slack: Row) -> Bool { masks.bitmask_x16(k => slack[k] < 0.0) == 0 }
+pub inline fn all_passed<n>(slack: [F64; n]) -> Bool { not any<n>(k => slack[k] < 0.0) }
 
 // The answer comes sooner if `factor` is the operand that was known first.
 pub inline fn Check.scale(edit self, value: Whole, factor: Whole) -> Whole {
-  fraction = factor * unit
+  @times(value, factor * unit)
+}
+
+// The product, rounded down.
+pub inline fn Check.times(edit self, value: Whole, fraction: F64) -> Whole {
   product = (value * fraction).floor()
   @not_negative(value.mul_add(fraction, -product))
   product
@@ -61,9 +73,18 @@ pub inline fn Check.scale(edit self, value: Whole, factor: Whole) -> Whole {
 
 // `whole` has to be positive.
 pub inline fn Check.ratio(edit self, part: Whole, whole: Whole) -> Whole {
-  divisor = whole * unit
-  quotient = (part / divisor).trunc()
-  @not_negative(quotient.abs().mul_add(-divisor, part.abs()))
+  quotient = (part * one / whole).trunc()
+  @not_negative(quotient.mul_add(-whole, part * one) * part)
+  quotient
+}
+
+// This is a little too large, so that a quotient made with it can only be wrong by rounding up.
+pub inline fn inverse(whole: Whole) -> F64 { one * (1.0 + 4.0 * F64.epsilon()) / whole }
+
+// A quicker `ratio`, for a part that isn't negative and a whole whose inverse is known.
+pub inline fn Check.ratio_by(edit self, part: Whole, whole: Whole, per_whole: F64) -> Whole {
+  quotient = (part * per_whole).floor()
+  @not_negative(quotient.mul_add(-whole * unit, part))
   quotient
 }
 
@@ -78,17 +99,17 @@ fn with_rises(entries: [i32]) -> List<Int> {
   })
 }
 
-inline fn interpolate(entries: [Int], xs: Row) -> Row {
+inline fn interpolate<n>(entries: [Int], xs: [Whole; n]) -> [Whole; n] {
   require entries.size >= 1
 
   // The lookup needs a loop to itself, to become one instruction. A lane that has failed a check
   // may hold anything, so its index is kept inside the table.
-  var found = [0; lane_count], ys = zeros
-  for k in 0..lane_count {
+  var found = [0; n], ys = [0.0; n]
+  for k in 0..n {
     found[k] = entries[(xs[k] * steps_per_unit).to_int_clamped(0, entries.size - 1)]
   }
 
-  for k in 0..lane_count {
+  for k in 0..n {
     steps = xs[k] * steps_per_unit
     ys[k] = F64(i32.wrap(found[k])).mul_add(steps - steps.floor(), F64(found[k] >> 32)).floor()
   }
@@ -96,29 +117,82 @@ inline fn interpolate(entries: [Int], xs: Row) -> Row {
   ys
 }
 
-// Checks that each angle is at most a right angle either way.
-pub inline fn sines_and_cosines(angles: Row, edit slack: Row) -> (Row, Row) {
-  var sizes = zeros, complements = zeros
-  for k in 0..lane_count {
-    sizes[k] = angles[k].abs()
-    complements[k] = right_angle - sizes[k]
-    slack[k] = lesser(complements[k], slack[k])
+// Near either end of the sine table, an entry is quicker to work out from a Taylor series than to
+// look up. These two give an entry plus `rounder`, which rounds it, as the sum has no room for a
+// fraction. The tests compare every one with the table's.
+const series_limit = 0.52 * one
+const rounder = F64(1 << 52)
+const step = F64(1 << fixed.step_places) / one  // In radians.
+const steps_to_top = math.pi / 2.0 / step
+
+// What multiplies the nth power of a count of steps, in the series for sine or cosine.
+fn coefficient(n: Int) -> F64 {
+  var term = if n % 4 < 2 { one } else { -one }
+  for i in 1..=n { term *= step / F64(i) }
+  term
+}
+
+const terms: [F64; 12] = arrays.filled_by(n => coefficient(n))
+
+inline fn entry_from_start(x: F64) -> Whole {
+  (x2, x4) = (x * x, (x * x) * (x * x))
+  tail = x4.mul_add(x2.mul_add(terms[11], terms[9]), x2.mul_add(terms[7], terms[5]))
+  x.mul_add(x4.mul_add(tail, x2.mul_add(terms[3], terms[1])), rounder)
+}
+
+inline fn entry_from_top(x: F64) -> Whole {
+  (x2, x4) = (x * x, (x * x) * (x * x))
+  tail = x4.mul_add(terms[10], x2.mul_add(terms[8], terms[6]))
+  x2.mul_add(x4.mul_add(tail, x2.mul_add(terms[4], terms[2])), terms[0] + rounder)
+}
+
+inline fn between(entry: Whole, next: Whole, fraction: F64) -> Whole {
+  (next - entry).mul_add(fraction, entry - rounder).floor()
+}
+
+// Takes angles from 0 to a right angle, and checks that. They're rounded down first.
+pub inline fn sines_and_cosines<n>(
+  angles: [F64; n],
+  edit slack: [F64; n],
+) -> ([Whole; n], [Whole; n]) {
+  var sines = [0.0; n], cosines = [0.0; n]
+  if any<n>(k => angles[k] > series_limit) {
+    hint.cold_path()
+    for k in 0..n {
+      sines[k] = angles[k].floor()
+      cosines[k] = right_angle - sines[k]
+      slack[k] = lesser(cosines[k], slack[k])
+    }
+
+    return (interpolate(sine_table, sines), interpolate(sine_table, cosines))
   }
 
-  var heights = interpolate(sine_table, sizes)
-  for k in 0..lane_count {
-    heights[k] = if angles[k] < 0.0 { -heights[k] } else { heights[k] }
+  for k in 0..n {
+    at = (angles[k] * steps_per_unit).floor()
+    size = angles[k].floor()
+    sines[k] =
+      between(entry_from_start(at), entry_from_start(at + 1.0), size.mul_add(steps_per_unit, -at))
   }
 
-  (heights, interpolate(sine_table, complements))
+  for k in 0..n {
+    steps = angles[k].floor().mul_add(-steps_per_unit, right_angle * steps_per_unit)
+    at = steps.floor()
+    cosines[k] = between(
+      entry_from_top(steps_to_top - at),
+      entry_from_top(steps_to_top - 1.0 - at),
+      steps - at,
+    )
+  }
+
+  (sines, cosines)
 }
 
 // Takes numbers from 0 to 1.
-pub inline fn arcsines(xs: Row, edit slack: Row) -> Row {
-  if masks.bitmask_x16(k => xs[k] > one / 2.0) == 0 { return interpolate(arcsine_table, xs) }
+pub inline fn arcsines<n>(xs: [Whole; n], edit slack: [Whole; n]) -> [Whole; n] {
+  if not any<n>(k => xs[k] > one / 2.0) { return interpolate(arcsine_table, xs) }
 
-  var lows = zeros
-  for k in 0..lane_count {
+  var lows = [0.0; n]
+  for k in 0..n {
     square = (one - xs[k]) * (one / 2.0)
     root = square.sqrt().floor()
     slack[k] = lesser(if xs[k] <= one / 2.0 { 0.0 } else { root.mul_add(-root, square) }, slack[k])
@@ -126,7 +200,7 @@ pub inline fn arcsines(xs: Row, edit slack: Row) -> Row {
   }
 
   var angles = interpolate(arcsine_table, lows)
-  for k in 0..lane_count {
+  for k in 0..n {
     angles[k] = if xs[k] <= one / 2.0 { angles[k] } else { right_angle - 2.0 * angles[k] }
   }
 

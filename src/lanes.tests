@@ -11,6 +11,15 @@ test "a quotient that passes its check is the integer one" (part: i32, whole: u3
   expect (check.slack >= 0.0) == (to_int(quotient) == fixed.ratio(part, divisor))
 }
 
+test "dividing by an inverse passes its check when it's right" (part: u32, whole: u32) {
+  divisor = Int(whole) + (1 << 20)
+  for dividend in [Int(part), divisor, divisor / 2] {
+    var check = Check {}
+    quotient = check.ratio_by(F64(dividend), F64(divisor), inverse(F64(divisor)))
+    expect (check.slack >= 0.0) == (to_int(quotient) == fixed.ratio(dividend, divisor))
+  }
+}
+
 test "an answer that has rounded up to the next integer fails its check" {
   sign = each(1.0, -1.0)
   var scaling = Check {}, dividing = Check {}, exact = Check {}
@@ -34,17 +43,27 @@ fn across_a_table(limit: Int) -> List<Int> {
 }
 
 test "sine and cosine are the integer ones, in every step of the table" {
-  sign = each(1, -1)
-  var slack = zeros
-  for size in across_a_table(fixed.right_angle) {
-    angle = sign * size
-    (sines, cosines) = sines_and_cosines([F64(angle); lane_count], edit slack)
+  // A wide angle in any lane makes them all use the table instead of the series.
+  var slack = zeros, angles = [each(0.0, right_angle); lane_count]
+  for angle in across_a_table(fixed.right_angle - 1) {
+    angles[7] = F64(angle) + 0.75
+    (sines, cosines) = sines_and_cosines(angles, edit slack)
     expect to_int(sines[7]) == fixed.sine(angle) and to_int(cosines[7]) == fixed.cosine(angle)
   }
 
   expect all_passed(slack)
-  _ = sines_and_cosines([F64(sign) * (right_angle + 1.0); lane_count], edit slack)
+  _ = sines_and_cosines([right_angle + 1.0; lane_count], edit slack)
   expect not all_passed(slack)
+}
+
+test "the series give the sine table's entries, as far as they're used" {
+  for at, entry in fixed.sines {
+    if F64(at - 1) <= series_limit * steps_per_unit {
+      expect to_int(entry_from_start(F64(at)) - rounder) == Int(entry)
+    } else if F64(at + 1) > (right_angle - series_limit) * steps_per_unit {
+      expect to_int(entry_from_top(steps_to_top - F64(at)) - rounder) == Int(entry)
+    }
+  }
 }
 
 test "arcsine is the integer one, in every step of the table, unless its root has rounded up" {

@@ -1,11 +1,11 @@
 // Sixteen stations that run side by side, one in each lane.
-import ./ball { Balls, Courses, Progress, Pulses }
+import ./ball { Balls, Progress }
 import ./controller { Controllers }
 import ./fixed { Nanos }
 import ./lanes { Check, Lane, Row, Whole, greater, lane_count, zeros }
 import ./rig { Station }
 import ./supply { Nudge }
-import ./supply_lanes { Bookings, Nudges, Rival, Window }
+import ./supply_lanes { Bookings, Nudges }
 
 // A time that no window reaches.
 pub const never_due: Whole = 1e18
@@ -13,9 +13,9 @@ pub const never_due: Whole = 1e18
 pub type Squad {
   row_size: Whole,  // How many pendulums there are, in all the squads.
   index: Row = zeros,
-  balls: Balls = Balls(),
+  pub readonly balls: Balls = Balls(),
   controllers: Controllers = Controllers(),
-  pub readonly bookings: Bookings = Bookings {},
+  pub readonly bookings: Bookings<lane_count> = Bookings {},
   passes: Row = zeros,     // How many times each ball has left its shadow since it was loaded.
   last_exit: Row = zeros,  // The last of those.
   powered: Row = zeros,    // Since it was loaded.
@@ -24,12 +24,13 @@ pub type Squad {
   worst_allowed: Row = zeros,
 }
 
-// What a window does to a squad, if no more rivals turn up.
+// What a window's pulses do to a squad.
 pub data Outcome {
-  courses: Courses = Courses {},
+  amplitude: Row = zeros,
+  crossing: Row = zeros,
   powered: Row = zeros,
   last_pulse_end: Row = zeros,
-  exits: Row = [never_due; lane_count],
+  exits: Row = zeros,  // It's `never_due` for a ball that doesn't leave before the horizon.
 }
 
 pub fn fits_a_lane(station: Station) -> Bool {
@@ -72,7 +73,13 @@ fn Squad.load(edit self, k: Lane, station: Station, index: Size, booked: [Nudge]
     F64(if has_strayed { rankable } else { min(station.drift.tolerance, rankable) })
 }
 
-fn load_nudge(edit nudges: Nudges, k: Lane, nudge: read Nudge?, entry: Nanos, origin: Nanos) {
+fn load_nudge(
+  edit nudges: Nudges<lane_count>,
+  k: Lane,
+  nudge: read Nudge?,
+  entry: Nanos,
+  origin: Nanos,
+) {
   nudges.start[k] = F64((nudge?.start else entry) - origin)
   nudges.end[k] = F64((nudge?.end else entry) - origin)
   nudges.sign[k] = if nudge?.polarity is some(:push) { 1.0 } else { -1.0 }
@@ -130,46 +137,12 @@ pub inline fn Squad.horizons(self) -> Row {
   horizons
 }
 
-// Gives out the window's pulses, and finds when each ball then leaves its shadow. Returns false if
-// a check fails.
-pub inline fn Squad.rehearse(self, window: Window, rivals: [Rival], edit outcome: Outcome) -> Bool {
-  var courses = @balls.courses, cursor = [window.now; lane_count], pulses = Pulses {}
-  var powered = zeros, last_pulse_end = [window.now; lane_count], slack = zeros
-  while @bookings.fire(rivals, window.horizon, edit cursor, edit pulses) {
-    @balls.feel(edit courses, pulses, edit slack)
-    for k in 0..lane_count {
-      has_pulse = pulses.sign[k] != 0.0
-      powered[k] += if has_pulse { pulses.end[k] - pulses.start[k] } else { 0.0 }
-      last_pulse_end[k] = if has_pulse { pulses.end[k] } else { last_pulse_end[k] }
-    }
-  }
-
-  exits = @balls.exits(courses, edit slack)
-  for k in 0..lane_count {
-    // A ball that leaves early would cancel its nudge, and one that left as a pulse ended would
-    // leave later than its course says.
-    var check = Check { slack: slack[k] }
-    is_due = exits[k] < window.horizon
-    nudges_end = greater(@bookings.inward.end[k], @bookings.outward.end[k])
-    check.at_most(
-      if is_due { greater(nudges_end, last_pulse_end[k]) } else { last_pulse_end[k] },
-      exits[k],
-    )
-    slack[k] = check.slack
-    outcome.exits[k] = if is_due { exits[k] } else { never_due }
-  }
-
-  outcome.courses = courses
-  outcome.powered = powered
-  outcome.last_pulse_end = last_pulse_end
-  lanes.all_passed(slack)
-}
-
 // Keeps the outcome, and plans the next pass of each ball that has left its shadow. Returns false
 // if a check fails, which leaves the squad of no use.
 pub inline fn Squad.finish(edit self, outcome: Outcome, horizon: Whole) -> Bool {
   var slack = zeros
-  @balls.courses = outcome.courses
+  @balls.courses.amplitude = outcome.amplitude
+  @balls.courses.crossing = outcome.crossing
   entries = @balls.turn(outcome.exits, horizon, edit slack)
   for k in 0..lane_count {
     var check = Check { slack: slack[k] }

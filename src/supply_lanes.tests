@@ -8,8 +8,8 @@ data Pass { wait: Small, inward: Small, gap: Small, outward: Small, urgency: Sma
 // A pulse's start, end and pendulum, and whether it's a push.
 type Fired = (Int, Int, Int, Bool)
 
-fn bookings_of(passes: [Pass]) -> Bookings {
-  var bookings = Bookings {}
+fn bookings_of(passes: [Pass]) -> Bookings<lane_count> {
+  var bookings = Bookings<lane_count> {}
   for k in 0..lane_count {
     pass = passes.get(k) else continue
     bookings.inward.start[k] = F64(3 * pass.wait)
@@ -50,27 +50,31 @@ fn fired_by_supply(passes: [Pass], exits: [Int]) -> List<Fired> {
   fired
 }
 
-fn fired_in_lanes(bookings: Bookings, exits: [Int], window: Window) -> List<Fired> {
-  spans = Spans(bookings, window)
-  contested = spans.overlapping(spans, is_same: true)
-  var rivals = List<Rival>(), fired = List<Fired>()
-  for slot in 0..slot_count {
-    if (contested >> slot) & 1 == 1 { rivals.push(bookings.rival(slot)) }
+fn all_rivals(bookings: Bookings<lane_count>, exits: [Int]) -> List<Rival> {
+  var rivals = exits.map(exit => Rival.edge(F64(exit)))
+  for k in 0..lane_count {
+    rivals.extend([bookings.inward_rival(k), bookings.outward_rival(k)])
   }
 
-  for exit in exits.map(exit => F64(exit)) {
-    if window.now < exit < window.horizon and bookings.covers(exit) {
-      expect spans.may_cover(window.tick(exit))
-      rivals.push(Rival.edge(exit))
-    }
-  }
+  rivals
+}
 
-  var cursor = [window.now; lane_count], pulses = Pulses {}
-  while bookings.fire(rivals, window.horizon, edit cursor, edit pulses) {
-    for k in 0..lane_count {
-      (start, end) = (lanes.to_int(pulses.start[k]), lanes.to_int(pulses.end[k]))
-      if pulses.sign[k] != 0.0 { fired.push((start, end, k, pulses.sign[k] > 0.0)) }
-    }
+fn list_pulses(pulses: Pulses<lane_count>, edit fired: List<Fired>) {
+  for k in 0..lane_count {
+    (start, end) = (lanes.to_int(pulses.start[k]), lanes.to_int(pulses.end[k]))
+    if pulses.sign[k] != 0.0 { fired.push((start, end, k, pulses.sign[k] > 0.0)) }
+  }
+}
+
+fn fired_in_lanes(
+  bookings: Bookings<lane_count>,
+  exits: [Int],
+  now: Int,
+  horizon: Int,
+) -> List<Fired> {
+  var cursor = [F64(now); lane_count], pulses = Pulses<lane_count> {}, fired = List<Fired>()
+  while bookings.fire(all_rivals(bookings, exits), F64(horizon), edit cursor, edit pulses) {
+    list_pulses(pulses, edit fired)
   }
 
   fired.sorted()
@@ -83,24 +87,35 @@ test "lanes get the supply's pulses, wherever one window gives way to the next" 
 ) {
   (passes, exits) = (all_passes.first_items(lane_count), some_exits.map(exit => 5 * exit))
   bookings = bookings_of(passes)
-  early = fired_in_lanes(bookings, exits, Window(0.0, F64(5 * pause + 1)))
+  early = fired_in_lanes(bookings, exits, 0, 5 * pause + 1)
   now = early.last().map(pulse => pulse.1) else 0
-  expect early + fired_in_lanes(bookings, exits, Window(F64(now), 999.0))
-    == fired_by_supply(passes, exits)
+  expect early + fired_in_lanes(bookings, exits, now, 999) == fired_by_supply(passes, exits)
 }
 
-test "a nudge is contested only if it overlaps another" {
-  first = Pass { wait: 1, inward: 4, gap: 9, outward: 4, urgency: 0 }
-  window = Window(0.0, 99.0)
-  alone = Spans(bookings_of([first]), window)
-  pair = Spans(bookings_of([first, Pass { ..first, wait: 6 }]), window)
-  expect alone.overlapping(alone, is_same: true) == 0
-  expect pair.overlapping(pair, is_same: true) == 0x1_0002
-  expect pair.overlapping(alone, is_same: false) == 0x1_0003
+test "a share that isn't broken is all the power that its nudge gets" (
+  passes: List<Pass>,
+  now: Small,
+) {
+  bookings = bookings_of(passes)
+  is_inward = each(true, false)
+  nudges = if is_inward { bookings.inward } else { bookings.outward }
+  shares = Shares(nudges, bookings.rank, all_rivals(bookings, []), F64(now))
+  var shared = List<Fired>()
+  list_pulses(shares.pulses(999.0), edit shared)
+  is_whole = List.filled_by(lane_count, k => (shares.broken >> k) & 1 == 0)
+  expect shared.filter(pulse => is_whole[pulse.2]).sorted()
+    == fired_in_lanes(bookings, [], now, 999)
+      .filter(pulse => is_whole[pulse.2] and pulse.3 == is_inward)
+}
+
+test "a nudge that only loses its start or its end isn't broken" {
+  early = Pass { wait: 0, inward: 0, gap: 1, outward: 5, urgency: each(0, 2) }
+  bookings = bookings_of([early, Pass { ..early, gap: 3, urgency: 1 }])
+  expect Shares(bookings.outward, bookings.rank, all_rivals(bookings, []), 0.0).broken == 0
 }
 
 test "an empty outward nudge interrupts nothing" {
   idle = Pass { wait: 0, inward: 0, gap: 1, outward: 0, urgency: 1 }
   bookings = bookings_of([idle, Pass { ..idle, inward: 2, urgency: 0 }])
-  expect fired_in_lanes(bookings, [], Window(0.0, 99.0)) == [(0, 2, 1, true)]
+  expect fired_in_lanes(bookings, [], 0, 99) == [(0, 2, 1, true)]
 }

@@ -1,0 +1,45 @@
+// Up to eight pendulums, from any squads, whose nudges have been cut into more than two pulses.
+import ./ball { Courses, Pulses }
+import ./lanes { Whole }
+import ./spans { Window }
+import ./squad { never_due }
+import ./supply_lanes { Bookings, Rival }
+
+// This is half a squad. Fewer lanes take less time, and a short row seldom needs more.
+pub const seat_count = 8
+pub type Seats = [Whole; seat_count]
+
+pub data Batch {
+  taken: Size = 0,
+  pendulums: [Size; seat_count] = [0; seat_count],
+  bookings: Bookings<seat_count> = Bookings {},
+  rivals: List<Rival> = [],
+  courses: Courses<seat_count> = Courses {},
+  powered: Seats = [0.0; seat_count],
+  last_pulse_end: Seats = [0.0; seat_count],
+  exits: Seats = [0.0; seat_count],
+}
+
+// A seat that isn't taken keeps its last ball, which gets no pulses.
+pub inline fn Batch.clear(edit self) {
+  @taken = 0
+  @rivals.clear()
+  @bookings.inward.end = [-never_due; seat_count]
+  @bookings.outward.end = [-never_due; seat_count]
+}
+
+// Gives each ball its pulses, and finds when it then leaves its shadow. Returns false if a check
+// fails.
+pub inline fn Batch.run(edit self, window: Window) -> Bool {
+  var courses = copy @courses, cursor = [window.now; seat_count], pulses = Pulses<seat_count> {}
+  var powered = [0.0; seat_count], last_pulse_end = [window.now; seat_count]
+  var slack = [0.0; seat_count]
+  while @bookings.fire(@rivals, window.horizon, edit cursor, edit pulses) {
+    pulses.add_to(edit powered, edit last_pulse_end)
+    courses.feel(pulses, edit slack)
+  }
+
+  (@powered, @last_pulse_end, @exits) = (powered, last_pulse_end, courses.exits(edit slack))
+  (@courses.amplitude, @courses.crossing) = (courses.amplitude, courses.crossing)
+  lanes.all_passed(slack)
+}

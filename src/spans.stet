@@ -1,0 +1,102 @@
+// Finds what overlaps what in a window of time. Times are rounded to 16 bits here, so that one
+// instruction compares all 32 of a squad's nudges. That can only add overlaps, and never lose one.
+import masks
+import ./lanes { Row, Whole, lane_count }
+import ./supply_lanes { Bookings, Nudges }
+
+// The stretch of time in which pulses are being given out. It starts at the end of the last pulse.
+// A pulse that would end at the horizon or after is left for the next window.
+pub type Window { pub readonly now: Whole, pub readonly horizon: Whole, ticks_per_nano: F64 }
+
+pub type Tick = i16
+const last_tick = 31_999
+pub const no_tick = last_tick + 1  // No span has this one.
+
+pub inline fn Window.new(now: Whole, horizon: Whole) -> Window {
+  Window { now, horizon, ticks_per_nano: F64(last_tick) / (horizon - now) }
+}
+
+// A time outside the window gets the tick of the nearer end.
+pub inline fn Window.tick(self, time: Whole) -> Tick {
+  i16(((time - @now) * @ticks_per_nano).to_int_clamped(0, last_tick))
+}
+
+// A time at the horizon or after gets `no_tick`.
+pub inline fn Window.ticks(self, times: Row) -> [Tick; lane_count] {
+  var ticks = [Tick(0); lane_count]
+  for k in 0..lane_count {
+    ticks[k] = if times[k] < @horizon { @tick(times[k]) } else { no_tick }
+  }
+
+  ticks
+}
+
+// A squad's inward nudges are in slots 0 to 15, and its outward ones in 16 to 31.
+pub const slot_count = 2 * lane_count
+
+// The first and last tick of each slot's nudge.
+pub data Spans {
+  first: [Tick; slot_count] = [0; slot_count],
+  last: [Tick; slot_count] = [0; slot_count],
+}
+
+// A nudge that's outside the window gets a span that overlaps nothing.
+pub inline fn Spans.new(bookings: Bookings<lane_count>, window: Window) -> Spans {
+  var spans = Spans {}
+  spans.fill(0, bookings.inward, window)
+  spans.fill(lane_count, bookings.outward, window)
+  spans
+}
+
+inline fn Spans.fill(edit self, first_slot: Int, nudges: Nudges<lane_count>, window: Window) {
+  require 0 <= first_slot <= lane_count
+
+  for k in 0..lane_count {
+    is_inside = (nudges.start[k] < window.horizon) & (nudges.end[k] > window.now)
+    @first[first_slot + k] = if is_inside { window.tick(nudges.start[k]) } else { no_tick }
+    @last[first_slot + k] = if is_inside { window.tick(nudges.end[k]) } else { -1 }
+  }
+}
+
+// These each return a bit for every slot that they're true of.
+pub inline fn Spans.occupied(self) -> u32 { masks.bitmask_x32(slot => @last[slot] >= 0) }
+
+pub inline fn Spans.touching(self, first: Tick, last: Tick) -> u32 {
+  masks.bitmask_x32(slot => (@first[slot] <= last) & (first <= @last[slot]))
+}
+
+pub inline fn Spans.holding(self, ticks: [Tick; lane_count]) -> u32 {
+  var even = [u16.max_value(); slot_count], odd = [u16.max_value(); slot_count]
+  for k in 0..lane_count / 2 {
+    for slot in 0..slot_count {
+      even[slot] = min(even[slot], @distance(slot, ticks[2 * k]))
+      odd[slot] = min(odd[slot], @distance(slot, ticks[2 * k + 1]))
+    }
+  }
+
+  masks.bitmask_x32(slot => @reaches(slot, min(even[slot], odd[slot])))
+}
+
+// Of any two spans that overlap, one holds the other's start.
+pub inline fn Spans.holding_another(self) -> u32 {
+  var even = [u16.max_value(); slot_count], odd = [u16.max_value(); slot_count]
+  for k in 0..lane_count {
+    for slot in 0..slot_count {
+      (a, b) = (2 * k, 2 * k + 1)
+      even[slot] = if slot == a { even[slot] } else { min(even[slot], @distance(slot, @first[a])) }
+      odd[slot] = if slot == b { odd[slot] } else { min(odd[slot], @distance(slot, @first[b])) }
+    }
+  }
+
+  masks.bitmask_x32(slot => @reaches(slot, min(even[slot], odd[slot])))
+}
+
+// How far a tick is past a span's start. One before it wraps around to further than any span
+// reaches.
+inline fn Spans.distance(self, slot: masks.Lane32, tick: Tick) -> u16 {
+  u16.wrap(tick -% @first[slot])
+}
+
+inline fn Spans.reaches(self, slot: masks.Lane32, distance: u16) -> Bool {
+  (@last[slot] >= 0) & (distance <= @distance(slot, @last[slot]))
+}
