@@ -75,7 +75,7 @@ fn pass_in_a_lane(ball: Ball, pulses: [Pulse]) -> Ball? {
   expect courses.amplitude[4] == F64(ball.amplitude)
   expect courses.crossing[4] == F64(ball.crossing - origin)
   balls.courses = courses
-  exits = courses.exits(edit slack)
+  exits = courses.exits(balls.arcsines, edit slack)
   entries = balls.turn(exits, F64.infinity(), edit slack)
   if slack[5] < 0.0 or entries[5] <= exits[5] { return none }
 

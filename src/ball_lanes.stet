@@ -2,7 +2,7 @@
 // unless it makes that lane's slack negative. Times are counted from an origin, to keep them small.
 part of ball
 
-import ./lanes { Check, Lane, Row, Whole, greater, lane_count, zeros }
+import ./lanes { Arcsines, Check, Lane, Row, Whole, greater, lane_count, zeros }
 
 // All that decides how n balls go through their present half swings.
 pub data Courses<n> {
@@ -18,6 +18,7 @@ pub type Balls {
   release_angle: Row = zeros,
   narrow_quarter_loss: Row = zeros,
   pub courses: Courses<lane_count> = Courses {},
+  pub readonly arcsines: Arcsines = Arcsines(0),
   pub readonly half_period: Row = zeros,
   quarter_decay: Row = zeros,
 }
@@ -42,6 +43,7 @@ pub fn Balls.load(edit self, k: Lane, ball: Ball, origin: Nanos) {
   @courses.stiffness[k] = F64(ball.body.stiffness)
   @courses.amplitude[k] = F64(ball.amplitude)
   @courses.crossing[k] = F64(ball.crossing - origin)
+  @arcsines = Arcsines(ball.body.shadow)
   @half_period[k] = F64(ball.half_period)
   @courses.radian[k] = F64(ball.radian)
   @quarter_decay[k] = F64(ball.quarter_decay)
@@ -145,6 +147,7 @@ inline fn check_within_shadow(edit check: Check, phase: F64, amplitude: Whole, s
 
 // Checks that each ball swings clear of its shadow.
 inline fn half_shadows<n>(
+  arcsines: Arcsines,
   shadow: [Whole; n],
   amplitude: [Whole; n],
   radian: [Whole; n],
@@ -158,7 +161,7 @@ inline fn half_shadows<n>(
     slack[k] = check.slack
   }
 
-  angle = lanes.arcsines(sine, edit slack)
+  angle = arcsines.of(sine, edit slack)
   for k in 0..n {
     var check = Check { slack: slack[k] }
     time[k] = check.scale(angle[k], radian[k])
@@ -169,8 +172,8 @@ inline fn half_shadows<n>(
 }
 
 // When each ball leaves its shadow, if it keeps to this course.
-pub inline fn Courses.exits<n>(self, edit slack: [Whole; n]) -> [Whole; n] {
-  var exits = half_shadows(@shadow, @amplitude, @radian, edit slack)
+pub inline fn Courses.exits<n>(self, arcsines: Arcsines, edit slack: [Whole; n]) -> [Whole; n] {
+  var exits = half_shadows(arcsines, @shadow, @amplitude, @radian, edit slack)
   for k in 0..n { exits[k] += @crossing[k] }
   exits
 }
@@ -193,7 +196,7 @@ pub inline fn Balls.turn(edit self, exits: Row, horizon: Whole, edit slack: Row)
     slack[k] = check.slack
   }
 
-  var entries = half_shadows(@courses.shadow, amplitude, radian, edit slack)
+  var entries = half_shadows(@arcsines, @courses.shadow, amplitude, radian, edit slack)
   for k in 0..lane_count {
     crossing = @courses.crossing[k] + half_period[k]
     entries[k] = crossing - entries[k]

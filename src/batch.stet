@@ -1,6 +1,6 @@
 // Up to eight pendulums, from any squads, whose nudges have been cut into more than two pulses.
 import ./ball { Courses, Pulses }
-import ./lanes { Whole }
+import ./lanes { Arcsines, Whole }
 import ./spans { Window }
 import ./squad { never_due }
 import ./supply_lanes { Bookings, Rival }
@@ -30,7 +30,7 @@ pub inline fn Batch.clear(edit self) {
 
 // Gives each ball its pulses, and finds when it then leaves its shadow. Returns false if a check
 // fails.
-pub inline fn Batch.run(edit self, window: Window) -> Bool {
+pub inline fn Batch.run(edit self, window: Window, arcsines: Arcsines) -> Bool {
   var courses = copy @courses, cursor = [window.now; seat_count], pulses = Pulses<seat_count> {}
   var powered = [0.0; seat_count], last_pulse_end = [window.now; seat_count]
   var slack = [0.0; seat_count]
@@ -39,7 +39,8 @@ pub inline fn Batch.run(edit self, window: Window) -> Bool {
     courses.feel(pulses, edit slack)
   }
 
-  (@powered, @last_pulse_end, @exits) = (powered, last_pulse_end, courses.exits(edit slack))
+  (@powered, @last_pulse_end, @exits) =
+    (powered, last_pulse_end, courses.exits(arcsines, edit slack))
   (@courses.amplitude, @courses.crossing) = (courses.amplitude, courses.crossing)
   lanes.all_passed(slack)
 }

@@ -34,7 +34,7 @@ pub inline fn Director.settle(edit self, squads: [Squad], window: Window) -> Boo
 
   @find_cuts(window)
   while @fill_batch(squads) {
-    if not @batch.run(window) { return false }
+    if not @batch.run(window, squads[0].balls.arcsines) { return false }
     for seat in 0..@batch.taken {
       (index, k) = (@batch.pendulums[seat] / lane_count, @batch.pendulums[seat] % lane_count)
       before = @rehearsals[index].outcome.exits[k]

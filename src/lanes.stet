@@ -187,8 +187,46 @@ pub inline fn sines_and_cosines<n>(
   (sines, cosines)
 }
 
+// Sixteen steps of the arcsine table. A vector can look in these without going to memory, and they
+// cover every swing that's within about 1.5% of the right width.
+pub type Arcsines { first: Whole = 0.0, entries: Row = zeros, rises: Row = zeros }
+
+// Picks the steps around `usual`, or the nearest to it that the table has.
+pub fn Arcsines.new(usual: fixed.Fixed) -> Arcsines {
+  first =
+    ((usual >> fixed.step_places) - 7).clamp(0, ((fixed.one / 2) >> fixed.step_places) - lane_count)
+  Arcsines {
+    first: F64(first),
+    entries: arrays.filled_by(i => F64(fixed.arcsines[first + i])),
+    rises: arrays.filled_by(i => F64(fixed.arcsines[first + i + 1] - fixed.arcsines[first + i])),
+  }
+}
+
 // Takes numbers from 0 to 1.
-pub inline fn arcsines<n>(xs: [Whole; n], edit slack: [Whole; n]) -> [Whole; n] {
+pub inline fn Arcsines.of<n>(self, xs: [Whole; n], edit slack: [F64; n]) -> [Whole; n] {
+  var steps = [0.0; n], at = [0.0; n], index = [0; n], angles = [0.0; n]
+  for k in 0..n {
+    steps[k] = xs[k].mul_add(steps_per_unit, -@first)
+    at[k] = steps[k].floor()
+  }
+
+  if any<n>(k => (steps[k] - 7.5).abs() > 7.5) { return arcsines(xs, edit slack) }
+
+  (entries, rises) = (copy @entries, copy @rises)
+
+  // Once `rounder` is added, an integer is in the low bits.
+  for k in 0..n { index[k] = Int((at[k] + rounder).bits() & 15) }
+  var entry = [0.0; n], rise = [0.0; n]
+  for k in 0..n { entry[k] = entries[index[k]] }
+  for k in 0..n { rise[k] = rises[index[k]] }
+  for k in 0..n {
+    angles[k] = rise[k].mul_add(steps[k] - at[k], entry[k]).floor()
+  }
+
+  angles
+}
+
+inline fn arcsines<n>(xs: [Whole; n], edit slack: [Whole; n]) -> [Whole; n] {
   if not any<n>(k => xs[k] > one / 2.0) { return interpolate(arcsine_table, xs) }
 
   var lows = [0.0; n]

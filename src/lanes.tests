@@ -71,10 +71,18 @@ test "arcsine is the integer one, in every step of the table, unless its root ha
   for x in across_a_table(fixed.one) {
     var slack = zeros
     xs[7] = F64(x)
-    angle = arcsines(xs, edit slack)[7]
+    angle = Arcsines(0).of(xs, edit slack)[7]
     if slack[7] < 0.0 { refused.push(x) } else { expect to_int(angle) == fixed.arcsine(x) }
   }
 
   // These need the roots of numbers that are 1 and 4 short of a square.
   expect refused == [939_524_095, 1_040_187_391]
+}
+
+test "arcsine is the integer one inside the steps at hand, and past both their ends" {
+  at_hand = Arcsines(each(0, fixed.from_float(0.45), fixed.from_float(0.9)))
+  var slack = zeros
+  for x in across_a_table(fixed.from_float(0.55)) {
+    expect to_int(at_hand.of([F64(x); lane_count], edit slack)[7]) == fixed.arcsine(x)
+  }
 }

@@ -69,7 +69,7 @@ pub inline fn Rehearsal.run(edit self, squad: Squad, window: Window) -> Bool {
   courses.feel(first, edit slack)
   courses.feel(second, edit slack)
   (@outcome.amplitude, @outcome.crossing) = (courses.amplitude, courses.crossing)
-  for k, exit in courses.exits(edit slack) {
+  for k, exit in courses.exits(squad.balls.arcsines, edit slack) {
     var check = Check { slack: slack[k] }
     @outcome.exits[k] = if_due(k, exit, squad, window, edit check)
     slack[k] = check.slack
