@@ -51,21 +51,26 @@ pub fn Rig.new(pendulums: [Pendulum], settings: Settings) -> Rig {
   Rig { stations, supply: Supply(), agenda }
 }
 
+// These count half swings of the quickest ball.
+const shortest_sprint = 24  // Loading and storing a shorter one would cost more than it saved.
+const shortest_rest = 2
+const longest_rest = 4096
+
 // Runs every event up to and including the last edge by `time`. A pause never splits a pulse, so
 // looking at the rig can't change what it does.
 pub fn Rig.run_until(edit self, time: Nanos) {
   // The quickest ball reaches an edge well within any two of its half swings.
   pace = @stations.map(station => station.ball.half_period).min() else panic("there's a station")
-  shortest_rest = sprint.leg * pace
   var rest = shortest_rest
-  while time - @agenda.first().time > shortest_rest {
+  while time - @agenda.first().time > shortest_sprint * pace {
     start = @agenda.first().time
     @sprint_toward(time - 2 * pace)
 
-    // Step past whatever ended the sprint. The sooner sprints end, the less often they're tried.
+    // Step past whatever ended the sprint. If it ended soon, wait longer before the next.
     reached = @agenda.first().time
-    rest = if reached - start > rest { shortest_rest } else { min(2 * rest, 64 * shortest_rest) }
-    @step_until(min(reached + rest, time))
+    was_worthwhile = reached - start > shortest_sprint * pace
+    rest = if was_worthwhile { shortest_rest } else { min(2 * rest, longest_rest) }
+    @step_until(min(reached + rest * pace, time))
   }
 
   @step_until(time)

@@ -4,8 +4,8 @@
 // back. So every nudge is known for a window of time, and the squads can run that window side by
 // side.
 //
-// Anything unusual, such as a stall, fails a check. The sprint then goes back a few windows and
-// ends, and leaves that part to Rig.step.
+// Anything unusual, such as a stall, fails a check. The sprint then ends just before that window,
+// and leaves it to Rig.step.
 import cpu/simd
 import cpu/simd512
 import ./director { Director }
@@ -17,7 +17,7 @@ import ./squad { Squad, fits_a_lane }
 import ./supply { Nudge, Supply }
 
 // How many windows are run between checkpoints.
-pub const leg = 32
+const leg = 64
 
 // This is 13 days. The sum of two times has to be exact in an F64.
 const longest: Nanos = 1 << 50
@@ -32,6 +32,8 @@ pub type Sprint {
 // Runs from `next_edge`, which is the rig's next, and stops short of `end`. Returns none if it got
 // nowhere.
 pub fn run(stations: [Station], supply: Supply, next_edge: Nanos, end: Nanos) -> Sprint? {
+  require next_edge < end
+
   if not stations.all(station => fits_a_lane(station)) { return none }
   if next_edge - supply.now > longest { return none }
   squads = List.filled_by(stations.size.ceil_div(lane_count), index => {
@@ -42,12 +44,18 @@ pub fn run(stations: [Station], supply: Supply, next_edge: Nanos, end: Nanos) ->
   var sprint = Sprint { origin: next_edge, squads, now, horizon: 0.0 }, checkpoint = copy sprint
   var director = Director(sprint.squads)
   last_horizon = F64(min(end - next_edge, longest))
-  while checkpoint.horizon < last_horizon and sprint.run_leg(edit director, last_horizon) {
+  while sprint.horizon < last_horizon {
     checkpoint.squads.copy_from(sprint.squads)
     (checkpoint.now, checkpoint.horizon) = (sprint.now, sprint.horizon)
+    passed = sprint.run_windows(leg, edit director, last_horizon)
+    if passed < leg and sprint.horizon < last_horizon {
+      // The window that failed has spoiled the squads, so run the ones before it again.
+      _ = checkpoint.run_windows(passed, edit director, last_horizon)
+      return if checkpoint.horizon > 0.0 { checkpoint } else { none }
+    }
   }
 
-  if checkpoint.horizon > 0.0 { checkpoint } else { none }
+  sprint
 }
 
 // Brings the stations that it started from up to date, and returns their supply.
@@ -64,24 +72,24 @@ pub fn Sprint.store(self, edit stations: [Station]) -> Supply {
   Supply.resume(now, booked)
 }
 
-// Returns false if a check fails.
-simd fn Sprint.run_leg(edit self, edit director: Director, last_horizon: Whole) -> Bool {
+// Returns how many it ran, which is fewer if it reaches the last horizon or a check fails.
+simd fn Sprint.run_windows(edit self, count: Int, edit director: Director, last_horizon: Whole) -> Int {
   simd512.enable()
   simd.enable_gathers()
-  for _ in 0..leg {
+  for passed in 0..count {
     var horizons = [last_horizon; lane_count]
     for squad in @squads {
       for k, horizon in squad.horizons() { horizons[k] = lesser(horizons[k], horizon) }
     }
 
     window = Window(@now, lanes.least(horizons))
-    if window.horizon <= @horizon { return @horizon == last_horizon }
-    if not director.settle(@squads, window) { return false }
+    if window.horizon <= @horizon { return passed }
+    if not director.settle(@squads, window) { return passed }
 
     var pulse_ends = [@now; lane_count]
     for index, edit squad in @squads {
       outcome = director.rehearsals[index].outcome
-      if not squad.finish(outcome, window.horizon) { return false }
+      if not squad.finish(outcome, window.horizon) { return passed }
       for k in 0..lane_count {
         pulse_ends[k] = greater(pulse_ends[k], outcome.last_pulse_end[k])
       }
@@ -90,5 +98,5 @@ simd fn Sprint.run_leg(edit self, edit director: Director, last_horizon: Whole) 
     (@now, @horizon) = (lanes.greatest(pulse_ends), window.horizon)
   }
 
-  true
+  count
 }
