@@ -62,7 +62,7 @@ pub fn Rig.run_until(edit self, time: Nanos) {
   // The quickest ball reaches an edge well within any two of its half swings.
   pace = @stations.map(station => station.ball.half_period).min() else panic("there's a station")
   var rest = shortest_rest
-  while time - @agenda.first().time > shortest_sprint * pace {
+  while time - @agenda.first().time > shortest_sprint * pace and sprint.pays(@stations, pace) {
     start = @agenda.first().time
     @sprint_toward(time - 2 * pace)
 

@@ -163,3 +163,9 @@ test "in any graded row, sprints change nothing" (row: samples.GradedRow, pause:
   expect_same_as_stepping(edit rig, Int(pause) * ms)
   expect_same_as_stepping(edit rig, 70 * second)
 }
+
+test "a single pendulum is stepped, and two sprint" {
+  count = each(1, 2)
+  rig = Rig(samples.classic()[..count], samples.settings)
+  expect sprint.pays(rig.stations, rig.stations[count - 1].ball.half_period) == (count == 2)
+}

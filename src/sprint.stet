@@ -29,6 +29,14 @@ pub type Sprint {
   horizon: Whole,  // Every edge before this has been run, and none after.
 }
 
+// A window lasts up to one half swing of the quickest ball, which is `pace`, and takes about as
+// long however few of the balls move in it. So stepping is quicker for a single pendulum, or for
+// one among hundreds that are far slower.
+pub fn pays(stations: [Station], pace: Nanos) -> Bool {
+  passes = stations.sum(station => F64(pace) / F64(station.ball.half_period))
+  passes >= 1.0 + 0.5 * F64(stations.size.ceil_div(lane_count))
+}
+
 // Runs from `next_edge`, which is the rig's next, and stops short of `end`. Returns none if it got
 // nowhere.
 pub fn run(stations: [Station], supply: Supply, next_edge: Nanos, end: Nanos) -> Sprint? {
@@ -73,7 +81,12 @@ pub fn Sprint.store(self, edit stations: [Station]) -> Supply {
 }
 
 // Returns how many it ran, which is fewer if it reaches the last horizon or a check fails.
-simd fn Sprint.run_windows(edit self, count: Int, edit director: Director, last_horizon: Whole) -> Int {
+simd fn Sprint.run_windows(
+  edit self,
+  count: Int,
+  edit director: Director,
+  last_horizon: Whole,
+) -> Int {
   simd512.enable()
   simd.enable_gathers()
   for passed in 0..count {
