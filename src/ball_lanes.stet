@@ -79,11 +79,11 @@ pub fn Balls.store(self, k: Lane, edit ball: Ball, origin: Nanos, progress: Prog
 pub inline fn Courses.put<n, m>(edit self, k: Size, other: Courses<m>, j: Size) {
   require k < n, j < m
 
-  @shadow[k] = other.shadow[j]
-  @stiffness[k] = other.stiffness[j]
-  @radian[k] = other.radian[j]
-  @amplitude[k] = other.amplitude[j]
-  @crossing[k] = other.crossing[j]
+  lanes.put(edit @shadow, k, other.shadow[j])
+  lanes.put(edit @stiffness, k, other.stiffness[j])
+  lanes.put(edit @radian, k, other.radian[j])
+  lanes.put(edit @amplitude, k, other.amplitude[j])
+  lanes.put(edit @crossing, k, other.crossing[j])
 }
 
 // A pulse for each lane. `sign` is 1 for a push and -1 for a pull, or 0 if the lane has none.

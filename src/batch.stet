@@ -34,9 +34,12 @@ pub inline fn Batch.run(edit self, window: Window, arcsines: Arcsines) -> Bool {
   var courses = copy @courses, cursor = [window.now; seat_count], pulses = Pulses<seat_count> {}
   var powered = [0.0; seat_count], last_pulse_end = [window.now; seat_count]
   var slack = [0.0; seat_count]
-  while @bookings.fire(@rivals, window.horizon, edit cursor, edit pulses) {
-    pulses.add_to(edit powered, edit last_pulse_end)
-    courses.feel(pulses, edit slack)
+  var is_firing = @bookings.fire(@rivals, window.horizon, edit cursor, edit pulses)
+  while is_firing {
+    current = copy pulses
+    is_firing = @bookings.fire(@rivals, window.horizon, edit cursor, edit pulses)
+    current.add_to(edit powered, edit last_pulse_end)
+    courses.feel(current, edit slack)
   }
 
   (@powered, @last_pulse_end, @exits) =

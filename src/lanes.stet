@@ -50,6 +50,14 @@ pub inline fn any<n>(is_true: fn(Lane) -> Bool) -> Bool {
   masks.bitmask_x16(k => k < n and is_true(k)) != 0
 }
 
+// Sets one lane by rewriting the whole row. After a plain `row[k] = x`, the next load of the row
+// would have to wait until everything before it had finished.
+pub inline fn put<n>(edit row: [F64; n], k: Int, x: F64) {
+  for j in 0..n {
+    row[j] = if j == k { x } else { row[j] }
+  }
+}
+
 // The record of one lane's checks. Its answers are those of fixed.stet unless `slack` is negative.
 pub data Check { slack: F64 = 0.0 }
 

@@ -137,7 +137,7 @@ pub inline fn Rehearsal.enlist(edit self, squad: Squad, first: Size, edit batch:
     batch.courses.put(seat, squad.balls.courses, k)
     batch.bookings.inward.put(seat, @inward.nudges, k)
     batch.bookings.outward.put(seat, @outward.nudges, k)
-    batch.bookings.rank[seat] = squad.bookings.rank[k]
+    lanes.put(edit batch.bookings.rank, seat, squad.bookings.rank[k])
   }
 }
 

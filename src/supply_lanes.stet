@@ -22,7 +22,9 @@ pub data Bookings<n> {
 pub inline fn Nudges.put<n, m>(edit self, k: Size, other: Nudges<m>, j: Size) {
   require k < n, j < m
 
-  (@start[k], @end[k], @sign[k]) = (other.start[j], other.end[j], other.sign[j])
+  lanes.put(edit @start, k, other.start[j])
+  lanes.put(edit @end, k, other.end[j])
+  lanes.put(edit @sign, k, other.sign[j])
 }
 
 // Something that can cut a pulse short: another nudge, or any ball reaching an edge of its shadow.
