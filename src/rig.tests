@@ -1,5 +1,6 @@
 import ./newton { PlainBall }
 import ./samples { Sketch }
+import ./squad { Squad, never_due }
 
 const ms = 1_000_000
 const second = 1000 * ms
@@ -168,4 +169,14 @@ test "a single pendulum is stepped, and two sprint" {
   count = each(1, 2)
   rig = Rig(samples.classic()[..count], samples.settings)
   expect sprint.pays(rig.stations, rig.stations[count - 1].ball.half_period) == (count == 2)
+}
+
+test "a spare lane's nudges don't cover the time that stands for no exit" {
+  // The spare lane is a copy of the first pendulum, which is in the middle of a nudge.
+  var rig = Rig(samples.classic(), samples.settings)
+  rig.step_until(10 * second)
+  while not rig.supply.booked.any(nudge => nudge.pendulum == 0) { _ = rig.step() }
+  nudge = rig.supply.booked.first_where(nudge => nudge.pendulum == 0) else panic("it has one")
+  spare = Squad(rig.stations, 0, rig.supply.booked, origin: (nudge.start + nudge.end) / 2)
+  expect spare.bookings.inward.start[15] > never_due
 }

@@ -10,6 +10,9 @@ import ./supply_lanes { Bookings, Nudges }
 // A time that no window reaches.
 pub const never_due: Whole = 1e18
 
+// This is 52 days, and leaves an F64 room to add a time to it.
+const largest_exact = 1 << 52
+
 pub type Squad {
   row_size: Whole,  // How many pendulums there are, in all the squads.
   index: Row = zeros,
@@ -34,18 +37,20 @@ pub data Outcome {
 }
 
 pub fn fits_a_lane(station: Station) -> Bool {
-  station.ball.entry() is not none and station.controller.is_in_control()
+  station.ball.entry() is not none
+    and station.controller.is_in_control()
+    and station.controller.lateness.abs() <= largest_exact
 }
 
 // Loads the sixteen stations from `first` on. Any lanes past the end of the row get a ball that
-// never arrives.
+// arrives long after `never_due`, so that its nudges can't be cut by that.
 pub fn Squad.new(stations: [Station], first: Size, booked: [Nudge], origin: Nanos) -> Squad {
   var squad = Squad { row_size: F64(stations.size) }
   for k in 0..lane_count {
     if first + k < stations.size {
       squad.load(k, stations[first + k], first + k, booked, origin)
     } else {
-      squad.load(k, stations[first], first, booked, origin - lanes.to_int(never_due))
+      squad.load(k, stations[first], first, booked, origin - 2 * lanes.to_int(never_due))
     }
   }
 
@@ -68,7 +73,7 @@ fn Squad.load(edit self, k: Lane, station: Station, index: Size, booked: [Nudge]
   load_nudge(edit @bookings.inward, k, nudges.first_where(n => n.start == entry), entry, origin)
   load_nudge(edit @bookings.outward, k, nudges.first_where(n => n.start != entry), entry, origin)
   has_strayed = station.drift.strayed_at is not none
-  rankable = (1 << 52) / lanes.to_int(@row_size)
+  rankable = largest_exact / lanes.to_int(@row_size)
   @worst_allowed[k] =
     F64(if has_strayed { rankable } else { min(station.drift.tolerance, rankable) })
 }
