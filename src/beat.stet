@@ -10,6 +10,7 @@ pub type Beat {
   pub readonly owed: Int = 0,    // What rounding has left out of `due`, in 1/turns_per_repeat ns.
 }
   claim @turns_per_repeat >= 1 and @repeat >= 0 and @interval == @repeat / @turns_per_repeat
+  claim @turns >= 0
   // Rounding never adds up: every turn is due within a nanosecond of its exact time.
   claim 0 <= @owed < @turns_per_repeat
   claim @due * @turns_per_repeat + @owed == @turns * @repeat

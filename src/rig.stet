@@ -29,11 +29,11 @@ pub type Rig { pub readonly stations: List<Station>, pub readonly supply: Supply
   }
 
 // A nudge is booked only during its ball's pass, and is as urgent as the ball is off its beat.
-spec fn Station.stands_behind(self, nudge: Nudge) -> Bool {
+fn Station.stands_behind(self, nudge: Nudge) -> Bool {
   @ball.stage is :shading and @ball.last_edge <= nudge.start and nudge.urgency == @timing_error()
 }
 
-spec fn Station.timing_error(self) -> Int { @controller.lateness.abs() }
+fn Station.timing_error(self) -> Int { @controller.lateness.abs() }
 
 pub fn Rig.new(pendulums: [Pendulum], settings: Settings) -> Rig {
   require pendulums.size >= 1
@@ -59,6 +59,8 @@ const longest_rest = 4096
 // Runs every event up to and including the last edge by `time`. A pause never splits a pulse, so
 // looking at the rig can't change what it does.
 pub fn Rig.run_until(edit self, time: Nanos) {
+  tested claim @matches((old self).stepped_until(time))
+
   // The quickest ball reaches an edge well within any two of its half swings.
   pace = @stations.map(station => station.ball.half_period).min() else panic("there's a station")
   var rest = shortest_rest
@@ -81,10 +83,37 @@ fn Rig.step_until(edit self, time: Nanos) {
   while @agenda.first().time <= time { _ = @step() }
 }
 
+fn Rig.stepped_until(self, time: Nanos) -> Rig {
+  var rig = self
+  rig.step_until(time)
+  rig
+}
+
+// Only the order of the booked nudges may differ, which decides nothing.
+fn Rig.matches(self, other: Rig) -> Bool {
+  @stations == other.stations
+    and @supply.now == other.supply.now
+    and @supply.booked.sorted_by(nudge => (nudge.pendulum, nudge.start))
+      == other.supply.booked.sorted_by(nudge => (nudge.pendulum, nudge.start))
+}
+
 fn Rig.sprint_toward(edit self, end: Nanos) {
   finished = sprint.run(@stations, @supply, @agenda.first().time, end) else return
-  @supply = finished.store(edit @stations)
-  @agenda = Agenda(@stations.map(station => station.ball.next_edge))
+  var stations = copy @stations
+  supply = finished.store(edit stations)
+  self = Rig.resume(stations, supply)
+}
+
+// A sprint isn't proved, so what the proofs of `step` rely on is checked as each one ends.
+fn Rig.resume(take stations: List<Station>, take supply: Supply) -> Rig {
+  require stations.size >= 1
+  require every station in stations { station.timing_error() <= station.drift.worst }
+  require every nudge in supply.booked {
+    nudge.pendulum < stations.size and stations[nudge.pendulum].stands_behind(nudge)
+  }
+
+  agenda = Agenda(stations.map(station => station.ball.next_edge))
+  Rig { stations, supply, agenda }
 }
 
 // Runs the next event, and returns it if it's a pulse.

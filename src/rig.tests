@@ -111,16 +111,12 @@ test "in any sculpture, no swing grows wild" (sketch: Sketch) {
   }
 }
 
-// Runs one copy of the rig as the command does and another a step at a time, and compares them.
-// Only the order of the booked nudges may differ, which decides nothing.
+// Runs the rig as the command does, and compares it with a copy that went a step at a time.
 fn expect_same_as_stepping(edit rig: Rig, time: Nanos) {
-  var stepped = copy rig
-  stepped.step_until(time)
+  stepped = rig.stepped_until(time)
   rig.run_until(time)
   for index, station in rig.stations { expect station == stepped.stations[index] }
-  expect rig.supply.now == stepped.supply.now
-  expect rig.supply.booked.sorted_by(nudge => (nudge.pendulum, nudge.start))
-    == stepped.supply.booked.sorted_by(nudge => (nudge.pendulum, nudge.start))
+  expect rig.matches(stepped)
 }
 
 // How long a sprint from here lasts, if it's asked to last this long.
