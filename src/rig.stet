@@ -59,8 +59,6 @@ const longest_rest = 4096
 // Runs every event up to and including the last edge by `time`. A pause never splits a pulse, so
 // looking at the rig can't change what it does.
 pub fn Rig.run_until(edit self, time: Nanos) {
-  tested claim @matches((old self).stepped_until(time))
-
   // The quickest ball reaches an edge well within any two of its half swings.
   pace = @stations.map(station => station.ball.half_period).min() else panic("there's a station")
   var rest = shortest_rest
@@ -81,20 +79,6 @@ pub fn Rig.run_until(edit self, time: Nanos) {
 // This is the plain way to do what `run_until` does.
 fn Rig.step_until(edit self, time: Nanos) {
   while @agenda.first().time <= time { _ = @step() }
-}
-
-fn Rig.stepped_until(self, time: Nanos) -> Rig {
-  var rig = self
-  rig.step_until(time)
-  rig
-}
-
-// Only the order of the booked nudges may differ, which decides nothing.
-fn Rig.matches(self, other: Rig) -> Bool {
-  @stations == other.stations
-    and @supply.now == other.supply.now
-    and @supply.booked.sorted_by(nudge => (nudge.pendulum, nudge.start))
-      == other.supply.booked.sorted_by(nudge => (nudge.pendulum, nudge.start))
 }
 
 fn Rig.sprint_toward(edit self, end: Nanos) {

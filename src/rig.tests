@@ -111,6 +111,20 @@ test "in any sculpture, no swing grows wild" (sketch: Sketch) {
   }
 }
 
+fn Rig.stepped_until(self, time: Nanos) -> Rig {
+  var rig = self
+  rig.step_until(time)
+  rig
+}
+
+// Only the order of the booked nudges may differ, which decides nothing.
+fn Rig.matches(self, other: Rig) -> Bool {
+  @stations == other.stations
+    and @supply.now == other.supply.now
+    and @supply.booked.sorted_by(nudge => (nudge.pendulum, nudge.start))
+      == other.supply.booked.sorted_by(nudge => (nudge.pendulum, nudge.start))
+}
+
 // Runs the rig as the command does, and compares it with a copy that went a step at a time.
 fn expect_same_as_stepping(edit rig: Rig, time: Nanos) {
   stepped = rig.stepped_until(time)
