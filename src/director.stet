@@ -12,6 +12,11 @@ import ./spans { Spans, Window }
 import ./squad { Squad, never_due }
 import ./timeline { Timeline }
 
+// How many rivals a window's batches may go through, for each squad, before stepping would be
+// quicker. A row that keeps its pattern needs about 5, and one that swamps the supply needs
+// hundreds.
+const rivals_worth_settling = 200
+
 // This is all working space, which is kept from one window to the next to save allocating it.
 pub type Director { pub readonly rehearsals: List<Rehearsal>, batch: Batch, timeline: Timeline }
 
@@ -23,7 +28,8 @@ pub fn Director.new(squads: [Squad]) -> Director {
   Director { rehearsals: List.filled(squads.size, Rehearsal()), batch, timeline: Timeline() }
 }
 
-// Leaves each squad's outcome in its rehearsal. Returns false if a check fails.
+// Leaves each squad's outcome in its rehearsal. Returns false if a check fails, or if the window is
+// better left to stepping.
 pub inline fn Director.settle(edit self, squads: [Squad], window: Window) -> Bool {
   require @rehearsals.size == squads.size
 
@@ -33,7 +39,10 @@ pub inline fn Director.settle(edit self, squads: [Squad], window: Window) -> Boo
   }
 
   @find_cuts(window)
+  var budget = rivals_worth_settling * squads.size
   while @fill_batch(squads) {
+    budget -= @batch.rivals.size
+    if budget < 0 { return false }
     if not @batch.run(window, squads[0].balls.arcsines) { return false }
     for seat in 0..@batch.taken {
       (index, k) = (@batch.pendulums[seat] / lane_count, @batch.pendulums[seat] % lane_count)

@@ -181,6 +181,15 @@ test "a single pendulum is stepped, and two sprint" {
   expect sprint.pays(rig.stations, rig.stations[count - 1].ball.half_period) == (count == 2)
 }
 
+test "a row that swamps the supply is left to stepping" {
+  settings = Settings { ..samples.settings, repeat: 1h, reach_mm: 15.0, strength_percent: 5.0 }
+  var rig = Rig(samples.graded(100, 2000, settings), settings)
+  rig.step_until(5 * minute)
+  expect rig.stations.all(station => squad.fits_a_lane(station))
+  expect rig.sprint_length(20 * second) < 2 * second
+  expect_same_as_stepping(edit rig, 6 * minute)
+}
+
 test "a spare lane's nudges don't cover the time that stands for no exit" {
   // The spare lane is a copy of the first pendulum, which is in the middle of a nudge.
   var rig = Rig(samples.classic(), samples.settings)
