@@ -2,8 +2,6 @@
 // at once. Vectors can't divide integers, so each integer is held in an F64, which is exact up to
 // 2^53. A product or a quotient has more bits than that, and about once in ten million it rounds up
 // to the next integer. So each one is checked, and a caller throws away work that fails a check.
-import arrays
-import hint
 import masks
 import math
 import ./fixed
@@ -133,14 +131,18 @@ const rounder = F64(1 << 52)
 const step = F64(1 << fixed.step_places) / one  // In radians.
 const steps_to_top = math.pi / 2.0 / step
 
-// What multiplies the nth power of a count of steps, in the series for sine or cosine.
-fn coefficient(n: Int) -> F64 {
-  var term = if n % 4 < 2 { one } else { -one }
-  for i in 1..=n { term *= step / F64(i) }
-  term
-}
+// What multiplies each power of a count of steps, in the series for sine or cosine.
+const terms = coefficients()
 
-const terms: [F64; 12] = arrays.filled_by(n => coefficient(n))
+fn coefficients() -> [F64; 12] {
+  var all = [0.0; 12], size = one
+  for n in 0..12 {
+    all[n] = if n % 4 < 2 { size } else { -size }
+    size *= step / F64(n + 1)
+  }
+
+  all
+}
 
 inline fn entry_from_start(x: F64) -> Whole {
   (x2, x4) = (x * x, (x * x) * (x * x))
@@ -165,7 +167,6 @@ pub inline fn sines_and_cosines<n>(
 ) -> ([Whole; n], [Whole; n]) {
   var sines = [0.0; n], cosines = [0.0; n]
   if any<n>(k => angles[k] > series_limit) {
-    hint.cold_path()
     for k in 0..n {
       sines[k] = angles[k].floor()
       cosines[k] = right_angle - sines[k]
@@ -203,11 +204,13 @@ pub type Arcsines { first: Whole = 0.0, entries: Row = zeros, rises: Row = zeros
 pub fn Arcsines.new(usual: fixed.Fixed) -> Arcsines {
   first =
     ((usual >> fixed.step_places) - 7).clamp(0, ((fixed.one / 2) >> fixed.step_places) - lane_count)
-  Arcsines {
-    first: F64(first),
-    entries: arrays.filled_by(i => F64(fixed.arcsines[first + i])),
-    rises: arrays.filled_by(i => F64(fixed.arcsines[first + i + 1] - fixed.arcsines[first + i])),
+  var near = Arcsines { first: F64(first) }
+  for i in 0..lane_count {
+    near.entries[i] = F64(fixed.arcsines[first + i])
+    near.rises[i] = F64(fixed.arcsines[first + i + 1] - fixed.arcsines[first + i])
   }
+
+  near
 }
 
 // Takes numbers from 0 to 1.
