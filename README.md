@@ -3,7 +3,7 @@
 Simulates a row of pendulums whose traveling waves never fade. Each has a light sensor and a small
 magnet under it, and the magnets share one pulse supply. You give it the strings' lengths, their
 errors and a repeat time. It draws the wave, reports each pendulum's drift, suggests how to adjust
-each string, and names any pendulum that lost its place. A day of 15 pendulums takes under a second.
+each string, and names any pendulum that lost its place. A day of 15 pendulums takes about 0.1 s.
 
 ## Running it
 Build it with `stet build`, and then:
@@ -65,26 +65,49 @@ two nudges for each pass, one on the way in and one on the way out. Their sum co
 a phase-locked loop, and their difference makes up for friction. The magnets can correct about 1% of
 a period, which is 5 mm on a 300 mm string.
 
-The simulation jumps from event to event, in integer nanoseconds and fixed point. Floating point is
-only for setting up and reporting. Start reading at src/rig.stet.
+The simulation's state is integer nanoseconds and fixed point, and it has two ways to move on:
+- A **step** jumps to the next event. This defines what the simulation does. Start reading at
+  src/rig.stet.
+- A **sprint** runs sixteen pendulums side by side with vector instructions, about half a swing at a
+  time, and ends in exactly the state that steps would. It holds the same integers in floating-point
+  lanes, and checks their rounding. Anything unusual, such as a stall or a swamped supply, is left
+  to steps. See src/sprint.stet.
+
+A row that keeps its pattern spends nearly all of a long run in sprints.
+
+## Speed
+These are the graded rows that test/load.sh runs. Each needs about 1 MB of memory.
+
+| Pendulums | Run | With AVX-512 | With AVX2 | By steps alone |
+|-|-|-|-|-|
+| 60 | A day | 0.5 s | 0.7 s | 3.7 s |
+| 200 | A day | 1.4 s | 1.9 s | 19 s |
+| 15 | 30 days | 3.4 s | 6.7 s | 14 s |
 
 ## What's proved, and what's tested
-Proved, for every step of every run:
+Proved for every step, but not for the time that a sprint covers, which is most of a long run:
 - Only one magnet is powered at a time.
 - A magnet is powered only while its simulated ball is passing over its sensor. That this keeps the
   ball within the magnet's reach is only tested.
 - No pendulum gets the supply while one with a greater measured timing error has a nudge scheduled,
   and the supply is never idle during a scheduled nudge. The scheduling is only tested.
-- A pendulum is on the list to be named exactly when a measured timing error was beyond the tolerance,
-  it was recorded as stalled, or it was never timed. The measuring and the printing are only tested.
+- Every timing error that's measured goes on record.
+
+Proved for every run:
+- A pendulum is on the list to be named exactly when its worst recorded timing error is beyond the
+  tolerance, it was recorded as stalled, or it was never timed. The measuring, the recording during
+  a sprint and the printing are only tested.
 - A beat ends exactly on every repeat, with no rounding that adds up. That each ball follows its own
   beat is only tested.
 
 Only tested:
+- A sprint ends exactly where steps would, and so keeps the same rules. The two are compared on
+  fixed and generated rows, and test/load.sh checks three long runs against what steps printed.
 - The balls move as real ones would. The same pulses are replayed through Newton's law.
 - The controller locks on and keeps the swing's width, for a whole day, and a hopeless pendulum
   doesn't drag its neighbors along.
 - A suggested adjustment gives the right period, to 1 part in 10,000.
 - The frames, the report and the refusal of bad input.
 
-Overflow and indexes are checked at run time.
+Overflow and indexes are checked at run time. So is what the proofs of a step assume about the state
+that each sprint hands back.
