@@ -123,6 +123,17 @@ fn Rig.step(edit self) -> Pulse? {
     }
   }
 
+  // Nor did one with the same error that comes earlier in the row.
+  claim if result is some(pulse) {
+    every rival in old @supply.booked {
+      if rival.start < pulse.end
+          and pulse.start < rival.end
+          and rival.pendulum < pulse.nudge.pendulum {
+        @stations[rival.pendulum].timing_error() < @stations[pulse.nudge.pendulum].timing_error()
+      }
+    }
+  }
+
   // The supply is never idle while a nudge wants it.
   claim every nudge in old @supply.booked {
     max(nudge.start, old @supply.now)

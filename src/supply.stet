@@ -52,11 +52,16 @@ fn Nudge.outranks(self, other: Nudge) -> Bool {
   @urgency > other.urgency or (@urgency == other.urgency and @pendulum < other.pendulum)
 }
 
+// The rule that `outranks` has to keep.
+spec fn Nudge.yields_to(self, winner: Nudge) -> Bool {
+  @urgency <= winner.urgency and if @urgency == winner.urgency { winner.pendulum <= @pendulum }
+}
+
 // The nudge that gets the power at this time, as things are booked now.
 pub fn Supply.winner_at(self, time: Nanos) -> Nudge? {
   claim if result is some(best) { @booked.has(best) and best.start <= time < best.end }
   claim every rival in @booked {
-    if rival.start <= time < rival.end { result is some(best) and rival.urgency <= best.urgency }
+    if rival.start <= time < rival.end { result is some(best) and rival.yields_to(best) }
   }
 
   var winner: Nudge? = none
@@ -80,7 +85,7 @@ pub fn Supply.fire(edit self, until: Nanos) -> Pulse? {
 
   claim if result is none { identical(self, old self) }
 
-  // A pulse was asked for, and nothing more urgent wanted any of its time.
+  // A pulse was asked for, and any other nudge that wanted its time had to yield.
   claim if result is some(pulse) {
     (old @booked).has(pulse.nudge)
       and pulse.nudge.start <= pulse.start
@@ -89,9 +94,7 @@ pub fn Supply.fire(edit self, until: Nanos) -> Pulse? {
 
   claim if result is some(pulse) {
     every rival in old @booked {
-      if rival.start < pulse.end and pulse.start < rival.end {
-        rival.urgency <= pulse.nudge.urgency
-      }
+      if rival.start < pulse.end and pulse.start < rival.end { rival.yields_to(pulse.nudge) }
     }
   }
 
