@@ -88,6 +88,7 @@ fn Ball.start_next_half_swing(edit self) {
 // Moves on to `next_edge`, where the ball enters or leaves its shadow. A stalled ball just turns.
 pub fn Ball.advance(edit self) {
   claim @last_edge == old @next_edge
+  claim if old @stage is :stalled { @stage is :stalled }
 
   @last_edge = @next_edge
   if @stage is :outside {

@@ -15,9 +15,16 @@ pub fn Drift.new(tolerance: Nanos) -> Drift {
   Drift { tolerance }
 }
 
+// Whether this record has kept all that the earlier one had.
+pub spec fn Drift.follows(self, earlier: Drift) -> Bool {
+  @tolerance == earlier.tolerance
+    and @worst >= earlier.worst
+    and (earlier.strayed_at is none or @strayed_at == earlier.strayed_at)
+}
+
 pub fn Drift.record(edit self, now: Nanos, lateness: Nanos) {
-  claim @worst == max(old @worst, lateness.abs()) and @tolerance == old @tolerance
-  claim if old @strayed_at is not none { @strayed_at == old @strayed_at }
+  claim @worst == max(old @worst, lateness.abs()) and @follows(old self)
+  claim if old @strayed_at is none { @strayed_at is none or @strayed_at == now }
 
   @worst = max(@worst, lateness.abs())
   if @strayed_at is none and @worst > @tolerance { @strayed_at = now }

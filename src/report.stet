@@ -100,7 +100,7 @@ pub fn verdict(stations: [Station], settings: Settings, run: Nanos) -> Text {
   }
 
   kept = "{(stations.size - failed.size).with_commas()} of {stations.size.with_noun("pendulum")}"
-  busy = percent(stations.sum(station => station.powered), run)
+  busy = percent(rig.time_powered(stations), run)
   text.add("{kept} stayed within {settings.tolerance} for {clock(run)}.\n")
   text + "The supply was on for {busy} of that time.\n"
 }

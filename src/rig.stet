@@ -23,10 +23,31 @@ pub fn Station.is_timed(self) -> Bool { @controller.learned_length_mm() is not n
 pub type Rig { pub readonly stations: List<Station>, pub readonly supply: Supply, agenda: Agenda }
   claim @agenda.size == @stations.size
   claim every index, station in @stations { @agenda.time_of(index) == station.ball.next_edge }
-  claim every station in @stations { station.timing_error() <= station.drift.worst }
+  claim every station in @stations { station.is_on_record() }
   claim every nudge in @supply.booked {
     nudge.pendulum < @stations.size and @stations[nudge.pendulum].stands_behind(nudge)
   }
+  // However the rig is run, nothing is taken off the record and no time is given out twice.
+  claim every method { @follows(old self) }
+
+spec fn Rig.follows(self, earlier: Rig) -> Bool {
+  @supply.now >= earlier.supply.now and all_follow(@stations, earlier.stations)
+}
+
+pub spec fn all_follow(stations: [Station], earlier: [Station]) -> Bool {
+  stations.size == earlier.size
+    and every index, station in stations { station.follows(earlier[index]) }
+}
+
+pub spec fn Station.follows(self, earlier: Station) -> Bool {
+  @drift.follows(earlier.drift)
+    and (earlier.stalled_at is none or @stalled_at == earlier.stalled_at)
+    and (@is_timed() or not earlier.is_timed())
+}
+
+fn Station.is_on_record(self) -> Bool {
+  @timing_error() <= @drift.worst and (@ball.stage is :stalled) == (@stalled_at is not none)
+}
 
 // A nudge is booked only during its ball's pass, and is as urgent as the ball is off its beat.
 fn Station.stands_behind(self, nudge: Nudge) -> Bool {
@@ -59,6 +80,9 @@ const longest_rest = 4096
 // Runs every event up to and including the last edge by `time`. A pause never splits a pulse, so
 // looking at the rig can't change what it does.
 pub fn Rig.run_until(edit self, time: Nanos) {
+  // No ball is left behind, with an error that's still to be measured.
+  claim every station in @stations { station.ball.next_edge > time }
+
   // The quickest ball reaches an edge well within any two of its half swings.
   pace = @stations.map(station => station.ball.half_period).min() else panic("there's a station")
   var rest = shortest_rest
@@ -78,6 +102,8 @@ pub fn Rig.run_until(edit self, time: Nanos) {
 
 // This is the plain way to do what `run_until` does.
 fn Rig.step_until(edit self, time: Nanos) {
+  claim every station in @stations { station.ball.next_edge > time }
+
   while @agenda.first().time <= time { _ = @step() }
 }
 
@@ -85,20 +111,39 @@ fn Rig.sprint_toward(edit self, end: Nanos) {
   finished = sprint.run(@stations, @supply, @agenda.first().time, end) else return
   var stations = copy @stations
   supply = finished.store(edit stations)
-  self = Rig.resume(stations, supply)
+  @resume(stations, supply)
 }
 
-// A sprint isn't proved, so what the proofs of `step` rely on is checked as each one ends.
-fn Rig.resume(take stations: List<Station>, take supply: Supply) -> Rig {
-  require stations.size >= 1
-  require every station in stations { station.timing_error() <= station.drift.worst }
-  require every nudge in supply.booked {
-    nudge.pendulum < stations.size and stations[nudge.pendulum].stands_behind(nudge)
-  }
+// Takes over where a sprint ended.
+fn Rig.resume(edit self, take stations: List<Station>, take supply: Supply) {
+  proved require all_follow(stations, @stations)
+  require stations.size == @stations.size and @could_sprint_to(stations, supply)
 
   agenda = Agenda(stations.map(station => station.ball.next_edge))
-  Rig { stations, supply, agenda }
+  self = Rig { stations, supply, agenda }
 }
+
+// A sprint's arithmetic isn't proved, so what comes out of it is checked as each one ends.
+fn Rig.could_sprint_to(self, stations: [Station], supply: Supply) -> Bool {
+  require stations.size == @stations.size
+
+  // A sprint doesn't note when a ball first strays, so it has to stop short of that.
+  stations_agree = every index, station in stations {
+    station.is_on_record()
+      and station.drift.strayed_at == @stations[index].drift.strayed_at
+      and station.powered >= @stations[index].powered
+  }
+
+  nudges_agree = supply.booked.all(nudge => {
+    nudge.pendulum < stations.size and stations[nudge.pendulum].stands_behind(nudge)
+  })
+
+  // With one magnet on at a time, they can't have had more time than the supply has given out.
+  time_used = time_powered(stations) - time_powered(@stations)
+  stations_agree and nudges_agree and 0 <= time_used <= supply.now - @supply.now
+}
+
+pub fn time_powered(stations: [Station]) -> Nanos { stations.sum(station => station.powered) }
 
 // Runs the next event, and returns it if it's a pulse.
 fn Rig.step(edit self) -> Pulse? {

@@ -199,3 +199,25 @@ test "a spare lane's nudges don't cover the time that stands for no exit" {
   spare = Squad(rig.stations, 0, rig.supply.booked, origin: (nudge.start + nudge.end) / 2)
   expect spare.bookings.inward.start[15] > never_due
 }
+
+test "a sprint is refused if what it hands back doesn't add up" {
+  var before = Rig(samples.classic(), samples.settings)
+  before.step_until(10 * second)
+  var after = before.stepped_until(11 * second)
+  while after.supply.booked.is_empty() { _ = after.step() }
+  expect before.could_sprint_to(after.stations, after.supply)
+
+  var stations = copy after.stations, supply = copy after.supply
+  nudge = supply.booked[0]
+  match each(0..7) {
+    0 => supply = Supply.resume(before.supply.now - 1, [])
+    1 => stations[3].powered = before.stations[3].powered - 1
+    2 => stations[3].powered += 2 * second
+    3 => stations[3].drift.record(0, second)
+    4 => stations[3].drift = Drift(20 * ms)
+    5 => stations[3].stalled_at = second
+    else => supply = Supply.resume(supply.now, [Nudge { ..nudge, urgency: nudge.urgency + 1 }])
+  }
+
+  expect not before.could_sprint_to(stations, supply)
+}

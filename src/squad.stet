@@ -99,6 +99,8 @@ pub fn Squad.store(
   origin: Nanos,
   horizon: Whole,
 ) -> List<Nudge> {
+  claim station.follows(old station)
+
   progress = Progress {
     passes: lanes.to_int(@passes[k]),
     exit: origin + lanes.to_int(@last_exit[k]),
