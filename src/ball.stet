@@ -25,7 +25,7 @@ pub type Ball {
   body: Body,
   pub readonly amplitude: Fixed = one,  // The width of the swing, as of `crossing`.
   crossing: Nanos = 0,                  // When the ball crosses the middle in this half swing.
-  heading: Int = -1,                    // Which way it crosses: 1 to the right, -1 to the left.
+  pub readonly turns: Size = 0,         // How many half swings came before this one.
   pub readonly half_period: Nanos = 0,
   radian: Nanos = 0,           // The time that one radian of its cycle takes.
   quarter_decay: Fixed = one,  // How much of its width the ball keeps over a quarter of a swing.
@@ -82,13 +82,17 @@ fn Ball.start_next_half_swing(edit self) {
   @amplitude = scale(@amplitude, @quarter_decay)
   @turn()
   @crossing += @half_period
-  @heading = -@heading
+  @turns += 1
 }
 
 // Moves on to `next_edge`, where the ball enters or leaves its shadow. A stalled ball just turns.
 pub fn Ball.advance(edit self) {
   claim @last_edge == old @next_edge
-  claim if old @stage is :stalled { @stage is :stalled }
+  claim match old @stage {
+    :outside => @stage is :shading and @turns == old @turns
+    :shading => @stage is not :shading and @turns == old @turns + 1
+    :stalled => @stage is :stalled
+  }
 
   @last_edge = @next_edge
   if @stage is :outside {
@@ -108,6 +112,10 @@ pub fn Ball.advance(edit self) {
   }
 }
 
+// When a ball that's outside its shadow turns at the far end of its swing. That's halfway between
+// leaving the shadow and coming back, apart from a little friction.
+pub spec fn Ball.turning_time(self) -> Int { (@last_edge + @next_edge) / 2 }
+
 // Whether the ball is over its sensor for all of this time, going by its course so far.
 pub fn Ball.shades(self, start: Nanos, end: Nanos) -> Bool {
   @stage is :shading and @last_edge <= start and end <= @next_edge
@@ -116,7 +124,8 @@ pub fn Ball.shades(self, start: Nanos, end: Nanos) -> Bool {
 // Applies a pulse, as one kick at its midpoint.
 pub fn Ball.feel(edit self, pulse: Pulse) {
   proved require @shades(pulse.start, pulse.end)
-  claim @stage == old @stage and @last_edge == old @last_edge and @next_edge >= pulse.end
+  claim @stage == old @stage and @turns == old @turns
+  claim @last_edge == old @last_edge and @next_edge >= pulse.end
 
   phase = @phase_at((pulse.start + pulse.end) / 2)
   sine = fixed.sine(phase)
@@ -139,5 +148,6 @@ pub fn Ball.feel(edit self, pulse: Pulse) {
 pub fn Ball.position_at(self, time: Nanos) -> Fixed {
   phase = @phase_at(time)
   decay = one - (one - @quarter_decay) * phase / fixed.right_angle
-  @heading * scale(scale(@amplitude, decay), fixed.sine(phase))
+  heading = if @turns % 2 == 0 { -1 } else { 1 }
+  heading * scale(scale(@amplitude, decay), fixed.sine(phase))
 }

@@ -64,7 +64,7 @@ pub fn Balls.store(self, k: Lane, edit ball: Ball, origin: Nanos, progress: Prog
   ball.half_period = lanes.to_int(@half_period[k])
   ball.radian = lanes.to_int(@courses.radian[k])
   ball.quarter_decay = lanes.to_int(@quarter_decay[k])
-  if progress.passes % 2 == 1 { ball.heading = -ball.heading }
+  ball.turns += progress.passes
   if progress.is_shading {
     ball.stage = :shading
     ball.last_edge = progress.entry

@@ -22,9 +22,15 @@ pub fn Beat.new(repeat: Nanos, swings: Int) -> Beat {
   Beat { repeat, turns_per_repeat: 2 * swings, interval: repeat / (2 * swings) }
 }
 
+// When this turn should happen, counting from the release.
+pub spec fn Beat.time_of(self, turn: Int) -> Int { turn * @repeat / @turns_per_repeat }
+
+pub spec fn Beat.keeps_pace_with(self, other: Beat) -> Bool {
+  @repeat == other.repeat and @turns_per_repeat == other.turns_per_repeat
+}
+
 pub fn Beat.count_turn(edit self) {
-  claim @turns == old @turns + 1
-  claim @repeat == old @repeat and @turns_per_repeat == old @turns_per_repeat
+  claim @turns == old @turns + 1 and @due == @time_of(@turns) and @keeps_pace_with(old self)
 
   @turns += 1
   @due += @interval
@@ -36,8 +42,7 @@ pub fn Beat.count_turn(edit self) {
 }
 
 pub fn Beat.count_turns(edit self, count: Size) {
-  claim @turns == old @turns + count
-  claim @repeat == old @repeat and @turns_per_repeat == old @turns_per_repeat
+  claim @turns == old @turns + count and @due == @time_of(@turns) and @keeps_pace_with(old self)
 
   @turns += count
   exact = i128(@turns) * i128(@repeat)

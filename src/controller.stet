@@ -39,9 +39,9 @@ fn Lock.new(tuning: Tuning, slowness: Nanos) -> Lock {
 
 pub type Controller {
   settings: Settings,
-  beat: Beat,
+  pub readonly beat: Beat,
   went_dark: Nanos = 0,
-  went_lit: Nanos? = none,
+  pub readonly went_lit: Nanos? = none,
   first_crossing: Nanos = 0,
   second_shadow: Nanos = 0,
   lock: Lock? = none,
@@ -57,7 +57,7 @@ pub fn Controller.learned_length_mm(self) -> F64? { @lock?.tuning.length_mm }
 
 // The ball has left the sensor.
 pub fn Controller.see_light(edit self, now: Nanos) {
-  claim @lateness == old @lateness
+  claim @went_lit == now and @lateness == old @lateness and @beat == old @beat
 
   @went_lit = now
 }
@@ -68,6 +68,13 @@ pub fn Controller.see_dark(edit self, now: Nanos, pendulum: Size) -> [Nudge?; 2]
     if planned is some(nudge) {
       nudge.pendulum == pendulum and now <= nudge.start and nudge.urgency == @lateness.abs()
     }
+  }
+
+  claim @went_lit == old @went_lit and @beat.keeps_pace_with(old @beat)
+  claim if @went_lit is some(lit) {
+    @beat.turns == old @beat.turns + 1 and @lateness == (lit + now) / 2 - @beat.time_of(@beat.turns)
+  } else {
+    @beat.turns == old @beat.turns and @lateness == old @lateness
   }
 
   went_dark = replace(edit @went_dark, now)

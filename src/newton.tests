@@ -14,6 +14,7 @@ pub type PlainBall {
   seconds: F64 = 0.0,
   speed: F64 = 0.0,
   pub readonly position_mm: F64,
+  pub readonly turns: List<F64> = [],  // The seconds at which it has turned, since its release.
 }
 
 pub fn PlainBall.new(length_mm: F64, settings: Settings) -> PlainBall {
@@ -44,6 +45,7 @@ fn PlainBall.move_to(edit self, nanos: Int, push: F64) {
     a4 = @acceleration(x + v3 * h, v4, push)
     @position_mm += (v1 + 2.0 * v2 + 2.0 * v3 + v4) * h / 6.0
     @speed += (a1 + 2.0 * a2 + 2.0 * a3 + a4) * h / 6.0
+    if v1 * @speed < 0.0 { @turns.push(@seconds + h * v1 / (v1 - @speed)) }
     @seconds += h
   }
 }

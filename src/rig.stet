@@ -23,7 +23,7 @@ pub fn Station.is_timed(self) -> Bool { @controller.learned_length_mm() is not n
 pub type Rig { pub readonly stations: List<Station>, pub readonly supply: Supply, agenda: Agenda }
   claim @agenda.size == @stations.size
   claim every index, station in @stations { @agenda.time_of(index) == station.ball.next_edge }
-  claim every station in @stations { station.is_on_record() }
+  claim every station in @stations { station.is_on_record() and station.is_tracking() }
   claim every nudge in @supply.booked {
     nudge.pendulum < @stations.size and @stations[nudge.pendulum].stands_behind(nudge)
   }
@@ -43,10 +43,24 @@ pub spec fn Station.follows(self, earlier: Station) -> Bool {
   @drift.follows(earlier.drift)
     and (earlier.stalled_at is none or @stalled_at == earlier.stalled_at)
     and (@is_timed() or not earlier.is_timed())
+    and @controller.beat.keeps_pace_with(earlier.controller.beat)
 }
 
 fn Station.is_on_record(self) -> Bool {
   @timing_error() <= @drift.worst and (@ball.stage is :stalled) == (@stalled_at is not none)
+}
+
+// The controller has missed none of its ball's edges, so a whole swing can't be lost unnoticed.
+fn Station.is_tracking(self) -> Bool {
+  (counted, went_lit) = (@controller.beat.turns, @controller.went_lit)
+  match @ball.stage {
+    :stalled => true
+    _ if @ball.turns == 0 => counted == 0 and went_lit is none
+    :outside => counted == @ball.turns - 1 and went_lit == @ball.last_edge
+    :shading => counted == @ball.turns
+      and went_lit is some(lit)
+      and @controller.lateness == (lit + @ball.last_edge) / 2 - @controller.beat.due
+  }
 }
 
 // A nudge is booked only during its ball's pass, and is as urgent as the ball is off its beat.
@@ -60,6 +74,13 @@ pub fn Rig.new(pendulums: [Pendulum], settings: Settings) -> Rig {
   require pendulums.size >= 1
   claim every station in result.stations {
     station.drift.worst == 0 and station.drift.tolerance == 1000 * settings.tolerance.micros()
+  }
+
+  // Each ball gets the beat that was asked of it.
+  claim result.stations.size == pendulums.size
+  claim every index, station in result.stations {
+    station.controller.beat.repeat == 1000 * settings.repeat.micros()
+      and station.controller.beat.turns_per_repeat == 2 * pendulums[index].swings
   }
 
   stations = pendulums.map(pendulum => Station {
@@ -130,6 +151,7 @@ fn Rig.could_sprint_to(self, stations: [Station], supply: Supply) -> Bool {
   // A sprint doesn't note when a ball first strays, so it has to stop short of that.
   stations_agree = every index, station in stations {
     station.is_on_record()
+      and station.is_tracking()
       and station.drift.strayed_at == @stations[index].drift.strayed_at
       and station.powered >= @stations[index].powered
   }
@@ -185,8 +207,21 @@ fn Rig.step(edit self) -> Pulse? {
       >= if result is some(pulse) { pulse.start } else { (old @agenda).first().time }
   }
 
-  // Every timing error that's measured goes on record, and nothing else does.
+  // A timing error is how long after its beat the ball turned. It's measured whenever a ball comes
+  // back from a turn, and changes at no other time.
   claim @stations.size == old @stations.size
+  claim every index, station in @stations {
+    ball = (old @stations)[index].ball
+    has_come_back = ball.turns > 0 and ball.stage is :outside and station.ball.stage is not :outside
+    station.controller.lateness
+      == if has_come_back {
+        ball.turning_time() - station.controller.beat.time_of(ball.turns)
+      } else {
+        (old @stations)[index].controller.lateness
+      }
+  }
+
+  // Every timing error that's measured goes on record, and nothing else does.
   claim every index, station in @stations {
     station.drift.worst == max((old @stations)[index].drift.worst, station.timing_error())
       and station.drift.tolerance == (old @stations)[index].drift.tolerance

@@ -43,6 +43,30 @@ test "under the same pulses, Newton's balls are back in line after a repeat" {
   }
 }
 
+test "a timing error is how far Newton's ball turns from its beat, even when that's whole swings" {
+  var pendulums = samples.classic()
+  (pendulums[3].error_mm, pendulums[7].error_mm) = (200.0, -120.0)
+  var rig = Rig(pendulums, samples.settings)
+  plain = audit(edit rig, pendulums, samples.settings, 9 * second)
+  for index, station in rig.stations {
+    var errors = List<F64>()
+    for earlier, time in plain[index].turns {
+      errors.push(time - F64(earlier + 1) * 30.0 / F64(pendulums[index].swings))
+    }
+
+    // The last turn isn't measured until the ball is back over its sensor.
+    measured = errors[..station.controller.beat.turns]
+    expect errors.size - measured.size <= 1
+    worst = measured.map(error => error.abs()).max() else panic("it has turned")
+    expect (fixed.to_seconds(station.drift.worst) - worst).abs() < 0.0003
+    expect (fixed.to_seconds(station.controller.lateness) - measured[measured.size - 1]).abs()
+      < 0.0003
+  }
+
+  expect rig.stations[3].controller.lateness > second
+    and rig.stations[7].controller.lateness < -second
+}
+
 test "the classic wave keeps its pattern and its width" {
   var rig = Rig(samples.classic(), samples.settings)
   rig.run_until(10 * minute)
@@ -209,13 +233,14 @@ test "a sprint is refused if what it hands back doesn't add up" {
 
   var stations = copy after.stations, supply = copy after.supply
   nudge = supply.booked[0]
-  match each(0..7) {
+  match each(0..8) {
     0 => supply = Supply.resume(before.supply.now - 1, [])
     1 => stations[3].powered = before.stations[3].powered - 1
     2 => stations[3].powered += 2 * second
     3 => stations[3].drift.record(0, second)
     4 => stations[3].drift = Drift(20 * ms)
     5 => stations[3].stalled_at = second
+    6 => stations[3].controller = before.stations[3].controller
     else => supply = Supply.resume(supply.now, [Nudge { ..nudge, urgency: nudge.urgency + 1 }])
   }
 
