@@ -1,6 +1,6 @@
 // The physics of one ball. Its state is a sine wave's height and timing, which change only at a
 // pulse and once in each half swing, so it can jump from one edge of its shadow to the next.
-part ball_lanes
+part ball_lanes, proofs/ball
 
 import math { pi, tau }
 import ./design { Settings }
@@ -19,7 +19,7 @@ type Body {
   narrow_quarter_loss: Fixed,  // How much of its width that loses in a quarter of its period.
   shadow: Fixed,
   stiffness: Fixed,
-}
+} where shadow >= 0
 
 pub type Ball {
   body: Body,
@@ -27,15 +27,20 @@ pub type Ball {
   crossing: Nanos = 0,                  // When the ball crosses the middle in this half swing.
   pub readonly turns: Size = 0,         // How many half swings came before this one.
   pub readonly half_period: Nanos = 0,
-  radian: Nanos = 0,           // The time that one radian of its cycle takes.
+  radian: Nanos = 1,           // The time that one radian of its cycle takes.
   quarter_decay: Fixed = one,  // How much of its width the ball keeps over a quarter of a swing.
   pub readonly stage: Stage = :outside,
   pub readonly last_edge: Nanos = 0,  // When the stage began.
   pub readonly next_edge: Nanos = 0,  // When `advance` is due.
-}
+} where radian >= 1
+  claim every method { @body == old @body }
 
 // Releases a ball from the right, at time 0.
 pub fn Ball.new(length_mm: F64, settings: Settings) -> Ball {
+  // The magnet reaches a tenth farther than the sensor does.
+  claim 1.1 * fixed.to_float(result.body.shadow) * settings.swing_mm <= settings.reach_mm
+  claim result.stage is :outside and result.turns == 0 and result.enters_within_reach()
+
   var ball = Ball {
     body: Body {
       narrow_half_period: fixed.from_seconds(settings.period(length_mm, 0.0) / 2.0),
@@ -58,8 +63,28 @@ const inverse_pi: Fixed = fixed.from_float(1.0 / pi)
 
 fn Ball.phase_at(self, time: Nanos) -> Fixed { ratio(time - @crossing, @radian) }
 
+// Whether its present course has it at most a sixteenth past its sensor, which is well within the
+// magnet's reach. This leaves out the little width that friction takes during one pass.
+spec fn Ball.is_within_reach(self, time: Nanos) -> Bool {
+  phase = (time - @crossing).abs() * one / @radian
+  @amplitude <= @body.shadow
+    or (phase <= fixed.right_angle
+      and 16 * @amplitude * fixed.sine(phase) <= 17 * @body.shadow * one)
+}
+
+// Whether a ball that's on its way to its shadow will be within reach all the way across.
+pub spec fn Ball.enters_within_reach(self) -> Bool {
+  if @stage is :outside {
+    every time in @next_edge..=2 * @crossing - @next_edge { @is_within_reach(time) }
+  }
+}
+
 // The time between the shadow's edge and the middle, or a quarter swing if the ball won't get out.
 fn Ball.half_shadow(self) -> Nanos {
+  claim every time in @crossing - result..=@crossing + result { @is_within_reach(time) } by {
+    shadow_is_within_reach(self, time)
+  }
+
   if @amplitude <= @body.shadow { return @half_period / 2 }
   scale(@radian, fixed.arcsine(ratio(@body.shadow, @amplitude)))
 }
@@ -87,11 +112,18 @@ fn Ball.start_next_half_swing(edit self) {
 
 // Moves on to `next_edge`, where the ball enters or leaves its shadow. A stalled ball just turns.
 pub fn Ball.advance(edit self) {
+  proved require @enters_within_reach()
   claim @last_edge == old @next_edge
   claim match old @stage {
     :outside => @stage is :shading and @turns == old @turns
     :shading => @stage is not :shading and @turns == old @turns + 1
     :stalled => @stage is :stalled
+  }
+
+  // The sensor is dark only while the ball is within the magnet's reach.
+  claim @enters_within_reach()
+  claim if @stage is :shading {
+    every time in @last_edge..=@next_edge { @is_within_reach(time) }
   }
 
   @last_edge = @next_edge
@@ -126,6 +158,9 @@ pub fn Ball.feel(edit self, pulse: Pulse) {
   proved require @shades(pulse.start, pulse.end)
   claim @stage == old @stage and @turns == old @turns
   claim @last_edge == old @last_edge and @next_edge >= pulse.end
+
+  // On its new course, the sensor is lit again before the ball gets out of reach.
+  claim every time in max(@crossing, pulse.end + 1)..=@next_edge { @is_within_reach(time) }
 
   phase = @phase_at((pulse.start + pulse.end) / 2)
   sine = fixed.sine(phase)

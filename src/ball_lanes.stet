@@ -59,6 +59,8 @@ pub data Progress {
 
 // Brings the ball that was loaded in lane k up to date.
 pub fn Balls.store(self, k: Lane, edit ball: Ball, origin: Nanos, progress: Progress) {
+  claim ball.body == old ball.body and ball.enters_within_reach()
+
   ball.amplitude = lanes.to_int(@courses.amplitude[k])
   ball.crossing = origin + lanes.to_int(@courses.crossing[k])
   ball.half_period = lanes.to_int(@half_period[k])
@@ -69,10 +71,10 @@ pub fn Balls.store(self, k: Lane, edit ball: Ball, origin: Nanos, progress: Prog
     ball.stage = :shading
     ball.last_edge = progress.entry
     ball.next_edge = ball.crossing + ball.half_shadow()
-  } else if progress.passes > 0 {
+  } else {
     ball.stage = :outside
-    ball.last_edge = progress.exit
-    ball.next_edge = progress.entry
+    if progress.passes > 0 { ball.last_edge = progress.exit }
+    ball.next_edge = ball.crossing - ball.half_shadow()
   }
 }
 

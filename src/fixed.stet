@@ -1,4 +1,6 @@
 // The integer arithmetic that the simulation runs on.
+part proofs/fixed
+
 import math { pi }
 
 // A time since the balls were released, or a length of time, in nanoseconds.

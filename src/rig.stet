@@ -24,6 +24,7 @@ pub type Rig { pub readonly stations: List<Station>, pub readonly supply: Supply
   claim @agenda.size == @stations.size
   claim every index, station in @stations { @agenda.time_of(index) == station.ball.next_edge }
   claim every station in @stations { station.is_on_record() and station.is_tracking() }
+  claim every station in @stations { station.ball.enters_within_reach() }
   claim every nudge in @supply.booked {
     nudge.pendulum < @stations.size and @stations[nudge.pendulum].stands_behind(nudge)
   }
@@ -138,6 +139,7 @@ fn Rig.sprint_toward(edit self, end: Nanos) {
 // Takes over where a sprint ended.
 fn Rig.resume(edit self, take stations: List<Station>, take supply: Supply) {
   proved require all_follow(stations, @stations)
+  proved require every station in stations { station.ball.enters_within_reach() }
   require stations.size == @stations.size and @could_sprint_to(stations, supply)
 
   agenda = Agenda(stations.map(station => station.ball.next_edge))

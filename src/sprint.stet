@@ -69,6 +69,7 @@ pub fn run(stations: [Station], supply: Supply, next_edge: Nanos, end: Nanos) ->
 // Brings the stations that it started from up to date, and returns their supply.
 pub fn Sprint.store(self, edit stations: [Station]) -> Supply {
   claim rig.all_follow(stations, old stations)
+  claim every station in stations { station.ball.enters_within_reach() }
 
   now = @origin + lanes.to_int(@now)
   var booked = List<Nudge>()

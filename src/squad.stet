@@ -99,7 +99,7 @@ pub fn Squad.store(
   origin: Nanos,
   horizon: Whole,
 ) -> List<Nudge> {
-  claim station.follows(old station)
+  claim station.follows(old station) and station.ball.enters_within_reach()
 
   progress = Progress {
     passes: lanes.to_int(@passes[k]),

@@ -1,0 +1,75 @@
+// Why the tables' sine undoes their arcsine, near enough.
+part of fixed
+
+const step = 1 << step_places
+
+// No angle up to the arcsine of x has a sine that's more than a sixteenth above x.
+pub proof fn sine_undoes_arcsine(x: Fixed, angle: Fixed) {
+  require 0 <= x <= one, 0 <= angle <= arcsine(x)
+  claim angle <= right_angle and 0 <= sine(angle) <= x + x / 16
+
+  if x <= one / 2 {
+    arcsine_is_gentle(x)
+    sine_is_below_its_angle(angle)
+  } else {
+    root = ((one - x) * (one / 2)).isqrt()
+    at = root >> step_places
+    prove 0 <= at <= 512
+    prove root < (at + 1) * step
+    prove (one - x) * (one / 2) < (at + 1) * step * ((at + 1) * step)
+    prove x >= least_with_root(at)
+    stays_between(arcsines, root)
+    prove every i in 1..arcsines.size { 0 <= arcsines[i - 1] <= arcsines[i] }
+    prove angle <= right_angle - 2 * arcsines[at]
+    prove every i in 0..sines.size { 0 <= sines[i] <= one }
+    stays_between(sines, angle)
+    if at >= 16 {
+      steep_steps_are_sound(at)
+      sines_rise(angle >> step_places, step_above(at))
+      sines_rise((angle >> step_places) + 1, step_above(at))
+    }
+  }
+}
+
+proof fn stays_between(entries: [i32], x: Fixed) {
+  require 0 <= x, (x >> step_places) + 1 < entries.size
+  claim min(entries[x >> step_places], entries[(x >> step_places) + 1]) <= interpolate(entries, x)
+  claim interpolate(entries, x) <= max(entries[x >> step_places], entries[(x >> step_places) + 1])
+}
+
+proof fn arcsine_is_gentle(x: Fixed) {
+  require 0 <= x <= one / 2
+  claim arcsine(x) <= x + x / 16
+
+  prove every at in 0..arcsines.size { 0 <= arcsines[at] <= at * (step + step / 16) }
+}
+
+proof fn sine_is_below_its_angle(angle: Fixed) {
+  require 0 <= angle <= right_angle
+  claim 0 <= sine(angle) <= angle
+
+  prove every at in 0..sines.size { 0 <= sines[at] <= at * step }
+}
+
+proof fn sines_rise(low: Int, high: Int) {
+  require 0 <= low <= high < sines.size - 1
+  claim sines[low] <= sines[high]
+
+  prove every at in 1..sines.size - 1 { sines[at - 1] <= sines[at] }
+
+  if low < high { sines_rise(low, high - 1) }
+}
+
+spec fn least_with_root(at: Int) -> Fixed { one - 2048 * (at + 1) * (at + 1) }
+
+spec fn step_above(at: Int) -> Int {
+  require 0 <= at <= 512
+
+  ((right_angle - 2 * arcsines[at]) >> step_places) + 1
+}
+
+proof fn steep_steps_are_sound(at: Int) {
+  require 16 <= at <= 512
+  claim 0 <= step_above(at) < sines.size - 1
+  claim sines[step_above(at)] <= least_with_root(at) + least_with_root(at) / 16
+}
