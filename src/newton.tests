@@ -52,6 +52,23 @@ fn PlainBall.move_to(edit self, nanos: Int, push: F64) {
 
 pub fn PlainBall.coast_to(edit self, nanos: Int) { @move_to(nanos, 0.0) }
 
+// The seconds that a swing of the released width takes. Friction would narrow it as it was timed,
+// so this is the mean of the half swings just after that width and just before it.
+pub fn period(length_mm: F64, settings: Settings) -> F64 {
+  ball = PlainBall(length_mm, settings)
+  ball.first_turn() + PlainBall { ..ball, drag: -ball.drag }.first_turn()
+}
+
+fn PlainBall.first_turn(self) -> F64 {
+  var ball = self, nanos = 0
+  while ball.turns.is_empty() {
+    nanos += 500_000
+    ball.coast_to(nanos)
+  }
+
+  ball.turns[0]
+}
+
 // Returns how far from the middle the ball got while the magnet was on.
 pub fn PlainBall.feel(edit self, pulse: Pulse) -> F64 {
   @coast_to(pulse.start)

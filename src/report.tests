@@ -1,3 +1,4 @@
+import ./newton
 import ./rig { Rig }
 import ./samples { Sketch }
 
@@ -54,6 +55,10 @@ test "in any sculpture, an adjustment gives the right period to 1 part in 10,000
   change = adjustment_mm(pendulum, rig.stations[0], settings) else panic("it has been timed")
   period = settings.period(pendulum.real_length_mm() + change, settings.swing_mm)
   expect (period / settings.target_period(pendulum.swings) - 1.0).abs() < 1e-4
+
+  // That formula made the adjustment, so Newton's law has to agree too.
+  repeat = F64(pendulum.swings) * newton.period(pendulum.real_length_mm() + change, settings)
+  expect (repeat / settings.repeat.float_seconds() - 1.0).abs() < 1e-4
 }
 
 test "a ball that stalls is named, even though it never drifted" {
@@ -61,4 +66,18 @@ test "a ball that stalls is named, even though it never drifted" {
   var rig = Rig(samples.classic()[..1], settings)
   rig.run_until(200 * second)
   expect verdict(rig.stations, settings, 200 * second).starts_with("Pendulum 1 stalled at 0:03:0")
+}
+
+test "the advice as it's printed puts Newton's ball on its beat" {
+  pendulum = Pendulum { ..samples.classic()[each(0, 14)], error_mm: each(-20.0, 0.0, 3.0) }
+  var rig = Rig([pendulum], samples.settings)
+  rig.run_until(5 * second)
+  words = drift_table([pendulum], rig.stations, samples.settings, 5 * second)
+    .words()
+    .map(word => "{word}")
+  [verb, amount, _] = words.last_items(3) else panic("the advice comes last")
+  change = (amount.to_float() else panic("it's a number"))
+    * if verb == "lengthen" { 1.0 } else { -1.0 }
+  period = newton.period(pendulum.real_length_mm() + change, samples.settings)
+  expect (F64(pendulum.swings) * period - 60.0).abs() < 0.001
 }
