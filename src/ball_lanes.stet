@@ -95,13 +95,6 @@ pub data Pulses<n> {
   sign: [F64; n] = [0.0; n],
 }
 
-pub inline fn Pulses.add_to<n>(self, edit powered: [Whole; n], edit last_end: [Whole; n]) {
-  for k in 0..n {
-    powered[k] += if @sign[k] != 0.0 { @end[k] - @start[k] } else { 0.0 }
-    last_end[k] = if @sign[k] != 0.0 { @end[k] } else { last_end[k] }
-  }
-}
-
 // Applies the pulses, and checks that each ends before its ball leaves the shadow.
 pub inline fn Courses.feel<n>(edit self, pulses: Pulses<n>, edit slack: [F64; n]) {
   // Each pulse has to wait for the last one's crossing, so as little as possible depends on that.

@@ -15,8 +15,7 @@ pub data Batch {
   bookings: Bookings<seat_count> = Bookings {},
   rivals: List<Rival> = [],
   courses: Courses<seat_count> = Courses {},
-  powered: Seats = [0.0; seat_count],
-  last_pulse_end: Seats = [0.0; seat_count],
+  rounds: List<Pulses<seat_count>> = [],
   exits: Seats = [0.0; seat_count],
 }
 
@@ -31,19 +30,17 @@ pub inline fn Batch.clear(edit self) {
 // Gives each ball its pulses, and finds when it then leaves its shadow. Returns false if a check
 // fails.
 pub inline fn Batch.run(edit self, window: Window, arcsines: Arcsines) -> Bool {
-  var courses = copy @courses, cursor = [window.now; seat_count], pulses = Pulses<seat_count> {}
-  var powered = [0.0; seat_count], last_pulse_end = [window.now; seat_count]
-  var slack = [0.0; seat_count]
-  var is_firing = @bookings.fire(@rivals, window.horizon, edit cursor, edit pulses)
+  var courses = copy @courses, cursor = [window.now; seat_count], slack = [0.0; seat_count]
+  @rounds.clear()
+  var is_firing = @bookings.fire(@rivals, window.horizon, edit cursor, edit @rounds)
   while is_firing {
-    current = copy pulses
-    is_firing = @bookings.fire(@rivals, window.horizon, edit cursor, edit pulses)
-    current.add_to(edit powered, edit last_pulse_end)
+    // Finding the next round first lets the processor work on both at once.
+    current = copy @rounds[@rounds.size - 1]
+    is_firing = @bookings.fire(@rivals, window.horizon, edit cursor, edit @rounds)
     courses.feel(current, edit slack)
   }
 
-  (@powered, @last_pulse_end, @exits) =
-    (powered, last_pulse_end, courses.exits(arcsines, edit slack))
+  @exits = courses.exits(arcsines, edit slack)
   (@courses.amplitude, @courses.crossing) = (courses.amplitude, courses.crossing)
   lanes.all_passed(slack)
 }

@@ -60,10 +60,9 @@ pub inline fn Rehearsal.run(edit self, squad: Squad, window: Window) -> Bool {
   (@inward, @outward, @stale) = (inward, outward, inward.broken | outward.broken)
 
   (first, second) = (inward.pulses(window.horizon), outward.pulses(window.horizon))
-  var powered = zeros, last_pulse_end = [window.now; lane_count]
-  first.add_to(edit powered, edit last_pulse_end)
-  second.add_to(edit powered, edit last_pulse_end)
-  (@outcome.powered, @outcome.last_pulse_end) = (powered, last_pulse_end)
+  @outcome.rounds.clear()
+  @outcome.rounds.push(first)
+  @outcome.rounds.push(second)
 
   var courses = copy squad.balls.courses, slack = zeros
   courses.feel(first, edit slack)
@@ -153,8 +152,7 @@ pub inline fn Rehearsal.take_back(
   var check = Check {}
   @outcome.amplitude[k] = batch.courses.amplitude[seat]
   @outcome.crossing[k] = batch.courses.crossing[seat]
-  @outcome.powered[k] = batch.powered[seat]
-  @outcome.last_pulse_end[k] = batch.last_pulse_end[seat]
+  @outcome.replace_pulses(k, batch.rounds, seat)
   @outcome.exits[k] = if_due(k, batch.exits[seat], squad, window, edit check)
   check.slack >= 0.0
 }

@@ -133,7 +133,7 @@ fn Rig.sprint_toward(edit self, end: Nanos) {
   finished = sprint.run(@stations, @supply, @agenda.first().time, end) else return
   var stations = copy @stations
   supply = finished.store(edit stations)
-  @resume(stations, supply)
+  @resume(stations, supply)  // allow(slow-guard): the check runs once for a whole sprint.
 }
 
 // Takes over where a sprint ended.

@@ -1,3 +1,5 @@
+import ./director { Director }
+import ./lanes { lane_count }
 import ./newton { PlainBall }
 import ./samples { Sketch }
 import ./squad { Squad, never_due }
@@ -6,39 +8,149 @@ const ms = 1_000_000
 const second = 1000 * ms
 const minute = 60 * second
 
+// A pulse, and the other pendulums that wanted some of its time.
+data Contest { pulse: Pulse, losers: List<Size> }
+
+fn contest(pulse: Pulse, booked: [Nudge]) -> Contest {
+  rivals = booked.filter(nudge => nudge.start < pulse.end and pulse.start < nudge.end)
+  losers = rivals.map(nudge => nudge.pendulum).filter(index => index != pulse.nudge.pendulum)
+  Contest { pulse, losers }
+}
+
+// Lane k's inward and outward nudges, with the urgency that its controller has.
+fn nudges_in_lane(squad: Squad, k: Size, pendulum: Size, origin: Nanos) -> List<Nudge> {
+  [squad.bookings.inward, squad.bookings.outward]
+    .map(nudges => Nudge {
+      pendulum,
+      start: origin + lanes.to_int(nudges.start[k]),
+      end: origin + lanes.to_int(nudges.end[k]),
+      polarity: if nudges.sign[k] > 0.0 { :push } else { :pull },
+      urgency: lanes.to_int(squad.controllers.lateness(k)).abs(),
+    })
+    .filter(nudge => nudge.start < nudge.end)
+}
+
+// The pulses of the window that the director has just settled for these squads, in order.
+fn contests_in_window(squads: [Squad], director: Director, origin: Nanos) -> List<Contest> {
+  var booked = List<Nudge>(), pulses = List<Pulse>()
+  for pendulum in 0..squads.size * lane_count {
+    (index, k) = (pendulum / lane_count, pendulum % lane_count)
+    nudges = nudges_in_lane(squads[index], k, pendulum, origin)
+    booked.extend(nudges)
+    for round in director.rehearsals[index].outcome.rounds {
+      if round.sign[k] == 0.0 { continue }
+      (start, end) = (origin + lanes.to_int(round.start[k]), origin + lanes.to_int(round.end[k]))
+      nudge =
+        nudges.first_where(n => n.start <= start and end <= n.end) else panic("it was asked for")
+      expect (round.sign[k] > 0.0) == (nudge.polarity is :push)
+      pulses.push(Pulse { nudge, start, end })
+    }
+  }
+
+  pulses.sorted_by(pulse => pulse.start).map(pulse => contest(pulse, booked))
+}
+
+// Sprints as far as it can toward `end`, a window at a time, and returns the pulses.
+fn Rig.watch_sprint(edit self, end: Nanos) -> List<Contest> {
+  origin = @agenda.first().time
+  var running = sprint.start(@stations, @supply, origin) else return []
+  var director = Director(running.squads), contests = List<Contest>(), windows = 0
+  loop {
+    var next = copy running
+    if not next.run_window(edit director, F64(end - origin)) { break }
+    contests.append(contests_in_window(running.squads, director, origin))
+    running = next
+    windows += 1
+  }
+
+  if windows > 0 {
+    var stations = copy @stations
+    supply = running.store(edit stations)
+    @resume(stations, supply)  // allow(slow-guard): the check runs once for a whole sprint.
+  }
+
+  contests
+}
+
+type Gait = stepping | sprinting
+
+// Runs the rig, and returns its pulses. Sprinting takes steps only where no sprint can go.
+fn Rig.watch(edit self, gait: Gait, end: Nanos) -> List<Contest> {
+  pace = @stations.map(station => station.ball.half_period).min() else panic("there's one")
+  var contests = List<Contest>()
+  while @agenda.first().time <= end {
+    // As in `run_until`, a sprint stops short, so as to give no pulse after the last edge by `end`.
+    if gait is :sprinting { contests.append(@watch_sprint(end - 2 * pace)) }
+    for _ in 0..4 * @stations.size {
+      if @agenda.first().time > end { break }
+      booked = copy @supply.booked
+      if @step() is some(pulse) { contests.push(contest(pulse, booked)) }
+    }
+  }
+
+  contests
+}
+
 // Runs the rig, checks its pulses, and replays them on plain balls, which it returns as they are at
 // the end. No sensor corrects the replay, so the plain balls slowly part from the simulated ones.
-fn audit(edit rig: Rig, pendulums: [Pendulum], settings: Settings, end: Nanos) -> List<PlainBall> {
+fn audit(
+  edit rig: Rig,
+  gait: Gait,
+  pendulums: [Pendulum],
+  settings: Settings,
+  end: Nanos,
+) -> List<PlainBall> {
   var plain = pendulums.map(pendulum => PlainBall(pendulum.real_length_mm(), settings))
-  var free_from = 0
-  while rig.agenda.first().time <= end {
-    pulse = rig.step() else continue
+  var balls = rig.stations.map(station => station.ball), free_from = 0
+  for Contest { pulse, .. } in rig.watch(gait, end) {
     expect free_from <= pulse.start < pulse.end
     free_from = pulse.end
 
+    // A lone ball that's given the same pulses shows where the simulated one was at the time.
     index = pulse.nudge.pendulum
-    expect rig.position_mm(index, pulse.end, settings).abs() <= settings.reach_mm
+    edit ball = balls[index]
+    while not ball.shades(pulse.start, pulse.end) {
+      expect ball.next_edge <= pulse.start
+      ball.advance()
+    }
+
+    expect position_mm(ball, pulse.start, settings).abs() <= settings.reach_mm
+    ball.feel(pulse)
+    expect position_mm(ball, pulse.end, settings).abs() <= settings.reach_mm
     expect plain[index].feel(pulse) <= settings.reach_mm + settings.swing_mm / 1000.0
+  }
+
+  for index, edit ball in balls {
+    while ball.next_edge <= end { ball.advance() }
+    expect ball == rig.stations[index].ball
   }
 
   for edit ball in plain { ball.coast_to(end) }
   plain
 }
 
-fn Rig.position_mm(self, index: Size, time: Nanos, settings: Settings) -> F64 {
-  settings.swing_mm * fixed.to_float(@stations[index].ball.position_at(time))
+fn position_mm(ball: Ball, time: Nanos, settings: Settings) -> F64 {
+  settings.swing_mm * fixed.to_float(ball.position_at(time))
 }
 
 test "under the same pulses, Newton's balls are where the simulated ones are" {
   var rig = Rig(samples.classic(), samples.settings)
-  for index, plain in audit(edit rig, samples.classic(), samples.settings, 13 * second) {
-    expect (plain.position_mm - rig.position_mm(index, 13 * second, samples.settings)).abs() < 0.1
+  for index, plain in audit(
+    edit rig,
+    each(Gait.all),
+    samples.classic(),
+    samples.settings,
+    13 * second,
+  ) {
+    expect (
+      plain.position_mm - position_mm(rig.stations[index].ball, 13 * second, samples.settings)
+    ).abs() < 0.1
   }
 }
 
 test "under the same pulses, Newton's balls are back in line after a repeat" {
   var rig = Rig(samples.classic(), samples.settings)
-  for plain in audit(edit rig, samples.classic(), samples.settings, minute) {
+  for plain in audit(edit rig, each(Gait.all), samples.classic(), samples.settings, minute) {
     expect (plain.position_mm - 50.0).abs() < 1.5
   }
 }
@@ -47,7 +159,7 @@ test "a timing error is how far Newton's ball turns from its beat, even when tha
   var pendulums = samples.classic()
   (pendulums[3].error_mm, pendulums[7].error_mm) = (200.0, -120.0)
   var rig = Rig(pendulums, samples.settings)
-  plain = audit(edit rig, pendulums, samples.settings, 9 * second)
+  plain = audit(edit rig, each(Gait.all), pendulums, samples.settings, 9 * second)
   for index, station in rig.stations {
     var errors = List<F64>()
     for earlier, time in plain[index].turns {
@@ -90,14 +202,9 @@ test "a hopeless pendulum wins every contest, and strays without taking the othe
   pendulums[7].error_mm = each(-18.0, -9.0, 9.0, 15.0)
   var rig = Rig(pendulums, samples.settings)
   rig.run_until(10 * second)
-  while rig.agenda.first().time <= 3 * minute {
-    booked = copy rig.supply.booked
-    pulse = rig.step() else continue
-    rivals = booked.filter(nudge => nudge.start < pulse.end and pulse.start < nudge.end)
-    if rivals.size > 1 and rivals.any(nudge => nudge.pendulum == 7) {
-      expect pulse.nudge.pendulum == 7
-      wins += 1
-    }
+  for Contest { pulse, losers } in rig.watch(each(Gait.all), 3 * minute) {
+    expect not losers.has(7)
+    if pulse.nudge.pendulum == 7 and not losers.is_empty() { wins += 1 }
   }
 
   expect wins > 20
@@ -124,7 +231,8 @@ test "in any sculpture, a magnet is on only while its ball is within reach" (ske
   (pendulums, settings) = (sketch.pendulums(), sketch.settings())
   shortest = pendulums.map(pendulum => pendulum.real_length_mm()).min() else panic("there's one")
   var rig = Rig(pendulums, settings)
-  _ = audit(edit rig, pendulums, settings, fixed.from_seconds(5.0 * settings.period(shortest, 0.0)))
+  end = fixed.from_seconds(5.0 * settings.period(shortest, 0.0))
+  _ = audit(edit rig, each(Gait.all), pendulums, settings, end)
 }
 
 test "in any sculpture, no swing grows wild" (sketch: Sketch) {
@@ -197,6 +305,31 @@ test "in any graded row, sprints change nothing" (row: samples.GradedRow, pause:
   var rig = Rig(row.pendulums(), row.settings())
   expect_same_as_stepping(edit rig, Int(pause) * ms)
   expect_same_as_stepping(edit rig, 70 * second)
+}
+
+fn expect_same_pulses(rig: Rig, end: Nanos) {
+  var stepped = copy rig, sprinted = copy rig
+  (expected, actual) = (stepped.watch(:stepping, end), sprinted.watch(:sprinting, end))
+  expect actual.size == expected.size
+  for at, found in actual {
+    expect found.pulse == expected[at].pulse
+      and found.losers.sorted() == expected[at].losers.sorted()
+  }
+}
+
+test "a sprint gives the very pulses that steps do, among ties and across squads" {
+  pendulums = samples.graded(each(15, 40), 51, samples.settings)
+  var rig = Rig(List.filled(each(0, 3), pendulums[14]) + pendulums, samples.settings)
+  rig.step_until(50 * second)
+
+  // The balls are all in line at 60 seconds, which is when most of them compete.
+  var watched = copy rig
+  expect watched.watch_sprint(65 * second).count(found => not found.losers.is_empty()) > 20
+  expect_same_pulses(rig, 65 * second)
+}
+
+test "in any graded row, a sprint gives the very pulses that steps do" (row: samples.GradedRow) {
+  expect_same_pulses(Rig(row.pendulums(), row.settings()), 20 * second)
 }
 
 test "a single pendulum is stepped, and two sprint" {

@@ -24,7 +24,7 @@ const longest: Nanos = 1 << 50
 
 pub type Sprint {
   origin: Nanos,
-  squads: List<Squad>,
+  pub readonly squads: List<Squad>,
   now: Whole,      // The end of the last pulse.
   horizon: Whole,  // Every edge before this has been run, and none after.
 }
@@ -37,19 +37,23 @@ pub fn pays(stations: [Station], pace: Nanos) -> Bool {
   passes >= 1.0 + 0.5 * F64(stations.size.ceil_div(lane_count))
 }
 
-// Runs from `next_edge`, which is the rig's next, and stops short of `end`. Returns none if it got
-// nowhere.
-pub fn run(stations: [Station], supply: Supply, next_edge: Nanos, end: Nanos) -> Sprint? {
-  require next_edge < end
-
+// A sprint that's at `next_edge`, which is the rig's next. Returns none if the row isn't settled.
+pub fn start(stations: [Station], supply: Supply, next_edge: Nanos) -> Sprint? {
   if not stations.all(station => fits_a_lane(station)) { return none }
   if next_edge - supply.now > longest { return none }
   squads = List.filled_by(stations.size.ceil_div(lane_count), index => {
     Squad(stations, index * lane_count, supply.booked, origin: next_edge)
   })
 
-  now = F64(supply.now - next_edge)
-  var sprint = Sprint { origin: next_edge, squads, now, horizon: 0.0 }, checkpoint = copy sprint
+  Sprint { origin: next_edge, squads, now: F64(supply.now - next_edge), horizon: 0.0 }
+}
+
+// Runs from `next_edge`, and stops short of `end`. Returns none if it got
+// nowhere.
+pub fn run(stations: [Station], supply: Supply, next_edge: Nanos, end: Nanos) -> Sprint? {
+  require next_edge < end
+
+  var sprint = try start(stations, supply, next_edge), checkpoint = copy sprint
   var director = Director(sprint.squads)
   last_horizon = F64(min(end - next_edge, longest))
   while sprint.horizon < last_horizon {
@@ -93,26 +97,30 @@ simd fn Sprint.run_windows(
   simd512.enable()
   simd.enable_gathers()
   for passed in 0..count {
-    var horizons = [last_horizon; lane_count]
-    for squad in @squads {
-      for k, horizon in squad.horizons() { horizons[k] = lesser(horizons[k], horizon) }
-    }
-
-    window = Window(@now, lanes.least(horizons))
-    if window.horizon <= @horizon { return passed }
-    if not director.settle(@squads, window) { return passed }
-
-    var pulse_ends = [@now; lane_count]
-    for index, edit squad in @squads {
-      outcome = director.rehearsals[index].outcome
-      if not squad.finish(outcome, window.horizon) { return passed }
-      for k in 0..lane_count {
-        pulse_ends[k] = greater(pulse_ends[k], outcome.last_pulse_end[k])
-      }
-    }
-
-    (@now, @horizon) = (lanes.greatest(pulse_ends), window.horizon)
+    if not @run_window(edit director, last_horizon) { return passed }
   }
 
   count
+}
+
+// Leaves the window's pulses in the director's rehearsals. Returns false if it's at the last
+// horizon already, or if a check fails, which may leave the sprint of no use.
+pub inline fn Sprint.run_window(edit self, edit director: Director, last_horizon: Whole) -> Bool {
+  var horizons = [last_horizon; lane_count]
+  for squad in @squads {
+    for k, horizon in squad.horizons() { horizons[k] = lesser(horizons[k], horizon) }
+  }
+
+  window = Window(@now, lanes.least(horizons))
+  if window.horizon <= @horizon { return false }
+  if not director.settle(@squads, window) { return false }
+
+  var pulse_ends = [@now; lane_count]
+  for index, edit squad in @squads {
+    outcome = director.rehearsals[index].outcome
+    if not squad.finish(outcome, window.horizon, edit pulse_ends) { return false }
+  }
+
+  (@now, @horizon) = (lanes.greatest(pulse_ends), window.horizon)
+  true
 }

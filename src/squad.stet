@@ -1,5 +1,5 @@
 // Sixteen stations that run side by side, one in each lane.
-import ./ball { Balls, Progress }
+import ./ball { Balls, Progress, Pulses }
 import ./controller { Controllers }
 import ./fixed { Nanos }
 import ./lanes { Check, Lane, Row, Whole, greater, lane_count, zeros }
@@ -17,7 +17,7 @@ pub type Squad {
   row_size: Whole,  // How many pendulums there are, in all the squads.
   index: Row = zeros,
   pub readonly balls: Balls = Balls(),
-  controllers: Controllers = Controllers(),
+  pub readonly controllers: Controllers = Controllers(),
   pub readonly bookings: Bookings<lane_count> = Bookings {},
   passes: Row = zeros,     // How many times each ball has left its shadow since it was loaded.
   last_exit: Row = zeros,  // The last of those.
@@ -29,11 +29,39 @@ pub type Squad {
 
 // What a window's pulses do to a squad.
 pub data Outcome {
+  rounds: List<Pulses<lane_count>> = [],  // Each lane's pulses, in order.
   amplitude: Row = zeros,
   crossing: Row = zeros,
-  powered: Row = zeros,
-  last_pulse_end: Row = zeros,
   exits: Row = zeros,  // It's `never_due` for a ball that doesn't leave before the horizon.
+}
+
+// Adds up how long each lane's magnet is on, and moves its `last_end` on to the end of its pulses.
+inline fn Outcome.add_to(self, edit powered: Row, edit last_end: Row) {
+  var total = copy powered, latest = copy last_end
+  for pulses in @rounds {
+    for k in 0..lane_count {
+      total[k] += if pulses.sign[k] != 0.0 { pulses.end[k] - pulses.start[k] } else { 0.0 }
+      latest[k] = greater(if pulses.sign[k] != 0.0 { pulses.end[k] } else { latest[k] }, latest[k])
+    }
+  }
+
+  (powered, last_end) = (total, latest)
+}
+
+// Gives lane k the pulses of this seat in a batch, in place of its own.
+pub inline fn Outcome.replace_pulses<n>(edit self, k: Lane, rounds: [Pulses<n>], seat: Size) {
+  require seat < n
+
+  while @rounds.size < rounds.size { @rounds.push(Pulses {}) }
+  for at, edit pulses in @rounds {
+    if at < rounds.size {
+      pulses.start[k] = rounds[at].start[seat]
+      pulses.end[k] = rounds[at].end[seat]
+      pulses.sign[k] = rounds[at].sign[seat]
+    } else {
+      pulses.sign[k] = 0.0
+    }
+  }
 }
 
 pub fn fits_a_lane(station: Station) -> Bool {
@@ -146,7 +174,12 @@ pub inline fn Squad.horizons(self) -> Row {
 
 // Keeps the outcome, and plans the next pass of each ball that has left its shadow. Returns false
 // if a check fails, which leaves the squad of no use.
-pub inline fn Squad.finish(edit self, outcome: Outcome, horizon: Whole) -> Bool {
+pub inline fn Squad.finish(
+  edit self,
+  outcome: Outcome,
+  horizon: Whole,
+  edit pulse_ends: Row,
+) -> Bool {
   var slack = zeros
   @balls.courses.amplitude = outcome.amplitude
   @balls.courses.crossing = outcome.crossing
@@ -158,7 +191,6 @@ pub inline fn Squad.finish(edit self, outcome: Outcome, horizon: Whole) -> Bool 
     @worst[k] = greater(@worst[k], error)
     check.at_most(error, @worst_allowed[k])
     check.at_most(horizon, if has_left { entries[k] } else { horizon })
-    @powered[k] += outcome.powered[k]
     @passes[k] += if has_left { 1.0 } else { 0.0 }
     @last_exit[k] = if has_left { outcome.exits[k] } else { @last_exit[k] }
     slack[k] = check.slack
@@ -166,5 +198,6 @@ pub inline fn Squad.finish(edit self, outcome: Outcome, horizon: Whole) -> Bool 
 
   @controllers.plan(outcome.exits, entries, horizon, edit @bookings, edit slack)
   @rank()
+  outcome.add_to(edit @powered, edit pulse_ends)
   lanes.all_passed(slack)
 }

@@ -54,15 +54,16 @@ pub inline fn Bookings.outward_rival<n>(self, k: Size) -> Rival {
   Rival { start, end, rank, cuts_below: if start < end { rank } else { -any_rank } }
 }
 
-// Sets `pulses` to each lane's first pulse from its `cursor` on, and moves the cursor to its end.
-// Returns false if no lane has one that ends before the horizon.
+// Adds a round with each lane's first pulse from its `cursor` on, and moves the cursor to its end.
+// Returns false, and adds nothing, if no lane has one that ends before the horizon.
 pub inline fn Bookings.fire<n>(
   self,
   rivals: [Rival],
   horizon: Whole,
   edit cursor: [Whole; n],
-  edit pulses: Pulses<n>,
+  edit rounds: List<Pulses<n>>,
 ) -> Bool {
+  var pulses = Pulses<n> {}
   loop {
     for k in 0..n {
       start = greater(cursor[k], @inward.start[k])
@@ -93,7 +94,9 @@ pub inline fn Bookings.fire<n>(
     cursor[k] = if fires { pulses.end[k] } else { cursor[k] }
   }
 
-  lanes.any<n>(k => pulses.sign[k] != 0.0)
+  if not lanes.any<n>(k => pulses.sign[k] != 0.0) { return false }
+  rounds.push(pulses)
+  true
 }
 
 // What the rivals leave of each lane's nudge. That's nearly always one stretch or nothing, which is

@@ -72,11 +72,9 @@ fn fired_in_lanes(
   now: Int,
   horizon: Int,
 ) -> List<Fired> {
-  var cursor = [F64(now); lane_count], pulses = Pulses<lane_count> {}, fired = List<Fired>()
-  while bookings.fire(all_rivals(bookings, exits), F64(horizon), edit cursor, edit pulses) {
-    list_pulses(pulses, edit fired)
-  }
-
+  var cursor = [F64(now); lane_count], rounds = List<Pulses<lane_count>>(), fired = List<Fired>()
+  while bookings.fire(all_rivals(bookings, exits), F64(horizon), edit cursor, edit rounds) {}
+  for pulses in rounds { list_pulses(pulses, edit fired) }
   fired.sorted()
 }
 
