@@ -95,6 +95,20 @@ pub data Pulses<n> {
   sign: [F64; n] = [0.0; n],
 }
 
+// Whether lane k's magnet is on at this time.
+pub spec fn is_on<n>(rounds: [Pulses<n>], k: Int, time: F64) -> Bool {
+  0 <= k < n and any pulses in rounds {
+    pulses.sign[k] != 0.0 and pulses.start[k] <= time < pulses.end[k]
+  }
+}
+
+// Whether each of lane k's pulses takes some time, and is over before the horizon.
+pub spec fn end_before<n>(rounds: [Pulses<n>], k: Int, horizon: F64) -> Bool {
+  0 <= k < n and every pulses in rounds {
+    if pulses.sign[k] != 0.0 { pulses.start[k] < pulses.end[k] < horizon }
+  }
+}
+
 // Applies the pulses, and checks that each ends before its ball leaves the shadow.
 pub inline fn Courses.feel<n>(edit self, pulses: Pulses<n>, edit slack: [F64; n]) {
   // Each pulse has to wait for the last one's crossing, so as little as possible depends on that.

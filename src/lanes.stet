@@ -45,6 +45,8 @@ inline fn reduce(row: Row, choose: fn(F64, F64) -> F64) -> F64 {
 
 // Whether something is true of any of n lanes, where n is at most 16.
 pub inline fn any<n>(is_true: fn(Lane) -> Bool) -> Bool {
+  claim result == any k in 0..lane_count { k < n and is_true(k) }
+
   masks.bitmask_x16(k => k < n and is_true(k)) != 0
 }
 

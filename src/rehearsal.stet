@@ -59,7 +59,7 @@ pub inline fn Rehearsal.run(edit self, squad: Squad, window: Window) -> Bool {
   outward = Shares(squad.bookings.outward, squad.bookings.rank, @outward_rivals, window.now)
   (@inward, @outward, @stale) = (inward, outward, inward.broken | outward.broken)
 
-  (first, second) = (inward.pulses(window.horizon), outward.pulses(window.horizon))
+  (first, second) = (inward.nudges.before(window.horizon), outward.nudges.before(window.horizon))
   @outcome.rounds.clear()
   @outcome.rounds.push(first)
   @outcome.rounds.push(second)

@@ -7,6 +7,7 @@ import ./supply_lanes { Bookings, Nudges }
 // The stretch of time in which pulses are being given out. It starts at the end of the last pulse.
 // A pulse that would end at the horizon or after is left for the next window.
 pub type Window { pub readonly now: Whole, pub readonly horizon: Whole, ticks_per_nano: F64 }
+  where -1e16 <= now, now + 1.0 <= horizon <= 1e16, 0.0 < ticks_per_nano < 1e9
 
 pub type Tick = i16
 const last_tick = 31_999

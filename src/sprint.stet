@@ -108,11 +108,12 @@ simd fn Sprint.run_windows(
 pub inline fn Sprint.run_window(edit self, edit director: Director, last_horizon: Whole) -> Bool {
   var horizons = [last_horizon; lane_count]
   for squad in @squads {
-    for k, horizon in squad.horizons() { horizons[k] = lesser(horizons[k], horizon) }
+    for k, time in squad.horizons() { horizons[k] = lesser(horizons[k], time) }
   }
 
-  window = Window(@now, lanes.least(horizons))
-  if window.horizon <= @horizon { return false }
+  horizon = lanes.least(horizons)
+  if horizon <= @horizon { return false }
+  window = Window(@now, horizon)
   if not director.settle(@squads, window) { return false }
 
   var pulse_ends = [@now; lane_count]

@@ -1,7 +1,7 @@
 // Works out the pulses that Supply would give to many pendulums at once, without going through them
 // in order of time. Each lane only has to know the few rivals that overlap its own nudges.
 import masks
-import ./ball { Pulses }
+import ./ball { Pulses, end_before, is_on }
 import ./lanes { Row, Whole, greater, lane_count, lesser, zeros }
 
 // A nudge for each lane, which is empty if it has none. `sign` is 1 to push and -1 to pull.
@@ -11,12 +11,39 @@ pub data Nudges<n> {
   sign: [F64; n] = [0.0; n],
 }
 
+pub spec fn Nudges.covers<n>(self, k: Int, time: F64) -> Bool {
+  0 <= k < n and @start[k] <= time < @end[k]
+}
+
+// Whether lane k has numbers for its times, and either pushes or pulls.
+pub spec fn Nudges.is_sound<n>(self, k: Int) -> Bool {
+  0 <= k < n and @start[k] == @start[k] and @end[k] == @end[k] and @sign[k] != 0.0
+}
+
 // Each lane's nudges for its present pass, or else its next. The inward one starts as the ball
 // enters its shadow, even if it's empty.
 pub data Bookings<n> {
   inward: Nudges<n> = Nudges {},
   outward: Nudges<n> = Nudges {},
   rank: [Whole; n] = [0.0; n],  // The higher rank gets the supply. No two pendulums have the same.
+}
+
+pub spec fn Bookings.wants<n>(self, k: Int, time: F64) -> Bool {
+  @inward.covers(k, time) or @outward.covers(k, time)
+}
+
+// Whether lane k's nudges are sound, and the inward one is over before the outward one starts.
+pub spec fn Bookings.is_sound<n>(self, k: Int) -> Bool {
+  @inward.is_sound(k)
+    and @outward.is_sound(k)
+    and if @inward.start[k] < @inward.end[k] and @outward.start[k] < @outward.end[k] {
+      @inward.end[k] <= @outward.start[k]
+    }
+}
+
+// Whether lane k should have the supply at this time, if these are its only rivals.
+pub spec fn Bookings.beats<n>(self, rivals: [Rival], k: Int, time: F64) -> Bool {
+  @wants(k, time) and not is_blocked(rivals, @rank[k], time)
 }
 
 pub inline fn Nudges.put<n, m>(edit self, k: Size, other: Nudges<m>, j: Size) {
@@ -33,6 +60,14 @@ pub data Rival {
   end: Whole,
   rank: Whole,
   cuts_below: Whole,  // Its start ends any pulse whose rank is below this.
+}
+
+pub spec fn Rival.is_sound(self) -> Bool {
+  @start <= @end and if @start < @end { @rank <= @cuts_below }
+}
+
+pub spec fn is_blocked(rivals: [Rival], rank: F64, time: F64) -> Bool {
+  any rival in rivals { rival.start <= time < rival.end and rank < rival.rank }
 }
 
 const any_rank = F64.infinity()
@@ -63,40 +98,159 @@ pub inline fn Bookings.fire<n>(
   edit cursor: [Whole; n],
   edit rounds: List<Pulses<n>>,
 ) -> Bool {
-  var pulses = Pulses<n> {}
-  loop {
-    for k in 0..n {
-      start = greater(cursor[k], @inward.start[k])
-      is_inward = start < @inward.end[k]
-      pulses.start[k] = if is_inward { start } else { greater(cursor[k], @outward.start[k]) }
-      pulses.end[k] = if is_inward { @inward.end[k] } else { @outward.end[k] }
-      pulses.sign[k] = if is_inward { @inward.sign[k] } else { @outward.sign[k] }
-    }
+  proved require n <= 16 and every rival in rivals { rival.is_sound() }
 
-    cursor = pulses.start
-    for rival in rivals {
-      for k in 0..n {
-        is_ahead = rival.start > pulses.start[k]
-        cuts = is_ahead & (@rank[k] < rival.cuts_below)
-        pulses.end[k] = lesser(pulses.end[k], if cuts { rival.start } else { any_rank })
-        blocks = (not is_ahead) & (@rank[k] < rival.rank)
-        cursor[k] = greater(cursor[k], if blocks { rival.end } else { -any_rank })
+  // A magnet is on for all the time that its lane wins, as far as the cursor goes, and for no
+  // other.
+  claim every k in 0..n {
+    if @is_sound(k) and (old cursor)[k] == (old cursor)[k] {
+      (old cursor)[k] <= cursor[k] and every time: F64 {
+        is_on(rounds, k, time)
+          == (is_on(old rounds, k, time)
+            or ((old cursor)[k] <= time < cursor[k] and @beats(rivals, k, time)))
       }
     }
-
-    // A lane that had to wait for a rival starts again from there.
-    if not lanes.any<n>(k => cursor[k] > pulses.start[k]) { break }
   }
 
+  claim every k in 0..n {
+    if end_before(old rounds, k, horizon) { end_before(rounds, k, horizon) }
+  }
+
+  // All that's left in the end is a pulse that lasts until the horizon.
+  claim every k in 0..n {
+    if not result and @is_sound(k) and (old cursor)[k] == (old cursor)[k] {
+      every time: F64 {
+        if cursor[k] <= time < horizon { @beats(rivals, k, time) == @beats(rivals, k, cursor[k]) }
+      }
+    }
+  }
+
+  pulses = @next_won(rivals, edit cursor).before(horizon)
   for k in 0..n {
-    fires = (pulses.start[k] < pulses.end[k]) & (pulses.end[k] < horizon)
-    pulses.sign[k] = if fires { pulses.sign[k] } else { 0.0 }
-    cursor[k] = if fires { pulses.end[k] } else { cursor[k] }
+    cursor[k] = if pulses.sign[k] != 0.0 { pulses.end[k] } else { cursor[k] }
   }
 
   if not lanes.any<n>(k => pulses.sign[k] != 0.0) { return false }
   rounds.push(pulses)
   true
+}
+
+// Moves each cursor past the time that its lane doesn't win, and returns what it wins from there.
+inline fn Bookings.next_won<n>(self, rivals: [Rival], edit cursor: [Whole; n]) -> Nudges<n> {
+  proved require n <= 16 and every rival in rivals { rival.is_sound() }
+  claim every k in 0..n {
+    if @is_sound(k) and (old cursor)[k] == (old cursor)[k] {
+      result.is_sound(k)
+        and (old cursor)[k] <= cursor[k]
+        and cursor[k] == result.start[k]
+        and every time: F64 {
+          if (old cursor)[k] <= time
+              and (time < result.end[k] or result.end[k] <= result.start[k]) {
+            @beats(rivals, k, time) == result.covers(k, time)
+          }
+        }
+    }
+  }
+
+  loop {
+    invariant every k in 0..n {
+      if @is_sound(k) and (old cursor)[k] == (old cursor)[k] {
+        (old cursor)[k] <= cursor[k] and every time: F64 {
+          if (old cursor)[k] <= time < cursor[k] { not @beats(rivals, k, time) }
+        }
+      }
+    }
+
+    var next = @next_wanted(cursor)
+    cursor = next.yield_to(rivals, @rank)
+
+    // A lane that had to wait for a rival starts again from there.
+    if not lanes.any<n>(k => cursor[k] > next.start[k]) { return next }
+  }
+}
+
+// What's left of each lane's first nudge that isn't over by its cursor.
+inline fn Bookings.next_wanted<n>(self, cursor: [Whole; n]) -> Nudges<n> {
+  claim every k in 0..n {
+    if @is_sound(k) and cursor[k] == cursor[k] {
+      result.is_sound(k) and cursor[k] <= result.start[k] and every time: F64 {
+        if cursor[k] <= time and (time < result.end[k] or result.end[k] <= result.start[k]) {
+          @wants(k, time) == result.covers(k, time)
+        }
+      }
+    }
+  }
+
+  var next = Nudges<n> {}
+  for k in 0..n {
+    start = greater(cursor[k], @inward.start[k])
+    is_inward = start < @inward.end[k]
+    next.start[k] = if is_inward { start } else { greater(cursor[k], @outward.start[k]) }
+    next.end[k] = if is_inward { @inward.end[k] } else { @outward.end[k] }
+    next.sign[k] = if is_inward { @inward.sign[k] } else { @outward.sign[k] }
+  }
+
+  next
+}
+
+// Ends each nudge where a rival cuts it, and returns when the rivals that block its start are over.
+inline fn Nudges.yield_to<n>(edit self, rivals: [Rival], rank: [Whole; n]) -> [Whole; n] {
+  proved require every rival in rivals { rival.is_sound() }
+  claim identical(@start, old @start) and identical(@sign, old @sign)
+  claim every k in 0..n {
+    if (old self).is_sound(k) {
+      has_yielded(rivals, rank[k], @start[k], (old @end)[k], result[k], @end[k])
+    }
+  }
+
+  var free_from = copy @start
+  for at, rival in rivals {
+    invariant every k in 0..n {
+      if (old self).is_sound(k) {
+        has_yielded(rivals[..at], rank[k], @start[k], (old @end)[k], free_from[k], @end[k])
+      }
+    }
+
+    for k in 0..n {
+      is_ahead = rival.start > @start[k]
+      cuts = is_ahead & (rank[k] < rival.cuts_below)
+      @end[k] = lesser(@end[k], if cuts { rival.start } else { any_rank })
+      blocks = (not is_ahead) & (rank[k] < rival.rank)
+      free_from[k] = greater(free_from[k], if blocks { rival.end } else { -any_rank })
+    }
+  }
+
+  free_from
+}
+
+spec fn has_yielded(
+  rivals: [Rival],
+  rank: F64,
+  start: F64,
+  end: F64,
+  free_from: F64,
+  cut: F64,
+) -> Bool {
+  start <= free_from and cut <= end and (start < cut) == (start < end) and every time: F64 {
+    (if start <= time < free_from { is_blocked(rivals, rank, time) })
+      and if free_from <= time < cut { not is_blocked(rivals, rank, time) }
+  }
+}
+
+// Each nudge as a pulse, unless it's empty or lasts until the horizon.
+pub inline fn Nudges.before<n>(self, horizon: Whole) -> Pulses<n> {
+  claim identical(result.start, @start) and identical(result.end, @end)
+  claim every k in 0..n {
+    (result.sign[k] != 0.0) == (@sign[k] != 0.0 and @start[k] < @end[k] < horizon)
+  }
+
+  var pulses = Pulses<n> { start: @start, end: @end }
+  for k in 0..n {
+    fires = (@start[k] < @end[k]) & (@end[k] < horizon)
+    pulses.sign[k] = if fires { @sign[k] } else { 0.0 }
+  }
+
+  pulses
 }
 
 // What the rivals leave of each lane's nudge. That's nearly always one stretch or nothing, which is
@@ -112,12 +266,40 @@ pub inline fn Shares.new(
   rivals: [Rival],
   now: Whole,
 ) -> Shares {
+  proved require now == now and every rival in rivals { rival.is_sound() }
+  claim every k in 0..lane_count {
+    if nudges.is_sound(k) {
+      result.nudges.is_sound(k) and every time: F64 {
+        result.nudges.covers(k, time)
+          == (nudges.covers(k, time)
+            and now <= time
+            and (has_bit(result.broken, k) or not is_blocked(rivals, rank[k], time)))
+      }
+    }
+  }
+
   var start = zeros
   for k in 0..lane_count { start[k] = greater(nudges.start[k], now) }
 
   // A share lies between the rivals that block the nudge's start and those that block its end.
   var won_from = copy start, lost_from = copy nudges.end, first_cut = copy nudges.end
-  for rival in rivals {
+  for at, rival in rivals {
+    invariant every k in 0..lane_count {
+      if nudges.is_sound(k) {
+        start[k] <= won_from[k]
+          and lost_from[k] <= nudges.end[k]
+          and first_cut[k] <= nudges.end[k]
+          and every time: F64 {
+            (if start[k] <= time < won_from[k] or lost_from[k] <= time < nudges.end[k] {
+              is_blocked(rivals[..at], rank[k], time)
+            })
+              and if won_from[k] <= time < first_cut[k] {
+                not is_blocked(rivals[..at], rank[k], time)
+              }
+          }
+      }
+    }
+
     for k in 0..lane_count {
       (loses, is_ahead) = (rank[k] < rival.rank, rival.start > start[k])
       blocks_start = loses & (not is_ahead)
@@ -138,17 +320,6 @@ pub inline fn Shares.new(
 
   broken = masks.bitmask_x16(k => greater(first_cut[k], won_from[k]) < lost_from[k])
   Shares { nudges: shares, broken }
-}
-
-// Each lane's share as one pulse, which is right unless it's broken or an exit cuts it.
-pub inline fn Shares.pulses(self, horizon: Whole) -> Pulses<lane_count> {
-  var pulses = Pulses<lane_count> { start: @nudges.start, end: @nudges.end }
-  for k in 0..lane_count {
-    fires = (pulses.start[k] < pulses.end[k]) & (pulses.end[k] < horizon)
-    pulses.sign[k] = if fires { @nudges.sign[k] } else { 0.0 }
-  }
-
-  pulses
 }
 
 // A bit for each lane whose share an edge at this time would cut in two.

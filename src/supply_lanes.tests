@@ -99,7 +99,7 @@ test "a share that isn't broken is all the power that its nudge gets" (
   nudges = if is_inward { bookings.inward } else { bookings.outward }
   shares = Shares(nudges, bookings.rank, all_rivals(bookings, []), F64(now))
   var shared = List<Fired>()
-  list_pulses(shares.pulses(999.0), edit shared)
+  list_pulses(shares.nudges.before(999.0), edit shared)
   is_whole = List.filled_by(lane_count, k => (shares.broken >> k) & 1 == 0)
   expect shared.filter(pulse => is_whole[pulse.2]).sorted()
     == fired_in_lanes(bookings, [], now, 999)
