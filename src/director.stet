@@ -6,9 +6,10 @@
 // again in a batch. That moves its own exit, and so on. An exit depends only on earlier ones, so
 // this settles.
 import ./batch { Batch, seat_count }
+import ./fairness
 import ./lanes { Row, Whole, greater, lane_count, lesser }
 import ./rehearsal { Contests, Rehearsal }
-import ./spans { Spans, Window }
+import ./spans { Spans, Window, slot_count, take_lowest }
 import ./squad { Squad, never_due }
 import ./timeline { Timeline }
 
@@ -32,6 +33,7 @@ pub fn Director.new(squads: [Squad]) -> Director {
 // better left to stepping.
 pub inline fn Director.settle(edit self, squads: [Squad], window: Window) -> Bool {
   require @rehearsals.size == squads.size
+  proved require fairness.are_in_order(squads)
 
   @find_rivals(squads, window)
   for index, edit rehearsal in @rehearsals {
@@ -56,30 +58,116 @@ pub inline fn Director.settle(edit self, squads: [Squad], window: Window) -> Boo
   true
 }
 
+// Whether each rehearsal up to `count` has its squad's spans, and only real rivals.
+spec fn have_begun(rehearsals: [Rehearsal], squads: [Squad], window: Window, count: Int) -> Bool {
+  count <= rehearsals.size and rehearsals.size == squads.size and every at in 0..count {
+    rehearsals[at].spans.stand_for(squads[at].bookings, window)
+      and rehearsals[at].has_real_rivals(squads)
+  }
+}
+
+// Whether each of our nudges knows of each of theirs that overlaps it.
+spec fn has_met(rehearsals: [Rehearsal], squads: [Squad], ours: Int, theirs: Int) -> Bool {
+  0 <= ours < rehearsals.size
+    and 0 <= theirs < rehearsals.size
+    and rehearsals.size == squads.size
+    and every slot in 0..slot_count {
+      every other in 0..slot_count {
+        if rehearsals[ours].spans.overlaps(slot, rehearsals[theirs].spans, other)
+            and (ours != theirs or slot != other) {
+          rehearsals[ours].knows(slot, squads[theirs].bookings.rival(other))
+        }
+      }
+    }
+}
+
+spec fn have_met(rehearsals: [Rehearsal], squads: [Squad], count: Int) -> Bool {
+  every ours in 0..count {
+    every theirs in 0..count { has_met(rehearsals, squads, ours, theirs) }
+  }
+}
+
 // Of any two nudges that overlap, at least one is a suspect, and is compared with the other. A
 // single squad finds its suspects sooner without the timeline.
 inline fn Director.find_rivals(edit self, squads: [Squad], window: Window) {
   require @rehearsals.size == squads.size
+  proved require fairness.are_in_order(squads)
+  claim have_begun(@rehearsals, squads, window, squads.size)
+    and have_met(@rehearsals, squads, squads.size)
 
   if squads.size > 1 { @timeline.clear() }
   for ours, squad in squads {
+    invariant have_begun(@rehearsals, squads, window, ours) and have_met(@rehearsals, squads, ours)
+    invariant every at in 0..ours {
+      if squads.size > 1 { @timeline.has_marked(@rehearsals[at].spans) }
+    }
+
     @rehearsals[ours].begin(squad, window)
     own = @rehearsals[ours].spans
     suspects = if squads.size > 1 { @timeline.mark(own) } else { own.holding_another() }
-    for theirs in 0..=ours {
-      (to_ours, to_theirs) = contests(own, suspects, @rehearsals[theirs].spans, ours == theirs)
-      if to_ours.inward | to_ours.outward == 0 { continue }
-      if ours == theirs {
-        inward = to_ours.inward | to_theirs.inward
-        @rehearsals[ours].add_rivals(squad, Contests {
-          inward,
-          outward: to_ours.outward | to_theirs.outward,
-        })
-      } else {
-        @rehearsals[ours].add_rivals(squads[theirs], to_ours)
-        @rehearsals[theirs].add_rivals(squad, to_theirs)
+    for theirs in 0..ours + 1 {
+      invariant have_begun(@rehearsals, squads, window, ours + 1)
+        and have_met(@rehearsals, squads, ours)
+      invariant every at in 0..ours + 1 {
+        if squads.size > 1 { @timeline.has_marked(@rehearsals[at].spans) }
       }
+
+      invariant @rehearsals[ours].spans.are_caught_by(suspects)
+      invariant every at in 0..ours {
+        @rehearsals[ours].spans.meet_only_by(suspects, @rehearsals[at].spans)
+      }
+
+      invariant every at in 0..theirs {
+        has_met(@rehearsals, squads, ours, at) and has_met(@rehearsals, squads, at, ours)
+      }
+
+      introduce(edit @rehearsals, squads, ours, suspects, theirs)
     }
+  }
+}
+
+// Tells two squads' rehearsals of each other's nudges that overlap theirs.
+inline fn introduce(
+  edit rehearsals: [Rehearsal],
+  squads: [Squad],
+  ours: Size,
+  suspects: u32,
+  theirs: Size,
+) {
+  require theirs <= ours < rehearsals.size, rehearsals.size == squads.size
+  proved require fairness.are_in_order(squads)
+  proved require rehearsals[ours].has_real_rivals(squads)
+    and rehearsals[theirs].has_real_rivals(squads)
+  proved require if ours == theirs {
+    rehearsals[ours].spans.are_caught_by(suspects)
+  } else {
+    rehearsals[ours].spans.meet_only_by(suspects, rehearsals[theirs].spans)
+  }
+
+  claim has_met(rehearsals, squads, ours, theirs) and has_met(rehearsals, squads, theirs, ours)
+  claim every at, rehearsal in rehearsals {
+    rehearsal.spans == (old rehearsals)[at].spans
+      and if (old rehearsals)[at].has_real_rivals(squads) { rehearsal.has_real_rivals(squads) }
+  }
+
+  claim every a in 0..squads.size {
+    every b in 0..squads.size {
+      if has_met(old rehearsals, squads, a, b) { has_met(rehearsals, squads, a, b) }
+    }
+  }
+
+  (to_ours, to_theirs) =
+    contests(rehearsals[ours].spans, suspects, rehearsals[theirs].spans, ours == theirs)
+  if to_ours.inward | to_ours.outward == 0 { return }
+  if ours == theirs {
+    inward = to_ours.inward | to_theirs.inward
+    rehearsals[ours].add_rivals(squads, ours, Contests {
+      inward,
+      outward: to_ours.outward | to_theirs.outward,
+    })
+  } else {
+    rehearsals[ours].add_rivals(squads, theirs, to_ours)
+    rehearsals[theirs].add_rivals(squads, ours, to_theirs)
   }
 }
 
@@ -90,10 +178,30 @@ inline fn contests(
   theirs: Spans,
   is_same: Bool,
 ) -> (Contests, Contests) {
+  claim every slot in 0..slot_count {
+    every other in 0..slot_count {
+      if has_bit(suspects, slot)
+          and ours.overlaps(slot, theirs, other)
+          and not (is_same and slot == other) {
+        result.0.has(slot, other) and result.1.has(other, slot)
+      }
+    }
+  }
+
   var to_ours = Contests {}, to_theirs = Contests {}, left = suspects
   while left != 0 {
-    slot = left.trailing_zeros()
-    left &= left - 1
+    invariant every slot in 0..slot_count {
+      every other in 0..slot_count {
+        if has_bit(suspects, slot)
+            and not has_bit(left, slot)
+            and ours.overlaps(slot, theirs, other)
+            and not (is_same and slot == other) {
+          to_ours.has(slot, other) and to_theirs.has(other, slot)
+        }
+      }
+    }
+
+    slot = take_lowest(edit left)
     bit = u32(1) << slot
     touched = theirs.touching(ours.first[slot], ours.last[slot]) & ~(if is_same { bit } else { 0 })
     to_ours.inward |= if slot < lane_count { touched } else { 0 }

@@ -2,10 +2,11 @@
 // squad.
 import masks
 import ./batch { Batch, seat_count }
+import ./fairness { are_real }
 import ./lanes { Check, Lane, Row, Whole, greater, lane_count, lesser, zeros }
-import ./spans { Spans, Tick, Window }
+import ./spans { Spans, Tick, Window, slot_count, take_lowest }
 import ./squad { Outcome, Squad, never_due }
-import ./supply_lanes { Rival, Shares }
+import ./supply_lanes { Rival, Shares, is_among }
 
 pub type Rehearsal {
   pub readonly spans: Spans = Spans {},
@@ -21,6 +22,10 @@ pub type Rehearsal {
 pub fn Rehearsal.new() -> Rehearsal { Rehearsal {} }
 
 pub inline fn Rehearsal.begin(edit self, squad: Squad, window: Window) {
+  proved require squad.bookings.are_in_order()
+  claim @spans.stand_for(squad.bookings, window)
+  claim @inward_rivals.is_empty() and @outward_rivals.is_empty()
+
   @spans = Spans(squad.bookings, window)
   @inward_rivals.clear()
   @outward_rivals.clear()
@@ -31,24 +36,66 @@ pub inline fn Rehearsal.begin(edit self, squad: Squad, window: Window) {
 // one.
 pub data Contests { inward: u32 = 0, outward: u32 = 0 }
 
-pub inline fn Rehearsal.add_rivals(edit self, other: Squad, contests: Contests) {
-  push_rivals(edit @inward_rivals, other, contests.inward)
-  push_rivals(edit @outward_rivals, other, contests.outward)
+pub spec fn Contests.has(self, slot: Int, their_slot: Int) -> Bool {
+  has_bit(if slot < lane_count { @inward } else { @outward }, their_slot)
 }
 
-inline fn push_rivals(edit rivals: List<Rival>, other: Squad, slots: u32) {
+pub spec fn Rehearsal.has_real_rivals(self, squads: [Squad]) -> Bool {
+  are_real(@inward_rivals, squads) and are_real(@outward_rivals, squads)
+}
+
+// Whether the nudge in this slot will be compared with this rival.
+pub spec fn Rehearsal.knows(self, slot: Int, rival: Rival) -> Bool {
+  if slot < lane_count { is_among(rival, @inward_rivals) } else { is_among(rival, @outward_rivals) }
+}
+
+// Takes the rivals from the squad at `theirs`.
+pub inline fn Rehearsal.add_rivals(edit self, squads: [Squad], theirs: Size, contests: Contests) {
+  require theirs < squads.size
+  proved require fairness.are_in_order(squads) and @has_real_rivals(squads)
+  claim @has_real_rivals(squads) and @spans == old @spans
+  claim every slot in 0..slot_count {
+    every rival: Rival {
+      if (old self).knows(slot, rival) { @knows(slot, rival) }
+    }
+  }
+
+  claim every slot in 0..slot_count {
+    every other in 0..slot_count {
+      if contests.has(slot, other) { @knows(slot, squads[theirs].bookings.rival(other)) }
+    }
+  }
+
+  push_rivals(edit @inward_rivals, squads, theirs, contests.inward)
+  push_rivals(edit @outward_rivals, squads, theirs, contests.outward)
+}
+
+inline fn push_rivals(edit rivals: List<Rival>, squads: [Squad], theirs: Size, slots: u32) {
+  require theirs < squads.size
+  proved require fairness.are_in_order(squads) and are_real(rivals, squads)
+  claim are_real(rivals, squads)
+  claim every rival: Rival {
+    if is_among(rival, old rivals) { is_among(rival, rivals) }
+  }
+
+  claim every slot in 0..slot_count {
+    if has_bit(slots, slot) { is_among(squads[theirs].bookings.rival(slot), rivals) }
+  }
+
   var left = slots
   while left != 0 {
-    slot = left.trailing_zeros()
-    left &= left - 1
-    k = slot % lane_count
-    rivals.push(
-      if slot < lane_count {
-        other.bookings.inward_rival(k)
-      } else {
-        other.bookings.outward_rival(k)
+    invariant are_real(rivals, squads)
+    invariant every rival: Rival {
+      if is_among(rival, old rivals) { is_among(rival, rivals) }
+    }
+
+    invariant every slot in 0..slot_count {
+      if has_bit(slots, slot) and not has_bit(left, slot) {
+        is_among(squads[theirs].bookings.rival(slot), rivals)
       }
-    )
+    }
+
+    rivals.push(squads[theirs].bookings.rival(take_lowest(edit left)))
   }
 }
 

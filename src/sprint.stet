@@ -9,6 +9,7 @@
 import cpu/simd
 import cpu/simd512
 import ./director { Director }
+import ./fairness
 import ./fixed { Nanos }
 import ./lanes { Whole, greater, lane_count, lesser }
 import ./rig { Station }
@@ -107,7 +108,10 @@ simd fn Sprint.run_windows(
 // horizon already, or if a check fails, which may leave the sprint of no use.
 pub inline fn Sprint.run_window(edit self, edit director: Director, last_horizon: Whole) -> Bool {
   var horizons = [last_horizon; lane_count]
-  for squad in @squads {
+  for at, squad in @squads {
+    invariant fairness.are_in_order(@squads[..at])
+
+    if not squad.bookings.check_order() { return false }
     for k, time in squad.horizons() { horizons[k] = lesser(horizons[k], time) }
   }
 

@@ -98,23 +98,31 @@ fn Squad.load(edit self, k: Lane, station: Station, index: Size, booked: [Nudge]
   @index[k] = F64(index)
   @balls.load(k, station.ball, origin)
   @controllers.load(k, station.controller, planned, origin)
-  load_nudge(edit @bookings.inward, k, nudges.first_where(n => n.start == entry), entry, origin)
-  load_nudge(edit @bookings.outward, k, nudges.first_where(n => n.start != entry), entry, origin)
+  inward = nudges.first_where(n => n.start == entry)
+  load_nudge(edit @bookings.inward, k, inward, entry, origin)
+  load_nudge(
+    edit @bookings.outward,
+    k,
+    nudges.first_where(n => n.start != entry),
+    inward?.end else entry,
+    origin,
+  )
   has_strayed = station.drift.strayed_at is not none
   rankable = largest_exact / lanes.to_int(@row_size)
   @worst_allowed[k] =
     F64(if has_strayed { rankable } else { min(station.drift.tolerance, rankable) })
 }
 
+// If there's none, the lane gets an empty one at `earliest`.
 fn load_nudge(
   edit nudges: Nudges<lane_count>,
   k: Lane,
   nudge: read Nudge?,
-  entry: Nanos,
+  earliest: Nanos,
   origin: Nanos,
 ) {
-  nudges.start[k] = F64((nudge?.start else entry) - origin)
-  nudges.end[k] = F64((nudge?.end else entry) - origin)
+  nudges.start[k] = F64((nudge?.start else earliest) - origin)
+  nudges.end[k] = F64((nudge?.end else earliest) - origin)
   nudges.sign[k] = if nudge?.polarity is some(:push) { 1.0 } else { -1.0 }
 }
 

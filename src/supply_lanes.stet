@@ -41,6 +41,35 @@ pub spec fn Bookings.is_sound<n>(self, k: Int) -> Bool {
     }
 }
 
+// No nudge is this far from a sprint's origin.
+pub const far = 1e19
+
+// Whether every lane has a rank, and two nudges that are in order.
+pub spec fn Bookings.are_in_order<n>(self) -> Bool {
+  every k in 0..n {
+    -far <= @inward.start[k] <= @inward.end[k] <= @outward.start[k] <= @outward.end[k] <= far
+      and @inward.sign[k] != 0.0
+      and @outward.sign[k] != 0.0
+      and @rank[k] == @rank[k]
+  }
+}
+
+pub inline fn Bookings.check_order<n>(self) -> Bool {
+  proved require n <= 16
+  claim result == @are_in_order()
+
+  not lanes.any<n>(
+    k => not ((-far <= @inward.start[k])
+      & (@inward.start[k] <= @inward.end[k])
+      & (@inward.end[k] <= @outward.start[k])
+      & (@outward.start[k] <= @outward.end[k])
+      & (@outward.end[k] <= far)
+      & (@inward.sign[k] != 0.0)
+      & (@outward.sign[k] != 0.0)
+      & (@rank[k] == @rank[k]))
+  )
+}
+
 // Whether lane k should have the supply at this time, if these are its only rivals.
 pub spec fn Bookings.beats<n>(self, rivals: [Rival], k: Int, time: F64) -> Bool {
   @wants(k, time) and not is_blocked(rivals, @rank[k], time)
@@ -66,6 +95,10 @@ pub spec fn Rival.is_sound(self) -> Bool {
   @start <= @end and if @start < @end { @rank <= @cuts_below }
 }
 
+pub spec fn is_among(rival: Rival, rivals: [Rival]) -> Bool {
+  any other in rivals { identical(other, rival) }
+}
+
 pub spec fn is_blocked(rivals: [Rival], rank: F64, time: F64) -> Bool {
   any rival in rivals { rival.start <= time < rival.end and rank < rival.rank }
 }
@@ -87,6 +120,13 @@ pub inline fn Bookings.outward_rival<n>(self, k: Size) -> Rival {
 
   (start, end, rank) = (@outward.start[k], @outward.end[k], @rank[k])
   Rival { start, end, rank, cuts_below: if start < end { rank } else { -any_rank } }
+}
+
+// The inward nudges are in the first n slots, and the outward ones in the next n.
+pub inline fn Bookings.rival<n>(self, slot: Size) -> Rival {
+  require slot < 2 * n
+
+  if slot < n { @inward_rival(slot) } else { @outward_rival(slot - n) }
 }
 
 // Adds a round with each lane's first pulse from its `cursor` on, and moves the cursor to its end.
