@@ -109,6 +109,19 @@ pub spec fn end_before<n>(rounds: [Pulses<n>], k: Int, horizon: F64) -> Bool {
   }
 }
 
+// Whether lane k has the pulses that lane j of the others has.
+pub spec fn has_same_pulses<n, m>(
+  rounds: [Pulses<n>],
+  k: Int,
+  others: [Pulses<m>],
+  j: Int,
+) -> Bool {
+  every time: F64 {
+    is_on(rounds, k, time) == is_on(others, j, time)
+      and if end_before(others, j, time) { end_before(rounds, k, time) }
+  }
+}
+
 // Applies the pulses, and checks that each ends before its ball leaves the shadow.
 pub inline fn Courses.feel<n>(edit self, pulses: Pulses<n>, edit slack: [F64; n]) {
   // Each pulse has to wait for the last one's crossing, so as little as possible depends on that.

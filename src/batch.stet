@@ -1,8 +1,9 @@
 // Up to eight pendulums, from any squads, whose nudges have been cut into more than two pulses.
 import ./ball { Courses, Pulses, end_before, is_on }
-import ./lanes { Arcsines, Whole }
+import ./fairness { are_real, is_served, wins }
+import ./lanes { Whole, lane_count }
 import ./spans { Window }
-import ./squad { never_due }
+import ./squad { Squad, never_due }
 import ./supply_lanes { Bookings, Rival }
 
 // This is half a squad. Fewer lanes take less time, and a short row seldom needs more.
@@ -19,6 +20,47 @@ pub data Batch {
   exits: Seats = [0.0; seat_count],
 }
 
+// Whether each seat that's taken beats the batch's rivals just when its pendulum beats the whole
+// row.
+pub spec fn Batch.stands_for(self, squads: [Squad], window: Window) -> Bool {
+  @taken <= seat_count and are_real(@rivals, squads) and every seat in 0..@taken {
+    is_seated(
+      @bookings,
+      @rivals,
+      seat,
+      squads,
+      @pendulums[seat] / lane_count,
+      @pendulums[seat] % lane_count,
+      window,
+    )
+  }
+}
+
+pub spec fn is_seated(
+  bookings: Bookings<seat_count>,
+  rivals: [Rival],
+  seat: Int,
+  squads: [Squad],
+  index: Int,
+  k: Int,
+  window: Window,
+) -> Bool {
+  0 <= index < squads.size
+    and 0 <= k < lane_count
+    and bookings.is_sound(seat)
+    and identical(bookings.rank[seat], squads[index].bookings.rank[k])
+    and every time: F64 {
+      if window.has(time) {
+        bookings.beats(rivals, seat, time) == wins(squads, index, k, time)
+      }
+    }
+}
+
+// Whether this pendulum has a seat, from `first_seat` on.
+pub spec fn Batch.has(self, pendulum: Int, first_seat: Int) -> Bool {
+  any seat in 0..seat_count { first_seat <= seat < @taken and @pendulums[seat] == pendulum }
+}
+
 // A seat that isn't taken keeps its last ball, which gets no pulses.
 pub inline fn Batch.clear(edit self) {
   @taken = 0
@@ -29,28 +71,18 @@ pub inline fn Batch.clear(edit self) {
 
 // Gives each ball its pulses, and finds when it then leaves its shadow. Returns false if a check
 // fails.
-pub inline fn Batch.run(edit self, window: Window, arcsines: Arcsines) -> Bool {
-  proved require every rival in @rivals { rival.is_sound() }
-
-  // A magnet is on exactly while its seat wins, up to a pulse that would last until the horizon.
-  claim every seat in 0..seat_count {
-    end_before(@rounds, seat, window.horizon)
-      and if @bookings.is_sound(seat) {
-        every time: F64 {
-          wins = window.now <= time and @bookings.beats(@rivals, seat, time)
-          if is_on(@rounds, seat, time) {
-            wins
-          } else if wins {
-            every later: F64 {
-              if time <= later < window.horizon {
-                @bookings.beats(@rivals, seat, later) and not is_on(@rounds, seat, later)
-              }
-            }
-          } else {
-            true
-          }
-        }
-      }
+pub inline fn Batch.run(edit self, squads: [Squad], window: Window) -> Bool {
+  proved require @stands_for(squads, window)
+  claim @taken == old @taken and @pendulums == old @pendulums
+  claim every seat in 0..@taken {
+    is_served(
+      squads,
+      @pendulums[seat] / lane_count,
+      @pendulums[seat] % lane_count,
+      window,
+      @rounds,
+      seat,
+    )
   }
 
   var courses = copy @courses, cursor = [window.now; seat_count], slack = [0.0; seat_count]
@@ -83,7 +115,7 @@ pub inline fn Batch.run(edit self, window: Window, arcsines: Arcsines) -> Bool {
     courses.feel(current, edit slack)
   }
 
-  @exits = courses.exits(arcsines, edit slack)
+  @exits = courses.exits(squads[0].balls.arcsines, edit slack)
   (@courses.amplitude, @courses.crossing) = (courses.amplitude, courses.crossing)
   lanes.all_passed(slack)
 }

@@ -6,7 +6,7 @@
 // again in a batch. That moves its own exit, and so on. An exit depends only on earlier ones, so
 // this settles.
 import ./batch { Batch, seat_count }
-import ./fairness
+import ./fairness { is_served, is_settled }
 import ./lanes { Row, Whole, greater, lane_count, lesser }
 import ./rehearsal { Contests, Rehearsal }
 import ./spans { Spans, Window, slot_count, take_lowest }
@@ -34,28 +34,81 @@ pub fn Director.new(squads: [Squad]) -> Director {
 pub inline fn Director.settle(edit self, squads: [Squad], window: Window) -> Bool {
   require @rehearsals.size == squads.size
   proved require fairness.are_in_order(squads)
+  claim @rehearsals.size == squads.size
+  claim if result {
+    every index, rehearsal in @rehearsals {
+      every k in 0..lane_count { is_settled(squads, index, k, window, rehearsal.outcome) }
+    }
+  }
 
   @find_rivals(squads, window)
-  for index, edit rehearsal in @rehearsals {
-    if not rehearsal.run(squads[index], window) { return false }
+  prove every at in 0..squads.size { @rehearsals[at].has_all_rivals(squads, at, window) } by {
+    meeting_finds_all_rivals(@rehearsals, squads, at, window)
+  }
+
+  for index in 0..squads.size {
+    invariant @rehearsals.size == squads.size
+    invariant every at in index..squads.size { @rehearsals[at].has_all_rivals(squads, at, window) }
+    invariant every at in 0..index {
+      is_under_way(@rehearsals[at], squads, at, window, @batch, seat_count)
+    }
+
+    if not @rehearsals[index].run(squads, index, window) { return false }
   }
 
   @find_cuts(window)
   var budget = rivals_worth_settling * squads.size
-  while @fill_batch(squads) {
+  loop {
+    invariant @is_under_way(squads, window, seat_count)
+
+    if not @fill_batch(squads, window) { return true }
     budget -= @batch.rivals.size
     if budget < 0 { return false }
-    if not @batch.run(window, squads[0].balls.arcsines) { return false }
-    for seat in 0..@batch.taken {
-      (index, k) = (@batch.pendulums[seat] / lane_count, @batch.pendulums[seat] % lane_count)
-      before = @rehearsals[index].outcome.exits[k]
-      if not @rehearsals[index].take_back(k, squads[index], window, @batch, seat) { return false }
-      after = @rehearsals[index].outcome.exits[k]
-      if after != before { @move_exit(before, after, window) }
-    }
+    if not @batch.run(squads, window) { return false }
+    if not @empty_batch(squads, window) { return false }
   }
+}
 
-  true
+// Whether every lane is settled, or else stale, or waiting in the batch from `first_seat` on.
+spec fn Director.is_under_way(self, squads: [Squad], window: Window, first_seat: Int) -> Bool {
+  @rehearsals.size == squads.size and every index, rehearsal in @rehearsals {
+    is_under_way(rehearsal, squads, index, window, @batch, first_seat)
+  }
+}
+
+spec fn is_under_way(
+  rehearsal: Rehearsal,
+  squads: [Squad],
+  index: Int,
+  window: Window,
+  batch: Batch,
+  first_seat: Int,
+) -> Bool {
+  rehearsal.has_shares(squads, index, window) and every k in 0..lane_count {
+    is_settled(squads, index, k, window, rehearsal.outcome)
+      or has_bit(rehearsal.stale, k)
+      or batch.has(index * lane_count + k, first_seat)
+  }
+}
+
+spec fn Director.only_grew_staler(self, earlier: Director) -> Bool {
+  @rehearsals.size == earlier.rehearsals.size
+    and identical(@batch, earlier.batch)
+    and every index, rehearsal in @rehearsals {
+      rehearsal.only_grew_staler(earlier.rehearsals[index])
+    }
+}
+
+proof fn meeting_finds_all_rivals(
+  rehearsals: [Rehearsal],
+  squads: [Squad],
+  index: Int,
+  window: Window,
+) {
+  require 0 <= index < squads.size, fairness.are_in_order(squads)
+  require have_begun(rehearsals, squads, window, squads.size)
+    and have_met(rehearsals, squads, squads.size)
+  claim rehearsals[index].has_all_rivals(squads, index, window)
 }
 
 // Whether each rehearsal up to `count` has its squad's spans, and only real rivals.
@@ -215,6 +268,8 @@ inline fn contests(
 
 // Tells every squad of the exits that may fall inside a nudge, sixteen at a time.
 inline fn Director.find_cuts(edit self, window: Window) {
+  claim @only_grew_staler(old self)
+
   if @rehearsals.size == 1 { return @add_exits(@rehearsals[0].outcome.exits, window) }
 
   var suspects = [never_due; lane_count], count: Size = 0
@@ -238,11 +293,15 @@ inline fn Director.find_cuts(edit self, window: Window) {
 }
 
 inline fn Director.add_exits(edit self, exits: Row, window: Window) {
+  claim @only_grew_staler(old self)
+
   ticks = window.ticks(exits)
   for edit rehearsal in @rehearsals { rehearsal.add_exits(exits, ticks) }
 }
 
 inline fn Director.move_exit(edit self, before: Whole, after: Whole, window: Window) {
+  claim @only_grew_staler(old self)
+
   (first, last) = (window.tick(lesser(before, after)), window.tick(greater(before, after)))
   for edit rehearsal in @rehearsals {
     if rehearsal.spans.touching(first, last) != 0 { rehearsal.move_exit(before, after) }
@@ -250,15 +309,54 @@ inline fn Director.move_exit(edit self, before: Whole, after: Whole, window: Win
 }
 
 // Returns false if no lane is stale.
-inline fn Director.fill_batch(edit self, squads: [Squad]) -> Bool {
+inline fn Director.fill_batch(edit self, squads: [Squad], window: Window) -> Bool {
   require @rehearsals.size == squads.size
+  proved require fairness.are_in_order(squads) and @is_under_way(squads, window, seat_count)
+  claim @is_under_way(squads, window, 0) and @batch.stands_for(squads, window)
+  claim if not result {
+    @batch.taken == 0 and every rehearsal in @rehearsals { rehearsal.stale == 0 }
+  }
 
   @batch.clear()
-  for index, edit rehearsal in @rehearsals {
-    if rehearsal.stale == 0 { continue }
-    rehearsal.enlist(squads[index], index * lane_count, edit @batch)
+  for index in 0..squads.size {
+    invariant @is_under_way(squads, window, 0) and @batch.stands_for(squads, window)
+    invariant every at in 0..index { @rehearsals[at].stale == 0 }
+
+    if @rehearsals[index].stale == 0 { continue }
+    @rehearsals[index].enlist(squads, index, window, edit @batch)
     if @batch.taken == seat_count { break }
   }
 
   @batch.taken > 0
+}
+
+// Hands each seat's outcome back to its rehearsal. Returns false if a check fails.
+inline fn Director.empty_batch(edit self, squads: [Squad], window: Window) -> Bool {
+  require @rehearsals.size == squads.size
+  proved require fairness.are_in_order(squads) and @is_under_way(squads, window, 0)
+  proved require @batch.taken <= seat_count and every seat in 0..@batch.taken {
+    is_served(
+      squads,
+      @batch.pendulums[seat] / lane_count,
+      @batch.pendulums[seat] % lane_count,
+      window,
+      @batch.rounds,
+      seat,
+    )
+  }
+
+  claim @rehearsals.size == squads.size and if result { @is_under_way(squads, window, seat_count) }
+
+  for seat in 0..@batch.taken {
+    invariant @is_under_way(squads, window, seat) and identical(@batch, old @batch)
+
+    (index, k) = (@batch.pendulums[seat] / lane_count, @batch.pendulums[seat] % lane_count)
+    before = @rehearsals[index].outcome.exits[k]
+    if not @rehearsals[index].take_back(squads, index, k, window, @batch, seat) { return false }
+    prove @is_under_way(squads, window, seat + 1)
+    after = @rehearsals[index].outcome.exits[k]
+    if after != before { @move_exit(before, after, window) }
+  }
+
+  true
 }

@@ -1,6 +1,8 @@
 // The words for what a sprint claims of a window. Nothing here runs.
+import ./ball { Pulses, end_before, is_on }
 import ./lanes { lane_count }
-import ./squad { Squad }
+import ./spans { Window }
+import ./squad { Outcome, Squad }
 import ./supply_lanes { Rival }
 
 pub spec fn are_in_order(squads: [Squad]) -> Bool {
@@ -27,4 +29,52 @@ pub spec fn is_real(rival: Rival, squads: [Squad]) -> Bool {
       if rival.start <= time < rival.end and rank < rival.rank { is_outranked(squads, rank, time) }
     }
   }
+}
+
+// Whether the pendulum in lane k of this squad should have the supply at this time.
+pub spec fn wins(squads: [Squad], index: Int, k: Int, time: F64) -> Bool {
+  0 <= index < squads.size
+    and squads[index].bookings.wants(k, time)
+    and not is_outranked(squads, squads[index].bookings.rank[k], time)
+}
+
+// Whether the pulses in this seat of the rounds are right for the pendulum in lane k. Its magnet is
+// on exactly while it wins, up to a pulse that would last until the horizon, which has to wait.
+pub spec fn is_served<n>(
+  squads: [Squad],
+  index: Int,
+  k: Int,
+  window: Window,
+  rounds: [Pulses<n>],
+  seat: Int,
+) -> Bool {
+  end_before(rounds, seat, window.horizon) and every time: F64 {
+    (if is_on(rounds, seat, time) { window.has(time) and wins(squads, index, k, time) })
+      and if window.has(time) and wins(squads, index, k, time) and not is_on(rounds, seat, time) {
+        every later: F64 {
+          if time <= later < window.horizon {
+            wins(squads, index, k, later) and not is_on(rounds, seat, later)
+          }
+        }
+      }
+  }
+}
+
+// Whether lane k's ball stays over its sensor until its nudges are over, or else all through the
+// window.
+pub spec fn outlasts_nudges(squad: Squad, k: Int, window: Window, exit: F64) -> Bool {
+  0 <= k < lane_count and min(squad.bookings.outward.end[k], window.horizon) <= exit
+}
+
+pub spec fn is_settled(
+  squads: [Squad],
+  index: Int,
+  k: Int,
+  window: Window,
+  outcome: Outcome,
+) -> Bool {
+  0 <= index < squads.size
+    and is_served(squads, index, k, window, outcome.rounds, k)
+    and 0 <= k < lane_count
+    and outlasts_nudges(squads[index], k, window, outcome.exits[k])
 }

@@ -53,6 +53,10 @@ pub inline fn any<n>(is_true: fn(Lane) -> Bool) -> Bool {
 // Sets one lane by rewriting the whole row. After a plain `row[k] = x`, the next load of the row
 // would have to wait until everything before it had finished.
 pub inline fn put<n>(edit row: [F64; n], k: Int, x: F64) {
+  claim every j in 0..n {
+    identical(row[j], if j == k { x } else { (old row)[j] })
+  }
+
   for j in 0..n {
     row[j] = if j == k { x } else { row[j] }
   }
@@ -65,7 +69,7 @@ pub inline fn Check.at_most(edit self, low: F64, high: F64) { @not_negative(high
 
 inline fn Check.not_negative(edit self, x: F64) { @slack = lesser(x, @slack) }
 
-pub inline fn all_passed<n>(slack: [F64; n]) -> Bool { not any<n>(k => slack[k] < 0.0) }
+pub inline fn all_passed<n>(slack: [F64; n]) -> Bool { not any<n>(k => not (slack[k] >= 0.0)) }
 
 // The answer comes sooner if `factor` is the operand that was known first.
 pub inline fn Check.scale(edit self, value: Whole, factor: Whole) -> Whole {

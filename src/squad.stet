@@ -1,5 +1,5 @@
 // Sixteen stations that run side by side, one in each lane.
-import ./ball { Balls, Progress, Pulses }
+import ./ball { Balls, Progress, Pulses, has_same_pulses }
 import ./controller { Controllers }
 import ./fixed { Nanos }
 import ./lanes { Check, Lane, Row, Whole, greater, lane_count, zeros }
@@ -51,8 +51,24 @@ inline fn Outcome.add_to(self, edit powered: Row, edit last_end: Row) {
 // Gives lane k the pulses of this seat in a batch, in place of its own.
 pub inline fn Outcome.replace_pulses<n>(edit self, k: Lane, rounds: [Pulses<n>], seat: Size) {
   require seat < n
+  claim has_same_pulses(@rounds, k, rounds, seat) and identical(@exits, old @exits)
+  claim every j in 0..lane_count {
+    if j != k { has_same_pulses(@rounds, j, old @rounds, j) }
+  }
 
-  while @rounds.size < rounds.size { @rounds.push(Pulses {}) }
+  while @rounds.size < rounds.size {
+    invariant @rounds.size >= old @rounds.size
+    invariant every at, pulses in @rounds {
+      if at < old @rounds.size {
+        identical(pulses, (old @rounds)[at])
+      } else {
+        identical(pulses.sign, zeros)
+      }
+    }
+
+    @rounds.push(Pulses {})
+  }
+
   for at, edit pulses in @rounds {
     if at < rounds.size {
       pulses.start[k] = rounds[at].start[seat]

@@ -103,6 +103,14 @@ pub spec fn is_blocked(rivals: [Rival], rank: F64, time: F64) -> Bool {
   any rival in rivals { rival.start <= time < rival.end and rank < rival.rank }
 }
 
+pub spec fn block_as_much(rivals: [Rival], others: [Rival]) -> Bool {
+  every rank: F64 {
+    every time: F64 {
+      if is_blocked(others, rank, time) { is_blocked(rivals, rank, time) }
+    }
+  }
+}
+
 const any_rank = F64.infinity()
 
 pub inline fn Rival.edge(time: Whole) -> Rival {
@@ -300,6 +308,25 @@ pub data Shares {
   broken: u16 = 0,  // A bit for each lane whose nudge may be in pieces. Those are left whole.
 }
 
+pub spec fn Shares.are_left_of(
+  self,
+  nudges: Nudges<lane_count>,
+  rank: Row,
+  rivals: [Rival],
+  now: F64,
+) -> Bool {
+  every k in 0..lane_count {
+    if nudges.is_sound(k) {
+      @nudges.is_sound(k) and every time: F64 {
+        @nudges.covers(k, time)
+          == (nudges.covers(k, time)
+            and now <= time
+            and (has_bit(@broken, k) or not is_blocked(rivals, rank[k], time)))
+      }
+    }
+  }
+}
+
 pub inline fn Shares.new(
   nudges: Nudges<lane_count>,
   rank: Row,
@@ -307,16 +334,7 @@ pub inline fn Shares.new(
   now: Whole,
 ) -> Shares {
   proved require now == now and every rival in rivals { rival.is_sound() }
-  claim every k in 0..lane_count {
-    if nudges.is_sound(k) {
-      result.nudges.is_sound(k) and every time: F64 {
-        result.nudges.covers(k, time)
-          == (nudges.covers(k, time)
-            and now <= time
-            and (has_bit(result.broken, k) or not is_blocked(rivals, rank[k], time)))
-      }
-    }
-  }
+  claim result.are_left_of(nudges, rank, rivals, now)
 
   var start = zeros
   for k in 0..lane_count { start[k] = greater(nudges.start[k], now) }
@@ -364,5 +382,7 @@ pub inline fn Shares.new(
 
 // A bit for each lane whose share an edge at this time would cut in two.
 pub inline fn Shares.cut_by(self, time: Whole) -> u16 {
+  claim if result != 0 { time == time }
+
   masks.bitmask_x16(k => (@nudges.start[k] < time) & (time < @nudges.end[k]))
 }
