@@ -112,6 +112,15 @@ pub inline fn Controllers.plan(
   edit bookings: Bookings<lane_count>,
   edit slack: Row,
 ) {
+  claim every k in 0..lane_count {
+    (if slack[k] >= 0.0 { (old slack)[k] >= 0.0 })
+      and if exits[k] < horizon {
+        identical(bookings.inward.start[k], entries[k])
+      } else {
+        bookings.has_nudges_of(old bookings, k) and identical(@lateness(k), (old self).lateness(k))
+      }
+  }
+
   for k in 0..lane_count {
     var check = Check {}
     (went_lit, now) = (exits[k], entries[k])

@@ -34,7 +34,13 @@ pub inline fn within(x: F64, limit: F64) -> F64 { lesser(greater(x, -limit), lim
 
 pub inline fn least(row: Row) -> F64 { reduce(row, (a, b) => lesser(a, b)) }
 
-pub inline fn greatest(row: Row) -> F64 { reduce(row, (a, b) => greater(a, b)) }
+pub inline fn greatest(row: Row) -> F64 {
+  claim if every x in row { x == x } {
+    (every x in row { x <= result }) and any x in row { x == result }
+  }
+
+  reduce(row, (a, b) => greater(a, b))
+}
 
 inline fn reduce(row: Row, choose: fn(F64, F64) -> F64) -> F64 {
   var eight = [0.0; 8], four = [0.0; 4]

@@ -2,12 +2,18 @@
 import cli
 import io
 import system
+import ./ball
 import ./design { Settings }
 import ./fixed
 import ./frames { Schedule }
 import ./input
 import ./report
 import ./rig { Rig }
+import ./sprint
+
+// A magnet acts on a ball only in a step or in a sprint's window, whose claims give the rules.
+claim never uses ball.Ball.feel except [Rig.step]
+claim never uses ball.Courses.feel except [sprint.Sprint.run_window]
 
 // Simulates a pendulum wave that small magnets keep in time. FILE is CSV, with a row for each
 // pendulum and the columns length_mm, error_mm and optionally swings.

@@ -1,5 +1,7 @@
 // Finds what overlaps what in a window of time. Times are rounded to 16 bits here, so that one
 // instruction compares all 32 of a squad's nudges. That can only add overlaps, and never lose one.
+part proofs/spans
+
 import masks
 import ./lanes { Row, Whole, lane_count }
 import ./supply_lanes { Bookings, Nudges, far }
@@ -22,31 +24,6 @@ pub spec fn Window.has(self, time: F64) -> Bool { @now <= time < @horizon }
 // A time outside the window gets the tick of the nearer end.
 pub inline fn Window.tick(self, time: Whole) -> Tick {
   i16(((time - @now) * @ticks_per_nano).to_int_clamped(0, last_tick))
-}
-
-// A later time never has an earlier tick.
-proof fn ticks_keep_order(window: Window, early: F64, late: F64) {
-  require -far <= early <= late <= far
-  claim window.tick(early) <= window.tick(late)
-}
-
-spec fn Window.ticks_span(self, start: F64, end: F64) -> Bool {
-  @tick(start) <= @tick(end) and every time: F64 {
-    if start <= time < end { @tick(start) <= @tick(time) <= @tick(end) }
-  }
-}
-
-proof fn ticks_span(window: Window, start: F64, end: F64) {
-  require -far <= start <= end <= far
-  claim window.ticks_span(start, end)
-
-  ticks_keep_order(window, start, end)
-  prove every time: F64 {
-    if start <= time < end { window.tick(start) <= window.tick(time) <= window.tick(end) }
-  } by {
-    ticks_keep_order(window, start, time)
-    ticks_keep_order(window, time, end)
-  }
 }
 
 // A time at the horizon or after gets `no_tick`.

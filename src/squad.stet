@@ -1,4 +1,6 @@
 // Sixteen stations that run side by side, one in each lane.
+part proofs/squad
+
 import ./ball { Balls, Progress, Pulses, has_same_pulses }
 import ./controller { Controllers }
 import ./fixed { Nanos }
@@ -13,8 +15,12 @@ pub const never_due: Whole = 1e18
 // This is 52 days, and leaves an F64 room to add a time to it.
 const largest_exact = 1 << 52
 
+// Up to these, rounding can't move a rank by half a unit.
+const largest_rank = 4e15
+const longest_row = 1e9
+
 pub type Squad {
-  row_size: Whole,  // How many pendulums there are, in all the squads.
+  row_size: Whole,  // How many lanes there are, in all the squads.
   index: Row = zeros,
   pub readonly balls: Balls = Balls(),
   pub readonly controllers: Controllers = Controllers(),
@@ -22,8 +28,8 @@ pub type Squad {
   passes: Row = zeros,     // How many times each ball has left its shadow since it was loaded.
   last_exit: Row = zeros,  // The last of those.
   powered: Row = zeros,    // Since it was loaded.
-  worst: Row = zeros,
-  // A greater error needs a note of its time, or would spoil the ranks.
+  pub readonly worst: Row = zeros,
+  // A greater error needs a note of its time.
   worst_allowed: Row = zeros,
 }
 
@@ -35,10 +41,20 @@ pub data Outcome {
   exits: Row = zeros,  // It's `never_due` for a ball that doesn't leave before the horizon.
 }
 
+pub spec fn Outcome.has_moved(self, before: Row, after: Row) -> Bool {
+  every k in 0..lane_count { is_last_end(@rounds, k, before[k], after[k]) }
+}
+
 // Adds up how long each lane's magnet is on, and moves its `last_end` on to the end of its pulses.
 inline fn Outcome.add_to(self, edit powered: Row, edit last_end: Row) {
+  claim @has_moved(old last_end, last_end)
+
   var total = copy powered, latest = copy last_end
-  for pulses in @rounds {
+  for at, pulses in @rounds {
+    invariant every k in 0..lane_count {
+      is_last_end(@rounds[..at], k, (old last_end)[k], latest[k])
+    }
+
     for k in 0..lane_count {
       total[k] += if pulses.sign[k] != 0.0 { pulses.end[k] - pulses.start[k] } else { 0.0 }
       latest[k] = greater(if pulses.sign[k] != 0.0 { pulses.end[k] } else { latest[k] }, latest[k])
@@ -89,7 +105,11 @@ pub fn fits_a_lane(station: Station) -> Bool {
 // Loads the sixteen stations from `first` on. Any lanes past the end of the row get a ball that
 // arrives long after `never_due`, so that its nudges can't be cut by that.
 pub fn Squad.new(stations: [Station], first: Size, booked: [Nudge], origin: Nanos) -> Squad {
-  var squad = Squad { row_size: F64(stations.size) }
+  claim result.stands_at(first, stations.size.round_up(lane_count))
+
+  var squad = Squad { row_size: F64(stations.size.round_up(lane_count)) }
+  for k in 0..lane_count { squad.index[k] = F64(first + k) }
+
   for k in 0..lane_count {
     if first + k < stations.size {
       squad.load(k, stations[first + k], first + k, booked, origin)
@@ -111,7 +131,6 @@ fn Squad.load(edit self, k: Lane, station: Station, index: Size, booked: [Nudge]
     planned.see_dark(entry, index).filter_map(nudge => nudge)
   }
 
-  @index[k] = F64(index)
   @balls.load(k, station.ball, origin)
   @controllers.load(k, station.controller, planned, origin)
   inward = nudges.first_where(n => n.start == entry)
@@ -124,9 +143,7 @@ fn Squad.load(edit self, k: Lane, station: Station, index: Size, booked: [Nudge]
     origin,
   )
   has_strayed = station.drift.strayed_at is not none
-  rankable = largest_exact / lanes.to_int(@row_size)
-  @worst_allowed[k] =
-    F64(if has_strayed { rankable } else { min(station.drift.tolerance, rankable) })
+  @worst_allowed[k] = if has_strayed { F64.infinity() } else { F64(station.drift.tolerance) }
 }
 
 // If there's none, the lane gets an empty one at `earliest`.
@@ -151,6 +168,7 @@ pub fn Squad.store(
   origin: Nanos,
   horizon: Whole,
 ) -> List<Nudge> {
+  claim station.drift.worst == max(old station.drift.worst, lanes.to_int(@worst[k]).abs())
   claim station.follows(old station) and station.ball.enters_within_reach()
 
   progress = Progress {
@@ -179,11 +197,45 @@ pub fn Squad.store(
   })
 }
 
+// The size of the timing error that lane k's nudges were planned for, in whole nanoseconds.
+pub inline fn Squad.timing_error(self, k: Lane) -> Whole { @controllers.lateness(k).abs().floor() }
+
 // The greater timing error comes first, and then the earlier place in the row.
 inline fn Squad.rank(edit self) {
+  claim @is_ranked()
+
   for k in 0..lane_count {
-    @bookings.rank[k] = @controllers.lateness(k).abs().mul_add(@row_size, -@index[k])
+    @bookings.rank[k] = @timing_error(k).mul_add(@row_size, -@index[k])
   }
+}
+
+spec fn Squad.is_ranked(self) -> Bool {
+  every k in 0..lane_count {
+    identical(@bookings.rank[k], @timing_error(k).mul_add(@row_size, -@index[k]))
+  }
+}
+
+// Whether it's ranked as the lanes from `first` on, in a row of this many.
+pub spec fn Squad.stands_at(self, first: Int, row_size: Int) -> Bool {
+  0 <= first <= 1 << 56
+    and 0 <= row_size <= 1 << 56
+    and @is_ranked()
+    and identical(@row_size, F64(row_size))
+    and every k in 0..lane_count { identical(@index[k], F64(first + k)) }
+}
+
+// Whether its nudges are in order, and its ranks small enough for rounding not to reorder them.
+pub inline fn Squad.is_ready(self) -> Bool {
+  claim result == (@bookings.are_in_order() and @has_exact_ranks())
+
+  @row_size <= longest_row
+    and @bookings.check_order()
+    and not lanes.any<lane_count>(k => not (@timing_error(k) * @row_size <= largest_rank))
+}
+
+pub spec fn Squad.has_exact_ranks(self) -> Bool {
+  @row_size <= longest_row
+    and every k in 0..lane_count { @timing_error(k) * @row_size <= largest_rank }
 }
 
 // A time before which no ball should begin a pass that isn't planned yet. `finish` checks that.
@@ -196,6 +248,20 @@ pub inline fn Squad.horizons(self) -> Row {
   horizons
 }
 
+// Whether lane k has kept its record, and changed passes only if its ball has left.
+pub spec fn Squad.has_moved_on(self, earlier: Squad, k: Lane, exit: F64, horizon: F64) -> Bool {
+  not (@worst[k] < earlier.worst[k])
+    and (if earlier.bookings.inward.start[k] < horizon {
+      not (@worst[k] < earlier.timing_error(k))
+    })
+    and if exit < horizon {
+      not (@bookings.inward.start[k] < horizon)
+    } else {
+      @bookings.has_nudges_of(earlier.bookings, k)
+        and identical(@timing_error(k), earlier.timing_error(k))
+    }
+}
+
 // Keeps the outcome, and plans the next pass of each ball that has left its shadow. Returns false
 // if a check fails, which leaves the squad of no use.
 pub inline fn Squad.finish(
@@ -204,14 +270,25 @@ pub inline fn Squad.finish(
   horizon: Whole,
   edit pulse_ends: Row,
 ) -> Bool {
+  claim @is_ranked() and identical(@index, old @index) and identical(@row_size, old @row_size)
+  claim every k in 0..lane_count {
+    if result { @has_moved_on(old self, k, outcome.exits[k], horizon) }
+  }
+
+  claim outcome.has_moved(old pulse_ends, pulse_ends)
+
   var slack = zeros
   @balls.courses.amplitude = outcome.amplitude
   @balls.courses.crossing = outcome.crossing
   entries = @balls.turn(outcome.exits, horizon, edit slack)
   for k in 0..lane_count {
+    invariant every j in 0..k {
+      if outcome.exits[j] < horizon and entries[j] < horizon { not (slack[j] >= 0.0) }
+    }
+
     var check = Check { slack: slack[k] }
     has_left = outcome.exits[k] < horizon
-    error = if @bookings.inward.start[k] < horizon { @controllers.lateness(k).abs() } else { 0.0 }
+    error = if @bookings.inward.start[k] < horizon { @timing_error(k) } else { 0.0 }
     @worst[k] = greater(@worst[k], error)
     check.at_most(error, @worst_allowed[k])
     check.at_most(horizon, if has_left { entries[k] } else { horizon })

@@ -32,6 +32,14 @@ pub spec fn Bookings.wants<n>(self, k: Int, time: F64) -> Bool {
   @inward.covers(k, time) or @outward.covers(k, time)
 }
 
+pub spec fn Bookings.has_nudges_of<n>(self, other: Bookings<n>, k: Int) -> Bool {
+  0 <= k < n
+    and identical(@inward.start[k], other.inward.start[k])
+    and identical(@inward.end[k], other.inward.end[k])
+    and identical(@outward.start[k], other.outward.start[k])
+    and identical(@outward.end[k], other.outward.end[k])
+}
+
 // Whether lane k's nudges are sound, and the inward one is over before the outward one starts.
 pub spec fn Bookings.is_sound<n>(self, k: Int) -> Bool {
   @inward.is_sound(k)
