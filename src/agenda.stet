@@ -8,6 +8,12 @@ pub data Event { time: Nanos, pendulum: Size }
 pub type Agenda { nodes: List<Event>, pub readonly size: Size }
   where size >= 1, nodes.size == 2 * size
   claim every k in 2..2 * @size { @nodes[k / 2].time <= @nodes[k].time }
+  claim every k in 1..@size { is_a_child(@nodes, k) }
+  claim every pendulum in 0..@size { @nodes[@size + pendulum].pendulum == pendulum }
+
+spec fn is_a_child(nodes: [Event], k: Int) -> Bool {
+  0 <= k and 2 * k + 1 < nodes.size and (nodes[k] == nodes[2 * k] or nodes[k] == nodes[2 * k + 1])
+}
 
 pub spec fn Agenda.time_of(self, pendulum: Int) -> Int {
   if 0 <= pendulum < @size { @nodes[@size + pendulum].time } else { 0 }
@@ -23,6 +29,7 @@ pub fn Agenda.new(times: [Nanos]) -> Agenda {
   var nodes = events + events
   for k in reverse 1..size {
     invariant every j in 2 * k..2 * size { nodes[j / 2].time <= nodes[j].time }
+    invariant every j in k..size { is_a_child(nodes, j) }
 
     nodes[k] = earlier(nodes[2 * k], nodes[2 * k + 1])
   }
@@ -39,7 +46,23 @@ pub fn Agenda.first(self) -> Event {
     root_is_earliest(self, @size + pendulum)
   }
 
+  claim result.pendulum < @size and result.time == @time_of(result.pendulum) by {
+    is_a_leaf(self, 1)
+  }
+
   @nodes[1]
+}
+
+proof fn is_a_leaf(agenda: Agenda, k: Int) {
+  require 1 <= k < 2 * agenda.size
+  decreases 2 * agenda.size - k
+  claim agenda.nodes[k].pendulum < agenda.size
+    and agenda.nodes[k].time == agenda.time_of(agenda.nodes[k].pendulum)
+
+  if k < agenda.size {
+    is_a_leaf(agenda, 2 * k)
+    is_a_leaf(agenda, 2 * k + 1)
+  }
 }
 
 proof fn root_is_earliest(agenda: Agenda, k: Int) {
@@ -61,6 +84,7 @@ pub fn Agenda.reschedule(edit self, pendulum: Size, time: Nanos) {
   while k > 1 {
     invariant 1 <= k < 2 * @size and @nodes[k] == winner and @nodes[@size + pendulum].time == time
     invariant every j in 2..2 * @size { j == k or @nodes[j / 2].time <= @nodes[j].time }
+    invariant every j in 1..@size { j == k / 2 or is_a_child(@nodes, j) }
 
     winner = earlier(winner, @nodes[k ^ 1])
     k >>= 1

@@ -32,7 +32,7 @@ pub type Ball {
   pub readonly stage: Stage = :outside,
   pub readonly last_edge: Nanos = 0,  // When the stage began.
   pub readonly next_edge: Nanos = 0,  // When `advance` is due.
-} where radian >= 1
+} where radian >= 1, half_period >= 0
   claim every method { @body == old @body }
 
 // Releases a ball from the right, at time 0.

@@ -79,6 +79,12 @@ pub fn Controllers.store(
 ) {
   last = if is_dark { @planned } else { @previous }
   controller.beat.count_turns(sightings)
+
+  // The lane has kept the beat a turn at a time, so one that ever slipped would be off now.
+  var planned = copy controller.beat
+  if not is_dark { planned.count_turn() }
+  if origin + lanes.to_int(@due[k]) != planned.due { panic("a lane keeps its beat") }
+
   controller.went_dark = origin + lanes.to_int(last.went_dark[k])
   controller.lateness = lanes.to_int(last.lateness[k])
   var lock = controller.learned()

@@ -102,8 +102,9 @@ const longest_rest = 4096
 // Runs every event up to and including the last edge by `time`. A pause never splits a pulse, so
 // looking at the rig can't change what it does.
 pub fn Rig.run_until(edit self, time: Nanos) {
-  // No ball is left behind, with an error that's still to be measured.
+  // No ball is left behind with an error still to be measured, and none is judged by a later one.
   claim every station in @stations { station.ball.next_edge > time }
+  claim stop_by(@stations, old @stations, time)
 
   // The quickest ball reaches an edge well within any two of its half swings.
   pace = @stations.map(station => station.ball.half_period).min() else panic("there's a station")
@@ -122,32 +123,42 @@ pub fn Rig.run_until(edit self, time: Nanos) {
   @step_until(time)
 }
 
+// Whether no ball has been taken to an edge that's after this time.
+spec fn stop_by(stations: [Station], earlier: [Station], time: Int) -> Bool {
+  stations.size == earlier.size and every index, station in stations {
+    station.ball.last_edge <= max(time, earlier[index].ball.last_edge)
+  }
+}
+
 // This is the plain way to do what `run_until` does.
 fn Rig.step_until(edit self, time: Nanos) {
   claim every station in @stations { station.ball.next_edge > time }
+  claim stop_by(@stations, old @stations, time)
 
   while @agenda.first().time <= time { _ = @step() }
 }
 
 fn Rig.sprint_toward(edit self, end: Nanos) {
+  claim stop_by(@stations, old @stations, end)
+
   finished = sprint.run(@stations, @supply, @agenda.first().time, end) else return
   var stations = copy @stations
   supply = finished.store(edit stations)
-  @resume(stations, supply)  // allow(slow-guard): the check runs once for a whole sprint.
+  @resume(stations, supply, end)  // allow(slow-guard): the check runs once for a whole sprint.
 }
 
 // Takes over where a sprint ended.
-fn Rig.resume(edit self, take stations: List<Station>, take supply: Supply) {
+fn Rig.resume(edit self, take stations: List<Station>, take supply: Supply, end: Nanos) {
   proved require all_follow(stations, @stations)
   proved require every station in stations { station.ball.enters_within_reach() }
-  require stations.size == @stations.size and @could_sprint_to(stations, supply)
+  require stations.size == @stations.size and @could_sprint_to(stations, supply, end)
 
   agenda = Agenda(stations.map(station => station.ball.next_edge))
   self = Rig { stations, supply, agenda }
 }
 
 // A sprint's arithmetic isn't proved, so what comes out of it is checked as each one ends.
-fn Rig.could_sprint_to(self, stations: [Station], supply: Supply) -> Bool {
+fn Rig.could_sprint_to(self, stations: [Station], supply: Supply, end: Nanos) -> Bool {
   require stations.size == @stations.size
 
   // A sprint doesn't note when a ball first strays, so it has to stop short of that.
@@ -155,6 +166,7 @@ fn Rig.could_sprint_to(self, stations: [Station], supply: Supply) -> Bool {
     station.is_on_record()
       and station.is_tracking()
       and station.drift.strayed_at == @stations[index].drift.strayed_at
+      and station.ball.last_edge <= max(end, @stations[index].ball.last_edge)
       and station.powered >= @stations[index].powered
   }
 
@@ -208,6 +220,9 @@ fn Rig.step(edit self) -> Pulse? {
     max(nudge.start, old @supply.now)
       >= if result is some(pulse) { pulse.start } else { (old @agenda).first().time }
   }
+
+  // Edges are run in order of time.
+  claim stop_by(@stations, old @stations, (old @agenda).first().time)
 
   // A timing error is how long after its beat the ball turned. It's measured whenever a ball comes
   // back from a turn, and changes at no other time.

@@ -66,7 +66,7 @@ fn Rig.watch_sprint(edit self, end: Nanos) -> List<Contest> {
   if windows > 0 {
     var stations = copy @stations
     supply = running.store(edit stations)
-    @resume(stations, supply)  // allow(slow-guard): the check runs once for a whole sprint.
+    @resume(stations, supply, end)  // allow(slow-guard): the check runs once for a whole sprint.
   }
 
   contests
@@ -362,11 +362,12 @@ test "a sprint is refused if what it hands back doesn't add up" {
   before.step_until(10 * second)
   var after = before.stepped_until(11 * second)
   while after.supply.booked.is_empty() { _ = after.step() }
-  expect before.could_sprint_to(after.stations, after.supply)
+  var end = after.agenda.first().time
+  expect before.could_sprint_to(after.stations, after.supply, end)
 
   var stations = copy after.stations, supply = copy after.supply
   nudge = supply.booked[0]
-  match each(0..8) {
+  match each(0..9) {
     0 => supply = Supply.resume(before.supply.now - 1, [])
     1 => stations[3].powered = before.stations[3].powered - 1
     2 => stations[3].powered += 2 * second
@@ -374,8 +375,9 @@ test "a sprint is refused if what it hands back doesn't add up" {
     4 => stations[3].drift = Drift(20 * ms)
     5 => stations[3].stalled_at = second
     6 => stations[3].controller = before.stations[3].controller
+    7 => end = 10 * second
     else => supply = Supply.resume(supply.now, [Nudge { ..nudge, urgency: nudge.urgency + 1 }])
   }
 
-  expect not before.could_sprint_to(stations, supply)
+  expect not before.could_sprint_to(stations, supply, end)
 }
