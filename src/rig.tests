@@ -332,6 +332,39 @@ test "in any graded row, a sprint gives the very pulses that steps do" (row: sam
   expect_same_pulses(Rig(row.pendulums(), row.settings()), 20 * second)
 }
 
+test "a window that passed may fail when it's run again, and the sprint still ends where steps do" {
+  lengths = [
+    961.7575, 958.2634, 954.7883, 951.3321, 947.8946, 944.4756, 941.0752, 937.6931, 934.3292,
+    930.9833, 927.6554, 958.2634, 921.0529, 917.778, 914.5206, 954.7883, 908.0576, 904.8517,
+    901.6628, 898.4908, 895.3354, 892.1966, 889.0743, 885.9684, 882.8787, 879.8052, 876.7476,
+    873.706, 870.6802, 867.6701, 864.6755, 864.6755, 858.7328, 855.7843, 852.851, 849.9328,
+    847.0295, 844.1411, 841.2675, 838.4084, 835.564, 832.7339, 829.9183, 827.1169,
+  ]
+  errors = [
+    0.0, 0.0, -0.5515, -1.3285, -2.83, 0.0, -1.1558, 0.0, 2.7368, -2.3629, 0.0, 0.0, -1.1883,
+    2.3928, 0.4415, 0.055, 0.9852, 1.8572, 1.7101, -0.5563, 0.0, 0.0, 0.0, -2.1922, 0.0, -0.7011,
+    0.4688, -0.8866, -0.8445, 0.0, -0.9088, -1.8854, -0.9224, 0.0, 0.2299, 0.0, 0.0468, -1.802, 0.0,
+    -2.1165, -0.4054, 0.7385, 1.5006, 2.3067,
+  ]
+  settings = Settings {
+    ..samples.settings,
+    repeat: 1_080_251ms,
+    tolerance: 8760h,
+    reach_mm: 27.7697,
+    friction_percent: 0.0,
+    strength_percent: 2.254,
+  }
+
+  pendulums = List.filled_by(lengths.size, i => Pendulum {
+    length_mm: lengths[i],
+    error_mm: errors[i],
+    swings: settings.intended_swings(lengths[i]),
+  })
+
+  var rig = Rig(pendulums, settings)
+  expect_same_as_stepping(edit rig, 1400 * second)
+}
+
 test "a single pendulum is stepped, and two sprint" {
   count = each(1, 2)
   rig = Rig(samples.classic()[..count], samples.settings)

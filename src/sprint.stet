@@ -64,21 +64,21 @@ pub fn run(stations: [Station], supply: Supply, next_edge: Nanos, end: Nanos) ->
 
   var sprint = try start(stations, supply, next_edge), director = Director(sprint.squads)
   last_horizon = F64(min(end - next_edge, longest))
+  var count = leg
   while sprint.horizon < last_horizon {
     invariant sprint.is_intact
 
-    var checkpoint = copy sprint
-    passed = sprint.run_windows(leg, edit director, last_horizon) else continue
-
-    // The window that failed has spoiled the squads, so run the ones before it again.
-    if checkpoint.run_windows(passed, edit director, last_horizon) is not none {
-      panic("these windows have passed once")
+    checkpoint = copy sprint
+    if sprint.run_windows(count, edit director, last_horizon) is some(passed) {
+      // The window that failed has spoiled the squads, so run the ones before it again. One of
+      // those may fail this time, as a batch's spare seats hold whatever was in them last.
+      (sprint, count) = (checkpoint, passed)
+    } else if count < leg {
+      break
     }
-
-    return if checkpoint.horizon > 0.0 { checkpoint } else { none }
   }
 
-  sprint
+  if sprint.horizon > 0.0 { sprint } else { none }
 }
 
 // Brings the stations that it started from up to date, and returns their supply.
