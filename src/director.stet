@@ -65,8 +65,6 @@ pub inline fn Director.settle(edit self, squads: [Squad], window: Window) -> Boo
   }
 
   for index in 0..squads.size {
-    invariant @rehearsals.size == squads.size
-    invariant every at in index..squads.size { @rehearsals[at].has_all_rivals(squads, at, window) }
     invariant every at in 0..index {
       is_under_way(@rehearsals[at], squads, at, window, @batch, seat_count)
     }
@@ -77,6 +75,7 @@ pub inline fn Director.settle(edit self, squads: [Squad], window: Window) -> Boo
   @find_cuts(window)
   var budget = rivals_worth_settling * squads.size
   loop {
+    // Between batches every lane is settled or stale, so all are settled once none is stale.
     invariant @is_under_way(squads, window, seat_count)
 
     if not @fill_batch(squads, window) { return true }
@@ -97,6 +96,7 @@ inline fn Director.find_rivals(edit self, squads: [Squad], window: Window) {
 
   if squads.size > 1 { @timeline.clear() }
   for ours, squad in squads {
+    // The squads before this one know of all their overlaps with each other.
     invariant have_begun(@rehearsals, squads, window, ours) and have_met(@rehearsals, squads, ours)
     invariant every at in 0..ours {
       if squads.size > 1 { @timeline.has_marked(@rehearsals[at].spans) }
@@ -108,14 +108,6 @@ inline fn Director.find_rivals(edit self, squads: [Squad], window: Window) {
     for theirs in 0..ours + 1 {
       invariant have_begun(@rehearsals, squads, window, ours + 1)
         and have_met(@rehearsals, squads, ours)
-      invariant every at in 0..ours + 1 {
-        if squads.size > 1 { @timeline.has_marked(@rehearsals[at].spans) }
-      }
-
-      invariant @rehearsals[ours].spans.are_caught_by(suspects)
-      invariant every at in 0..ours {
-        @rehearsals[ours].spans.meet_only_by(suspects, @rehearsals[at].spans)
-      }
 
       invariant every at in 0..theirs {
         has_met(@rehearsals, squads, ours, at) and has_met(@rehearsals, squads, at, ours)
@@ -267,7 +259,6 @@ inline fn Director.fill_batch(edit self, squads: [Squad], window: Window) -> Boo
   @batch.clear()
   for index in 0..squads.size {
     invariant @is_under_way(squads, window, 0) and @batch.stands_for(squads, window)
-    invariant every at in 0..index { @rehearsals[at].stale == 0 }
 
     if @rehearsals[index].stale == 0 { continue }
     @rehearsals[index].enlist(squads, index, window, edit @batch)

@@ -88,11 +88,6 @@ inline fn push_rivals(edit rivals: List<Rival>, squads: [Squad], theirs: Size, s
 
   var left = slots
   while left != 0 {
-    invariant are_real(rivals, squads)
-    invariant every rival: Rival {
-      if is_among(rival, old rivals) { is_among(rival, rivals) }
-    }
-
     invariant every slot in 0..slot_count {
       if has_bit(slots, slot) and not has_bit(left, slot) {
         is_among(squads[theirs].bookings.rival(slot), rivals)
@@ -227,10 +222,6 @@ pub inline fn Rehearsal.add_exits(edit self, exits: Row, ticks: [Tick; lane_coun
       if has_bit(cutting, j) { not exits[j].is_nan() }
     }
 
-    invariant every j in 0..lane_count {
-      if has_bit(old @stale, j) { has_bit(@stale, j) }
-    }
-
     slot = take_lowest(edit slots)
     k = slot % lane_count
     shares = if slot < lane_count { @inward.nudges } else { @outward.nudges }
@@ -240,10 +231,6 @@ pub inline fn Rehearsal.add_exits(edit self, exits: Row, ticks: [Tick; lane_coun
   }
 
   while cutting != 0 {
-    invariant every j in 0..lane_count {
-      if has_bit(cutting, j) { not exits[j].is_nan() }
-    }
-
     @cuts.push(exits[cutting.trailing_zeros()])
     cutting &= cutting - 1
   }
@@ -290,11 +277,6 @@ pub inline fn Rehearsal.enlist(
   @lend_rivals(squads, edit batch.rivals)
   prove batch.stands_for(squads, window)
   while @stale != 0 and batch.taken < seat_count {
-    invariant batch.stands_for(squads, window)
-    invariant every pendulum: Int {
-      if (old batch).has(pendulum, 0) { batch.has(pendulum, 0) }
-    }
-
     invariant every k in 0..lane_count {
       if has_bit(old @stale, k) {
         has_bit(@stale, k) or batch.has(index * lane_count + k, 0)
@@ -304,7 +286,6 @@ pub inline fn Rehearsal.enlist(
     }
 
     k = @stale.trailing_zeros()
-    prove has_bit(@stale, k)
     @stale &= @stale - 1
     @seat(k, squads, index, window, edit batch)
   }

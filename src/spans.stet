@@ -111,6 +111,7 @@ pub inline fn Spans.new(bookings: Bookings<lane_count>, window: Window) -> Spans
   proved require bookings.are_in_order()
   claim result.stand_for(bookings, window)
 
+  // Each nudge's ticks are in the order of its times.
   prove every k in 0..lane_count {
     window.ticks_span(bookings.inward.start[k], bookings.inward.end[k])
       and window.ticks_span(bookings.outward.start[k], bookings.outward.end[k])

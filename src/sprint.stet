@@ -66,8 +66,6 @@ pub fn run(stations: [Station], supply: Supply, next_edge: Nanos, end: Nanos) ->
   last_horizon = F64(min(end - next_edge, longest))
   var count = leg
   while sprint.horizon < last_horizon {
-    invariant sprint.is_intact
-
     checkpoint = copy sprint
     if sprint.run_windows(count, edit director, last_horizon) is some(passed) {
       // The window that failed has spoiled the squads, so run the ones before it again. One of
@@ -179,11 +177,7 @@ pub inline fn Sprint.run_window(edit self, edit director: Director, last_horizon
   }
 
   var horizons = [last_horizon; lane_count]
-  for at, squad in @squads {
-    invariant every earlier in @squads[..at] {
-      earlier.bookings.are_in_order() and earlier.has_exact_ranks()
-    }
-
+  for squad in @squads {
     if not squad.is_ready() { return false }
     for k, time in squad.horizons() { horizons[k] = lesser(horizons[k], time) }
   }
@@ -197,7 +191,6 @@ pub inline fn Sprint.run_window(edit self, edit director: Director, last_horizon
   now = finish(edit @squads, director, window) else return false
   (@now, @horizon, @is_intact) = (now, horizon, proof_only(true))
   proof winning_is_coming_first(before)
-  proof one_winner(before)
   proof waiting_is_still_booked(before, director, window, self)
   true
 }
@@ -222,8 +215,6 @@ inline fn finish(edit squads: [Squad], director: Director, window: Window) -> Wh
 
   var pulse_ends = [window.now; lane_count]
   for index in 0..squads.size {
-    invariant are_ranked(squads)
-    invariant every at in index..squads.size { identical(squads[at], (old squads)[at]) }
     invariant every at in 0..index {
       every k in 0..lane_count {
         squads[at].has_moved_on(

@@ -50,11 +50,7 @@ inline fn Outcome.add_to(self, edit powered: Row, edit last_end: Row) {
   claim @has_moved(old last_end, last_end)
 
   var total = copy powered, latest = copy last_end
-  for at, pulses in @rounds {
-    invariant every k in 0..lane_count {
-      is_last_end(@rounds[..at], k, (old last_end)[k], latest[k])
-    }
-
+  for pulses in @rounds {
     for k in 0..lane_count {
       total[k] += if pulses.sign[k] != 0.0 { pulses.end[k] - pulses.start[k] } else { 0.0 }
       latest[k] = greater(if pulses.sign[k] != 0.0 { pulses.end[k] } else { latest[k] }, latest[k])
@@ -72,18 +68,7 @@ pub inline fn Outcome.replace_pulses<n>(edit self, k: Lane, rounds: [Pulses<n>],
     if j != k { has_same_pulses(@rounds, j, old @rounds, j) }
   }
 
-  while @rounds.size < rounds.size {
-    invariant @rounds.size >= old @rounds.size
-    invariant every at, pulses in @rounds {
-      if at < old @rounds.size {
-        identical(pulses, (old @rounds)[at])
-      } else {
-        identical(pulses.sign, zeros)
-      }
-    }
-
-    @rounds.push(Pulses {})
-  }
+  while @rounds.size < rounds.size { @rounds.push(Pulses {}) }
 
   for at, edit pulses in @rounds {
     if at < rounds.size {

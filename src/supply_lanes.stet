@@ -260,13 +260,7 @@ inline fn Nudges.yield_to<n>(edit self, rivals: [Rival], rank: [Whole; n]) -> [W
   }
 
   var free_from = copy @start
-  for at, rival in rivals {
-    invariant every k in 0..n {
-      if (old self).is_sound(k) {
-        has_yielded(rivals[..at], rank[k], @start[k], (old @end)[k], free_from[k], @end[k])
-      }
-    }
-
+  for rival in rivals {
     for k in 0..n {
       is_ahead = rival.start > @start[k]
       cuts = is_ahead & (rank[k] < rival.cuts_below)

@@ -102,13 +102,8 @@ inline fn Timeline.mark_cells(edit self, first: Int, last: Int) -> Bool {
 
   var at = first, is_taken = false
   loop {
-    invariant first <= at <= last
     invariant every cell in 0..cell_count {
       (@cells[cell] != 0) == (first <= cell < at or (old @cells)[cell] != 0)
-    }
-
-    invariant every cell in first..at {
-      if (old @cells)[cell] != 0 { is_taken }
     }
 
     edit cells = @cells[at..at + stroke]

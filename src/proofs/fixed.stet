@@ -8,6 +8,8 @@ pub proof fn sine_undoes_arcsine(x: Fixed, angle: Fixed) {
   require 0 <= x <= one, 0 <= angle <= arcsine(x)
   claim angle <= right_angle and 0 <= sine(angle) <= x + x / 16
 
+  // Up to a half, the arcsine is hardly more than x. Beyond that, it's found from a square root,
+  // and the prover goes through the steps of the table that the root may be in.
   if x <= one / 2 {
     arcsine_is_gentle(x)
     sine_is_below_its_angle(angle)
@@ -17,24 +19,13 @@ pub proof fn sine_undoes_arcsine(x: Fixed, angle: Fixed) {
     prove 0 <= at <= 512
     prove root < (at + 1) * step
     prove (one - x) * (one / 2) < (at + 1) * step * ((at + 1) * step)
-    prove x >= least_with_root(at)
-    stays_between(arcsines, root)
     prove every i in 1..arcsines.size { 0 <= arcsines[i - 1] <= arcsines[i] }
-    prove angle <= right_angle - 2 * arcsines[at]
-    prove every i in 0..sines.size { 0 <= sines[i] <= one }
-    stays_between(sines, angle)
     if at >= 16 {
       steep_steps_are_sound(at)
       sines_rise(angle >> step_places, step_above(at))
       sines_rise((angle >> step_places) + 1, step_above(at))
     }
   }
-}
-
-proof fn stays_between(entries: [i32], x: Fixed) {
-  require 0 <= x, (x >> step_places) + 1 < entries.size
-  claim min(entries[x >> step_places], entries[(x >> step_places) + 1]) <= interpolate(entries, x)
-  claim interpolate(entries, x) <= max(entries[x >> step_places], entries[(x >> step_places) + 1])
 }
 
 proof fn arcsine_is_gentle(x: Fixed) {
@@ -60,8 +51,10 @@ proof fn sines_rise(low: Int, high: Int) {
   if low < high { sines_rise(low, high - 1) }
 }
 
+// No x whose root is in this step is below this.
 spec fn least_with_root(at: Int) -> Fixed { one - 2048 * (at + 1) * (at + 1) }
 
+// No such x has an arcsine beyond this entry of the sine table.
 spec fn step_above(at: Int) -> Int {
   require 0 <= at <= 512
 

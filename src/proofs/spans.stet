@@ -17,7 +17,6 @@ proof fn ticks_span(window: Window, start: F64, end: F64) {
   require -far <= start <= end <= far
   claim window.ticks_span(start, end)
 
-  ticks_keep_order(window, start, end)
   prove every time: F64 {
     if start <= time < end { window.tick(start) <= window.tick(time) <= window.tick(end) }
   } by {

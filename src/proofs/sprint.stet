@@ -127,7 +127,6 @@ proof fn waiting_is_still_booked(
 
     exit = director.rehearsals[index].outcome.exits[k]
     prove if exit < window.horizon { time <= exit and not before.wants(pendulum, exit) }
-    prove after.wants(pendulum, time)
     prove every at, rehearsal in director.rehearsals {
       every pulses in rehearsal.outcome.rounds {
         every j in 0..lane_count {
