@@ -81,3 +81,28 @@ test "the advice as it's printed puts Newton's ball on its beat" {
   period = newton.period(pendulum.real_length_mm() + change, samples.settings)
   expect (F64(pendulum.swings) * period - 60.0).abs() < 0.001
 }
+
+test "in any graded row, the verdict names just those that strayed or stalled" (
+  row: samples.GradedRow,
+  seconds: u8,
+) {
+  (settings, run) = (row.settings(), (Int(seconds) + 10) * second)
+  var rig = Rig(row.pendulums(), settings)
+  rig.run_until(run)
+  lines = verdict(rig.stations, settings, run).lines().map(line => "{line}")
+  table_rows =
+    drift_table(row.pendulums(), rig.stations, settings, run).lines().map(line => "{line}")
+  var kept = 0
+  for index, station in rig.stations {
+    has_strayed = station.drift.worst > 1_000_000 * row.tolerance_ms
+    has_stalled = station.ball.stage is :stalled
+    named = lines.filter(line => line.starts_with("Pendulum {index + 1} "))
+    expect named.size == Int(has_strayed or has_stalled)
+    expect named.any(line => line.contains("drifted")) == has_strayed
+    expect named.any(line => line.contains("stalled")) == has_stalled
+    expect table_rows[index + 1].contains("stalled") == has_stalled
+    kept += 1 - named.size
+  }
+
+  expect lines[lines.size - 2].starts_with("{kept} of {row.count} ")
+}
