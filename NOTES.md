@@ -10,6 +10,10 @@
   and the part of a nudge that loses is dropped.
 - **How far is "within reach", and what is the tolerance?** The spec gives no numbers, so both are
   options.
+- **How exact must a timing error be?** The spec doesn't say. A turn is taken to be halfway through
+  the lit time, which friction makes a little wrong: by 0.03 ms for a 300 mm string with the
+  defaults, but by 3 ms with `--reach 49 --friction 5`, and up to 10 ms just before it stalls. A
+  tolerance that small could name a pendulum wrongly, or miss one.
 
 ## Rules that must always hold
 1. Only one magnet is powered at a time.

@@ -80,34 +80,61 @@ These are the graded rows that test/load.sh runs. Each needs about 1 MB of memor
 
 | Pendulums | Run | With AVX-512 | With AVX2 | By steps alone |
 |-|-|-|-|-|
-| 60 | A day | 0.5 s | 0.7 s | 3.7 s |
-| 200 | A day | 1.4 s | 1.9 s | 19 s |
-| 15 | 30 days | 3.4 s | 6.7 s | 14 s |
+| 60 | A day | 0.5 s | 0.8 s | 3.7 s |
+| 200 | A day | 1.5 s | 2.0 s | 19 s |
+| 15 | 30 days | 3.5 s | 7.4 s | 14 s |
 
 ## What's proved, and what's tested
-Proved for every step, but not for the time that a sprint covers, which is most of a long run:
+A magnet can act on a ball only in a step or in one window of a sprint. These are proved of both, so
+they cover a whole run. The claims are on `Rig.step` and `Sprint.run_window`.
 - Only one magnet is powered at a time.
-- A magnet is powered only while its simulated ball is passing over its sensor. That this keeps the
-  ball within the magnet's reach is only tested.
+- A magnet is powered only between its simulated ball's entering and leaving its sensor.
 - No pendulum gets the supply while one with a greater measured timing error has a nudge scheduled,
-  and the supply is never idle during a scheduled nudge. The scheduling is only tested.
+  and a tie goes to the first in the row.
+- The supply is never idle during a scheduled nudge. The scheduling is only tested.
 - Every timing error that's measured goes on record.
 
+A window's proof is about the pulses that it lists, and takes its times and timing errors as the
+lanes hold them. The floating-point arithmetic that works those out, moves the balls by the pulses,
+and passes them to and from the rig is only tested.
+
 Proved for every run:
+- Nothing comes off the record. A worst drift never shrinks, a stray or a stall is never forgotten,
+  and no tolerance or beat changes. A window that fails a check partway is never kept.
+- A run goes all the way to its end.
 - A pendulum is on the list to be named exactly when its worst recorded timing error is beyond the
-  tolerance, it was recorded as stalled, or it was never timed. The measuring, the recording during
-  a sprint and the printing are only tested.
-- A beat ends exactly on every repeat, with no rounding that adds up. That each ball follows its own
-  beat is only tested.
+  tolerance, it was recorded as stalled, or it was never timed. The printing is only tested.
+- Each pendulum's beat has the count of swings that it was given, and ends exactly on every repeat,
+  with no rounding that adds up. That the magnets keep a ball on it is only tested.
+- The magnet reaches at least a tenth farther than the sensor.
+
+Proved for steps, and only tested or checked for sprints:
+- A timing error is the middle of that ball's time away from its sensor, less the time that its own
+  beat gives for that turn. No turn is missed, no stall goes unrecorded, and nothing but a measured
+  error raises a worst drift. That a real ball turns at that moment is only tested.
+- Until it's nudged, a ball over its sensor is at most a sixteenth past the sensor's edge, and so is
+  within reach. The same holds for its way out, after a nudge. That leaves out the friction during
+  one pass, and a nudged ball's course during the pulse and on its way in, which are only tested.
+- The supply's clock never goes back, and no ball is taken past the end of the run.
+
+Checked at run time, as each sprint ends:
+- The supply's clock hasn't gone back, no ball is past the end of the run, and the magnets have had
+  no more time in all than the supply gave out.
+- No pendulum has strayed for the first time, each one's last error is on record, and each nudge
+  that's still booked belongs to its ball's present pass.
+- Each controller has counted all of its ball's turns, and is exactly on its beat. For a ball that's
+  over its sensor, the last timing error is worked out again.
+
+Overflow and indexes are checked at run time too.
 
 Only tested:
-- A sprint ends exactly where steps would, and so keeps the same rules. The two are compared on
+- A sprint ends exactly where steps would, and gives the very same pulses. The two are compared on
   fixed and generated rows, and test/load.sh checks three long runs against what steps printed.
-- The balls move as real ones would. The same pulses are replayed through Newton's law.
+- The balls move as real ones would, and are within reach at both ends of every pulse. The pulses of
+  steps and of sprints are replayed through Newton's law.
+- A measured timing error is that of Newton's ball, apart from a bias that friction causes. That's
+  0.03 ms with the defaults, and some milliseconds for a ball that barely clears its sensor.
 - The controller locks on and keeps the swing's width, for a whole day, and a hopeless pendulum
   doesn't drag its neighbors along.
-- A suggested adjustment gives the right period, to 1 part in 10,000.
+- A suggested adjustment gives Newton's ball the right period, to 1 part in 10,000.
 - The frames, the report and the refusal of bad input.
-
-Overflow and indexes are checked at run time. So is what the proofs of a step assume about the state
-that each sprint hands back.

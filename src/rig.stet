@@ -221,7 +221,7 @@ fn Rig.step(edit self) -> Pulse? {
       >= if result is some(pulse) { pulse.start } else { (old @agenda).first().time }
   }
 
-  // Edges are run in order of time.
+  // No ball is taken past the edge that comes first.
   claim stop_by(@stations, old @stations, (old @agenda).first().time)
 
   // A timing error is how long after its beat the ball turned. It's measured whenever a ball comes

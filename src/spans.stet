@@ -117,6 +117,8 @@ pub inline fn Spans.new(bookings: Bookings<lane_count>, window: Window) -> Spans
       and window.ticks_span(bookings.outward.start[k], bookings.outward.end[k])
   } by {
     ticks_span(window, bookings.inward.start[k], bookings.inward.end[k])
+
+    // The same goes for the outward one.
     ticks_span(window, bookings.outward.start[k], bookings.outward.end[k])
   }
 

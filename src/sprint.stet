@@ -56,8 +56,7 @@ pub fn start(stations: [Station], supply: Supply, next_edge: Nanos) -> Sprint? {
   Sprint { origin: next_edge, squads, now: F64(supply.now - next_edge), horizon: 0.0 }
 }
 
-// Runs from `next_edge`, and stops short of `end`. Returns none if it got
-// nowhere.
+// Runs from `next_edge`, and stops short of `end`. Returns none if it got nowhere.
 pub fn run(stations: [Station], supply: Supply, next_edge: Nanos, end: Nanos) -> Sprint? {
   require next_edge < end
   claim if result is some(sprint) { sprint.is_intact }

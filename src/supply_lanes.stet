@@ -172,7 +172,7 @@ pub inline fn Bookings.fire<n>(
     if end_before(old rounds, k, horizon) { end_before(rounds, k, horizon) }
   }
 
-  // All that's left in the end is a pulse that lasts until the horizon.
+  // All that may be left in the end is a pulse that lasts until the horizon.
   claim every k in 0..n {
     if not result and @is_sound(k) and (old cursor)[k] == (old cursor)[k] {
       every time: F64 {
