@@ -67,6 +67,19 @@ test "a pendulum is named even if it got back in time" with scenarios {
   })
 }
 
+// Newton's ball, with a real sensor and this controller, is never 7 ms off in the first case, nor
+// 1 ms in the second.
+test "a ball that's on its beat isn't said to drift when it barely clears its sensor"
+    with scenarios {
+  (command, input) = ("- --repeat 3162.28s --run 10m --frames 0", "length_mm,error_mm\n2484,0\n")
+  with_tool(() => {
+    wide_sensor = run_command("{command} --reach 49 --friction 5 --tolerance 8ms", input: input)
+    expect wide_sensor.exit_code == 0 and wide_sensor.stdout.contains("1 of 1 pendulum stayed")
+    dying_away = run_command("{command} --strength 0 --friction 1 --tolerance 2ms", input: input)
+    expect dying_away.exit_code == 1 and dying_away.stdout.contains("Pendulum 1 stalled at 0:04:")
+  })
+}
+
 test "a run that's too short to time a swing suggests nothing, and isn't a success" with scenarios {
   with_tool(() => {
     outcome = run_command("pair.csv --repeat 60s --run 1s")
