@@ -20,42 +20,52 @@ test "a free ball follows Newton's law, and its edges are where its shadow's are
   }
 }
 
-// For a free ball's first turns, the seconds by which the middle of the lit time is after Newton's
-// turn, and how much of that friction accounts for. It makes the fall from a turn slower than the
-// rise, and the next pass longer than the last, since a whole pass is taken to have one width.
-fn turning_errors(length_mm: F64, settings: Settings, count: Int) -> List<(F64, F64)> {
+test "in any sculpture, the sensor changes just as Newton's ball crosses its edge" (
+  sketch: samples.Sketch,
+) {
+  (length_mm, settings) = (sketch.pendulums()[0].real_length_mm(), sketch.settings())
   var ball = Ball(length_mm, settings), plain = PlainBall(length_mm, settings)
-  var errors = List<(F64, F64)>()
-  for turn in 0..count {
+  for _ in 0..40 {
     ball.advance()
-    last_half_shadow = ball.half_shadow()
+    if ball.stage is :stalled { break }
+    plain.coast_to(ball.last_edge)
+    expect (plain.position_mm.abs() - settings.shadow_mm()).abs() < 0.004 * settings.swing_mm
+  }
+}
+
+// For each of a free ball's turns until it stalls, the seconds by which the middle of the lit time
+// is after Newton's turn.
+fn turning_errors(length_mm: F64, settings: Settings, most: Int) -> List<F64> {
+  var ball = Ball(length_mm, settings), plain = PlainBall(length_mm, settings)
+  var errors = List<F64>()
+  for turn in 0..most {
+    ball.advance()
     ball.advance()
     if ball.stage is :stalled { break }
     plain.coast_to(ball.crossing)
-    halfway = fixed.to_seconds((ball.last_edge + ball.next_edge) / 2)
-    from_friction = settings.damping() * fixed.to_seconds(ball.radian)
-      - fixed.to_seconds(ball.half_shadow() - last_half_shadow) / 2.0
-    errors.push((halfway - plain.turns[turn], from_friction))
+    errors.push(fixed.to_seconds((ball.last_edge + ball.next_edge) / 2) - plain.turns[turn])
   }
 
   errors
 }
 
-test "in any sculpture, a ball turns halfway through its lit time, but for friction" (
+// Friction makes a real ball's fall from a turn slower than its rise to it. That puts the middle of
+// the lit time after the turn, by most for the narrowest sensor, and never before it.
+test "in any sculpture, a ball turns halfway through its lit time, or a little before" (
   sketch: samples.Sketch,
 ) {
   (length_mm, settings) = (sketch.pendulums()[0].real_length_mm(), sketch.settings())
-  for (error, from_friction) in turning_errors(length_mm, settings, 3) {
-    expect (error - from_friction).abs() < 2e-4 * settings.period(length_mm, 0.0)
-  }
+  period = settings.period(length_mm, 0.0)
+  (most_lag, slack) = (period * settings.friction_percent / 3800.0, 2e-4 * period)
+  for error in turning_errors(length_mm, settings, 20) { expect -slack < error < most_lag + slack }
 }
 
-test "friction hardly moves a measured turn by default, but does if the sensor is nearly as wide as the swing" {
+test "friction hardly moves a measured turn by default, nor for a ball that barely clears its sensor" {
   usual = turning_errors(300.0, samples.settings, 10)
-  expect usual.size == 10 and usual.all(((error, _)) => error.abs() < 0.0001)
+  expect usual.size == 10 and usual.all(error => error.abs() < 0.0001)
   wide =
-    turning_errors(300.0, Settings { ..samples.settings, reach_mm: 49.0, friction_percent: 5.0 }, 1)
-  expect -0.005 < wide[0].0 < -0.002
+    turning_errors(300.0, Settings { ..samples.settings, reach_mm: 49.0, friction_percent: 5.0 }, 9)
+  expect wide.size == 4 and wide.all(error => error.abs() < 0.0002)
 }
 
 test "a pull or a push, on the way in or out, does what Newton's law says" {

@@ -179,6 +179,19 @@ test "a timing error is how far Newton's ball turns from its beat, even when tha
     and rig.stations[7].controller.lateness < -second
 }
 
+test "in any sculpture, a nudged ball's timing error is that of Newton's ball" (sketch: Sketch) {
+  (pendulum, settings) = (sketch.pendulums()[0], sketch.settings())
+  period = settings.period(pendulum.real_length_mm(), 0.0)
+  var rig = Rig([pendulum], settings)
+  plain = audit(edit rig, :stepping, [pendulum], settings, fixed.from_seconds(4.0 * period))[0]
+  controller = rig.stations[0].controller
+  measured = fixed.to_seconds(controller.beat.due + controller.lateness)
+
+  // A real sensor lags too, by up to this much.
+  (most_lag, slack) = (period * settings.friction_percent / 3800.0, 5e-4 * period)
+  expect -slack < measured - plain.turns[controller.beat.turns - 1] < most_lag + slack
+}
+
 test "the classic wave keeps its pattern and its width" {
   var rig = Rig(samples.classic(), samples.settings)
   rig.run_until(10 * minute)
