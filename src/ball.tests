@@ -127,6 +127,9 @@ fn pass_in_a_lane(ball: Ball, pulses: [Pulse]) -> Ball? {
   entries = balls.turn(exits, F64.infinity(), edit slack)
   if slack[5] < 0.0 or entries[5] <= exits[5] { return none }
 
+  // A kick can bring the exit forward, to before its own end. Rehearsal checks that for a sprint.
+  if pulses.any(pulse => exits[5] < F64(pulse.end - origin)) { return none }
+
   var after = ball
   (exit, entry) = (origin + lanes.to_int(exits[5]), origin + lanes.to_int(entries[5]))
   balls.store(5, edit after, origin, Progress { passes: 1, exit, entry, is_shading: false })
