@@ -17,13 +17,15 @@ type Body {
   narrow_half_period: Nanos,  // Half the period of a very narrow swing.
   release_angle: Fixed,
   narrow_quarter_loss: Fixed,  // How much of its width that loses in a quarter of its period.
+  damping: Fixed,              // How much it loses per radian of its cycle.
   shadow: Fixed,
   stiffness: Fixed,
-} where shadow >= 0
+} where shadow >= 0, 0 <= damping <= one / 120
 
 pub type Ball {
   body: Body,
   pub readonly amplitude: Fixed = one,  // The width of the swing, as of `crossing`.
+  width_behind: Fixed = one,            // Its width at the turn before that.
   crossing: Nanos = 0,                  // When the ball crosses the middle in this half swing.
   pub readonly turns: Size = 0,         // How many half swings came before this one.
   pub readonly half_period: Nanos = 0,
@@ -46,6 +48,7 @@ pub fn Ball.new(length_mm: F64, settings: Settings) -> Ball {
       narrow_half_period: fixed.from_seconds(settings.period(length_mm, 0.0) / 2.0),
       release_angle: fixed.from_float(settings.swing_mm / length_mm),
       narrow_quarter_loss: fixed.from_float(1.0 - (-settings.damping() * tau / 4.0).exp()),
+      damping: fixed.from_float(settings.damping()),
       shadow: fixed.from_float(settings.shadow_mm() / settings.swing_mm),
       stiffness: fixed.from_float(settings.stiffness(length_mm)),
     },
@@ -54,8 +57,8 @@ pub fn Ball.new(length_mm: F64, settings: Settings) -> Ball {
   ball.turn()
 
   // Friction makes the fall to the middle a little slower than the rise from it.
-  ball.crossing = ball.half_period / 2 + scale(ball.radian, fixed.from_float(settings.damping()))
-  ball.next_edge = ball.crossing - ball.half_shadow()
+  ball.crossing = ball.half_period / 2 + scale(ball.radian, ball.body.damping)
+  ball.next_edge = ball.entry_time()
   ball
 }
 
@@ -63,35 +66,57 @@ const inverse_pi: Fixed = fixed.from_float(1.0 / pi)
 
 fn Ball.phase_at(self, time: Nanos) -> Fixed { ratio(time - @crossing, @radian) }
 
-// Whether its present course has it at most a sixteenth past its sensor, which is well within the
-// magnet's reach. This leaves out the little width that friction takes during one pass.
+// How wide the swing will be at its next turn, if it keeps to this course.
+fn Ball.width_ahead(self) -> Fixed { scale(@amplitude, @quarter_decay) }
+
+// Whether a free swing as wide as the nearer turn has the ball at most a sixteenth past its sensor,
+// which is well within the magnet's reach.
 spec fn Ball.is_within_reach(self, time: Nanos) -> Bool {
-  phase = (time - @crossing).abs() * one / @radian
-  @amplitude <= @body.shadow
-    or (phase <= fixed.right_angle
-      and 16 * @amplitude * fixed.sine(phase) <= 17 * @body.shadow * one)
+  width = if time < @crossing { @width_behind } else { @width_ahead() }
+  phase = min((time - @crossing).abs() * one / @radian, fixed.right_angle)
+  width <= @body.shadow or 16 * width * fixed.sine(phase) <= 17 * @body.shadow * one
 }
 
-// Whether a ball that's on its way to its shadow will be within reach all the way across.
+// Whether a ball that's on its way to its shadow will be within reach from there to the middle.
 pub spec fn Ball.enters_within_reach(self) -> Bool {
   if @stage is :outside {
-    every time in @next_edge..=2 * @crossing - @next_edge { @is_within_reach(time) }
+    every time in @next_edge..@crossing { @is_within_reach(time) }
   }
 }
 
-// The time between the shadow's edge and the middle, or a quarter swing if the ball won't get out.
-fn Ball.half_shadow(self) -> Nanos {
-  claim every time in @crossing - result..=@crossing + result { @is_within_reach(time) } by {
-    shadow_is_within_reach(self, time)
+// The shadow's edge as a fraction of a swing's width, or 1 if the swing doesn't get past it.
+fn Body.edge(self, width: Fixed) -> Fixed {
+  if width <= @shadow { one } else { ratio(@shadow, width) }
+}
+
+// Friction has a ball turn `damping` radians sooner than a sine wave through the same crossings
+// would. This is how much sooner it's at an edge. The exact part of `damping` is
+// edge · acos(edge) / √(1 - edge²), and this parabola is within 0.03 of that.
+fn Body.lead(self, edge: Fixed) -> Fixed { scale(scale(edge, 3 * one - edge), @damping / 2) }
+
+// When the ball comes over its sensor, on the way from its last turn.
+fn Ball.entry_time(self) -> Nanos {
+  claim every time in result..@crossing { @is_within_reach(time) } by {
+    way_in_is_within_reach(self, time)
   }
 
-  if @amplitude <= @body.shadow { return @half_period / 2 }
-  scale(@radian, fixed.arcsine(ratio(@body.shadow, @amplitude)))
+  edge = @body.edge(@width_behind)
+  @crossing - scale(@radian, fixed.arcsine(edge) + @body.lead(edge))
+}
+
+// When it leaves its sensor, or else turns without having got clear.
+fn Ball.exit_time(self) -> Nanos {
+  claim every time in @crossing..=result { @is_within_reach(time) } by {
+    way_out_is_within_reach(self, time)
+  }
+
+  edge = @body.edge(@width_ahead())
+  @crossing + scale(@radian, fixed.arcsine(edge) - @body.lead(edge))
 }
 
 // Takes the ball from the far end of its swing to the middle. Its width there sets its period.
 fn Ball.turn(edit self) {
-  angle = scale(@amplitude, @body.release_angle)
+  angle = scale(@width_behind, @body.release_angle)
   angle_squared = scale(angle, angle)
   widening = angle_squared / 16 + 11 * scale(angle_squared, angle_squared) / 3072
   @half_period = scale(@body.narrow_half_period, one + widening)
@@ -100,11 +125,11 @@ fn Ball.turn(edit self) {
   // A wide swing loses more of its width. Friction has longer to act on it (6/6 of the widening),
   // and the last of its width holds less energy (5/6).
   @quarter_decay = one - scale(@body.narrow_quarter_loss, one + 11 * widening / 6)
-  @amplitude = scale(@amplitude, @quarter_decay)
+  @amplitude = scale(@width_behind, @quarter_decay)
 }
 
 fn Ball.start_next_half_swing(edit self) {
-  @amplitude = scale(@amplitude, @quarter_decay)
+  @width_behind = @width_ahead()
   @turn()
   @crossing += @half_period
   @turns += 1
@@ -129,13 +154,13 @@ pub fn Ball.advance(edit self) {
   @last_edge = @next_edge
   if @stage is :outside {
     @stage = :shading
-    @next_edge = 2 * @crossing - @last_edge
+    @next_edge = @exit_time()
     return
   }
 
   @start_next_half_swing()
-  entry = @crossing - @half_shadow()
-  if @stage is :shading and @amplitude > @body.shadow and entry > @last_edge {
+  entry = @entry_time()
+  if @stage is :shading and @width_behind > @body.shadow and entry > @last_edge {
     @stage = :outside
     @next_edge = entry
   } else {
@@ -176,7 +201,7 @@ pub fn Ball.feel(edit self, pulse: Pulse) {
   across = scale(kick, sine)
   @amplitude = scale(@amplitude, along + scale(across, across) / 2)
   @crossing += scale(@radian, ratio(across, along))
-  @next_edge = max(@crossing + @half_shadow(), pulse.end)
+  @next_edge = max(@exit_time(), pulse.end)
 }
 
 // Where the ball is at a time between its last edge and its next, from -1 (left) to 1 (right).

@@ -8,7 +8,9 @@ import ./lanes { Arcsines, Check, Lane, Row, Whole, greater, lane_count, zeros }
 pub data Courses<n> {
   shadow: [Whole; n] = [0.0; n],
   stiffness: [Whole; n] = [0.0; n],
+  half_damping: [Whole; n] = [0.0; n],
   radian: [Whole; n] = [0.0; n],
+  quarter_decay: [Whole; n] = [0.0; n],
   amplitude: [Whole; n] = [0.0; n],
   crossing: [Whole; n] = [0.0; n],
 }
@@ -20,7 +22,7 @@ pub type Balls {
   pub courses: Courses<lane_count> = Courses {},
   pub readonly arcsines: Arcsines = Arcsines(0),
   pub readonly half_period: Row = zeros,
-  quarter_decay: Row = zeros,
+  width_behind: Row = zeros,
 }
 
 pub fn Balls.new() -> Balls { Balls {} }
@@ -30,7 +32,7 @@ pub fn Balls.new() -> Balls { Balls {} }
 pub fn Ball.entry(self) -> Nanos? {
   match @stage {
     :outside => @next_edge
-    :shading if @amplitude > @body.shadow and @next_edge == @crossing + @half_shadow() => @last_edge
+    :shading if @width_ahead() > @body.shadow and @next_edge == @exit_time() => @last_edge
     :shading | :stalled => none
   }
 }
@@ -41,12 +43,14 @@ pub fn Balls.load(edit self, k: Lane, ball: Ball, origin: Nanos) {
   @narrow_quarter_loss[k] = F64(ball.body.narrow_quarter_loss)
   @courses.shadow[k] = F64(ball.body.shadow)
   @courses.stiffness[k] = F64(ball.body.stiffness)
+  @courses.half_damping[k] = F64(ball.body.damping / 2)
   @courses.amplitude[k] = F64(ball.amplitude)
+  @width_behind[k] = F64(ball.width_behind)
   @courses.crossing[k] = F64(ball.crossing - origin)
   @arcsines = Arcsines(ball.body.shadow)
   @half_period[k] = F64(ball.half_period)
   @courses.radian[k] = F64(ball.radian)
-  @quarter_decay[k] = F64(ball.quarter_decay)
+  @courses.quarter_decay[k] = F64(ball.quarter_decay)
 }
 
 // Where a lane has got to since it was loaded.
@@ -62,19 +66,20 @@ pub fn Balls.store(self, k: Lane, edit ball: Ball, origin: Nanos, progress: Prog
   claim ball.body == old ball.body and ball.enters_within_reach()
 
   ball.amplitude = lanes.to_int(@courses.amplitude[k])
+  ball.width_behind = lanes.to_int(@width_behind[k])
   ball.crossing = origin + lanes.to_int(@courses.crossing[k])
   ball.half_period = lanes.to_int(@half_period[k])
   ball.radian = lanes.to_int(@courses.radian[k])
-  ball.quarter_decay = lanes.to_int(@quarter_decay[k])
+  ball.quarter_decay = lanes.to_int(@courses.quarter_decay[k])
   ball.turns += progress.passes
   if progress.is_shading {
     ball.stage = :shading
     ball.last_edge = progress.entry
-    ball.next_edge = ball.crossing + ball.half_shadow()
+    ball.next_edge = ball.exit_time()
   } else {
     ball.stage = :outside
     if progress.passes > 0 { ball.last_edge = progress.exit }
-    ball.next_edge = ball.crossing - ball.half_shadow()
+    ball.next_edge = ball.entry_time()
   }
 }
 
@@ -83,7 +88,9 @@ pub inline fn Courses.put<n, m>(edit self, k: Size, other: Courses<m>, j: Size) 
 
   lanes.put(edit @shadow, k, other.shadow[j])
   lanes.put(edit @stiffness, k, other.stiffness[j])
+  lanes.put(edit @half_damping, k, other.half_damping[j])
   lanes.put(edit @radian, k, other.radian[j])
+  lanes.put(edit @quarter_decay, k, other.quarter_decay[j])
   lanes.put(edit @amplitude, k, other.amplitude[j])
   lanes.put(edit @crossing, k, other.crossing[j])
 }
@@ -159,7 +166,8 @@ pub inline fn Courses.feel<n>(edit self, pulses: Pulses<n>, edit slack: [F64; n]
 }
 
 // This is far cheaper than finding the shadow's edge. Up to 1.5 radians, x - x³/7 is at least
-// sin x. The margin is some 30 times what the tables and rounding can move that edge.
+// sin x, and friction only keeps a ball in its shadow for longer. The margin is some 30 times what
+// the tables and rounding can move that edge.
 inline fn check_within_shadow(edit check: Check, phase: F64, amplitude: Whole, shadow: Whole) {
   margin = 1e-5
   x = greater(phase.mul_add(lanes.unit, margin), 0.0)
@@ -167,26 +175,29 @@ inline fn check_within_shadow(edit check: Check, phase: F64, amplitude: Whole, s
   check.at_most(amplitude * x * (x * x).mul_add(-1.0 / 7.0, 1.0), shadow)
 }
 
-// Checks that each ball swings clear of its shadow.
-inline fn half_shadows<n>(
+// The time between the shadow's edge and the middle, where `side` is 1 for the way in and -1 for
+// the way out. Checks that each swing of this width is clear of its shadow.
+inline fn Courses.half_shadows<n>(
+  self,
   arcsines: Arcsines,
-  shadow: [Whole; n],
-  amplitude: [Whole; n],
+  width: [Whole; n],
   radian: [Whole; n],
+  side: F64,
   edit slack: [Whole; n],
 ) -> [Whole; n] {
-  var sine = [0.0; n], time = [0.0; n]
+  var edge = [0.0; n], time = [0.0; n]
   for k in 0..n {
     var check = Check { slack: slack[k] }
-    check.at_most(shadow[k] + 1.0, amplitude[k])
-    sine[k] = check.ratio(shadow[k], amplitude[k])
+    check.at_most(@shadow[k] + 1.0, width[k])
+    edge[k] = check.ratio(@shadow[k], width[k])
     slack[k] = check.slack
   }
 
-  angle = arcsines.of(sine, edit slack)
+  angle = arcsines.of(edge, edit slack)
   for k in 0..n {
     var check = Check { slack: slack[k] }
-    time[k] = check.scale(angle[k], radian[k])
+    lead = check.scale(check.scale(edge[k], 3.0 * lanes.one - edge[k]), @half_damping[k])
+    time[k] = check.scale(side.mul_add(lead, angle[k]), radian[k])
     slack[k] = check.slack
   }
 
@@ -195,7 +206,14 @@ inline fn half_shadows<n>(
 
 // When each ball leaves its shadow, if it keeps to this course.
 pub inline fn Courses.exits<n>(self, arcsines: Arcsines, edit slack: [Whole; n]) -> [Whole; n] {
-  var exits = half_shadows(arcsines, @shadow, @amplitude, @radian, edit slack)
+  var width = [0.0; n]
+  for k in 0..n {
+    var check = Check { slack: slack[k] }
+    width[k] = check.scale(@amplitude[k], @quarter_decay[k])
+    slack[k] = check.slack
+  }
+
+  var exits = @half_shadows(arcsines, width, @radian, side: -1.0, slack: edit slack)
   for k in 0..n { exits[k] += @crossing[k] }
   exits
 }
@@ -203,22 +221,22 @@ pub inline fn Courses.exits<n>(self, arcsines: Arcsines, edit slack: [Whole; n])
 // Starts the next half swing of each ball whose exit is before `horizon`, and returns when those
 // balls next enter their shadows.
 pub inline fn Balls.turn(edit self, exits: Row, horizon: Whole, edit slack: Row) -> Row {
-  var amplitude = zeros, half_period = zeros, radian = zeros, quarter_decay = zeros
+  var at_end = zeros, amplitude = zeros, half_period = zeros, radian = zeros, quarter_decay = zeros
   for k in 0..lane_count {
     var check = Check { slack: slack[k] }
-    at_end = check.scale(@courses.amplitude[k], @quarter_decay[k])
-    angle = check.scale(at_end, @release_angle[k])
+    at_end[k] = check.scale(@courses.amplitude[k], @courses.quarter_decay[k])
+    angle = check.scale(at_end[k], @release_angle[k])
     squared = check.scale(angle, angle)
     widening = (squared / 16.0).floor() + elevenfold(check.scale(squared, squared), over: 3072.0)
     half_period[k] = check.scale(lanes.one + widening, @narrow_half_period[k])
     radian[k] = check.scale(half_period[k], F64(inverse_pi))
     loss = check.scale(lanes.one + elevenfold(widening, over: 6.0), @narrow_quarter_loss[k])
     quarter_decay[k] = lanes.one - loss
-    amplitude[k] = check.scale(quarter_decay[k], at_end)
+    amplitude[k] = check.scale(quarter_decay[k], at_end[k])
     slack[k] = check.slack
   }
 
-  var entries = half_shadows(@arcsines, @courses.shadow, amplitude, radian, edit slack)
+  var entries = @courses.half_shadows(@arcsines, at_end, radian, side: 1.0, slack: edit slack)
   for k in 0..lane_count {
     crossing = @courses.crossing[k] + half_period[k]
     entries[k] = crossing - entries[k]
@@ -227,7 +245,8 @@ pub inline fn Balls.turn(edit self, exits: Row, horizon: Whole, edit slack: Row)
     @courses.amplitude[k] = if has_left { amplitude[k] } else { @courses.amplitude[k] }
     @half_period[k] = if has_left { half_period[k] } else { @half_period[k] }
     @courses.radian[k] = if has_left { radian[k] } else { @courses.radian[k] }
-    @quarter_decay[k] = if has_left { quarter_decay[k] } else { @quarter_decay[k] }
+    @courses.quarter_decay[k] = if has_left { quarter_decay[k] } else { @courses.quarter_decay[k] }
+    @width_behind[k] = if has_left { at_end[k] } else { @width_behind[k] }
   }
 
   entries

@@ -10,7 +10,7 @@ import ./beat { Beat }
 import ./design { Settings }
 import ./fixed { Fixed, Nanos, one, ratio, scale }
 import ./supply { Nudge }
-import ./tuning { Tuning }
+import ./tuning { Tuning, lag }
 
 // A proportional-integral loop. Its output is an effort from -1 to 1, which removes `full_effect`
 // of error at 1.
@@ -42,7 +42,8 @@ pub type Controller {
   pub readonly beat: Beat,
   went_dark: Nanos = 0,
   pub readonly went_lit: Nanos? = none,
-  first_crossing: Nanos = 0,
+  first_turn: Nanos = 0,
+  first_lit: Nanos = 0,
   second_shadow: Nanos = 0,
   lock: Lock? = none,
   pub readonly lateness: Nanos = 0,  // The timing error at the latest turn. Early is negative.
@@ -83,10 +84,9 @@ pub fn Controller.see_dark(edit self, now: Nanos, pendulum: Size) -> [Nudge?; 2]
 
   // The ball turned halfway through the lit time, and no magnet can have disturbed that.
   @beat.count_turn()
-  @lateness = (went_lit + now) / 2 - @beat.due
-  if @lock is none {
-    @listen(crossing: (went_dark + went_lit) / 2, shadow: shadow)
-  }
+  turn = (went_lit + now) / 2
+  @lateness = turn - @beat.due
+  if @lock is none { @listen(turn, shadow, lit: now - went_lit) }
 
   is_lost = @is_lost()
   edit lock = @lock else return [none, none]
@@ -106,15 +106,17 @@ pub fn Controller.see_dark(edit self, now: Nanos, pendulum: Size) -> [Nudge?; 2]
   [@nudge(pendulum, now, inward), @nudge(pendulum, outward_end - outward.abs(), outward)]
 }
 
-// Times one whole free swing, from the first pass to the third.
-fn Controller.listen(edit self, crossing: Nanos, shadow: Nanos) {
+// Times one whole free swing, from the first turn to the third. The middle of a shadow wouldn't do,
+// as friction moves it by more with each pass.
+fn Controller.listen(edit self, turn: Nanos, shadow: Nanos, lit: Nanos) {
   if @beat.turns == 1 {
-    @first_crossing = crossing
+    (@first_turn, @first_lit) = (turn, lit)
   } else if @beat.turns == 2 {
     @second_shadow = shadow
   } else {
-    period = crossing - @first_crossing
-    tuning = Tuning(period, @second_shadow, @settings)
+    apart = turn - @first_turn
+    period = apart + lag(@first_lit, apart, @settings) - lag(lit, apart, @settings)
+    tuning = Tuning(period, (@second_shadow + shadow) / 2, @settings)
     @lock = Lock(tuning, slowness: period / 2 - @beat.interval)
   }
 }

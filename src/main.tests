@@ -28,7 +28,7 @@ test "a pendulum that drifts is named, and the exit code is 1" with scenarios {
   stdout = """
     #    length  swings  worst drift  last drift  magnet on  string
     1  343.8 mm      51       4.4 ms      0.0 ms       0.7%  shorten 1.70 mm
-    2  330.7 mm      52    1869.0 ms  -1869.0 ms       0.6%  lengthen 11.07 mm
+    2  330.7 mm      52    1868.9 ms  -1868.9 ms       0.6%  lengthen 11.07 mm
 
     Pendulum 2 drifted beyond tolerance at 0:00:01.9.
     1 of 2 pendulums stayed within 20ms for 0:02:00.

@@ -335,9 +335,15 @@ test "a sprint gives the very pulses that steps do, among ties and across squads
   var rig = Rig(List.filled(each(0, 3), pendulums[14]) + pendulums, samples.settings)
   rig.step_until(50 * second)
 
-  // The balls are all in line at 60 seconds, which is when most of them compete.
-  var watched = copy rig
-  expect watched.watch_sprint(65 * second).count(found => not found.losers.is_empty()) > 20
+  // The balls are all in line at 60 seconds, which is when most of them compete. The longer row
+  // swamps the supply at times, which ends a sprint, so this starts one every second.
+  var watched = copy rig, contested = 0
+  for time in 50 * second..65 * second by second {
+    watched.step_until(time)
+    contested += watched.watch_sprint(65 * second).count(found => not found.losers.is_empty())
+  }
+
+  expect contested > 20
   expect_same_pulses(rig, 65 * second)
 }
 

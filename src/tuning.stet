@@ -15,6 +15,14 @@ pub data Tuning {
   width_effect: Nanos,   // The most that they can change the lit time, by changing the width.
 }
 
+// How long after a ball's turn the middle of its lit time comes, since friction makes the fall
+// slower than the rise. It's the damping, less the ball's `lead` at the sensor's edge.
+pub fn lag(lit: Nanos, period: Nanos, settings: Settings) -> Nanos {
+  edge = (pi * F64(lit) / F64(period)).cos()
+  radians = settings.damping() * (1.0 - edge * (3.0 - edge) / 2.0)
+  fixed.from_seconds(radians * fixed.to_seconds(period) / tau)
+}
+
 pub fn Tuning.new(period: Nanos, shadow: Nanos, settings: Settings) -> Tuning {
   // Friction had narrowed the swing a little by the time it was timed. The shadow says how much.
   timed_width_mm = settings.shadow_mm() / (pi * F64(shadow) / F64(period)).sin()

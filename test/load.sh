@@ -19,6 +19,6 @@ check() {
   [ "$(cksum < out)" = "$5" ] || { echo "the output has changed: $(cat out)"; exit 1; }
 }
 
-check 60 200 300 24h '1054985824 14004'
-check 200 600 1200 24h '3209741427 46580'
-check 15 51 60 720h '3739078305 3738'
+check 60 200 300 24h '970491501 14004'
+check 200 600 1200 24h '3709463699 46580'
+check 15 51 60 720h '158423243 3738'

@@ -3,10 +3,10 @@ part of fixed
 
 const step = 1 << step_places
 
-// No angle up to the arcsine of x has a sine that's more than a sixteenth above x.
+// No angle up to the arcsine of x has a sine that's more than a twentieth above x.
 pub proof fn sine_undoes_arcsine(x: Fixed, angle: Fixed) {
   require 0 <= x <= one, 0 <= angle <= arcsine(x)
-  claim angle <= right_angle and 0 <= sine(angle) <= x + x / 16
+  claim angle <= right_angle and 0 <= sine(angle) <= x + x / 20
 
   // Up to a half, the arcsine is hardly more than x. Beyond that, it's found from a square root,
   // and the prover goes through the steps of the table that the root may be in.
@@ -28,11 +28,22 @@ pub proof fn sine_undoes_arcsine(x: Fixed, angle: Fixed) {
   }
 }
 
+// A sine rises no faster than its angle.
+pub proof fn sine_is_gentle(low: Fixed, high: Fixed) {
+  require 0 <= low <= high <= right_angle
+  decreases high - low
+  claim sine(high) - sine(low) <= high - low
+
+  prove every at in 1..sines.size { sines[at] - sines[at - 1] <= step }
+
+  if low < high { sine_is_gentle(low, high - 1) }
+}
+
 proof fn arcsine_is_gentle(x: Fixed) {
   require 0 <= x <= one / 2
-  claim arcsine(x) <= x + x / 16
+  claim arcsine(x) <= x + x / 20
 
-  prove every at in 0..arcsines.size { 0 <= arcsines[at] <= at * (step + step / 16) }
+  prove every at in 0..arcsines.size { 0 <= arcsines[at] <= at * (step + step / 20) }
 }
 
 proof fn sine_is_below_its_angle(angle: Fixed) {
@@ -64,5 +75,5 @@ spec fn step_above(at: Int) -> Int {
 proof fn steep_steps_are_sound(at: Int) {
   require 16 <= at <= 512
   claim 0 <= step_above(at) < sines.size - 1
-  claim sines[step_above(at)] <= least_with_root(at) + least_with_root(at) / 16
+  claim sines[step_above(at)] <= least_with_root(at) + least_with_root(at) / 20
 }
