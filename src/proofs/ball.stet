@@ -30,7 +30,6 @@ proof fn way_out_is_within_reach(ball: Ball, time: Nanos) {
 
   if ball.width_ahead() > ball.body.shadow {
     phase = (time - ball.crossing) * one / ball.radian
-    lead_is_small(ball.body, edge)
     prove 0 <= phase <= fixed.arcsine(edge)
     fixed.sine_undoes_arcsine(edge, phase)
   }
