@@ -10,10 +10,17 @@
   and the part of a nudge that loses is dropped.
 - **How far is "within reach", and what is the tolerance?** The spec gives no numbers, so both are
   options.
-- **How exact must a timing error be?** The spec doesn't say. A turn is taken to be halfway through
-  the lit time, which friction makes a little wrong: by 0.03 ms for a 300 mm string with the
-  defaults, but by 3 ms with `--reach 49 --friction 5`, and up to 10 ms just before it stalls. A
-  tolerance that small could name a pendulum wrongly, or miss one.
+- **Should the controller allow for its sensor's lag?** A turn is taken to be halfway through the
+  lit time, and friction puts that after the real turn, as it would for a real sensor. So a ball that
+  reads as on time is a little early: by 0.06 ms for a 300 mm string with the defaults, and at most
+  by 1/3800 of its period for each 1% of friction. That's 1.4 ms for 300 mm at `--friction 5`, and
+  18 ms for 50 m. A tolerance that small could name a pendulum wrongly, or miss one. The lag could be
+  subtracted, if the controller may trust the friction that it's told.
+- **Does a run's very last turn count?** Only if the ball is back over its sensor by the end, so the
+  line-up that ends a run of whole repeats isn't judged. A ball that's first beyond the tolerance
+  there isn't named. The run could go on for another half swing to measure it.
+- **How long a row has to be quick?** The spec gives no size. A row that crowds the supply is
+  slow: a day can take a minute for 200 pendulums, and two for 1,000.
 
 ## Rules that must always hold
 1. Only one magnet is powered at a time.
@@ -31,6 +38,8 @@
 - No ball is nudged on its first three passes, while the controller times it.
 - A ball that's more than an eighth of a swing off is kept swinging, but its timing is left alone,
   so that it can't starve the others of the supply.
+- No nudge changes a ball's speed by much more than 5%. So past a point, a stronger magnet only
+  makes the nudges shorter, and can't correct a greater error.
 - The sensor covers the inner 90% of the magnet's reach. A ball that no longer swings clear of it
   has stalled, and is never nudged again.
 - The balls are released together from the right, all the same distance along their arcs. The

@@ -31,7 +31,7 @@ Build it with `stet build`, and then:
  #    length  swings  worst drift  last drift  magnet on  string
  1  343.8 mm      51       4.4 ms     -0.1 ms       0.7%  shorten 1.70 mm
  2  330.7 mm      52       0.4 ms     -0.1 ms       0.1%  lengthen 0.17 mm
- 3  318.4 mm      53       3.5 ms     -0.2 ms       0.6%  shorten 1.33 mm
+ 3  318.4 mm      53       3.6 ms     -0.2 ms       0.6%  shorten 1.33 mm
 ...
 
 15 of 15 pendulums stayed within 20ms for 24:00:00.
@@ -62,8 +62,8 @@ output couldn't be written.
 ## How it works
 The controller sees only when each sensor goes dark and lit. It times one free swing, and then plans
 two nudges for each pass, one on the way in and one on the way out. Their sum corrects the timing, in
-a phase-locked loop, and their difference makes up for friction. The magnets can correct about 1% of
-a period, which is 5 mm on a 300 mm string.
+a phase-locked loop, and their difference makes up for friction. With the defaults, the magnets can
+correct about 1% of a period, which is 5 mm on a 300 mm string. A shorter reach corrects less.
 
 The simulation's state is integer nanoseconds and fixed point, and it has two ways to move on:
 - A **step** jumps to the next event. This defines what the simulation does. Start reading at
@@ -73,16 +73,16 @@ The simulation's state is integer nanoseconds and fixed point, and it has two wa
   lanes, and checks their rounding. Anything unusual, such as a stall or a swamped supply, is left
   to steps. See src/sprint.stet.
 
-A row that keeps its pattern spends nearly all of a long run in sprints.
+A row that keeps its pattern with supply to spare spends nearly all of a long run in sprints.
 
 ## Speed
 These are the graded rows that test/load.sh runs. Each needs about 1 MB of memory.
 
 | Pendulums | Run | With AVX-512 | With AVX2 | By steps alone |
 |-|-|-|-|-|
-| 60 | A day | 0.5 s | 0.8 s | 3.7 s |
-| 200 | A day | 1.5 s | 2.0 s | 19 s |
-| 15 | 30 days | 3.5 s | 7.4 s | 14 s |
+| 60 | A day | 0.6 s | 0.9 s | 3.6 s |
+| 200 | A day | 1.5 s | 2.1 s | 19 s |
+| 15 | 30 days | 3.7 s | 7.7 s | 14 s |
 
 ## What's proved, and what's tested
 A magnet can act on a ball only in a step or in one window of a sprint. These are proved of both, so
@@ -101,7 +101,7 @@ and passes them to and from the rig is only tested.
 Proved for every run:
 - Nothing comes off the record. A worst drift never shrinks, a stray or a stall is never forgotten,
   and no tolerance or beat changes. A window that fails a check partway is never kept.
-- A run goes all the way to its end.
+- A run never stops short of its end. That it finishes at all is only tested.
 - A pendulum is on the list to be named exactly when its worst recorded timing error is beyond the
   tolerance, it was recorded as stalled, or it was never timed. The printing is only tested.
 - Each pendulum's beat has the count of swings that it was given, and ends exactly on every repeat,
@@ -113,8 +113,9 @@ Proved for steps, and only tested or checked for sprints:
   beat gives for that turn. No turn is missed, no stall goes unrecorded, and nothing but a measured
   error raises a worst drift. That a real ball turns at that moment is only tested.
 - Until it's nudged, a ball over its sensor is at most a sixteenth past the sensor's edge, and so is
-  within reach. The same holds for its way out, after a nudge. That leaves out the friction during
-  one pass, and a nudged ball's course during the pulse and on its way in, which are only tested.
+  within reach. The same holds for its way out, after a nudge. That goes by a frictionless swing as
+  wide as the ball's nearer turn. Friction during the pass, and a nudged ball's course during the
+  pulse and on its way in, are only tested.
 - The supply's clock never goes back, and no ball is taken past the end of the run.
 
 Checked at run time, as each sprint ends:
@@ -132,9 +133,10 @@ Only tested:
   fixed and generated rows, and test/load.sh checks three long runs against what steps printed.
 - The balls move as real ones would, and are within reach at both ends of every pulse. The pulses of
   steps and of sprints are replayed through Newton's law.
-- A measured timing error is that of Newton's ball, apart from a bias that friction causes. That's
-  0.03 ms with the defaults, and some milliseconds for a ball that barely clears its sensor.
+- A sensor changes as Newton's ball crosses its edge, and a measured timing error is that ball's,
+  plus the lag that friction gives a real sensor. That's 0.06 ms with the defaults. NOTES.md has more.
 - The controller locks on and keeps the swing's width, for a whole day, and a hopeless pendulum
   doesn't drag its neighbors along.
-- A suggested adjustment gives Newton's ball the right period, to 1 part in 10,000.
+- A suggested adjustment gives Newton's ball the right period, to 1 part in 10,000, before it's
+  rounded to 0.01 mm.
 - The frames, the report and the refusal of bad input.
