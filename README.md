@@ -113,9 +113,10 @@ Proved for steps, and only tested or checked for sprints:
   beat gives for that turn. No turn is missed, no stall goes unrecorded, and nothing but a measured
   error raises a worst drift. That a real ball turns at that moment is only tested.
 - Until it's nudged, a ball over its sensor is at most a sixteenth past the sensor's edge, and so is
-  within reach. The same holds for its way out, after a nudge. That goes by a frictionless swing as
-  wide as the ball's nearer turn. Friction during the pass, and a nudged ball's course during the
-  pulse and on its way in, are only tested.
+  within reach. The same holds for its way out, after a nudge. That goes by a swing that loses no
+  width after the last turn, or on the way out after the middle. It relies on a check at run time
+  that friction takes at most 4% in a quarter swing. Friction during the pass, and a nudged ball's
+  course during the pulse and on its way in, are only tested.
 - The supply's clock never goes back, and no ball is taken past the end of the run.
 
 Checked at run time, as each sprint ends:

@@ -20,7 +20,10 @@ type Body {
   damping: Fixed,              // How much it loses per radian of its cycle.
   shadow: Fixed,
   stiffness: Fixed,
-} where shadow >= 0, 0 <= damping <= one / 120
+} where shadow >= one / 30_000, 0 <= damping <= one / 120
+
+// The claim of reach relies on this. It allows three times what the most friction really takes.
+const least_quarter_decay: Fixed = one - one / 25
 
 pub type Ball {
   body: Body,
@@ -34,7 +37,7 @@ pub type Ball {
   pub readonly stage: Stage = :outside,
   pub readonly last_edge: Nanos = 0,  // When the stage began.
   pub readonly next_edge: Nanos = 0,  // When `advance` is due.
-} where radian >= 1, half_period >= 0
+} where radian >= 1, half_period >= 0, quarter_decay >= least_quarter_decay
   claim every method { @body == old @body }
 
 // Releases a ball from the right, at time 0.
@@ -69,12 +72,14 @@ fn Ball.phase_at(self, time: Nanos) -> Fixed { ratio(time - @crossing, @radian) 
 // How wide the swing will be at its next turn, if it keeps to this course.
 fn Ball.width_ahead(self) -> Fixed { scale(@amplitude, @quarter_decay) }
 
-// Whether a free swing as wide as the nearer turn has the ball at most a sixteenth past its sensor,
-// which is well within the magnet's reach.
+// Whether the ball is at most a sixteenth past its sensor, which is well within the magnet's reach.
+// This goes by a swing that friction takes nothing from after the last turn or the middle.
 spec fn Ball.is_within_reach(self, time: Nanos) -> Bool {
-  width = if time < @crossing { @width_behind } else { @width_ahead() }
-  phase = min((time - @crossing).abs() * one / @radian, fixed.right_angle)
-  width <= @body.shadow or 16 * width * fixed.sine(phase) <= 17 * @body.shadow * one
+  turned = (time - @crossing).abs() * one / @radian
+  width = if time < @crossing { @width_behind } else { @amplitude }
+  phase = if time < @crossing { min(turned, fixed.right_angle) } else { turned }
+  width <= @body.shadow
+    or (phase <= fixed.right_angle and 16 * width * fixed.sine(phase) <= 17 * @body.shadow * one)
 }
 
 // Whether a ball that's on its way to its shadow will be within reach from there to the middle.
