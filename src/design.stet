@@ -7,10 +7,16 @@ pub const gravity_mm = 9806.65  // Per second squared.
 // The simulation's integers are sized for these ranges.
 const min_length_mm = 10.0
 const max_length_mm = 50_000.0
-pub type Span = Duration where 0s < it <= 8760h, "must be above 0s, and at most a year"
+pub const longest_span = 8760h
+pub type Span = Duration where 0s < it <= longest_span, "must be above 0s, and at most a year"
 pub type Distance = F64 where 1.0 <= it <= 25_000.0, "must be from 1 to 25000"
 pub type Friction = F64 where 0.0 <= it <= 5.0, "must be from 0 to 5"
 pub type Strength = F64 where 0.0 <= it <= 100.0, "must be from 0 to 100"
+
+// What a run has to be ready for.
+pub type Mode =
+  | calm       // Nothing disturbs the row.
+  | disturbed  // Events may.
 
 // What all the pendulums share.
 pub data Settings {
@@ -21,6 +27,7 @@ pub data Settings {
   friction_percent: Friction,  // How much of its width a ball loses in one swing, out and back.
   // A magnet's force at the edge of its reach, against a ball's weight.
   strength_percent: Strength,
+  mode: Mode = :calm,
 }
 
 pub data Pendulum {

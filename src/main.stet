@@ -3,7 +3,8 @@ import cli
 import io
 import system
 import ./ball
-import ./design { Settings }
+import ./design { Pendulum, Settings }
+import ./events { Event }
 import ./fixed
 import ./frames { Schedule }
 import ./input
@@ -28,6 +29,7 @@ data Options {
   strength: design.Strength = 15.0,  // a magnet's force against a ball's weight, or 0 for none
   frames: Size = 6,  // how many frames to draw, leading up to the end of the run
   every: design.Span?,  // the time between frames (by default, what half a wave takes to form)
+  events: cli.File?,  // CSV of what disturbs the row, with the columns at, what, pendulum, amount
 } where reach < swing, "--reach must be less than --swing"
 
 Options is cli.Cli {
@@ -35,7 +37,8 @@ Options is cli.Cli {
   swing as "--swing MM",
   friction as "--friction PERCENT",
   reach as "--reach MM",
-  strength as "--strength PERCENT"
+  strength as "--strength PERCENT",
+  events as "--events FILE"
 }
 
 table Exit     | code: u8 {
@@ -53,7 +56,13 @@ fn Options.settings(self) -> Settings {
     reach_mm: @reach,
     friction_percent: @friction,
     strength_percent: @strength,
+    mode: if @events is none { :calm } else { :disturbed },
   }
+}
+
+fn Options.read_events(self, pendulums: [Pendulum]) -> List<Event> {
+  file = @events else return []
+  events.parse(io.read(file.path()), pendulums)
 }
 
 // In a graded row, each ball gains one swing on its neighbor per repeat, so the row gains half a
@@ -76,9 +85,15 @@ fn main() -> u8 {
 
   settings = options.settings()
   pendulums = input.parse(bytes, settings) catch e { return report_error(:bad_input, e.message) }
+  happenings = options.read_events(pendulums) catch e {
+    return match e {
+      input.Invalid(invalid) => report_error(:bad_input, "--events: {invalid.message}")
+      io.Error(reason) => report_error(:bad_input, "{reason}")
+    }
+  }
 
   run = fixed.from_duration(options.run)
-  var rig = Rig(pendulums, settings)
+  var rig = Rig(pendulums, settings, happenings)
   io.with_stdout(write => {
     frames.film(edit rig, options.schedule(pendulums.size), write)
     rig.run_until(run)

@@ -1,5 +1,5 @@
 // These tests run the real main on a simulated machine.
-import server/scenarios { CommandResult, run_command, start_command }
+import server/scenarios { CommandResult, run_command, start_command, write_file }
 
 const pair = "length_mm,error_mm\n343.8,0.8\n330.7,-1.1\n"
 
@@ -116,5 +116,45 @@ test "a reader that goes away ends the tool with 141" with scenarios {
     process = start_command("pair.csv --repeat 60s --run 2m")
     process.close_output()
     expect process.wait_for_exit(1m) == 141
+  })
+}
+
+// Runs a row with a 60s repeat, and these rows of events.
+fn in_gallery(row: Str, options: Str, happenings: Str) -> CommandResult {
+  write_file("row.csv", row)
+  write_file("day.csv", "at,what,pendulum,amount\n{happenings}")
+  run_command("row.csv --repeat 60s {options} --events day.csv")
+}
+
+test "a header alone changes nothing, and nor do events after the run" with scenarios {
+  with_tool(() => {
+    expect in_gallery(pair, "--run 4m", each("", "5m,cut,all,1m\n"))
+      == run_command("pair.csv --repeat 60s --run 4m")
+  })
+}
+
+test "a ball whose power is cut drifts and stalls" with scenarios {
+  stdout = """
+    #    length  swings  worst drift  last drift  magnet on  string
+    1  343.8 mm      51       4.4 ms      0.0 ms       0.7%  shorten 1.70 mm
+    2  330.7 mm      52     178.4 ms     stalled       0.0%  lengthen 0.17 mm
+
+    Pendulum 2 drifted beyond tolerance at 0:00:41.702, and stalled at 0:03:03.859.
+    1 of 2 pendulums stayed within 20ms for 0:04:00.
+    The supply was on for 0.7% of that time.
+
+    """
+  with_tool(() => {
+    expect in_gallery(pair, "--run 4m --frames 0", "2m,cut,2,1h\n0s,cut,2,3m\n")
+      == CommandResult { exit_code: 1, stdout }
+  })
+}
+
+test "a bad event is refused with its line, even after the run" with scenarios {
+  stderr = "pendulum-wave: --events: line 2: the pendulum must be all, or a number from 1 to 2\n"
+  with_tool(() => {
+    expect in_gallery(pair, "--run 4m", "1h,cut,3,2s\n") == CommandResult { exit_code: 2, stderr }
+    expect run_command("pair.csv --repeat 60s --events x")
+      == CommandResult { exit_code: 2, stderr: "pendulum-wave: \"x\": no such file or folder\n" }
   })
 }

@@ -3,8 +3,10 @@
 import ./agenda { Agenda }
 import ./ball { Ball }
 import ./controller { Controller }
+import ./cuts { Cuts }
 import ./design { Pendulum, Settings }
 import ./drift { Drift }
+import ./events { Event }
 import ./fixed { Nanos }
 import ./sprint
 import ./supply { Nudge, Pulse, Supply }
@@ -20,19 +22,37 @@ pub data Station {
 
 pub fn Station.is_timed(self) -> Bool { @controller.learned_length_mm() is not none }
 
-pub type Rig { pub readonly stations: List<Station>, pub readonly supply: Supply, agenda: Agenda }
-  claim @agenda.size == @stations.size
+pub type Rig {
+  settings: Settings,
+  pub readonly stations: List<Station>,
+  pub readonly supply: Supply,
+  agenda: Agenda,
+  cuts: List<Cuts>,  // Each magnet's.
+}
+  claim @agenda.size == @stations.size and @cuts.size == @stations.size
   claim every index, station in @stations { @agenda.time_of(index) == station.ball.next_edge }
   claim every station in @stations { station.is_on_record() and station.is_tracking() }
   claim every station in @stations { station.ball.enters_within_reach() }
   claim every nudge in @supply.booked {
     nudge.pendulum < @stations.size and @stations[nudge.pendulum].stands_behind(nudge)
   }
+  // A magnet doesn't so much as compete for the supply during its cut.
+  claim every nudge in @supply.booked {
+    nudge.pendulum < @cuts.size and @cuts[nudge.pendulum].spare(nudge.start, nudge.end)
+  }
+  claim if @settings.mode is :calm {
+    every cuts in @cuts {
+      every time: Int { not cuts.cover(time) }
+    }
+  }
   // However the rig is run, nothing is taken off the record and no time is given out twice.
   claim every method { @follows(old self) }
 
 spec fn Rig.follows(self, earlier: Rig) -> Bool {
-  @supply.now >= earlier.supply.now and all_follow(@stations, earlier.stations)
+  @supply.now >= earlier.supply.now
+    and all_follow(@stations, earlier.stations)
+    and identical(@cuts, earlier.cuts)
+    and identical(@settings, earlier.settings)
 }
 
 pub spec fn all_follow(stations: [Station], earlier: [Station]) -> Bool {
@@ -71,8 +91,8 @@ fn Station.stands_behind(self, nudge: Nudge) -> Bool {
 
 fn Station.timing_error(self) -> Int { @controller.lateness.abs() }
 
-pub fn Rig.new(pendulums: [Pendulum], settings: Settings) -> Rig {
-  require pendulums.size >= 1
+pub fn Rig.new(pendulums: [Pendulum], settings: Settings, happenings: [Event] = []) -> Rig {
+  require pendulums.size >= 1, happenings.is_empty() or settings.mode is not :calm
   claim every station in result.stations {
     station.drift.worst == 0 and station.drift.tolerance == 1000 * settings.tolerance.micros()
   }
@@ -91,7 +111,8 @@ pub fn Rig.new(pendulums: [Pendulum], settings: Settings) -> Rig {
   })
 
   agenda = Agenda(stations.map(station => station.ball.next_edge))
-  Rig { stations, supply: Supply(), agenda }
+  cuts = List.filled_by(pendulums.size, index => events.cuts_of(happenings, index))
+  Rig { settings, stations, supply: Supply(), agenda, cuts }
 }
 
 // These count half swings of the quickest ball.
@@ -105,6 +126,9 @@ pub fn Rig.run_until(edit self, time: Nanos) {
   // No ball is left behind with an error still to be measured, and none is judged by a later one.
   claim every station in @stations { station.ball.next_edge > time }
   claim stop_by(@stations, old @stations, time)
+
+  // A sprint knows nothing of the gallery.
+  if @settings.mode is not :calm { return @step_until(time) }
 
   // The quickest ball reaches an edge well within any two of its half swings.
   pace = @stations.map(station => station.ball.half_period).min() else panic("there's a station")
@@ -139,6 +163,7 @@ fn Rig.step_until(edit self, time: Nanos) {
 }
 
 fn Rig.sprint_toward(edit self, end: Nanos) {
+  proved require @settings.mode is :calm
   claim stop_by(@stations, old @stations, end)
 
   finished = sprint.run(@stations, @supply, @agenda.first().time, end) else return
@@ -149,12 +174,12 @@ fn Rig.sprint_toward(edit self, end: Nanos) {
 
 // Takes over where a sprint ended.
 fn Rig.resume(edit self, take stations: List<Station>, take supply: Supply, end: Nanos) {
-  proved require all_follow(stations, @stations)
+  proved require @settings.mode is :calm and all_follow(stations, @stations)
   proved require every station in stations { station.ball.enters_within_reach() }
   require stations.size == @stations.size and @could_sprint_to(stations, supply, end)
 
-  agenda = Agenda(stations.map(station => station.ball.next_edge))
-  self = Rig { stations, supply, agenda }
+  @agenda = Agenda(stations.map(station => station.ball.next_edge))
+  (@stations, @supply) = (stations, supply)
 }
 
 // A sprint's arithmetic isn't proved, so what comes out of it is checked as each one ends.
@@ -194,6 +219,9 @@ fn Rig.step(edit self) -> Pulse? {
   claim if result is some(pulse) {
     (old @stations)[pulse.nudge.pendulum].ball.shades(pulse.start, pulse.end)
   }
+
+  // No magnet is powered during its cut.
+  claim if result is some(pulse) { @cuts[pulse.nudge.pendulum].spare(pulse.start, pulse.end) }
 
   // No pendulum with a greater timing error wanted any of that time.
   claim if result is some(pulse) {
@@ -264,7 +292,7 @@ fn Rig.cross_edge(edit self, pendulum: Size) {
   match station.ball.stage {
     :shading => {
       for planned in station.controller.see_dark(now, pendulum) {
-        if planned is some(nudge) { @supply.book(nudge) }
+        if planned is some(nudge) { @cuts[pendulum].book_around(nudge, edit @supply) }
       }
 
       station.drift.record(now, station.controller.lateness)

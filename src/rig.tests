@@ -433,3 +433,20 @@ test "a sprint is refused if what it hands back doesn't add up" {
 
   expect not before.could_sprint_to(stations, supply, end)
 }
+
+test "a cut takes the middle out of a nudge, and leaves that time to a rival" {
+  twins = List.filled(2, samples.classic()[0])
+  first = Rig(twins, samples.settings).first_pulses()[0]
+  start = (first.start / ms + 1) * ms
+  expect first.nudge.pendulum == 0 and start + ms < first.end
+
+  cut = samples.event(Duration.from_ms(start / ms), 0, :cut(1ms))
+  pulses = Rig(twins, samples.disturbed, [cut]).first_pulses()[..3]
+  expect pulses.map(pulse => (pulse.nudge.pendulum, pulse.start, pulse.end))
+    == [(0, first.start, start), (1, start, start + ms), (0, start + ms, first.end)]
+}
+
+fn Rig.first_pulses(self) -> List<Pulse> {
+  var rig = self
+  rig.watch(:stepping, 3 * second).map(found => found.pulse)
+}

@@ -1,5 +1,6 @@
 // Inputs that several modules' tests share.
 import ./design { Pendulum, Settings }
+import ./events { Event, What }
 
 // The command's defaults.
 pub const settings = Settings {
@@ -9,6 +10,12 @@ pub const settings = Settings {
   reach_mm: 25.0,
   friction_percent: 0.5,
   strength_percent: 15.0,
+}
+
+pub const disturbed = Settings { ..settings, mode: :disturbed }
+
+pub fn event(at: Duration, pendulum: Size?, what: What) -> Event {
+  Event { line: 0, at, pendulum, what }
 }
 
 // The classic wave: fifteen pendulums that swing 51 to 65 times a minute, each a little off.

@@ -14,6 +14,14 @@ pub data Nudge {
   urgency: Nanos,  // How far the pendulum is off its beat, whether early or late.
 }
 
+pub spec fn Nudge.is_part_of(self, whole: Nudge) -> Bool {
+  @pendulum == whole.pendulum
+    and @polarity == whole.polarity
+    and @urgency == whole.urgency
+    and whole.start <= @start
+    and @end <= whole.end
+}
+
 // The part of a nudge that got power.
 pub data Pulse { nudge: Nudge, start: Nanos, end: Nanos }
 

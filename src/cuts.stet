@@ -1,0 +1,81 @@
+// The times at which one magnet has no power.
+import ./fixed { Nanos }
+import ./supply { Nudge, Supply }
+
+// From `start` up to but not including `end`.
+pub data Cut { start: Nanos, end: Nanos } where start < end
+
+pub type Cuts { merged: List<Cut> }
+  claim are_apart(@merged)
+
+spec fn are_apart(cuts: [Cut]) -> Bool {
+  every later in 0..cuts.size {
+    every earlier in 0..later { cuts[earlier].end < cuts[later].start }
+  }
+}
+
+spec fn is_in_any(cuts: [Cut], time: Int) -> Bool {
+  any cut in cuts { cut.start <= time < cut.end }
+}
+
+pub spec fn Cuts.cover(self, time: Int) -> Bool { is_in_any(@merged, time) }
+
+pub spec fn Cuts.spare(self, start: Int, end: Int) -> Bool {
+  every time in start..end { not @cover(time) }
+}
+
+// They may overlap, and come in any order.
+pub fn Cuts.new(cuts: [Cut]) -> Cuts {
+  claim every time: Int { result.cover(time) == is_in_any(cuts, time) }
+
+  sorted = cuts.sorted_by(cut => cut.start)
+  var merged = List<Cut>()
+  for cut in sorted {
+    if merged.size > 0 and cut.start <= merged[merged.size - 1].end {
+      edit last = merged[merged.size - 1]
+      last.end = max(last.end, cut.end)
+    } else {
+      merged.push(cut)
+    }
+  }
+
+  Cuts { merged }
+}
+
+// Books the parts of a nudge that have power. The rest never competes for the supply.
+pub fn Cuts.book_around(self, nudge: Nudge, edit supply: Supply) {
+  claim supply.now == old supply.now
+  claim every part in supply.booked {
+    (old supply.booked).has(part) or (part.is_part_of(nudge) and @spare(part.start, part.end))
+  }
+
+  var start = nudge.start
+  for index in @merged.partition_point(cut => cut.end <= nudge.start)..@merged.size {
+    cut = @merged[index]
+    if cut.start >= nudge.end { break }
+    if start < cut.start { supply.book(Nudge { ..nudge, start, end: cut.start }) }
+    start = cut.end
+  }
+
+  if start < nudge.end { supply.book(Nudge { ..nudge, start }) }
+}
+
+type Small = Int where 0 <= it < 12
+
+test "a nudge is booked for just the time that no cut takes" (
+  outages: List<(Small, Small)>,
+  start: Small,
+  width: Small,
+) {
+  cuts = outages.map(((at, length)) => Cut { start: 2 * at, end: 2 * at + length / 2 + 1 })
+  nudge = Nudge { pendulum: 3, start, end: start + width + 1, polarity: :push, urgency: 7 }
+  var supply = Supply()
+  Cuts(cuts).book_around(nudge, edit supply)
+  for time in 0..30 {
+    has_power = not cuts.any(cut => cut.start <= time < cut.end)
+    expect supply.booked.count(part => part.start <= time < part.end)
+      == Int(has_power and nudge.start <= time < nudge.end)
+  }
+
+  expect supply.booked.all(part => Nudge { ..part, start, end: nudge.end } == nudge)
+}
