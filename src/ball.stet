@@ -22,6 +22,14 @@ type Body {
   stiffness: Fixed,
 } where shadow >= one / 30_000, 0 <= damping <= one / 120
 
+// A turn at which the ball is interrupted. It's held still from `start` to `end`.
+pub data Pause {
+  start: Nanos,
+  end: Nanos,
+  crossing: Nanos,  // These two give its course on the way there.
+  radian: Nanos,
+} where start <= end, radian >= 1
+
 // The claim of reach relies on this. It allows three times what the most friction really takes.
 const least_quarter_decay: Fixed = one - one / 25
 
@@ -37,7 +45,12 @@ pub type Ball {
   pub readonly stage: Stage = :outside,
   pub readonly last_edge: Nanos = 0,  // When the stage began.
   pub readonly next_edge: Nanos = 0,  // When `advance` is due.
+  pub readonly pause: Pause? = none,  // It's kept until the ball is back over its sensor.
 } where radian >= 1, half_period >= 0, quarter_decay >= least_quarter_decay
+  // A ball is held only between leaving its sensor and coming back to it.
+  claim if @pause is some(pause) {
+    @stage is :outside and @last_edge <= pause.start and pause.end <= @next_edge
+  }
   claim every method { @body == old @body }
 
 // Releases a ball from the right, at time 0.
@@ -158,6 +171,7 @@ pub fn Ball.advance(edit self) {
 
   @last_edge = @next_edge
   if @stage is :outside {
+    @pause = none
     @stage = :shading
     @next_edge = @exit_time()
     return
@@ -172,6 +186,34 @@ pub fn Ball.advance(edit self) {
     @stage = :stalled
     @next_edge = @crossing + @half_period / 2
   }
+}
+
+// The time from a turn to the middle.
+fn Ball.fall(self) -> Nanos { scale(@radian, fixed.right_angle + @body.damping) }
+
+// When a ball that has left its sensor comes to rest. For one that barely got clear, the model's
+// error could put that before it left.
+pub fn Ball.next_turn(self) -> Nanos { max(@crossing - @fall(), @last_edge) }
+
+// Catches the ball at its next turn, and lets it go after `hold`.
+pub fn Ball.interrupt(edit self, hold: Nanos) {
+  require @stage is :outside, @pause is none, hold >= 0
+  claim @stage is :outside and @turns == old @turns and @last_edge == old @last_edge
+  claim @pause is some(pause)
+    and pause.start == (old self).next_turn()
+    and pause.end == pause.start + hold
+  claim @enters_within_reach()
+
+  start = @next_turn()
+  pause = Pause { start, end: start + hold, crossing: @crossing, radian: @radian }
+  @crossing = pause.end + @fall()
+  @next_edge = @entry_time()
+  @pause = pause
+}
+
+// Whether a hold has begun by this time, and the ball hasn't reached its sensor since.
+pub fn Ball.is_still_held(self, time: Nanos) -> Bool {
+  @pause is some(pause) and pause.start < pause.end and pause.start <= time
 }
 
 // When a ball that's outside its shadow turns at the far end of its swing. That's halfway between
@@ -211,7 +253,11 @@ pub fn Ball.feel(edit self, pulse: Pulse) {
 
 // Where the ball is at a time between its last edge and its next, from -1 (left) to 1 (right).
 pub fn Ball.position_at(self, time: Nanos) -> Fixed {
-  phase = @phase_at(time)
+  phase = match @pause {
+    some(pause) if time < pause.end => ratio(min(time, pause.start) - pause.crossing, pause.radian)
+    else => @phase_at(time)
+  }
+
   decay = one - (one - @quarter_decay) * phase / fixed.right_angle
   heading = if @turns % 2 == 0 { -1 } else { 1 }
   heading * scale(scale(@amplitude, decay), fixed.sine(phase))

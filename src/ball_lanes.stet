@@ -63,6 +63,7 @@ pub data Progress {
 
 // Brings the ball that was loaded in lane k up to date.
 pub fn Balls.store(self, k: Lane, edit ball: Ball, origin: Nanos, progress: Progress) {
+  require ball.pause is none
   claim ball.body == old ball.body and ball.enters_within_reach()
 
   ball.amplitude = lanes.to_int(@courses.amplitude[k])

@@ -5,8 +5,9 @@ import ./cuts { Cut, Cuts }
 import ./design { Pendulum, Span }
 import ./fixed
 import ./input { Invalid }
+import ./upsets { Upset, Upsets }
 
-pub type What = cut(Span)
+pub type What = hold(Span) | cut(Span)
 
 pub data Event {
   line: Int,
@@ -32,6 +33,17 @@ pub fn cuts_of(events: [Event], pendulum: Size) -> Cuts {
   Cuts(cuts)
 }
 
+pub fn upsets_of(events: [Event], pendulum: Size) -> Upsets {
+  var upsets = List<Upset>()
+  for event in events {
+    if event.befalls(pendulum) and event.can_happen() and event.what is :hold(length) {
+      upsets.push(Upset { at: fixed.from_duration(event.at), hold: fixed.from_duration(length) })
+    }
+  }
+
+  Upsets(upsets)
+}
+
 data Row { at: Text, what: Text, pendulum: Text, amount: Text }
 
 Row is csv.Csv
@@ -53,8 +65,9 @@ fn Row.to_event(self, line: Int, count: Size) -> Event {
   at = time.parse_duration(@at) else fail refusal(line, "at must be a time, such as 90s")
   if at < 0s { fail refusal(line, "at must be 0s or later") }
   what: What = match @what {
+    "hold" => :hold(@length(line))
     "cut" => :cut(@length(line))
-    else => fail refusal(line, "the event must be cut")
+    else => fail refusal(line, "the event must be hold or cut")
   }
 
   Event { line, at, pendulum: @position(line, count), what }

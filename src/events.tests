@@ -30,10 +30,12 @@ test why_row_is_refused {
   "soon,cut,1,1s"     => "at must be a time, such as 90s"
   ",cut,1,1s"         => "at must be a time, such as 90s"
   "-1ns,cut,1,1s"     => "at must be 0s or later"
-  "1s,kick,1,1s"      => "the event must be cut"
+  "1s,kick,1,1s"      => "the event must be hold or cut"
   "1s,cut,0,1s"       => "the pendulum must be all, or a number from 1 to 15"
   "9y,cut,16,1s"      => "the pendulum must be all, or a number from 1 to 15"
   "1s,cut,,1s"        => "the pendulum must be all, or a number from 1 to 15"
+  "1s,hold,1,0s"      => "a hold must last a time above 0s, and at most a year"
+  "1s,hold,1,366d"    => "a hold must last a time above 0s, and at most a year"
   "1s,cut,1,0s"       => "a cut must last a time above 0s, and at most a year"
   "1s,cut,1,-1s"      => "a cut must last a time above 0s, and at most a year"
   "1s,cut,1,5"        => "a cut must last a time above 0s, and at most a year"
@@ -47,5 +49,6 @@ test "a malformed row is refused with its line" {
 }
 
 test "an event that no run could reach is accepted, and does nothing" {
-  expect cuts_of(read_text("{header}1000y,cut,all,1y\n"), 0) == Cuts([])
+  events = read_text("{header}1000y,cut,all,1y\n1000y,hold,all,1y\n")
+  expect cuts_of(events, 0) == Cuts([]) and upsets_of(events, 0) == Upsets([])
 }

@@ -103,5 +103,9 @@ fn main() -> u8 {
     return report_error(:output_lost, "the output is incomplete: {e}")
   }
 
-  if report.failures(rig.stations).is_empty() { Exit.success.code } else { Exit.pattern_lost.code }
+  if report.failures(rig.stations, run).is_empty() {
+    Exit.success.code
+  } else {
+    Exit.pattern_lost.code
+  }
 }

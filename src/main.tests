@@ -128,7 +128,7 @@ fn in_gallery(row: Str, options: Str, happenings: Str) -> CommandResult {
 
 test "a header alone changes nothing, and nor do events after the run" with scenarios {
   with_tool(() => {
-    expect in_gallery(pair, "--run 4m", each("", "5m,cut,all,1m\n"))
+    expect in_gallery(pair, "--run 4m", each("", "5m,hold,all,2s\n5m,cut,all,1m\n"))
       == run_command("pair.csv --repeat 60s --run 4m")
   })
 }
@@ -153,8 +153,72 @@ test "a ball whose power is cut drifts and stalls" with scenarios {
 test "a bad event is refused with its line, even after the run" with scenarios {
   stderr = "pendulum-wave: --events: line 2: the pendulum must be all, or a number from 1 to 2\n"
   with_tool(() => {
-    expect in_gallery(pair, "--run 4m", "1h,cut,3,2s\n") == CommandResult { exit_code: 2, stderr }
+    expect in_gallery(pair, "--run 4m", "1h,hold,3,2s\n") == CommandResult { exit_code: 2, stderr }
     expect run_command("pair.csv --repeat 60s --events x")
       == CommandResult { exit_code: 2, stderr: "pendulum-wave: \"x\": no such file or folder\n" }
+  })
+}
+
+// With no friction and no magnets, these two keep nearly to their beats.
+const free_pair = "length_mm,error_mm\n342.9,0\n329.9,0\n"
+const freely = "--friction 0 --strength 0"
+
+test "a ball that's held is late by as long" with scenarios {
+  stdout = """
+    #    length  swings  worst drift  last drift  magnet on  string
+    1  342.9 mm      51       0.0 ms      0.0 ms       0.0%  leave as it is
+    2  329.9 mm      52    2313.4 ms   2313.4 ms       0.0%  shorten 0.13 mm
+
+    Pendulum 2 drifted beyond tolerance at 0:00:08.858.
+    1 of 2 pendulums stayed within 20ms for 0:00:30.
+    The supply was on for 0.0% of that time.
+
+    """
+  with_tool(() => {
+    holds = each("6s,hold,2,2308ms\n", "6.3s,hold,2,308ms\n5.8s,hold,2,2s\n")
+    expect in_gallery(free_pair, "--run 30s {freely} --frames 0", holds)
+      == CommandResult { exit_code: 1, stdout }
+  })
+}
+
+test "a ball that's still held is drawn there, and named" with scenarios {
+  stdout = """
+      | 0:01:00               |
+    1 |           .          O|
+    2 |O          .           |
+
+    #    length  swings  worst drift  last drift  magnet on  string
+    1  342.9 mm      51       0.0 ms      0.0 ms       0.0%  leave as it is
+    2  329.9 mm      52       2.3 ms      2.3 ms       0.0%  shorten 0.13 mm
+
+    Pendulum 2 was still held.
+    1 of 2 pendulums stayed within 20ms for 0:01:00.
+    The supply was on for 0.0% of that time.
+
+    """
+  with_tool(() => {
+    holds = each("12s,hold,2,1h\n", "12s,hold,2,1y\n".repeat(400))
+    expect in_gallery(free_pair, "--run 1m {freely} --frames 1", holds)
+      == CommandResult { exit_code: 1, stdout }
+  })
+}
+
+// It leaves its sensor at 2.15 s, turns for the fourth time at 2.353 s, and is back 0.2 s after
+// it's let go.
+test "a ball is still held from its fourth turn, at the soonest, until it reaches its sensor"
+    with scenarios {
+  (run, is_held) = each(("2.35s", false), ("2.36s", true), ("3.5s", true), ("3.6s", false))
+  with_tool(() => {
+    outcome = in_gallery(free_pair, "--run {run} {freely} --tolerance 2s", "0s,hold,1,1s\n")
+    expect outcome.stdout.contains("Pendulum 1 was still held.") == is_held
+    expect outcome.exit_code == u8(is_held)
+  })
+}
+
+test "being held comes last in a ball's line, and a stalled ball can't be held" with scenarios {
+  with_tool(() => {
+    stdout = in_gallery(pair, "--run 4m --strength 0", "1m,hold,1,1h\n190s,hold,2,1h\n").stdout
+    expect stdout.contains("at 0:00:09.048, and was still held.\n")
+    expect stdout.contains("at 0:00:41.702, and stalled at 0:03:03.859.\n")
   })
 }

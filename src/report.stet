@@ -6,19 +6,21 @@ import ./rig { Station }
 
 // The positions in the row of the pendulums that have to be named. One that was never timed may be
 // far off its beat without having reached its sensor to show it.
-pub fn failures(stations: [Station]) -> List<Size> {
+pub fn failures(stations: [Station], run: Nanos) -> List<Size> {
   claim every index, station in stations {
     result.has(index)
       == (station.drift.worst > station.drift.tolerance
         or station.stalled_at is not none
-        or not station.is_timed())
+        or not station.is_timed()
+        or station.ball.is_still_held(run))
   }
 
   var indexes = List<Size>()
   for index, station in stations {
     if station.drift.strayed_at is not none
         or station.stalled_at is not none
-        or not station.is_timed() {
+        or not station.is_timed()
+        or station.ball.is_still_held(run) {
       indexes.push(index)
     }
   }
@@ -81,7 +83,7 @@ pub fn drift_table(
   unicode.format_table(rows, [:right, :right, :right, :right, :right, :right])
 }
 
-fn what_went_wrong(station: Station) -> Text {
+fn what_went_wrong(station: Station, run: Nanos) -> Text {
   var events = List<Text>()
   if station.drift.strayed_at is some(time) {
     events.push("drifted beyond tolerance at {clock(time)}")
@@ -89,14 +91,15 @@ fn what_went_wrong(station: Station) -> Text {
 
   if station.stalled_at is some(time) { events.push("stalled at {clock(time)}") }
   if not station.is_timed() { events.push("swung too few times to be timed") }
+  if station.ball.is_still_held(run) { events.push("was still held") }
   events.join(", and ")
 }
 
 pub fn verdict(stations: [Station], settings: Settings, run: Nanos) -> Text {
   var text = ""
-  failed = failures(stations)
+  failed = failures(stations, run)
   for index in failed {
-    text.add("Pendulum {index + 1} {what_went_wrong(stations[index])}.\n")
+    text.add("Pendulum {index + 1} {what_went_wrong(stations[index], run)}.\n")
   }
 
   kept = "{(stations.size - failed.size).with_commas()} of {stations.size.with_noun("pendulum")}"

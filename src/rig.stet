@@ -10,6 +10,7 @@ import ./events { Event }
 import ./fixed { Nanos }
 import ./sprint
 import ./supply { Nudge, Pulse, Supply }
+import ./upsets { Upsets }
 
 // All that belongs to one pendulum.
 pub data Station {
@@ -27,9 +28,10 @@ pub type Rig {
   pub readonly stations: List<Station>,
   pub readonly supply: Supply,
   agenda: Agenda,
-  cuts: List<Cuts>,  // Each magnet's.
+  cuts: List<Cuts>,      // Each magnet's.
+  upsets: List<Upsets>,  // Each ball's.
 }
-  claim @agenda.size == @stations.size and @cuts.size == @stations.size
+  claim @agenda.size == @stations.size == @cuts.size == @upsets.size
   claim every index, station in @stations { @agenda.time_of(index) == station.ball.next_edge }
   claim every station in @stations { station.is_on_record() and station.is_tracking() }
   claim every station in @stations { station.ball.enters_within_reach() }
@@ -112,7 +114,8 @@ pub fn Rig.new(pendulums: [Pendulum], settings: Settings, happenings: [Event] = 
 
   agenda = Agenda(stations.map(station => station.ball.next_edge))
   cuts = List.filled_by(pendulums.size, index => events.cuts_of(happenings, index))
-  Rig { settings, stations, supply: Supply(), agenda, cuts }
+  upsets = List.filled_by(pendulums.size, index => events.upsets_of(happenings, index))
+  Rig { settings, stations, supply: Supply(), agenda, cuts, upsets }
 }
 
 // These count half swings of the quickest ball.
@@ -223,6 +226,14 @@ fn Rig.step(edit self) -> Pulse? {
   // No magnet is powered during its cut.
   claim if result is some(pulse) { @cuts[pulse.nudge.pendulum].spare(pulse.start, pulse.end) }
 
+  // Nor while its ball is held. A hold is forgotten only once it's over, and before the next pass.
+  claim if result is some(pulse) { (old @stations)[pulse.nudge.pendulum].ball.pause is none }
+  claim every index, station in @stations {
+    if (old @stations)[index].ball.pause is some(pause) {
+      station.ball.pause == pause or pause.end <= station.ball.last_edge
+    }
+  }
+
   // No pendulum with a greater timing error wanted any of that time.
   claim if result is some(pulse) {
     every rival in old @supply.booked {
@@ -301,6 +312,7 @@ fn Rig.cross_edge(edit self, pendulum: Size) {
       // The sensor cuts the power, whatever the controller expected.
       @supply.cancel(pendulum)
       station.controller.see_light(now)
+      @upsets[pendulum].act_on(edit station.ball)
     }
     :stalled => {
       @supply.cancel(pendulum)
