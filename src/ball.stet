@@ -12,14 +12,15 @@ pub type Stage =
   | shading  // The ball is over its sensor and magnet.
   | stalled  // The ball no longer swings clear of the sensor, which will never see it move again.
 
-// What never changes. Distances are fractions of the width at which the ball was released.
+// What only a stretch can change. Distances are fractions of the width at which the ball was
+// released.
 type Body {
-  narrow_half_period: Nanos,  // Half the period of a very narrow swing.
-  release_angle: Fixed,
+  narrow_half_period: Nanos = 0,  // Half the period of a very narrow swing.
+  release_angle: Fixed = 0,
   narrow_quarter_loss: Fixed,  // How much of its width that loses in a quarter of its period.
   damping: Fixed,              // How much it loses per radian of its cycle.
   shadow: Fixed,
-  stiffness: Fixed,
+  stiffness: Fixed = 0,
 } where shadow >= one / 30_000, 0 <= damping <= one / 120
 
 // A turn at which the ball is interrupted. It's held still from `start` to `end`.
@@ -51,7 +52,19 @@ pub type Ball {
   claim if @pause is some(pause) {
     @stage is :outside and @last_edge <= pause.start and pause.end <= @next_edge
   }
-  claim every method { @body == old @body }
+  claim every method { @body.differs_only_by_string(old @body) }
+
+spec fn Body.differs_only_by_string(self, other: Body) -> Bool {
+  @shadow == other.shadow
+    and @damping == other.damping
+    and @narrow_quarter_loss == other.narrow_quarter_loss
+}
+
+fn Body.hang_from(edit self, length_mm: F64, settings: Settings) {
+  @narrow_half_period = fixed.from_seconds(settings.period(length_mm, 0.0) / 2.0)
+  @release_angle = fixed.from_float(settings.swing_mm / length_mm)
+  @stiffness = fixed.from_float(settings.stiffness(length_mm))
+}
 
 // Releases a ball from the right, at time 0.
 pub fn Ball.new(length_mm: F64, settings: Settings) -> Ball {
@@ -61,15 +74,13 @@ pub fn Ball.new(length_mm: F64, settings: Settings) -> Ball {
 
   var ball = Ball {
     body: Body {
-      narrow_half_period: fixed.from_seconds(settings.period(length_mm, 0.0) / 2.0),
-      release_angle: fixed.from_float(settings.swing_mm / length_mm),
       narrow_quarter_loss: fixed.from_float(1.0 - (-settings.damping() * tau / 4.0).exp()),
       damping: fixed.from_float(settings.damping()),
       shadow: fixed.from_float(settings.shadow_mm() / settings.swing_mm),
-      stiffness: fixed.from_float(settings.stiffness(length_mm)),
     },
   }
 
+  ball.body.hang_from(length_mm, settings)
   ball.turn()
 
   // Friction makes the fall to the middle a little slower than the rise from it.
@@ -156,7 +167,7 @@ fn Ball.start_next_half_swing(edit self) {
 // Moves on to `next_edge`, where the ball enters or leaves its shadow. A stalled ball just turns.
 pub fn Ball.advance(edit self) {
   proved require @enters_within_reach()
-  claim @last_edge == old @next_edge
+  claim @last_edge == old @next_edge and @body == old @body
   claim match old @stage {
     :outside => @stage is :shading and @turns == old @turns
     :shading => @stage is not :shading and @turns == old @turns + 1
@@ -195,17 +206,19 @@ fn Ball.fall(self) -> Nanos { scale(@radian, fixed.right_angle + @body.damping) 
 // error could put that before it left.
 pub fn Ball.next_turn(self) -> Nanos { max(@crossing - @fall(), @last_edge) }
 
-// Catches the ball at its next turn, and lets it go after `hold`.
-pub fn Ball.interrupt(edit self, hold: Nanos) {
+// Catches the ball at its next turn, and lets it go from there after `hold`, on a string this long.
+pub fn Ball.interrupt(edit self, hold: Nanos, length_mm: F64, settings: Settings) {
   require @stage is :outside, @pause is none, hold >= 0
   claim @stage is :outside and @turns == old @turns and @last_edge == old @last_edge
   claim @pause is some(pause)
     and pause.start == (old self).next_turn()
     and pause.end == pause.start + hold
-  claim @enters_within_reach()
+  claim @width_behind == old @width_behind and @enters_within_reach()
 
   start = @next_turn()
   pause = Pause { start, end: start + hold, crossing: @crossing, radian: @radian }
+  @body.hang_from(length_mm, settings)
+  @turn()
   @crossing = pause.end + @fall()
   @next_edge = @entry_time()
   @pause = pause
@@ -228,7 +241,7 @@ pub fn Ball.shades(self, start: Nanos, end: Nanos) -> Bool {
 // Applies a pulse, as one kick at its midpoint.
 pub fn Ball.feel(edit self, pulse: Pulse) {
   proved require @shades(pulse.start, pulse.end)
-  claim @stage == old @stage and @turns == old @turns
+  claim @stage == old @stage and @turns == old @turns and @body == old @body
   claim @last_edge == old @last_edge and @next_edge >= pulse.end
 
   // On its new course, the sensor is lit again before the ball gets out of reach.

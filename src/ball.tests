@@ -106,17 +106,18 @@ test "a ball that friction slows to its shadow's width stalls, and swings on dow
 }
 
 test "an interrupted ball rises, stays still and falls as Newton's does" {
+  length_mm = each(300.0, 315.0, 150.0, 50_000.0)
   settings = Settings { ..samples.settings, friction_percent: each(0.0, 5.0) }
   var ball = Ball(300.0, settings), plain = PlainBall(300.0, settings)
   for _ in 0..each(8, 10) { ball.advance() }
-  ball.interrupt(hold: 20 * second)
+  ball.interrupt(20 * second, length_mm, settings)
   pause = ball.pause else panic("it was interrupted")
   for time in ball.last_edge..pause.start - second / 100 by second / 100 {
     plain.coast_to(time)
     expect (plain.position_mm - ball.position_mm(time, settings)).abs() < 0.2
   }
 
-  plain.interrupt(hold: 20.0)
+  plain.interrupt(20.0, length_mm)
   expect (plain.turns[ball.turns - 1] - fixed.to_seconds(pause.start)).abs() < 0.0002
   for time in pause.start..pause.end + 5 * second by second / 100 {
     while ball.next_edge <= time { ball.advance() }

@@ -38,6 +38,11 @@ pub data Pendulum {
 
 pub fn Pendulum.real_length_mm(self) -> F64 { @length_mm + @error_mm }
 
+// Its real length, once it has grown by this much of that.
+pub fn Pendulum.stretched_mm(self, percent: F64) -> F64 {
+  @real_length_mm() + @real_length_mm() * percent / 100.0
+}
+
 // The period formula loses accuracy once a ball swings out by more than half its string's length.
 pub fn Settings.shortest_mm(self) -> F64 { max(min_length_mm, 2.0 * @swing_mm) }
 

@@ -2,12 +2,15 @@
 import csv
 import time
 import ./cuts { Cut, Cuts }
-import ./design { Pendulum, Span }
+import ./design { Pendulum, Settings, Span }
 import ./fixed
 import ./input { Invalid }
 import ./upsets { Upset, Upsets }
 
-pub type What = hold(Span) | cut(Span)
+pub type What =
+  | stretch(F64)  // By this percentage of the string's real length at release.
+  | hold(Span)
+  | cut(Span)
 
 pub data Event {
   line: Int,
@@ -16,15 +19,15 @@ pub data Event {
   what: What,
 }
 
-fn Event.befalls(self, pendulum: Size) -> Bool { @pendulum is none or @pendulum == pendulum }
+fn Event.befalls(self, index: Size) -> Bool { @pendulum is none or @pendulum == index }
 
 // A later one is checked like any other, but its time may not fit in a Nanos.
 fn Event.can_happen(self) -> Bool { @at <= design.longest_span }
 
-pub fn cuts_of(events: [Event], pendulum: Size) -> Cuts {
+pub fn cuts_of(events: [Event], index: Size) -> Cuts {
   var cuts = List<Cut>()
   for event in events {
-    if event.befalls(pendulum) and event.can_happen() and event.what is :cut(length) {
+    if event.befalls(index) and event.can_happen() and event.what is :cut(length) {
       start = fixed.from_duration(event.at)
       cuts.push(Cut { start, end: start + fixed.from_duration(length) })
     }
@@ -33,15 +36,60 @@ pub fn cuts_of(events: [Event], pendulum: Size) -> Cuts {
   Cuts(cuts)
 }
 
-pub fn upsets_of(events: [Event], pendulum: Size) -> Upsets {
-  var upsets = List<Upset>()
-  for event in events {
-    if event.befalls(pendulum) and event.can_happen() and event.what is :hold(length) {
-      upsets.push(Upset { at: fixed.from_duration(event.at), hold: fixed.from_duration(length) })
+fn Event.growth_percent(self) -> F64 {
+  if @what is :stretch(percent) { percent } else { 0.0 }
+}
+
+// A stretch or a hold, and how long the string is after it.
+data Change { event: Event, length_mm: F64 }
+
+// One pendulum's, in order of time. Stretches at the same time are sorted too, so that the rounding
+// of their sum can't depend on the order of the rows.
+fn changes_of(events: [Event], index: Size, pendulum: Pendulum) -> List<Change> {
+  var percent = 0.0, changes = List<Change>()
+  own = events.filter(event => event.befalls(index) and event.what is not :cut(_))
+  for event in own.sorted_by(event => (event.at, event.growth_percent())) {
+    percent += event.growth_percent()
+    changes.push(Change { event, length_mm: pendulum.stretched_mm(percent) })
+  }
+
+  changes
+}
+
+pub fn upsets_of(events: [Event], index: Size, pendulum: Pendulum) -> Upsets {
+  changes = changes_of(events, index, pendulum).filter(change => change.event.can_happen())
+  Upsets(changes.map(change => Upset {
+    at: fixed.from_duration(change.event.at),
+    hold: if change.event.what is :hold(length) { fixed.from_duration(length) } else { 0 },
+    length_mm: change.length_mm,
+  }))
+}
+
+// The first stretch that leaves this string outside the allowed lengths. Those at the same time act
+// together, and the one that goes farthest in the wrong direction is blamed.
+fn overstretch(changes: [Change], settings: Settings) -> Event? {
+  stretches = changes.filter(change => change.event.growth_percent() != 0.0)
+  for together in stretches.chunks_by(change => change.event.at) {
+    last = together[together.size - 1]
+    if not settings.allows_length(last.length_mm) {
+      return if last.length_mm < settings.shortest_mm() { together[0].event } else { last.event }
     }
   }
 
-  Upsets(upsets)
+  none
+}
+
+fn check_lengths(events: [Event], pendulums: [Pendulum], settings: Settings) {
+  var faults = List<(Event, Size)>()
+  for index, pendulum in pendulums {
+    if overstretch(changes_of(events, index, pendulum), settings) is some(event) {
+      faults.push((event, index))
+    }
+  }
+
+  (event, index) = faults.min_by(((event, _)) => (event.at, event.line)) else return
+  lengths = "from {settings.shortest_mm()} to {settings.longest_mm()} mm"
+  fail refusal(event.line, "at this --swing, string {index + 1} must stay {lengths}")
 }
 
 data Row { at: Text, what: Text, pendulum: Text, amount: Text }
@@ -65,9 +113,10 @@ fn Row.to_event(self, line: Int, count: Size) -> Event {
   at = time.parse_duration(@at) else fail refusal(line, "at must be a time, such as 90s")
   if at < 0s { fail refusal(line, "at must be 0s or later") }
   what: What = match @what {
+    "stretch" => :stretch(@amount.to_float() else fail refusal(line, "a stretch must be a number"))
     "hold" => :hold(@length(line))
     "cut" => :cut(@length(line))
-    else => fail refusal(line, "the event must be hold or cut")
+    else => fail refusal(line, "the event must be stretch, hold or cut")
   }
 
   Event { line, at, pendulum: @position(line, count), what }
@@ -89,12 +138,15 @@ fn read_rows(text: Str, count: Size) -> List<Event> {
 }
 
 // A byte that isn't UTF-8 spoils its cell, so it's refused along with its line.
-pub fn parse(bytes: [u8], pendulums: [Pendulum]) -> List<Event> {
-  read_rows(bytes.utf8_lossy(), pendulums.size) catch e {
+pub fn parse(bytes: [u8], pendulums: [Pendulum], settings: Settings) -> List<Event> {
+  events = read_rows(bytes.utf8_lossy(), pendulums.size) catch e {
     fail match e {
       Invalid(invalid) => invalid
       csv.ParseError(reason) => Invalid { message: "{reason}" }
       csv.RecordError(reason) => Invalid { message: "{reason}" }
     }
   }
+
+  check_lengths(events, pendulums, settings)
+  events
 }

@@ -2,7 +2,7 @@ import ./samples
 
 const header = "at,what,pendulum,amount\n"
 
-fn read_text(text: Str) -> List<Event> { parse(text, samples.classic()) }
+fn read_text(text: Str) -> List<Event> { parse(text, samples.classic(), samples.disturbed) }
 
 fn why_refused(text: Str) -> Text {
   _ = read_text(text) catch e { return e.message }
@@ -27,28 +27,58 @@ fn why_row_is_refused(row: Str) -> Text {
 }
 
 test why_row_is_refused {
-  "soon,cut,1,1s"     => "at must be a time, such as 90s"
-  ",cut,1,1s"         => "at must be a time, such as 90s"
-  "-1ns,cut,1,1s"     => "at must be 0s or later"
-  "1s,kick,1,1s"      => "the event must be hold or cut"
-  "1s,cut,0,1s"       => "the pendulum must be all, or a number from 1 to 15"
-  "9y,cut,16,1s"      => "the pendulum must be all, or a number from 1 to 15"
-  "1s,cut,,1s"        => "the pendulum must be all, or a number from 1 to 15"
-  "1s,hold,1,0s"      => "a hold must last a time above 0s, and at most a year"
-  "1s,hold,1,366d"    => "a hold must last a time above 0s, and at most a year"
-  "1s,cut,1,0s"       => "a cut must last a time above 0s, and at most a year"
-  "1s,cut,1,-1s"      => "a cut must last a time above 0s, and at most a year"
-  "1s,cut,1,5"        => "a cut must last a time above 0s, and at most a year"
-  "1s,cut,1,8760h1us" => "a cut must last a time above 0s, and at most a year"
+  "soon,cut,1,1s"        => "at must be a time, such as 90s"
+  ",cut,1,1s"            => "at must be a time, such as 90s"
+  "-1ns,cut,1,1s"        => "at must be 0s or later"
+  "1s,kick,1,1s"         => "the event must be stretch, hold or cut"
+  "1s,cut,0,1s"          => "the pendulum must be all, or a number from 1 to 15"
+  "9y,cut,16,1s"         => "the pendulum must be all, or a number from 1 to 15"
+  "1s,cut,,1s"           => "the pendulum must be all, or a number from 1 to 15"
+  "1s,stretch,1,5%"      => "a stretch must be a number"
+  "1s,stretch,1,NaN"     => "a stretch must be a number"
+  "1s,stretch,1,1e308"   => "at this --swing, string 1 must stay from 100 to 50000 mm"
+  "999y,stretch,all,-55" => "at this --swing, string 14 must stay from 100 to 50000 mm"
+  "1s,hold,1,0s"         => "a hold must last a time above 0s, and at most a year"
+  "1s,hold,1,366d"       => "a hold must last a time above 0s, and at most a year"
+  "1s,cut,1,0s"          => "a cut must last a time above 0s, and at most a year"
+  "1s,cut,1,-1s"         => "a cut must last a time above 0s, and at most a year"
+  "1s,cut,1,5"           => "a cut must last a time above 0s, and at most a year"
+  "1s,cut,1,8760h1us"    => "a cut must last a time above 0s, and at most a year"
 }
 
 test "a malformed row is refused with its line" {
   row = each("1s,cut,1", "1s,cut,1,1s,", "\"1s,cut,1,1s")
   expect why_refused("{header}{row}\n").contains("line 2")
-  expect parse(concat([header, "1s,cut,1,1s", [255]]), samples.classic()) fails Invalid { .. }
+  expect parse(
+    concat([header, "1s,cut,1,1s", [255]]),
+    samples.classic(),
+    samples.disturbed,
+  ) fails Invalid { .. }
 }
 
 test "an event that no run could reach is accepted, and does nothing" {
   events = read_text("{header}1000y,cut,all,1y\n1000y,hold,all,1y\n")
-  expect cuts_of(events, 0) == Cuts([]) and upsets_of(events, 0) == Upsets([])
+  expect cuts_of(events, 0) == Cuts([]) and upsets_of(events, 0, samples.classic()[0]) == Upsets([])
+}
+
+// The line that's refused, for two strings that are really 250 and 500 mm long.
+fn bad_line(rows: Str) -> Int? {
+  pendulums = [250.0, 500.0].map(mm => Pendulum { length_mm: mm - 9.0, error_mm: 9.0, swings: 50 })
+  _ = parse(header + rows.replace(" ", "\n"), pendulums, samples.disturbed) catch e {
+    return e.message.trim_prefix("line ").cut(':').0.to_int()
+  }
+
+  none
+}
+
+test bad_line {
+  "0s,stretch,1,-60 0s,stretch,2,9900"                  => none
+  "0s,stretch,1,-60.001"                                => 2
+  "0s,stretch,all,9900.001"                             => 2
+  "3m,stretch,1,40 2m,stretch,all,-35 1m,stretch,1,-40" => 3
+  "2m,stretch,1,-90 1m,stretch,1,40"                    => none
+  "2m,stretch,1,-90 1m,stretch,2,-90"                   => 3
+  "1m,stretch,1,-90 1m,hold,1,1s 1m,stretch,1,90"       => none
+  "1m,stretch,1,5 1m,stretch,1,-90 1m,hold,1,1s"        => 3
+  "1m,stretch,1,1e9 1m,stretch,1,-5"                    => 2
 }

@@ -62,7 +62,7 @@ fn Options.settings(self) -> Settings {
 
 fn Options.read_events(self, pendulums: [Pendulum]) -> List<Event> {
   file = @events else return []
-  events.parse(io.read(file.path()), pendulums)
+  events.parse(io.read(file.path()), pendulums, @settings())
 }
 
 // In a graded row, each ball gains one swing on its neighbor per repeat, so the row gains half a

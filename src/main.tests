@@ -222,3 +222,31 @@ test "being held comes last in a ball's line, and a stalled ball can't be held" 
     expect stdout.contains("at 0:00:41.702, and stalled at 0:03:03.859.\n")
   })
 }
+
+test "stretches add up in order of time, and leave the adjustments alone" with scenarios {
+  stdout = """
+    #    length  swings  worst drift  last drift  magnet on  string
+    1  342.9 mm      51      34.0 ms     -0.2 ms       0.0%  leave as it is
+    2  329.9 mm      52      35.2 ms      5.7 ms       0.0%  shorten 0.13 mm
+
+    Pendulum 1 drifted beyond tolerance at 0:00:06.698.
+    Pendulum 2 drifted beyond tolerance at 0:00:06.571.
+    0 of 2 pendulums stayed within 20ms for 0:00:30.
+    The supply was on for 0.0% of that time.
+
+    """
+  with_tool(() => {
+    stretches = "16s,stretch,all,1\n0s,stretch,all,1\n9s,stretch,all,-2\n"
+    expect in_gallery(free_pair, "--run 30s {freely} --frames 0", stretches)
+      == CommandResult { exit_code: 1, stdout }
+  })
+}
+
+test "a string may not be too short even for a while" with scenarios {
+  stderr =
+    "pendulum-wave: --events: line 3: at this --swing, string 2 must stay from 100 to 50000 mm\n"
+  with_tool(() => {
+    expect in_gallery(pair, "--run 4m", "1m,stretch,2,-40\n2m,stretch,all,-35\n3m,stretch,2,40\n")
+      == CommandResult { exit_code: 2, stderr }
+  })
+}

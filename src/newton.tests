@@ -52,14 +52,18 @@ fn PlainBall.move_to(edit self, nanos: Int, push: F64) {
 
 pub fn PlainBall.coast_to(edit self, nanos: Int) { @move_to(nanos, 0.0) }
 
-// Catches the ball as it next turns, and holds it for this many seconds.
-pub fn PlainBall.interrupt(edit self, hold: F64) {
+// Catches the ball as it next turns, holds it for this many seconds, and changes its string.
+pub fn PlainBall.interrupt(edit self, hold: F64, length_mm: F64) {
   (turns, step) = (@turns.size, 100_000)
   while @turns.size == turns {
     @coast_to(((@seconds * 1e9).to_int() else panic("it's finite")) + step)
   }
 
   (@seconds, @speed) = (@turns[turns] + hold, 0.0)
+
+  // Friction goes on taking the same share of each swing.
+  @drag *= (@length_mm / length_mm).sqrt()
+  @length_mm = length_mm
 }
 
 // The seconds that a swing of the released width takes. Friction would narrow it as it was timed,

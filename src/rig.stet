@@ -114,7 +114,8 @@ pub fn Rig.new(pendulums: [Pendulum], settings: Settings, happenings: [Event] = 
 
   agenda = Agenda(stations.map(station => station.ball.next_edge))
   cuts = List.filled_by(pendulums.size, index => events.cuts_of(happenings, index))
-  upsets = List.filled_by(pendulums.size, index => events.upsets_of(happenings, index))
+  upsets =
+    List.filled_by(pendulums.size, index => events.upsets_of(happenings, index, pendulums[index]))
   Rig { settings, stations, supply: Supply(), agenda, cuts, upsets }
 }
 
@@ -312,7 +313,7 @@ fn Rig.cross_edge(edit self, pendulum: Size) {
       // The sensor cuts the power, whatever the controller expected.
       @supply.cancel(pendulum)
       station.controller.see_light(now)
-      @upsets[pendulum].act_on(edit station.ball)
+      @upsets[pendulum].act_on(edit station.ball, @settings)
     }
     :stalled => {
       @supply.cancel(pendulum)

@@ -1,6 +1,7 @@
-// The holds that one ball has coming. Each waits for a turn, where the ball is at rest.
+// The stretches and holds that one ball has coming. Each waits for a turn, where the ball is at
+// rest.
 import ./ball { Ball }
-import ./design
+import ./design { Settings }
 import ./fixed { Nanos }
 
 // Until then, the controller is timing the ball as it was released.
@@ -9,28 +10,29 @@ const first_turn = 4
 // A hold this long outlasts any run, so holds needn't be added up beyond it.
 const endless_hold: Nanos = fixed.from_duration(design.longest_span)
 
-pub data Upset { at: Nanos, hold: Nanos } where hold >= 0
+pub data Upset {
+  at: Nanos,
+  hold: Nanos,
+  length_mm: F64,  // How long the string is from then on.
+} where hold >= 0
 
 pub type Upsets { latest_first: List<Upset> }
 
-pub fn Upsets.new(upsets: [Upset]) -> Upsets {
-  Upsets { latest_first: upsets.sorted_by(upset => upset.at).reversed() }
-}
+pub fn Upsets.new(in_order: [Upset]) -> Upsets { Upsets { latest_first: in_order.reversed() } }
 
 // Does all that's due by the next turn to a ball that has just left its sensor.
-pub fn Upsets.act_on(edit self, edit ball: Ball) {
+pub fn Upsets.act_on(edit self, edit ball: Ball, settings: Settings) {
   require ball.stage is :outside
 
-  if not @is_due(ball) { return }
-  var hold = 0
-  while @is_due(ball) {
-    upset = @latest_first.pop() else panic("one is due")
-    hold = min(hold + upset.hold, endless_hold)
+  var total = @take_due(ball) else return
+  while @take_due(ball) is some(next) {
+    total = Upset { ..next, hold: min(total.hold + next.hold, endless_hold) }
   }
 
-  ball.interrupt(hold)
+  ball.interrupt(total.hold, total.length_mm, settings)
 }
 
-fn Upsets.is_due(self, ball: Ball) -> Bool {
-  @latest_first.last() is some(next) and ball.turns >= first_turn and next.at <= ball.next_turn()
+fn Upsets.take_due(edit self, ball: Ball) -> Upset? {
+  at = try @latest_first.last()?.at
+  if ball.turns >= first_turn and at <= ball.next_turn() { @latest_first.pop() } else { none }
 }
