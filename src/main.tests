@@ -140,6 +140,7 @@ test "a ball whose power is cut drifts and stalls" with scenarios {
     2  330.7 mm      52     178.4 ms     stalled       0.0%  lengthen 0.17 mm
 
     Pendulum 2 drifted beyond tolerance at 0:00:41.702, and stalled at 0:03:03.859.
+    Pendulum 2 was out for 0:03:18.874 in all, and isn't back.
     1 of 2 pendulums stayed within 20ms for 0:04:00.
     The supply was on for 0.7% of that time.
 
@@ -170,6 +171,7 @@ test "a ball that's held is late by as long" with scenarios {
     2  329.9 mm      52    2313.4 ms   2313.4 ms       0.0%  shorten 0.13 mm
 
     Pendulum 2 drifted beyond tolerance at 0:00:08.858.
+    Pendulum 2 was out for 0:00:24.026 in all, and isn't back.
     1 of 2 pendulums stayed within 20ms for 0:00:30.
     The supply was on for 0.0% of that time.
 
@@ -192,6 +194,7 @@ test "a ball that's still held is drawn there, and named" with scenarios {
     2  329.9 mm      52       2.3 ms      2.3 ms       0.0%  shorten 0.13 mm
 
     Pendulum 2 was still held.
+    Pendulum 2 was out for 0:00:48.256 in all, and isn't back.
     1 of 2 pendulums stayed within 20ms for 0:01:00.
     The supply was on for 0.0% of that time.
 
@@ -230,7 +233,9 @@ test "stretches add up in order of time, and leave the adjustments alone" with s
     2  329.9 mm      52      35.2 ms      5.7 ms       0.0%  shorten 0.13 mm
 
     Pendulum 1 drifted beyond tolerance at 0:00:06.698.
+    Pendulum 1 was out for 0:00:07.056 in all, and has been back since 0:00:13.164.
     Pendulum 2 drifted beyond tolerance at 0:00:06.571.
+    Pendulum 2 was out for 0:00:06.922 in all, and has been back since 0:00:12.913.
     0 of 2 pendulums stayed within 20ms for 0:00:30.
     The supply was on for 0.0% of that time.
 
@@ -248,5 +253,32 @@ test "a string may not be too short even for a while" with scenarios {
   with_tool(() => {
     expect in_gallery(pair, "--run 4m", "1m,stretch,2,-40\n2m,stretch,all,-35\n3m,stretch,2,40\n")
       == CommandResult { exit_code: 2, stderr }
+  })
+}
+
+test "a ball that came back isn't back once it has stalled or is held" with scenarios {
+  // It's out from 6.1 to 13.2 s, and again from its last measurement, at 20.2 s.
+  stretches = "0s,stretch,1,1\n9s,stretch,1,-2\n16s,stretch,1,1\n"
+  with_tool(() => {
+    held = in_gallery(free_pair, "--run 30s {freely}", "{stretches}20.1s,hold,1,1m\n").stdout
+    expect held.contains("Pendulum 1 was out for 0:00:16.85 in all, and isn't back.")
+
+    options = "--tolerance 50ms --friction 5 --frames 0 --run"
+    trouble = "3s,hold,1,100ms\n1m,cut,1,1h\n"
+    before = in_gallery(free_pair, "{options} 1m", trouble).stdout
+    expect before.contains("has been back since")
+    after = in_gallery(free_pair, "{options} 2m", trouble).stdout
+    expect after.contains("stalled at") and after.contains("in all, and isn't back")
+  })
+}
+
+test "a first spell can run from the release, and not being timed isn't a spell" with scenarios {
+  with_tool(() => {
+    expect in_gallery(pair, "--run 1s --tolerance 1ms --frames 0", "").stdout.contains("""
+      Pendulum 1 drifted beyond tolerance at 0:00:00.796, and swung too few times to be timed.
+      Pendulum 1 was out for 0:00:01 in all, and isn't back.
+      Pendulum 2 swung too few times to be timed.
+      0 of 2
+      """)
   })
 }

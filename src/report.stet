@@ -95,11 +95,40 @@ fn what_went_wrong(station: Station, run: Nanos) -> Text {
   events.join(", and ")
 }
 
+// Since when a pendulum that drifted has been back, if it is.
+fn back_since(station: Station, run: Nanos) -> Nanos? {
+  claim (result is not none)
+    == (station.spells?.standing is some(:back(_))
+      and station.stalled_at is none
+      and not station.ball.is_still_held(run))
+  claim if result is some(since) {
+    station.spells?.standing is some(:back(time)) and time == since
+  }
+
+  if station.stalled_at is not none or station.ball.is_still_held(run) { return none }
+  if station.spells?.standing is some(:back(since)) { since } else { none }
+}
+
+// This is none in a calm run, and for a pendulum whose only trouble is that it wasn't timed.
+fn time_out(station: Station, run: Nanos) -> Text? {
+  spells = try station.spells
+  if spells.standing is :steady
+      and station.stalled_at is none
+      and not station.ball.is_still_held(run) {
+    return none
+  }
+
+  back = back_since(station, run)
+  ending = if back is some(since) { "has been back since {clock(since)}" } else { "isn't back" }
+  "was out for {clock(spells.total(run, is_over: back is not none))} in all, and {ending}"
+}
+
 pub fn verdict(stations: [Station], settings: Settings, run: Nanos) -> Text {
   var text = ""
   failed = failures(stations, run)
   for index in failed {
     text.add("Pendulum {index + 1} {what_went_wrong(stations[index], run)}.\n")
+    if time_out(stations[index], run) is some(words) { text.add("Pendulum {index + 1} {words}.\n") }
   }
 
   kept = "{(stations.size - failed.size).with_commas()} of {stations.size.with_noun("pendulum")}"

@@ -8,6 +8,7 @@ import ./design { Pendulum, Settings }
 import ./drift { Drift }
 import ./events { Event }
 import ./fixed { Nanos }
+import ./spells { Spells }
 import ./sprint
 import ./supply { Nudge, Pulse, Supply }
 import ./upsets { Upsets }
@@ -19,6 +20,7 @@ pub data Station {
   drift: Drift,
   powered: Nanos = 0,  // How long its magnet has been on, in all.
   stalled_at: Nanos? = none,
+  spells: Spells? = none,  // A calm run doesn't keep these, as its sprints couldn't.
 }
 
 pub fn Station.is_timed(self) -> Bool { @controller.learned_length_mm() is not none }
@@ -70,8 +72,18 @@ pub spec fn Station.follows(self, earlier: Station) -> Bool {
 }
 
 fn Station.is_on_record(self) -> Bool {
-  @timing_error() <= @drift.worst and (@ball.stage is :stalled) == (@stalled_at is not none)
+  @timing_error() <= @drift.worst
+    and (@ball.stage is :stalled) == (@stalled_at is not none)
+    and if @spells is some(spells) {
+      (spells.standing is :out) == not @is_within_tolerance()
+        and (spells.standing is :steady) == (@drift.strayed_at is none)
+    } else {
+      true
+    }
 }
+
+// Going by its latest measurement.
+pub fn Station.is_within_tolerance(self) -> Bool { @timing_error() <= @drift.tolerance }
 
 // The controller has missed none of its ball's edges, so a whole swing can't be lost unnoticed.
 fn Station.is_tracking(self) -> Bool {
@@ -110,6 +122,7 @@ pub fn Rig.new(pendulums: [Pendulum], settings: Settings, happenings: [Event] = 
     ball: Ball(pendulum.real_length_mm(), settings),
     controller: Controller(pendulum.swings, settings),
     drift: Drift(fixed.from_duration(settings.tolerance)),
+    spells: if settings.mode is :calm { none } else { Spells() },
   })
 
   agenda = Agenda(stations.map(station => station.ball.next_edge))
@@ -210,6 +223,11 @@ fn Rig.could_sprint_to(self, stations: [Station], supply: Supply, end: Nanos) ->
 
 pub fn time_powered(stations: [Station]) -> Nanos { stations.sum(station => station.powered) }
 
+// Whether the ball has come back from a turn, by the later of these.
+spec fn Station.is_measured_by(self, later: Station) -> Bool {
+  @ball.turns > 0 and @ball.stage is :outside and later.ball.stage is not :outside
+}
+
 // Runs the next event, and returns it if it's a pulse.
 fn Rig.step(edit self) -> Pulse? {
   // Only one magnet is powered at a time, as each pulse starts after the last has ended.
@@ -269,9 +287,8 @@ fn Rig.step(edit self) -> Pulse? {
   claim @stations.size == old @stations.size
   claim every index, station in @stations {
     ball = (old @stations)[index].ball
-    has_come_back = ball.turns > 0 and ball.stage is :outside and station.ball.stage is not :outside
     station.controller.lateness
-      == if has_come_back {
+      == if (old @stations)[index].is_measured_by(station) {
         ball.turning_time() - station.controller.beat.time_of(ball.turns)
       } else {
         (old @stations)[index].controller.lateness
@@ -282,6 +299,21 @@ fn Rig.step(edit self) -> Pulse? {
   claim every index, station in @stations {
     station.drift.worst == max((old @stations)[index].drift.worst, station.timing_error())
       and station.drift.tolerance == (old @stations)[index].drift.tolerance
+  }
+
+  // A pendulum is back from a measurement within tolerance, and only until there's one that isn't.
+  claim every index, station in @stations {
+    before = (old @stations)[index]
+    if before.is_measured_by(station) and before.spells is some(earlier) {
+      station.spells is some(spells)
+        and spells.standing.comes_of(
+          earlier.standing,
+          station.ball.last_edge,
+          station.is_within_tolerance(),
+        )
+    } else {
+      station.spells == before.spells
+    }
   }
 
   edge = @agenda.first()
@@ -297,6 +329,13 @@ fn Rig.step(edit self) -> Pulse? {
   pulse
 }
 
+// Puts the timing error that has just been measured on record.
+fn Station.record(edit self, now: Nanos) {
+  @drift.record(now, @controller.lateness)
+  is_good = @is_within_tolerance()
+  if edit @spells is some(spells) { spells.record(now, is_good) }
+}
+
 fn Rig.cross_edge(edit self, pendulum: Size) {
   edit station = @stations[pendulum]
   station.ball.advance()
@@ -307,7 +346,8 @@ fn Rig.cross_edge(edit self, pendulum: Size) {
         if planned is some(nudge) { @cuts[pendulum].book_around(nudge, edit @supply) }
       }
 
-      station.drift.record(now, station.controller.lateness)
+      // The first pass follows the release, and not a turn.
+      if station.ball.turns > 0 { station.record(now) }
     }
     :outside => {
       // The sensor cuts the power, whatever the controller expected.
