@@ -38,13 +38,15 @@
 - Without `--recover`, a ball that's more than an eighth of a swing off is kept swinging, but its
   timing is left alone, so that it can't starve the others of the supply.
 - No nudge changes a ball's speed by much more than 5%. So past a point, a stronger magnet only
-  makes the nudges shorter, and can't correct a greater error.
+  makes the nudges shorter, and can't correct a greater error. The exception is a string that grows
+  many times over at a turn where its ball all but stalls, which no sensor could show.
 - The sensor covers the inner 90% of the magnet's reach. A ball that no longer swings clear of it
   has stalled, and is never nudged again.
 - The balls are released together from the right, all the same distance along their arcs. The
   sensors have no noise, and only a stretch changes a string.
 - The controller knows of stretches and holds only by its sensor. So the first measurement after a
-  hold shows half of it, and the next shows the rest.
+  hold shows half of it, and the next shows the rest. It keeps a swing's width whatever becomes of the
+  string.
 - Stretches with the same `at` are added up before the string's length is checked. Those with
   different times are checked one after another, even if they would act at the same turn.
 - A pendulum is also named if it stalls, or if the run ends before it has been timed.

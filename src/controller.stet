@@ -9,6 +9,7 @@ part controller_lanes
 import ./beat { Beat }
 import ./design { Settings }
 import ./fixed { Fixed, Nanos, one, ratio, scale }
+import ./lookout { Lookout, Pass }
 import ./supply { Nudge }
 import ./tuning { Tuning, lag }
 
@@ -28,13 +29,18 @@ fn Feedback.update(edit self, error: Nanos, limit: Fixed) -> Fixed {
 }
 
 // The two loops, which start once the swing has been learned.
-type Lock { tuning: Tuning, timing: Feedback, width: Feedback }
+type Lock { tuning: Tuning, timing: Feedback, width: Feedback, lookout: Lookout }
 
 // `slowness` is how much longer than its beat the ball takes for half a swing.
 fn Lock.new(tuning: Tuning, slowness: Nanos) -> Lock {
   var timing = Feedback { full_effect: tuning.timing_effect }
   timing.steady_effort = timing.effort_for(slowness).clamp(-one, one)
-  Lock { tuning, timing, width: Feedback { full_effect: tuning.width_effect } }
+  Lock {
+    tuning,
+    timing,
+    width: Feedback { full_effect: tuning.width_effect },
+    lookout: Lookout(tuning),
+  }
 }
 
 pub type Controller {
@@ -81,23 +87,31 @@ pub fn Controller.see_dark(edit self, now: Nanos, pendulum: Size) -> [Nudge?; 2]
   went_dark = replace(edit @went_dark, now)
   went_lit = @went_lit else return [none, none]
   shadow: Size = went_lit - went_dark
+  last_turn = @beat.due + @lateness
+  pass = Pass { lit_before: 2 * (went_dark - last_turn), shadow, lit: now - went_lit }
 
   // The ball turned halfway through the lit time, and no magnet can have disturbed that.
   @beat.count_turn()
   turn = (went_lit + now) / 2
   @lateness = turn - @beat.due
-  if @lock is none { @listen(turn, shadow, lit: now - went_lit) }
+  if @lock is none { @listen(turn, shadow, lit: pass.lit) }
 
   is_lost = @is_lost()
   edit lock = @lock else return [none, none]
 
-  // The width comes first, since a ball that stalls is gone for good.
-  widen = lock.width.update(lock.tuning.lit - (now - went_lit), one)
-  hurry = if is_lost { 0 } else { lock.timing.update(@lateness, one - widen.abs()) }
-
   // A long shadow means a slow ball, which the same nudge would affect more.
   gentle: Size = scale(lock.tuning.longest_nudge, ratio(lock.tuning.shadow, shadow))
-  longest = min(gentle, shadow / 4)
+  (lit, safe) = if @settings.mode is :calm {
+    (pass.lit, gentle)
+  } else {
+    lock.lookout.review(pass, lock.tuning, gentle)
+  }
+
+  // The width comes first, since a ball that stalls is gone for good.
+  widen = lock.width.update(lock.tuning.lit - lit, one)
+  hurry = if is_lost { 0 } else { lock.timing.update(@lateness, one - widen.abs()) }
+
+  longest = min(Size(safe), shadow / 4)
   inward = scale(longest, hurry + widen)
   outward = scale(longest, hurry - widen)
 

@@ -37,6 +37,11 @@ pub fn scale(value: Int, factor: Fixed) -> Int {
 // Divides two numbers of the same kind, rounding toward zero. The first has to be below 2^33.
 pub fn ratio(part: Int, whole: Int) -> Fixed { part * one / whole }
 
+// `value` times `part` over `whole`, rounding toward zero. The product may be beyond an Int.
+pub fn share(value: Int, part: Int, whole: Int) -> Int {
+  Int(i128(value) * i128(part) / i128(whole))
+}
+
 // The tables have an entry every 1/1024, and run just past the largest argument.
 pub const step_places = places - 10
 pub const sines: List<i32> = tabulate(right_angle, x => x.sin())

@@ -450,3 +450,63 @@ fn Rig.first_pulses(self) -> List<Pulse> {
   var rig = self
   rig.watch(:stepping, 3 * second).map(found => found.pulse)
 }
+
+test "in any sculpture, being ready for events changes nothing until there is one" (
+  sketch: Sketch,
+) {
+  var calm = Rig(sketch.pendulums(), sketch.settings())
+  var ready = Rig(sketch.pendulums(), sketch.settings(:disturbed))
+  for _ in 0..2000 { expect ready.step() == calm.step() }
+}
+
+test "a swing keeps its width under its magnet, whatever is done to its string" {
+  what: events.What =
+    each(:stretch(-70.0), :stretch(-20.0), :stretch(50.0), :stretch(14_000.0), :hold(2s))
+  settings = Settings { ..samples.disturbed, reach_mm: each(5.0, 25.0, 45.0) }
+  var rig = Rig(samples.classic()[..1], settings, [samples.event(20s, 0, what)])
+  for _ in 0..3000 {
+    _ = rig.step()
+    expect (fixed.to_float(rig.stations[0].ball.amplitude) - 1.0).abs() < 0.1
+  }
+}
+
+fn expect_gentle_nudges(sketch: Sketch, sketched: [samples.SketchedEvent]) {
+  settings = sketch.settings(:disturbed)
+  var rig = Rig(sketch.pendulums()[..1], settings, sketch.events(sketched)), is_on_brink = false
+  for _ in 0..3000 {
+    before = rig.stations[0].ball
+    is_pulse = rig.step() is not none
+    after = rig.stations[0].ball
+    expect after.amplitude < 3 * fixed.one / 2
+    if is_pulse and not is_on_brink {
+      expect (after.amplitude - before.amplitude).abs() < before.amplitude / 8
+    }
+
+    // A ball that all but stalls is lit for next to no time on any string, so no sensor could show
+    // a stretch at that turn.
+    if after.stage is :outside {
+      width_mm = fixed.to_float(after.amplitude) * settings.swing_mm
+      is_on_brink = after.pause is not none and width_mm < 1.005 * settings.shadow_mm()
+    }
+  }
+}
+
+test "in any sculpture, no event makes a nudge violent or a swing wild" (
+  sketch: Sketch,
+  sketched: List<samples.SketchedEvent>,
+) {
+  expect_gentle_nudges(sketch, sketched)
+}
+
+test "a string that shrinks and at once grows isn't nudged as if it were still short" {
+  (swing, reach, friction, strength, released, stretches) = each(
+    (0, 0, 9, 1, 11, [(0, 5), (0, 5), (8, 11)]),
+    (6, 12, 0, 7, 4, [(0, 3), (0, 3), (9, 10)]),
+    (0, 10, 12, 4, 4, [(9, 7), (11, 1), (16, 8)]),
+  )
+  first = samples.SketchedPendulum { designed: released, real: none, tuned: none }
+  expect_gentle_nudges(
+    Sketch { swing, reach, friction, strength, first, others: [] },
+    stretches.map(((at, length)) => samples.SketchedEvent { at, what: :stretch(length) }),
+  )
+}

@@ -1,6 +1,7 @@
 // Inputs that several modules' tests share.
 import ./design { Pendulum, Settings }
 import ./events { Event, What }
+import ./fixed
 
 // The command's defaults.
 pub const settings = Settings {
@@ -57,7 +58,7 @@ pub data Sketch {
 // Each of these is a length. `tuned` is the one that would keep the count of swings.
 pub data SketchedPendulum { designed: Notch, real: Notch?, tuned: Notch? }
 
-pub fn Sketch.settings(self) -> Settings {
+pub fn Sketch.settings(self, mode: design.Mode = :calm) -> Settings {
   swing_mm = between(1.01, 25_000.0, @swing)
   Settings {
     repeat: 1h,
@@ -66,6 +67,7 @@ pub fn Sketch.settings(self) -> Settings {
     reach_mm: between(1.0, swing_mm - 0.001, @reach),
     friction_percent: if @friction == 0 { 0.0 } else { between(0.01, 5.0, @friction) },
     strength_percent: if @strength == 0 { 0.0 } else { between(0.01, 100.0, @strength) },
+    mode,
   }
 }
 
@@ -84,6 +86,30 @@ pub fn Sketch.pendulums(self) -> List<Pendulum> {
   }
 
   rows
+}
+
+// An event for a sketch. Its time and length go by the first pendulum's period at release.
+pub data SketchedEvent { at: Int where 0 <= it <= 40, what: SketchedWhat }
+
+// A stretch takes the first string to this length.
+pub type SketchedWhat = stretch(Notch) | hold(Notch) | cut(Notch)
+
+pub fn Sketch.events(self, sketched: [SketchedEvent]) -> List<Event> {
+  (shared, released_mm) = (@settings(), @pendulums()[0].real_length_mm())
+  period = Duration.from_ms(fixed.from_seconds(shared.period(released_mm, 0.0)) / 1_000_000)
+  var length_mm = released_mm, found = List<Event>()
+  for SketchedEvent { at, what } in sketched.sorted_by(sketch => sketch.at) {
+    found.push(event(period * at / 4, 0, match what {
+      :hold(notch) => :hold(period * (1 << notch) / 256)
+      :cut(notch) => :cut(period * (1 << notch) / 256)
+      :stretch(notch) => {
+        before = replace(edit length_mm, between(shared.shortest_mm(), shared.longest_mm(), notch))
+        :stretch(100.0 * (length_mm - before) / released_mm)
+      }
+    }))
+  }
+
+  found
 }
 
 // A graded row under settings near the defaults, which it may or may not cope with.

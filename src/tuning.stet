@@ -13,6 +13,7 @@ pub data Tuning {
   longest_nudge: Nanos,
   timing_effect: Nanos,  // The most that one pass's nudges can hurry or delay the ball.
   width_effect: Nanos,   // The most that they can change the lit time, by changing the width.
+  widening: Nanos,       // How much longer half a swing takes than if it were very narrow.
 }
 
 // How long after a ball's turn the middle of its lit time comes, since friction makes the fall
@@ -47,5 +48,6 @@ pub fn Tuning.new(period: Nanos, shadow: Nanos, settings: Settings) -> Tuning {
     longest_nudge: fixed.from_seconds(longest * radian),
     timing_effect: fixed.from_seconds(both_kicks * phase.sin() * radian),
     width_effect: fixed.from_seconds(both_kicks * phase.cos() * lit_per_width * radian),
+    widening: fixed.from_seconds(pi * radian - settings.period(length_mm, 0.0) / 2.0),
   }
 }
