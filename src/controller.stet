@@ -44,7 +44,7 @@ fn Lock.new(tuning: Tuning, slowness: Nanos) -> Lock {
 }
 
 pub type Controller {
-  settings: Settings,
+  pub readonly settings: Settings,
   pub readonly beat: Beat,
   went_dark: Nanos = 0,
   pub readonly went_lit: Nanos? = none,
@@ -53,7 +53,12 @@ pub type Controller {
   second_shadow: Nanos = 0,
   lock: Lock? = none,
   pub readonly lateness: Nanos = 0,  // The timing error at the latest turn. Early is negative.
+  pub readonly excused: Nanos = 0,   // How much more it was, before whole swings were forgiven.
 }
+  claim if @settings.mode is not :recovering { @beat.forgiven == 0 and @excused == 0 }
+
+// The latest timing error in full.
+pub fn Controller.measured(self) -> Nanos { @lateness + @excused }
 
 pub fn Controller.new(swings: Int, settings: Settings) -> Controller {
   Controller { settings, beat: Beat(fixed.from_duration(settings.repeat), swings) }
@@ -65,6 +70,7 @@ pub fn Controller.learned_length_mm(self) -> F64? { @lock?.tuning.length_mm }
 // The ball has left the sensor.
 pub fn Controller.see_light(edit self, now: Nanos) {
   claim @went_lit == now and @lateness == old @lateness and @beat == old @beat
+  claim @excused == old @excused
 
   @went_lit = now
 }
@@ -79,9 +85,11 @@ pub fn Controller.see_dark(edit self, now: Nanos, pendulum: Size) -> [Nudge?; 2]
 
   claim @went_lit == old @went_lit and @beat.keeps_pace_with(old @beat)
   claim if @went_lit is some(lit) {
-    @beat.turns == old @beat.turns + 1 and @lateness == (lit + now) / 2 - @beat.time_of(@beat.turns)
+    @beat.turns == old @beat.turns + 1
+      and @lateness + @excused == (lit + now) / 2 - (old @beat).time_of(@beat.turns)
+      and @lateness == (lit + now) / 2 - @beat.time_of(@beat.turns)
   } else {
-    @beat.turns == old @beat.turns and @lateness == old @lateness
+    @beat == old @beat and @lateness == old @lateness and @excused == old @excused
   }
 
   went_dark = replace(edit @went_dark, now)
@@ -93,7 +101,10 @@ pub fn Controller.see_dark(edit self, now: Nanos, pendulum: Size) -> [Nudge?; 2]
   // The ball turned halfway through the lit time, and no magnet can have disturbed that.
   @beat.count_turn()
   turn = (went_lit + now) / 2
+  measured = turn - @beat.due
+  if @settings.mode is :recovering { @beat.forgive(measured) }
   @lateness = turn - @beat.due
+  @excused = measured - @lateness
   if @lock is none { @listen(turn, shadow, lit: pass.lit) }
 
   is_lost = @is_lost()

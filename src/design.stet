@@ -15,8 +15,9 @@ pub type Strength = F64 where 0.0 <= it <= 100.0, "must be from 0 to 100"
 
 // What a run has to be ready for.
 pub type Mode =
-  | calm       // Nothing disturbs the row.
-  | disturbed  // Events may.
+  | calm        // Nothing disturbs the row.
+  | disturbed   // Events may.
+  | recovering  // They may, and the controllers try to mend the pattern.
 
 // What all the pendulums share.
 pub data Settings {

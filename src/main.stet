@@ -30,6 +30,7 @@ data Options {
   frames: Size = 6,  // how many frames to draw, leading up to the end of the run
   every: design.Span?,  // the time between frames (by default, what half a wave takes to form)
   events: cli.File?,  // CSV of what disturbs the row, with the columns at, what, pendulum, amount
+  recover: Bool,  // forgive whole swings, and steer back a ball that's far off its beat
 } where reach < swing, "--reach must be less than --swing"
 
 Options is cli.Cli {
@@ -56,7 +57,7 @@ fn Options.settings(self) -> Settings {
     reach_mm: @reach,
     friction_percent: @friction,
     strength_percent: @strength,
-    mode: if @events is none { :calm } else { :disturbed },
+    mode: if @recover { :recovering } else if @events is none { :calm } else { :disturbed },
   }
 }
 

@@ -128,8 +128,11 @@ fn in_gallery(row: Str, options: Str, happenings: Str) -> CommandResult {
 
 test "a header alone changes nothing, and nor do events after the run" with scenarios {
   with_tool(() => {
-    expect in_gallery(pair, "--run 4m", each("", "5m,hold,all,2s\n5m,cut,all,1m\n"))
-      == run_command("pair.csv --repeat 60s --run 4m")
+    expect in_gallery(
+      pair,
+      "--run 4m {each("", "--recover")}",
+      each("", "5m,hold,all,2s\n5m,cut,all,1m\n"),
+    ) == run_command("pair.csv --repeat 60s --run 4m")
   })
 }
 
@@ -280,5 +283,37 @@ test "a first spell can run from the release, and not being timed isn't a spell"
       Pendulum 2 swung too few times to be timed.
       0 of 2
       """)
+  })
+}
+
+test "--recover forgives whole swings, once they're on record" with scenarios {
+  stdout = """
+    #    length  swings  worst drift  last drift  magnet on  string
+    1  342.9 mm      51     750.0 ms    323.5 ms       0.0%  leave as it is
+    2  329.9 mm      52    1151.3 ms     -2.3 ms       0.0%  shorten 0.13 mm
+
+    Pendulum 1 drifted beyond tolerance at 0:00:18.765.
+    Pendulum 1 was out for 0:00:13.322 in all, and isn't back.
+    Pendulum 2 drifted beyond tolerance at 0:00:08.85.
+    Pendulum 2 was out for 0:00:04.031 in all, and has been back since 0:00:10.004.
+    0 of 2 pendulums stayed within 20ms for 0:00:30.
+    The supply was on for 0.0% of that time.
+
+    """
+  with_tool(() => {
+    (options, holds) = ("{freely} --frames 0 --recover", "6s,hold,2,2300ms\n17s,hold,1,1500ms\n")
+    expect in_gallery(free_pair, "--run 30s {options}", holds)
+      == CommandResult { exit_code: 1, stdout }
+
+    // All but 2.5 ms of the last measurement is forgiven here, but it wasn't within tolerance.
+    cut_short = in_gallery(free_pair, "--run 9s {options}", holds).stdout
+    expect cut_short.contains("1151.3 ms   1151.3 ms") and cut_short.contains("isn't back")
+  })
+}
+
+test "--recover needs no events" with scenarios {
+  with_tool(() => {
+    outcome = run_command("pair.csv --repeat 60s --run 2m --tolerance 4ms --recover")
+    expect outcome.exit_code == 1 and outcome.stdout.contains("has been back since 0:00:0")
   })
 }

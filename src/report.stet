@@ -71,7 +71,7 @@ pub fn drift_table(
       "{pendulum.swings}",
       milliseconds(station.drift.worst),
       if station.stalled_at is none {
-        milliseconds(station.controller.lateness)
+        milliseconds(station.controller.measured())
       } else {
         "stalled"
       },

@@ -69,10 +69,11 @@ pub spec fn Station.follows(self, earlier: Station) -> Bool {
     and (earlier.stalled_at is none or @stalled_at == earlier.stalled_at)
     and (@is_timed() or not earlier.is_timed())
     and @controller.beat.keeps_pace_with(earlier.controller.beat)
+    and @controller.settings.mode == earlier.controller.settings.mode
 }
 
 fn Station.is_on_record(self) -> Bool {
-  @timing_error() <= @drift.worst
+  @controller.measured().abs() <= @drift.worst
     and (@ball.stage is :stalled) == (@stalled_at is not none)
     and if @spells is some(spells) {
       (spells.standing is :out) == not @is_within_tolerance()
@@ -83,7 +84,9 @@ fn Station.is_on_record(self) -> Bool {
 }
 
 // Going by its latest measurement.
-pub fn Station.is_within_tolerance(self) -> Bool { @timing_error() <= @drift.tolerance }
+pub fn Station.is_within_tolerance(self) -> Bool {
+  @controller.measured().abs() <= @drift.tolerance
+}
 
 // The controller has missed none of its ball's edges, so a whole swing can't be lost unnoticed.
 fn Station.is_tracking(self) -> Bool {
@@ -103,6 +106,7 @@ fn Station.stands_behind(self, nudge: Nudge) -> Bool {
   @ball.stage is :shading and @ball.last_edge <= nudge.start and nudge.urgency == @timing_error()
 }
 
+// What remains of it, if swings have been forgiven.
 fn Station.timing_error(self) -> Int { @controller.lateness.abs() }
 
 pub fn Rig.new(pendulums: [Pendulum], settings: Settings, happenings: [Event] = []) -> Rig {
@@ -116,6 +120,7 @@ pub fn Rig.new(pendulums: [Pendulum], settings: Settings, happenings: [Event] = 
   claim every index, station in result.stations {
     station.controller.beat.repeat == 1000 * settings.repeat.micros()
       and station.controller.beat.turns_per_repeat == 2 * pendulums[index].swings
+      and station.controller.settings.mode == settings.mode
   }
 
   stations = pendulums.map(pendulum => Station {
@@ -286,18 +291,22 @@ fn Rig.step(edit self) -> Pulse? {
   // back from a turn, and changes at no other time.
   claim @stations.size == old @stations.size
   claim every index, station in @stations {
-    ball = (old @stations)[index].ball
-    station.controller.lateness
-      == if (old @stations)[index].is_measured_by(station) {
-        ball.turning_time() - station.controller.beat.time_of(ball.turns)
-      } else {
-        (old @stations)[index].controller.lateness
-      }
+    (before, controller) = ((old @stations)[index], station.controller)
+    if before.is_measured_by(station) {
+      (turn, time) = (before.ball.turns, before.ball.turning_time())
+      controller.measured() == time - before.controller.beat.time_of(turn)
+        and controller.lateness == time - controller.beat.time_of(turn)
+    } else {
+      controller.measured() == before.controller.measured()
+        and controller.lateness == before.controller.lateness
+        and controller.beat == before.controller.beat
+    }
   }
 
-  // Every timing error that's measured goes on record, and nothing else does.
+  // Every timing error that's measured goes on record in full, and nothing else does.
   claim every index, station in @stations {
-    station.drift.worst == max((old @stations)[index].drift.worst, station.timing_error())
+    station.drift.worst
+        == max((old @stations)[index].drift.worst, station.controller.measured().abs())
       and station.drift.tolerance == (old @stations)[index].drift.tolerance
   }
 
@@ -331,7 +340,7 @@ fn Rig.step(edit self) -> Pulse? {
 
 // Puts the timing error that has just been measured on record.
 fn Station.record(edit self, now: Nanos) {
-  @drift.record(now, @controller.lateness)
+  @drift.record(now, @controller.measured())
   is_good = @is_within_tolerance()
   if edit @spells is some(spells) { spells.record(now, is_good) }
 }
