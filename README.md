@@ -40,7 +40,7 @@ The supply was on for 14.0% of that time.
 
 Frames look down on the row, with a line for each ball. A ball is `O`, or `@` while its magnet is on.
 Drift is how late a ball is, so early is negative. Adjustments are for the strings as they really
-hang, and allow for a wide swing being slower than the textbook says.
+hang at release, and allow for a wide swing being slower than the textbook says.
 
 To watch the first waves form, or to see what happens without magnets:
 
@@ -58,6 +58,43 @@ The file is CSV, or `-` for standard input, with a row for each pendulum:
 `--help` lists the options for the run's length, the tolerance, the swing, friction and the magnets.
 The exit code is 0 if the pattern held, 1 if a pendulum was named, 2 for bad input, and 3 if the
 output couldn't be written.
+
+## A day in the gallery
+`--events FILE` disturbs the row, and `--recover` has the pattern mend itself:
+
+    tmp/main examples/classic.csv --repeat 60s --events examples/gallery.csv --recover
+
+The file is CSV with the columns `at`, `what`, `pendulum` and `amount`, and its rows may be in any
+order. `at` is a time such as `10m`, and `pendulum` is a number or `all`.
+
+| `what` | Meaning |
+|-|-|
+| `stretch` | The string grows by `amount` percent of its real length at release, or shrinks if that's negative. The swing keeps its width |
+| `hold` | The ball is held still for the time `amount`, and then let go |
+| `cut` | The magnet has no power from `at` for the time `amount`. Its sensor still works |
+
+Stretches and holds add up, and act at the ball's first turn at or after `at`, but never before its
+fourth. A stalled ball ignores them. A bad row is refused with its line, even if it's after the run.
+
+With `--recover`, each timing error goes on record in full. If it's over half a swing, the nearest
+whole number of swings is then forgiven for good, and nudges compete by what remains. A ball is
+steered back however far off it is, with one exception:
+
+**If a ball is over an eighth of a swing off and its error has just grown, it's only kept swinging.
+It's steered again as soon as one of its half swings is nearer to its beat's than the magnet can
+correct in one pass.** The controller's idea of that is 10% or 20% hopeful, so it does keep trying
+with a ball that's only just beyond its magnet.
+
+A ball that hasn't reached its sensor since a hold began is named as still held. With either option,
+each pendulum that drifted, stalled or was still held gets a second line:
+
+```text
+Pendulum 8 drifted beyond tolerance at 0:10:02.249.
+Pendulum 8 was out for 0:00:45.5 in all, and has been back since 0:10:45.683.
+```
+
+Each spell out runs from the last measurement within tolerance, or the release, to the next one, or
+the run's end. A pendulum that came back is still named, with exit code 1.
 
 ## How it works
 The controller sees only when each sensor goes dark and lit. It times one free swing, and then plans

@@ -29,7 +29,13 @@ fn Feedback.update(edit self, error: Nanos, limit: Fixed) -> Fixed {
 }
 
 // The two loops, which start once the swing has been learned.
-type Lock { tuning: Tuning, timing: Feedback, width: Feedback, lookout: Lookout }
+type Lock {
+  tuning: Tuning,
+  timing: Feedback,
+  width: Feedback,
+  lookout: Lookout,
+  has_given_up: Bool = false,
+}
 
 // `slowness` is how much longer than its beat the ball takes for half a swing.
 fn Lock.new(tuning: Tuning, slowness: Nanos) -> Lock {
@@ -41,6 +47,18 @@ fn Lock.new(tuning: Tuning, slowness: Nanos) -> Lock {
     width: Feedback { full_effect: tuning.width_effect },
     lookout: Lookout(tuning),
   }
+}
+
+// The most that the nudges can correct in each half swing, and still make up for friction.
+fn Lock.capacity(self) -> Nanos {
+  scale(@tuning.timing_effect, one - @width.steady_effort.abs())
+}
+
+// Gives up on a ball that's slipping away in spite of its nudges. Each of its half swings then
+// shows how much slower than its beat it is by itself, and so whether to try again.
+fn Lock.gives_up(edit self, is_slipping: Bool, slowness: Nanos) -> Bool {
+  @has_given_up = if @has_given_up { slowness.abs() >= @capacity() } else { is_slipping }
+  @has_given_up
 }
 
 pub type Controller {
@@ -95,7 +113,7 @@ pub fn Controller.see_dark(edit self, now: Nanos, pendulum: Size) -> [Nudge?; 2]
   went_dark = replace(edit @went_dark, now)
   went_lit = @went_lit else return [none, none]
   shadow: Size = went_lit - went_dark
-  last_turn = @beat.due + @lateness
+  (last_turn, last_error) = (@beat.due + @lateness, @lateness.abs())
   pass = Pass { lit_before: 2 * (went_dark - last_turn), shadow, lit: now - went_lit }
 
   // The ball turned halfway through the lit time, and no magnet can have disturbed that.
@@ -109,6 +127,12 @@ pub fn Controller.see_dark(edit self, now: Nanos, pendulum: Size) -> [Nudge?; 2]
 
   is_lost = @is_lost()
   edit lock = @lock else return [none, none]
+  is_left_alone = if @settings.mode is :recovering {
+    is_slipping = is_lost and @lateness.abs() > last_error
+    lock.gives_up(is_slipping, slowness: pass.half_swing() - @beat.interval)
+  } else {
+    is_lost
+  }
 
   // A long shadow means a slow ball, which the same nudge would affect more.
   gentle: Size = scale(lock.tuning.longest_nudge, ratio(lock.tuning.shadow, shadow))
@@ -120,7 +144,7 @@ pub fn Controller.see_dark(edit self, now: Nanos, pendulum: Size) -> [Nudge?; 2]
 
   // The width comes first, since a ball that stalls is gone for good.
   widen = lock.width.update(lock.tuning.lit - lit, one)
-  hurry = if is_lost { 0 } else { lock.timing.update(@lateness, one - widen.abs()) }
+  hurry = if is_left_alone { 0 } else { lock.timing.update(@lateness, one - widen.abs()) }
 
   longest = min(Size(safe), shadow / 4)
   inward = scale(longest, hurry + widen)
@@ -146,8 +170,9 @@ fn Controller.listen(edit self, turn: Nanos, shadow: Nanos, lit: Nanos) {
   }
 }
 
-// A ball that's an eighth of a swing off is more than its magnet can manage, and is only kept
-// swinging. Its long nudges would win every contest, and starve any neighbor that it fell in with.
+// A ball that's an eighth of a swing off may be more than its magnet can manage. Its long nudges
+// would win every contest, and starve any neighbor that it fell in with. So it's only kept
+// swinging, unless the run is to recover and it can be brought back.
 fn Controller.is_lost(self) -> Bool { @lateness.abs() > @beat.interval / 4 }
 
 // A pull of this length, or a push if that's negative.

@@ -510,3 +510,61 @@ test "a string that shrinks and at once grows isn't nudged as if it were still s
     stretches.map(((at, length)) => samples.SketchedEvent { at, what: :stretch(length) }),
   )
 }
+
+// The classic wave with --recover, at this time.
+fn recovering(happenings: [Event], time: Nanos) -> Rig {
+  var rig = Rig(samples.classic(), Settings { ..samples.settings, mode: :recovering }, happenings)
+  rig.run_until(time)
+  rig
+}
+
+fn Station.is_back_by(self, time: Nanos) -> Bool {
+  @spells?.standing is some(:back(since)) and since <= time and @stalled_at is none
+}
+
+test "a ball that was held is steered back, and no other strays" {
+  for index, station in recovering([samples.event(10m, 7, :hold(1550ms))], 23 * minute).stations {
+    expect if index == 7 {
+      station.is_back_by(13 * minute)
+    } else {
+      station.drift.strayed_at is none
+    }
+  }
+}
+
+test "a ball is only kept swinging while its string is too long, and then is steered back" {
+  stretches = [samples.event(10m, 7, :stretch(5.0)), samples.event(20m, 7, :stretch(-5.0))]
+  var rig = recovering(stretches, 11 * minute)
+  before = rig.stations[7].powered
+  rig.run_until(20 * minute)
+
+  // Steering takes 4% of the supply's time, and making up for friction a thirtieth of that.
+  expect rig.stations[7].powered - before < 9 * minute / 500
+  rig.run_until(33 * minute)
+  for index, station in rig.stations {
+    expect if index == 7 {
+      station.is_back_by(23 * minute)
+    } else {
+      station.drift.strayed_at is none
+    }
+  }
+}
+
+test "the whole row comes back from a power cut" {
+  rig = recovering([samples.event(10m, none, :cut(1m))], 30 * minute)
+  expect rig.stations.all(station => station.is_back_by(20 * minute))
+}
+
+test "a ball that its magnet can only just manage isn't given up on" {
+  pendulum = Pendulum { length_mm: 265.0, error_mm: each(-5.2, 5.2), swings: 58 }
+  hold = samples.event(1m, 0, :hold(each(1300ms, 1800ms)))
+  var rig = Rig([pendulum], Settings { ..samples.settings, mode: :recovering }, [hold])
+  rig.run_until(60 * minute)
+  expect rig.stations[0].is_back_by(50 * minute)
+}
+
+test "without --recover, a ball that was held is neither forgiven nor steered back" {
+  var rig = Rig(samples.classic(), samples.disturbed, [samples.event(10s, 7, :hold(1550ms))])
+  rig.run_until(3 * minute)
+  expect rig.stations[7].controller.lateness > 1550 * ms and rig.stations[7].stalled_at is none
+}
