@@ -568,3 +568,127 @@ test "without --recover, a ball that was held is neither forgiven nor steered ba
   rig.run_until(3 * minute)
   expect rig.stations[7].controller.lateness > 1550 * ms and rig.stations[7].stalled_at is none
 }
+
+// An event in the first 20 seconds of a row of four, where it may well overlap another.
+data Mishap {
+  tenths: Int where 0 <= it <= 200,
+  pendulum: Int where 0 <= it <= 4,  // 4 is all of them.
+  kind: Int where 0 <= it <= 2,
+  amount: Int where 1 <= it <= 60,
+}
+
+type Mishaps = List<Mishap> where it.size <= 12
+
+fn Mishap.event(self) -> Event {
+  samples.event(100ms * @tenths, if @pendulum == 4 { none } else { @pendulum }, match @kind {
+    0 => :stretch(F64(@amount - 30) / 8.0)
+    1 => :hold(50ms * @amount)
+    else => :cut(77ms * @amount)
+  })
+}
+
+// Newton's ball, with the stretches and holds that it has coming.
+data Replay {
+  plain: PlainBall,
+  released_mm: F64,
+  waiting: List<Event>,
+  percent: F64 = 0.0,
+  let_go: Nanos = 0,
+}
+
+// Takes Newton's ball through the turn that the simulated one is on its way to.
+fn Replay.turn(edit self, ball: Ball) {
+  turn = ball.pause?.start else ball.next_turn()
+  is_due = @waiting.map(event => ball.turns >= 4 and fixed.from_duration(event.at) <= turn)
+  var hold = 0s, later = List<Event>()
+  for index, event in @waiting {
+    match event.what {
+      _ if not is_due[index] => later.push(event)
+      :stretch(percent) => @percent += percent
+      :hold(length) => hold += length
+      :cut(_) => {}
+    }
+  }
+
+  @waiting = later
+  @plain.interrupt(hold.float_seconds(), @released_mm * (1.0 + @percent / 100.0))
+  @let_go = turn + fixed.from_duration(hold)
+  expect @plain.turns.size == ball.turns
+  expect (@plain.turns[ball.turns - 1] - fixed.to_seconds(turn)).abs() < 0.003
+}
+
+test "whatever befalls a row, Newton's balls keep up, and no magnet is on in a cut or a hold" (
+  mishaps: Mishaps,
+  recovers: Bool,
+) {
+  settings = Settings { ..samples.settings, mode: if recovers { :recovering } else { :disturbed } }
+  (pendulums, happenings) = (samples.classic()[..4], mishaps.map(mishap => mishap.event()))
+  own = List.filled_by(4, index => happenings.filter(event => (event.pendulum else index) == index))
+  var rig = Rig(pendulums, settings, happenings)
+  var replays = List.filled_by(4, index => {
+    released_mm = pendulums[index].real_length_mm()
+    Replay { plain: PlainBall(released_mm, settings), released_mm, waiting: own[index] }
+  })
+
+  while rig.agenda.first().time < 25 * second {
+    next = rig.agenda.first().pendulum
+    pulse = rig.step() else {
+      if rig.stations[next].ball.stage is :outside { replays[next].turn(rig.stations[next].ball) }
+      continue
+    }
+
+    edit replay = replays[pulse.nudge.pendulum]
+    expect replay.let_go < pulse.start and replay.plain.feel(pulse) <= settings.reach_mm
+    for event in own[pulse.nudge.pendulum] {
+      :cut(length) = event.what else continue
+      expect pulse.end <= fixed.from_duration(event.at)
+        or fixed.from_duration(event.at + length) <= pulse.start
+    }
+  }
+}
+
+test "whatever befalls a row, its record is of what its sensors saw" (mishaps: Mishaps) {
+  settings = Settings { ..samples.settings, mode: :recovering }
+  pendulums = samples.classic()[..4]
+  var rig = Rig(pendulums, settings, mishaps.map(mishap => mishap.event()))
+  var forgiven = [0.0; 4], worst = [0.0; 4], back: [Nanos?; 4] = [none; 4], is_out = [false; 4]
+  while rig.agenda.first().time < 90 * second {
+    index = rig.agenda.first().pendulum
+    ball = rig.stations[index].ball
+    if rig.step() is not none or ball.stage is not :outside or ball.turns == 0 { continue }
+
+    swing = 60e9 / F64(pendulums[index].swings)
+    error =
+      F64(ball.last_edge + ball.next_edge) / 2.0 - (F64(ball.turns) / 2.0 + forgiven[index]) * swing
+    forgiven[index] += (error / swing).round()
+    worst[index] = max(worst[index], error.abs())
+    was_out = replace(edit is_out[index], error.abs() > 20e6)
+    if was_out or is_out[index] {
+      back[index] = if is_out[index] { none } else { ball.next_edge }
+    }
+
+    station = rig.stations[index]
+    expect (F64(station.controller.measured()) - error).abs() < 2.0
+    expect (F64(station.drift.worst) - worst[index]).abs() < 2.0
+    expect F64(station.controller.beat.forgiven) == forgiven[index]
+    expect back[index] == if station.spells?.standing is some(:back(since)) { since } else { none }
+    for nudge in rig.supply.booked.filter(nudge => nudge.pendulum == index) {
+      expect (F64(nudge.urgency) - (error - (error / swing).round() * swing).abs()).abs() < 2.0
+    }
+  }
+}
+
+test "pausing changes nothing in the gallery" (mishaps: Mishaps) {
+  settings = Settings { ..samples.settings, mode: :recovering }
+  var paused = Rig(samples.classic()[..4], settings, mishaps.map(mishap => mishap.event()))
+  var straight = copy paused
+  for time in 0..=25 * second by 20 * ms {
+    paused.run_until(time)
+    for station in paused.stations {
+      expect station.ball.position_at(time).abs() < 5 * fixed.one / 4
+    }
+  }
+
+  straight.run_until(25 * second)
+  expect paused == straight
+}
