@@ -14,7 +14,7 @@ spec fn are_apart(cuts: [Cut]) -> Bool {
   }
 }
 
-spec fn is_in_any(cuts: [Cut], time: Int) -> Bool {
+pub spec fn is_in_any(cuts: [Cut], time: Int) -> Bool {
   any cut in cuts { cut.start <= time < cut.end }
 }
 
@@ -30,7 +30,13 @@ pub fn Cuts.new(cuts: [Cut]) -> Cuts {
 
   sorted = cuts.sorted_by(cut => cut.start)
   var merged = List<Cut>()
-  for cut in sorted {
+  for at, cut in sorted {
+    invariant are_apart(merged)
+    invariant every time: Int { is_in_any(merged, time) == is_in_any(sorted[..at], time) }
+    invariant if merged.size > 0 {
+      every later in sorted[at..] { merged[merged.size - 1].start <= later.start }
+    }
+
     if merged.size > 0 and cut.start <= merged[merged.size - 1].end {
       edit last = merged[merged.size - 1]
       last.end = max(last.end, cut.end)

@@ -24,16 +24,34 @@ fn Event.befalls(self, index: Size) -> Bool { @pendulum is none or @pendulum == 
 // A later one is checked like any other, but its time may not fit in a Nanos.
 fn Event.can_happen(self) -> Bool { @at <= design.longest_span }
 
+// Whether this event takes that magnet's power at this time, in a run that's long enough.
+spec fn Event.cuts_off(self, index: Int, time: Int) -> Bool {
+  @what is :cut(length)
+    and (@pendulum is none or @pendulum == index)
+    and @at <= 8760h
+    and 1000 * @at.micros() <= time < 1000 * (@at.micros() + length.micros())
+}
+
+pub spec fn is_cut_off(events: [Event], index: Int, time: Int) -> Bool {
+  any event in events { event.cuts_off(index, time) }
+}
+
 pub fn cuts_of(events: [Event], index: Size) -> Cuts {
-  var cuts = List<Cut>()
-  for event in events {
+  claim every time: Int { result.cover(time) == is_cut_off(events, index, time) }
+
+  var own = List<Cut>()
+  for done, event in events {
+    invariant every time: Int {
+      cuts.is_in_any(own, time) == is_cut_off(events[..done], index, time)
+    }
+
     if event.befalls(index) and event.can_happen() and event.what is :cut(length) {
       start = fixed.from_duration(event.at)
-      cuts.push(Cut { start, end: start + fixed.from_duration(length) })
+      own.push(Cut { start, end: start + fixed.from_duration(length) })
     }
   }
 
-  Cuts(cuts)
+  Cuts(own)
 }
 
 fn Event.growth_percent(self) -> F64 {

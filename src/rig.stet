@@ -123,6 +123,13 @@ pub fn Rig.new(pendulums: [Pendulum], settings: Settings, happenings: [Event] = 
       and station.controller.settings.mode == settings.mode
   }
 
+  // Each magnet gets just the cuts that are meant for it.
+  claim every index, magnet in result.cuts {
+    every time: Int {
+      magnet.cover(time) == events.is_cut_off(happenings, index, time)
+    }
+  }
+
   stations = pendulums.map(pendulum => Station {
     ball: Ball(pendulum.real_length_mm(), settings),
     controller: Controller(pendulum.swings, settings),

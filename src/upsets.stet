@@ -23,6 +23,12 @@ pub fn Upsets.new(in_order: [Upset]) -> Upsets { Upsets { latest_first: in_order
 // Does all that's due by the next turn to a ball that has just left its sensor.
 pub fn Upsets.act_on(edit self, edit ball: Ball, settings: Settings) {
   require ball.stage is :outside
+  proved require ball.enters_within_reach()
+  claim ball.stage is :outside
+    and ball.turns == old ball.turns
+    and ball.last_edge == old ball.last_edge
+  claim ball.enters_within_reach()
+  claim if ball.turns < 4 { ball == old ball }
 
   var total = @take_due(ball) else return
   while @take_due(ball) is some(next) {
