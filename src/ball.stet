@@ -165,7 +165,7 @@ fn Ball.start_next_half_swing(edit self) {
 }
 
 // Moves on to `next_edge`, where the ball enters or leaves its shadow. A stalled ball just turns.
-pub fn Ball.advance(edit self) {
+pub inline fn Ball.advance(edit self) {
   proved require @enters_within_reach()
   claim @last_edge == old @next_edge and @body == old @body
   claim match old @stage {

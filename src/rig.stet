@@ -352,7 +352,7 @@ fn Station.record(edit self, now: Nanos) {
   if edit @spells is some(spells) { spells.record(now, is_good) }
 }
 
-fn Rig.cross_edge(edit self, pendulum: Size) {
+inline fn Rig.cross_edge(edit self, pendulum: Size) {
   edit station = @stations[pendulum]
   station.ball.advance()
   now = station.ball.last_edge

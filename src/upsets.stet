@@ -21,7 +21,7 @@ pub type Upsets { latest_first: List<Upset> }
 pub fn Upsets.new(in_order: [Upset]) -> Upsets { Upsets { latest_first: in_order.reversed() } }
 
 // Does all that's due by the next turn to a ball that has just left its sensor.
-pub fn Upsets.act_on(edit self, edit ball: Ball, settings: Settings) {
+pub inline fn Upsets.act_on(edit self, edit ball: Ball, settings: Settings) {
   require ball.stage is :outside
   proved require ball.enters_within_reach()
   claim ball.stage is :outside
