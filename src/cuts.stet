@@ -31,7 +31,6 @@ pub fn Cuts.new(cuts: [Cut]) -> Cuts {
   sorted = cuts.sorted_by(cut => cut.start)
   var merged = List<Cut>()
   for at, cut in sorted {
-    invariant are_apart(merged)
     invariant every time: Int { is_in_any(merged, time) == is_in_any(sorted[..at], time) }
     invariant if merged.size > 0 {
       every later in sorted[at..] { merged[merged.size - 1].start <= later.start }

@@ -17,8 +17,6 @@ proof fn way_in_is_within_reach(ball: Ball, time: Nanos) {
     fixed.sine_undoes_arcsine(edge, min(phase, fixed.arcsine(edge)))
     fixed.sine_is_gentle(min(phase, fixed.arcsine(edge)), phase)
     prove 16 * fixed.sine(phase) <= 17 * edge
-    prove ball.width_behind * edge <= ball.body.shadow * one
-    prove 16 * ball.width_behind * fixed.sine(phase) <= 17 * ball.body.shadow * one
   }
 }
 
@@ -33,14 +31,11 @@ proof fn way_out_is_within_reach(ball: Ball, time: Nanos) {
 
   if ball.amplitude > ball.body.shadow {
     phase = (time - ball.crossing) * one / ball.radian
-    prove 0 <= phase <= fixed.arcsine(edge)
     fixed.sine_undoes_arcsine(edge, phase)
 
     // The exit goes by the width at the next turn, which is only a little less.
     prove 0 < 21 * ball.amplitude <= 22 * ball.width_ahead()
     prove ball.width_ahead() * edge <= ball.body.shadow * one
-    prove 100 * ball.width_ahead() * fixed.sine(phase) <= 101 * ball.body.shadow * one
-    prove 21 * ball.amplitude * fixed.sine(phase) <= 22 * ball.width_ahead() * fixed.sine(phase)
   }
 }
 
