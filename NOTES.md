@@ -39,7 +39,8 @@
   timing is left alone, so that it can't starve the others of the supply.
 - No nudge changes a ball's speed by much more than 5%. So past a point, a stronger magnet only
   makes the nudges shorter, and can't correct a greater error. The exception is a string that grows
-  many times over at a turn where its ball all but stalls, which no sensor could show.
+  many times over at a turn where its ball all but stalls, which no sensor could show. The next nudge
+  can then be violent, and is simulated only roughly.
 - The sensor covers the inner 90% of the magnet's reach. A ball that no longer swings clear of it
   has stalled, and is never nudged again.
 - The balls are released together from the right, all the same distance along their arcs. The

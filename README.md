@@ -110,7 +110,8 @@ The simulation's state is integer nanoseconds and fixed point, and it has two wa
   lanes, and checks their rounding. Anything unusual, such as a stall or a swamped supply, is left
   to steps. See src/sprint.stet.
 
-A row that keeps its pattern with supply to spare spends nearly all of a long run in sprints.
+A row that keeps its pattern with supply to spare spends nearly all of a long run in sprints. With
+`--events` or `--recover`, a run goes by steps alone.
 
 ## Speed
 These are the graded rows that test/load.sh runs. Each needs about 1 MB of memory.
@@ -121,15 +122,17 @@ These are the graded rows that test/load.sh runs. Each needs about 1 MB of memor
 | 200 | A day | 1.5 s | 2.1 s | 19 s |
 | 15 | 30 days | 3.7 s | 7.7 s | 14 s |
 
+A day of 15 pendulums with a thousand events takes 0.7 s, in test/gallery.sh.
+
 ## What's proved, and what's tested
 A magnet can act on a ball only in a step or in one window of a sprint. These are proved of both, so
 they cover a whole run. The claims are on `Rig.step` and `Sprint.run_window`.
 - Only one magnet is powered at a time.
 - A magnet is powered only between its simulated ball's entering and leaving its sensor.
 - No pendulum gets the supply while one with a greater measured timing error has a nudge scheduled,
-  and a tie goes to the first in the row.
+  and a tie goes to the first in the row. With `--recover`, that's the error that remains.
 - The supply is never idle during a scheduled nudge. The scheduling is only tested.
-- Every timing error that's measured goes on record.
+- Every timing error that's measured goes on record, in full.
 
 A window's proof is about the pulses that it lists, and takes its times and timing errors as the
 lanes hold them. The floating-point arithmetic that works those out, moves the balls by the pulses,
@@ -137,13 +140,25 @@ and passes them to and from the rig is only tested.
 
 Proved for every run:
 - Nothing comes off the record. A worst drift never shrinks, a stray or a stall is never forgotten,
-  and no tolerance or beat changes. A window that fails a check partway is never kept.
+  and no tolerance or pace changes. A window that fails a check partway is never kept.
 - A run never stops short of its end. That it finishes at all is only tested.
 - A pendulum is on the list to be named exactly when its worst recorded timing error is beyond the
-  tolerance, it was recorded as stalled, or it was never timed. The printing is only tested.
+  tolerance, it was recorded as stalled, it was never timed, or it's still held. Whether it's still
+  held, and the printing, are only tested.
 - Each pendulum's beat has the count of swings that it was given, and ends exactly on every repeat,
   with no rounding that adds up. That the magnets keep a ball on it is only tested.
 - The magnet reaches at least a tenth farther than the sensor.
+
+Proved for the gallery, where there are no sprints:
+- No magnet is powered during any of its cuts, or competes for the supply then. Reading the cuts
+  from the file, and that the rest of a nudge is booked, are only tested.
+- No magnet is powered while its ball is held. A hold lies between the ball's leaving its sensor and
+  coming back, and no hold or stretch acts before the fourth turn. Which later turn it waits for, and
+  how they add up, are only tested.
+- A beat moves only by whole swings, only with `--recover`, and only for an error of over half a
+  swing. At most half a swing remains, and the record has the error as it was before.
+- A pendulum counts as back only from a measurement within tolerance, if all since were too, and it
+  has neither stalled nor been left held. The time that it was out is only tested.
 
 Proved for steps, and only tested or checked for sprints:
 - A timing error is the middle of that ball's time away from its sensor, less the time that its own
@@ -175,6 +190,9 @@ Only tested:
   plus the lag that friction gives a real sensor. That's 0.06 ms with the defaults. NOTES.md has more.
 - The controller locks on and keeps the swing's width, for a whole day, and a hopeless pendulum
   doesn't drag its neighbors along.
+- Stretched and held balls move as Newton's do. The controller keeps their width, and its nudges
+  stay gentle, apart from the one case in NOTES.md.
+- `--recover` brings balls back, leaves a hopeless one alone, and doesn't drag its neighbors along.
 - A suggested adjustment gives Newton's ball the right period, to 1 part in 10,000, before it's
   rounded to 0.01 mm.
 - The frames, the report and the refusal of bad input.
