@@ -62,6 +62,7 @@ pub fn Beat.forgive(edit self, lateness: Nanos) {
 
   // No more than half a swing remains.
   claim (lateness * @turns_per_repeat - 2 * (@forgiven - old @forgiven) * @repeat).abs() <= @repeat
+  claim (lateness - (@due - old @due)).abs() <= @interval + 1
 
   if lateness.abs() <= @interval { return }
   rounding_up = i128(lateness) * i128(@turns_per_repeat) + i128(@repeat)

@@ -110,6 +110,12 @@ pub fn Controller.see_dark(edit self, now: Nanos, pendulum: Size) -> [Nudge?; 2]
     @beat == old @beat and @lateness == old @lateness and @excused == old @excused
   }
 
+  // Nothing is forgiven of half a swing or less, and with --recover no more than that remains.
+  claim if (@lateness + @excused).abs() <= @beat.interval { @beat.forgiven == old @beat.forgiven }
+  claim if @went_lit is not none and @settings.mode is :recovering {
+    @lateness.abs() <= @beat.interval + 1
+  }
+
   went_dark = replace(edit @went_dark, now)
   went_lit = @went_lit else return [none, none]
   shadow: Size = went_lit - went_dark
