@@ -1,10 +1,7 @@
 # Notes
 
 ## Open questions about the spec
-- **Is "last drift" the error as measured, or what remains of it?** They differ only if the run's
-  last measurement had swings forgiven. It's shown as measured, like the rest of the record.
-- **When does an event act if its time comes while the ball is held?** The ball's turn began before
-  that time, so it waits for the next turn, on the other side.
+None.
 
 ## Rules that must always hold
 1. Only one magnet is powered at a time.
@@ -20,6 +17,10 @@
 9. Forgiving moves a beat only by whole swings, and takes nothing off the record.
 10. A pendulum is said to be back only if every measurement since was within tolerance, and it has
     neither stalled nor been left held.
+11. No pendulum that's left out of the table has a greater worst drift, as printed, than one that's
+    in it.
+12. `--worst` changes nothing in the run. Every figure shown is what it would be without it.
+13. No stretch that's accepted makes a nudge violent, even as a ball all but stalls.
 
 ## Other rules
 - Unless its count is given, a pendulum gets the whole number of swings per repeat that is nearest
@@ -30,6 +31,7 @@
 - A turn is taken to be halfway through the lit time, which friction puts after the real turn. That
   lag isn't subtracted. It's 0.06 ms for a 300 mm string with the defaults, and at most 1/3800 of a
   period for each 1% of friction.
+- "Last drift" is shown as measured, before any swings are forgiven.
 - A last turn that isn't measured by the end of the run isn't judged.
 - A nudge may be interrupted. The greatest timing error has the supply at every instant, and the
   part of a nudge that loses, or that falls in a cut, is dropped.
@@ -38,9 +40,7 @@
 - Without `--recover`, a ball that's more than an eighth of a swing off is kept swinging, but its
   timing is left alone, so that it can't starve the others of the supply.
 - No nudge changes a ball's speed by much more than 5%. So past a point, a stronger magnet only
-  makes the nudges shorter, and can't correct a greater error. The exception is a string that grows
-  many times over at a turn where its ball all but stalls, which no sensor could show. The next nudge
-  can then be violent, and is simulated only roughly.
+  makes the nudges shorter, and can't correct a greater error.
 - The sensor covers the inner 90% of the magnet's reach. A ball that no longer swings clear of it
   has stalled, and is never nudged again.
 - The balls are released together from the right, all the same distance along their arcs. The
@@ -48,13 +48,20 @@
 - The controller knows of stretches and holds only by its sensor. So the first measurement after a
   hold shows half of it, and the next shows the rest. It keeps a swing's width whatever becomes of the
   string.
+- An event whose time comes while its ball is held waits for the next turn, on the other side. A cut
+  waits for no turn.
+- Stretches must keep a string from half to twice its real length at release, both included, as well
+  as within the allowed lengths.
 - Stretches with the same `at` are added up before the string's length is checked. Those with
   different times are checked one after another, even if they would act at the same turn.
 - A pendulum is also named if it stalls, or if the run ends before it has been timed.
 - The model's ranges are enforced: a string is from 10 mm to 50 m, and at least twice as long as the
   swing is wide. Friction is at most 5% a swing, and a run or a repeat at most a year. A count of
   swings is refused if no such string could keep it. Times are read to the microsecond.
+- `--worst N` lists the N greatest worst drifts as they're printed, greatest first, and in a tie the
+  earlier in the row. Only those get lines of their own, in that order. The frames, the last two lines
+  and the exit code are for the whole row.
 - Frames lead up to the end of the run, and any that would come before the release are left out.
 - A day of 15 pendulums takes seconds at most, even with a thousand events. A row that crowds the
-  supply may be slow.
+  supply may be slow, and a gallery run may be slower than a calm one.
 - The state is integers. Floating-point lanes may hold it, so long as they're exact.
