@@ -59,6 +59,15 @@ The file is CSV, or `-` for standard input, with a row for each pendulum:
 The exit code is 0 if the pattern held, 1 if a pendulum was named, 2 for bad input, and 3 if the
 output couldn't be written.
 
+## Just the worst few
+`--worst N` cuts the report down to the N pendulums with the greatest worst drift, greatest first:
+
+    tmp/main examples/classic.csv --repeat 60s --frames 0 --worst 3
+
+It goes by the worst drift as it's printed, and a tie goes to the earlier in the row. Only those in
+the table get lines of their own, in the same order. So a pendulum that stalled with little drift may
+be left out, but the frames, the last two lines and the exit code are still for the whole row.
+
 ## A day in the gallery
 `--events FILE` disturbs the row, and `--recover` has the pattern mend itself:
 

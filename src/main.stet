@@ -16,6 +16,24 @@ import ./sprint
 claim never uses ball.Ball.feel except [Rig.step]
 claim never uses ball.Courses.feel except [sprint.Sprint.run_window]
 
+// A whole number of pendulums, 1 or more.
+data Count { value: Size }
+
+Count is Shown {
+  fn text(self) -> Text { "{@value}" }
+}
+
+Count is FromText {
+  misfit = "must be a whole number, 1 or more"
+
+  // A number may have any count of digits. One that's beyond any list means the whole row.
+  fn read(text: Str) -> Count? {
+    digits = text.trim_prefix("+").trim_start_chars("0")
+    if digits.is_empty() or not digits.bytes.all(byte => byte.is_digit()) { return none }
+    Count { value: min(digits.to_int() else Size.max_items(), Size.max_items()) }
+  }
+}
+
 // Simulates a pendulum wave that small magnets keep in time. FILE is CSV, with a row for each
 // pendulum and the columns length_mm, error_mm and optionally swings.
 data Options {
@@ -31,6 +49,7 @@ data Options {
   every: design.Span?,  // the time between frames (by default, what half a wave takes to form)
   events: cli.File?,  // CSV of what disturbs the row, with the columns at, what, pendulum, amount
   recover: Bool,  // forgive whole swings, and steer back a ball that's far off its beat
+  worst: Count?,  // list only this many pendulums, those with the greatest worst drift
 } where reach < swing, "--reach must be less than --swing"
 
 Options is cli.Cli {
@@ -39,7 +58,8 @@ Options is cli.Cli {
   friction as "--friction PERCENT",
   reach as "--reach MM",
   strength as "--strength PERCENT",
-  events as "--events FILE"
+  events as "--events FILE",
+  worst as "--worst N"
 }
 
 table Exit     | code: u8 {
@@ -98,8 +118,9 @@ fn main() -> u8 {
   io.with_stdout(write => {
     frames.film(edit rig, options.schedule(pendulums.size), write)
     rig.run_until(run)
-    write(report.drift_table(pendulums, rig.stations, settings, run))
-    write("\n{report.verdict(rig.stations, settings, run)}")
+    listed = report.shortlist(rig.stations, options.worst?.value)
+    write(report.drift_table(pendulums, rig.stations, listed, settings, run))
+    write("\n{report.verdict(rig.stations, listed, settings, run)}")
   }) catch e {
     return report_error(:output_lost, "the output is incomplete: {e}")
   }

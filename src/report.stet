@@ -48,13 +48,25 @@ pub fn clock(time: Nanos) -> Text {
   if ms % 1000 == 0 { whole } else { "{whole}.{(ms % 1000).zero_pad(3).trim_end_chars("0")}" }
 }
 
-fn milliseconds(time: Nanos) -> Text { "{(F64(time) / 1e6).round_to(1).to_fixed(1)} ms" }
+fn printed_ms(time: Nanos) -> F64 { (F64(time) / 1e6).round_to(1) }
+
+fn milliseconds(time: Nanos) -> Text { "{printed_ms(time).to_fixed(1)} ms" }
 
 fn percent(part: Nanos, whole: Nanos) -> Text { "{(100.0 * F64(part) / F64(whole)).to_fixed(1)}%" }
+
+// The positions of the pendulums that the report lists, in its order: the whole row, or just the
+// worst few.
+pub fn shortlist(stations: [Station], worst: Size?) -> List<Size> {
+  row: List<Size> = List.filled_by(stations.size, index => index)
+  count = worst else return row
+  ranked = row.sorted_by(index => (-printed_ms(stations[index].drift.worst), index))
+  copy ranked.first_items(count)
+}
 
 pub fn drift_table(
   pendulums: [Pendulum],
   stations: [Station],
+  listed: [Size],
   settings: Settings,
   run: Nanos,
 ) -> Text {
@@ -63,8 +75,8 @@ pub fn drift_table(
   var rows: List<List<Text>> = [
     ["#", "length", "swings", "worst drift", "last drift", "magnet on", "string"],
   ]
-  for index, station in stations {
-    pendulum = pendulums[index]
+  for index in listed {
+    (pendulum, station) = (pendulums[index], stations[index])
     rows.push([
       "{index + 1}",
       "{pendulum.length_mm.to_fixed(1)} mm",
@@ -123,10 +135,11 @@ fn time_out(station: Station, run: Nanos) -> Text? {
   "was out for {clock(spells.total(run, is_over: back is not none))} in all, and {ending}"
 }
 
-pub fn verdict(stations: [Station], settings: Settings, run: Nanos) -> Text {
+// Only the listed pendulums get lines of their own, but the last two lines are for the whole row.
+pub fn verdict(stations: [Station], listed: [Size], settings: Settings, run: Nanos) -> Text {
   var text = ""
-  failed = failures(stations, run)
-  for index in failed {
+  failed = Set.of(failures(stations, run))
+  for index in listed.filter(index => failed.has(index)) {
     text.add("Pendulum {index + 1} {what_went_wrong(stations[index], run)}.\n")
     if time_out(stations[index], run) is some(words) { text.add("Pendulum {index + 1} {words}.\n") }
   }

@@ -65,14 +65,15 @@ test "a ball that stalls is named, even though it never drifted" {
   settings = Settings { ..samples.settings, tolerance: 1h, strength_percent: 0.0 }
   var rig = Rig(samples.classic()[..1], settings)
   rig.run_until(200 * second)
-  expect verdict(rig.stations, settings, 200 * second).starts_with("Pendulum 1 stalled at 0:03:0")
+  expect verdict(rig.stations, [0], settings, 200 * second)
+    .starts_with("Pendulum 1 stalled at 0:03:0")
 }
 
 test "the advice as it's printed puts Newton's ball on its beat" {
   pendulum = Pendulum { ..samples.classic()[each(0, 14)], error_mm: each(-20.0, 0.0, 3.0) }
   var rig = Rig([pendulum], samples.settings)
   rig.run_until(5 * second)
-  words = drift_table([pendulum], rig.stations, samples.settings, 5 * second)
+  words = drift_table([pendulum], rig.stations, [0], samples.settings, 5 * second)
     .words()
     .map(word => "{word}")
   [verb, amount, _] = words.last_items(3) else panic("the advice comes last")
@@ -89,9 +90,10 @@ test "in any graded row, the verdict names just those that strayed or stalled" (
   (settings, run) = (row.settings(), (Int(seconds) + 10) * second)
   var rig = Rig(row.pendulums(), settings)
   rig.run_until(run)
-  lines = verdict(rig.stations, settings, run).lines().map(line => "{line}")
+  listed = shortlist(rig.stations, none)
+  lines = verdict(rig.stations, listed, settings, run).lines().map(line => "{line}")
   table_rows =
-    drift_table(row.pendulums(), rig.stations, settings, run).lines().map(line => "{line}")
+    drift_table(row.pendulums(), rig.stations, listed, settings, run).lines().map(line => "{line}")
   var kept = 0
   for index, station in rig.stations {
     has_strayed = station.drift.worst > 1_000_000 * row.tolerance_ms
