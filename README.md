@@ -154,6 +154,9 @@ Proved for every run:
 - A pendulum is on the list to be named exactly when its worst recorded timing error is beyond the
   tolerance, it was recorded as stalled, it was never timed, or it's still held. Whether it's still
   held, and the printing, are only tested.
+- `--worst N` picks N different pendulums, or all of a row that has fewer, in the order given above.
+  None that's left out has a greater worst drift, as rounded for printing, than one that's picked.
+  Reading N, the rounding and the printing are only tested.
 - Each pendulum's beat has the count of swings that it was given, and ends exactly on every repeat,
   with no rounding that adds up. That the magnets keep a ball on it is only tested.
 - The magnet reaches at least a tenth farther than the sensor.
@@ -204,4 +207,5 @@ Only tested:
 - `--recover` brings balls back, leaves a hopeless one alone, and doesn't drag its neighbors along.
 - A suggested adjustment gives Newton's ball the right period, to 1 part in 10,000, before it's
   rounded to 0.01 mm.
+- `--worst` changes no figure. Its report is compared with the full one, on generated rows.
 - The frames, the report and the refusal of bad input.

@@ -48,18 +48,42 @@ pub fn clock(time: Nanos) -> Text {
   if ms % 1000 == 0 { whole } else { "{whole}.{(ms % 1000).zero_pad(3).trim_end_chars("0")}" }
 }
 
-fn printed_ms(time: Nanos) -> F64 { (F64(time) / 1e6).round_to(1) }
+// A drift as it's printed, in tenths of a millisecond.
+fn tenths(time: Nanos) -> Int {
+  (F64(time) / 1e6 * 10.0).round().to_int() else panic("it's smaller than the time")
+}
 
-fn milliseconds(time: Nanos) -> Text { "{printed_ms(time).to_fixed(1)} ms" }
+fn milliseconds(time: Nanos) -> Text { "{(F64(tenths(time)) / 10.0).to_fixed(1)} ms" }
 
 fn percent(part: Nanos, whole: Nanos) -> Text { "{(100.0 * F64(part) / F64(whole)).to_fixed(1)}%" }
+
+// Whether the first has the greater worst drift as it's printed, or ties and is earlier in the row.
+spec fn outranks(stations: [Station], first: Int, second: Int) -> Bool {
+  (a, b) = (tenths(stations[first].drift.worst), tenths(stations[second].drift.worst))
+  a > b or (a == b and first < second)
+}
 
 // The positions of the pendulums that the report lists, in its order: the whole row, or just the
 // worst few.
 pub fn shortlist(stations: [Station], worst: Size?) -> List<Size> {
+  claim result.size == min(worst else stations.size, stations.size)
+  claim every index in result { index < stations.size }
+  claim every place, index in result {
+    if worst is none {
+      index == place
+    } else {
+      every later in place + 1..result.size { outranks(stations, index, result[later]) }
+    }
+  }
+
+  // None that's left out has a greater worst drift than one that's listed.
+  claim every left_out in 0..stations.size {
+    result.has(left_out) or every index in result { outranks(stations, index, left_out) }
+  }
+
   row: List<Size> = List.filled_by(stations.size, index => index)
   count = worst else return row
-  ranked = row.sorted_by(index => (-printed_ms(stations[index].drift.worst), index))
+  ranked = row.sorted_by(index => (-tenths(stations[index].drift.worst), index))
   copy ranked.first_items(count)
 }
 

@@ -21,6 +21,9 @@ test advice {
 test milliseconds {
   -1_260_000 => "-1.3 ms"
   -40_000    => "0.0 ms"
+  149_999    => "0.1 ms"
+  150_000    => "0.2 ms"
+  -150_000   => "-0.2 ms"
 }
 
 // Runs the sculpture, and returns it with each string adjusted as suggested.
