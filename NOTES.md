@@ -50,8 +50,8 @@ None.
   string.
 - An event whose time comes while its ball is held waits for the next turn, on the other side. A cut
   waits for no turn.
-- Stretches must keep a string from half to twice its real length at release, both included, as well
-  as within the allowed lengths.
+- The limits of half and twice go by the sum of a string's stretches to nine decimal places. The
+  earliest stretch to break them or the allowed lengths is the one that's named.
 - Stretches with the same `at` are added up before the string's length is checked. Those with
   different times are checked one after another, even if they would act at the same turn.
 - A pendulum is also named if it stalls, or if the run ends before it has been timed.

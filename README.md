@@ -85,6 +85,10 @@ order. `at` is a time such as `10m`, and `pendulum` is a number or `all`.
 Stretches and holds add up, and act at the ball's first turn at or after `at`, but never before its
 fourth. A stalled ball ignores them. A bad row is refused with its line, even if it's after the run.
 
+**Stretches may never take a string below half, or above twice, its real length at release.** So in
+order of time, their sum stays from -50 to 100, both included. They may not take it outside the
+allowed lengths either.
+
 With `--recover`, each timing error goes on record in full. If it's over half a swing, the nearest
 whole number of swings is then forgiven for good, and nudges compete by what remains. A ball is
 steered back however far off it is, with one exception:

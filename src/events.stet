@@ -58,8 +58,12 @@ fn Event.growth_percent(self) -> F64 {
   if @what is :stretch(percent) { percent } else { 0.0 }
 }
 
-// A stretch or a hold, and how long the string is after it.
-data Change { event: Event, length_mm: F64 }
+// A stretch or a hold, and how much the string has grown and how long it is after that.
+data Change { event: Event, percent: F64, length_mm: F64 }
+
+// Whether the string is from half to twice as long as it was released. Amounts that add up to just
+// that may miss it in floating point, so this goes by their sum to nine places.
+fn Change.is_realistic(self) -> Bool { -50.0 <= @percent.round_to(9) <= 100.0 }
 
 // One pendulum's, in order of time. Stretches at the same time are sorted too, so that the rounding
 // of their sum can't depend on the order of the rows.
@@ -68,7 +72,7 @@ fn changes_of(events: [Event], index: Size, pendulum: Pendulum) -> List<Change> 
   own = events.filter(event => event.befalls(index) and event.what is not :cut(_))
   for event in own.sorted_by(event => (event.at, event.growth_percent())) {
     percent += event.growth_percent()
-    changes.push(Change { event, length_mm: pendulum.stretched_mm(percent) })
+    changes.push(Change { event, percent, length_mm: pendulum.stretched_mm(percent) })
   }
 
   changes
@@ -83,14 +87,17 @@ pub fn upsets_of(events: [Event], index: Size, pendulum: Pendulum) -> Upsets {
   }))
 }
 
-// The first stretch that leaves this string outside the allowed lengths. Those at the same time act
-// together, and the one that goes farthest in the wrong direction is blamed.
-fn overstretch(changes: [Change], settings: Settings) -> Event? {
+// The first stretch that leaves this string too short or too long, with the length that it leaves.
+// Those at the same time act together, and the one that goes farthest the wrong way is blamed.
+fn overstretch(changes: [Change], settings: Settings) -> Change? {
   stretches = changes.filter(change => change.event.growth_percent() != 0.0)
   for together in stretches.chunks_by(change => change.event.at) {
     last = together[together.size - 1]
-    if not settings.allows_length(last.length_mm) {
-      return if last.length_mm < settings.shortest_mm() { together[0].event } else { last.event }
+    if not (settings.allows_length(last.length_mm) and last.is_realistic()) {
+      return Change {
+        ..last,
+        event: if last.percent < 0.0 { together[0].event } else { last.event },
+      }
     }
   }
 
@@ -98,16 +105,23 @@ fn overstretch(changes: [Change], settings: Settings) -> Event? {
 }
 
 fn check_lengths(events: [Event], pendulums: [Pendulum], settings: Settings) {
-  var faults = List<(Event, Size)>()
+  var faults = List<(Change, Size)>()
   for index, pendulum in pendulums {
-    if overstretch(changes_of(events, index, pendulum), settings) is some(event) {
-      faults.push((event, index))
+    if overstretch(changes_of(events, index, pendulum), settings) is some(change) {
+      faults.push((change, index))
     }
   }
 
-  (event, index) = faults.min_by(((event, _)) => (event.at, event.line)) else return
-  lengths = "from {settings.shortest_mm()} to {settings.longest_mm()} mm"
-  fail refusal(event.line, "at this --swing, string {index + 1} must stay {lengths}")
+  (change, index) = faults.min_by(((change, _)) => (change.event.at, change.event.line)) else return
+  rule = "string {index + 1} must stay from"
+  fail refusal(
+    change.event.line,
+    if settings.allows_length(change.length_mm) {
+      "{rule} half to twice its real length at release"
+    } else {
+      "at this --swing, {rule} {settings.shortest_mm()} to {settings.longest_mm()} mm"
+    },
+  )
 }
 
 data Row { at: Text, what: Text, pendulum: Text, amount: Text }

@@ -37,7 +37,9 @@ test why_row_is_refused {
   "1s,stretch,1,5%"      => "a stretch must be a number"
   "1s,stretch,1,NaN"     => "a stretch must be a number"
   "1s,stretch,1,1e308"   => "at this --swing, string 1 must stay from 100 to 50000 mm"
-  "999y,stretch,all,-55" => "at this --swing, string 14 must stay from 100 to 50000 mm"
+  "999y,stretch,all,-55" => "string 1 must stay from half to twice its real length at release"
+  "999y,stretch,14,-55"  => "at this --swing, string 14 must stay from 100 to 50000 mm"
+  "1s,stretch,2,101"     => "string 2 must stay from half to twice its real length at release"
   "1s,hold,1,0s"         => "a hold must last a time above 0s, and at most a year"
   "1s,hold,1,366d"       => "a hold must last a time above 0s, and at most a year"
   "1s,cut,1,0s"          => "a cut must last a time above 0s, and at most a year"
@@ -61,9 +63,9 @@ test "an event that no run could reach is accepted, and does nothing" {
   expect cuts_of(events, 0) == Cuts([]) and upsets_of(events, 0, samples.classic()[0]) == Upsets([])
 }
 
-// The line that's refused, for two strings that are really 250 and 500 mm long.
-fn bad_line(rows: Str) -> Int? {
-  pendulums = [250.0, 500.0].map(mm => Pendulum { length_mm: mm - 9.0, error_mm: 9.0, swings: 50 })
+// The line that's refused, for strings that are really this long.
+fn refused_line(lengths_mm: [F64], rows: Str) -> Int? {
+  pendulums = lengths_mm.map(mm => Pendulum { length_mm: mm - 9.0, error_mm: 9.0, swings: 50 })
   _ = parse(header + rows.replace(" ", "\n"), pendulums, samples.disturbed) catch e {
     return e.message.trim_prefix("line ").cut(':').0.to_int()
   }
@@ -71,14 +73,59 @@ fn bad_line(rows: Str) -> Int? {
   none
 }
 
+// These strings reach the allowed lengths, 100 mm and 50 m, before half or twice their own.
+fn bad_line(rows: Str) -> Int? { refused_line([125.0, 40_000.0], rows) }
+
 test bad_line {
-  "0s,stretch,1,-60 0s,stretch,2,9900"                  => none
-  "0s,stretch,1,-60.001"                                => 2
-  "0s,stretch,all,9900.001"                             => 2
-  "3m,stretch,1,40 2m,stretch,all,-35 1m,stretch,1,-40" => 3
-  "2m,stretch,1,-90 1m,stretch,1,40"                    => none
+  "0s,stretch,1,-20 0s,stretch,2,25"                    => none
+  "0s,stretch,1,-20.001"                                => 2
+  "0s,stretch,all,25.001"                               => 2
+  "3m,stretch,1,15 2m,stretch,all,-10 1m,stretch,1,-15" => 3
+  "2m,stretch,1,-60 1m,stretch,1,40"                    => none
   "2m,stretch,1,-90 1m,stretch,2,-90"                   => 3
   "1m,stretch,1,-90 1m,hold,1,1s 1m,stretch,1,90"       => none
   "1m,stretch,1,5 1m,stretch,1,-90 1m,hold,1,1s"        => 3
   "1m,stretch,1,1e9 1m,stretch,1,-5"                    => 2
+
+  // Whichever limit is broken first is the one that counts.
+  "2m,stretch,1,-21 1m,stretch,2,-51"                   => 3
+  "1m,stretch,1,-21 2m,stretch,2,-51"                   => 2
+}
+
+// These reach half or twice their own lengths first.
+fn unrealistic_line(rows: Str) -> Int? { refused_line([329.6, 500.0], rows) }
+
+test unrealistic_line {
+  "0s,stretch,1,-50 0s,stretch,2,100"                   => none
+  "0s,stretch,all,-50 1s,stretch,all,150"               => none
+  "0s,stretch,1,-50.000000001"                          => 2
+  "999y,stretch,all,100.000000001"                      => 2
+  "3m,stretch,1,30 2m,stretch,all,-25 1m,stretch,1,-30" => 3
+  "2m,stretch,1,-90 1m,stretch,1,40"                    => none
+  "2m,stretch,1,101 1m,stretch,2,101"                   => 3
+  "1m,stretch,1,175 1m,hold,1,1s 1m,stretch,1,-75"      => none
+  "1m,stretch,1,175 60001ms,stretch,1,-75"              => 2
+  "1m,stretch,1,5 1m,stretch,1,-56 1m,hold,1,1s"        => 3
+  "1m,stretch,1,106 1m,stretch,1,-5"                    => 2
+  "1m,stretch,1,-1e308 1m,stretch,1,-1e308"             => 2
+}
+
+// Each amount takes the string to the next of these growths, in hundredths of a percent.
+type Growth = Int where -5001 <= it <= 10_001
+
+test "amounts that add up to exactly half or twice are fine, and any more is refused" (
+  growths: List<Growth>,
+) {
+  path = growths.map(growth => Int(growth)) + [each(-5001, -5000, 10_000, 10_001)]
+  rows = List.filled_by(path.size, step => {
+    "{step}s,stretch,1,{path[step] - if step == 0 { 0 } else { path[step - 1] }}e-2"
+  })
+
+  expect unrealistic_line(rows.join(" "))
+    == path.find_where(growth => growth < -5000 or growth > 10_000).map(step => step + 2)
+}
+
+test "five hundred stretches of -0.1 are exactly half" {
+  rows = List.filled_by(501, step => "{step}s,stretch,1,-0.1")
+  expect unrealistic_line(rows.join(" ")) == 502
 }

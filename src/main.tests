@@ -259,6 +259,33 @@ test "a string may not be too short even for a while" with scenarios {
   })
 }
 
+test "a string may be half or twice as long as it was released" with scenarios {
+  stdout = """
+    #    length  swings  worst drift  last drift  magnet on  string
+    1  342.9 mm      51       0.0 ms      0.0 ms       0.0%  leave as it is
+    2  329.9 mm      52       5.9 ms      5.9 ms       0.0%  shorten 0.13 mm
+
+    2 of 2 pendulums stayed within 20ms for 0:00:30.
+    The supply was on for 0.0% of that time.
+
+    """
+  with_tool(() => {
+    stretches = "3600s,stretch,1,100\n3600s,stretch,2,-50\n7200s,stretch,1,-150\n"
+      + "7200s,stretch,2,175\n7200s,stretch,2,-25\n"
+    expect in_gallery(free_pair, "--run 30s {freely} --frames 0", stretches)
+      == CommandResult { stdout }
+  })
+}
+
+test "a string may not be over twice as long even for a while" with scenarios {
+  reason = "string 2 must stay from half to twice its real length at release"
+  with_tool(() => {
+    stretches = "120s,stretch,all,41\n60s,stretch,2,60\n180s,stretch,2,-60\n"
+    expect in_gallery(pair, "--run 4m", stretches)
+      == CommandResult { exit_code: 2, stderr: "pendulum-wave: --events: line 2: {reason}\n" }
+  })
+}
+
 test "a ball that came back isn't back once it has stalled or is held" with scenarios {
   // It's out from 6.1 to 13.2 s, and again from its last measurement, at 20.2 s.
   stretches = "0s,stretch,1,1\n9s,stretch,1,-2\n16s,stretch,1,1\n"
