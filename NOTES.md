@@ -1,7 +1,10 @@
 # Notes
 
 ## Open questions about the spec
-None.
+- **How far over 5% may a nudge go, just after a stretch?** A sensor can't show every stretch in time,
+  and a string that goes from half to twice halves its ball's speed. That one pass's nudges are taken
+  to be gentle if they're under 8%, or under 11% where holds disguise the stretch too. Less would take
+  a tighter limit on stretches, or weaker nudges in ordinary runs.
 
 ## Rules that must always hold
 1. Only one magnet is powered at a time.
@@ -48,6 +51,8 @@ None.
 - The controller knows of stretches and holds only by its sensor. So the first measurement after a
   hold shows half of it, and the next shows the rest. It keeps a swing's width whatever becomes of the
   string.
+- While a string has shrunk by over a tenth and its swing is narrow, its nudges are kept short, in
+  case it grows again unseen.
 - An event whose time comes while its ball is held waits for the next turn, on the other side. A cut
   waits for no turn.
 - The limits of half and twice go by the sum of a string's stretches to nine decimal places. The

@@ -206,8 +206,9 @@ Only tested:
   plus the lag that friction gives a real sensor. That's 0.06 ms with the defaults. NOTES.md has more.
 - The controller locks on and keeps the swing's width, for a whole day, and a hopeless pendulum
   doesn't drag its neighbors along.
-- Stretched and held balls move as Newton's do. The controller keeps their width, and its nudges
-  stay gentle, apart from the one case in NOTES.md.
+- Stretched and held balls move as Newton's do. The controller keeps their width.
+- No stretch that's accepted makes a nudge violent, even as a ball all but stalls. Nudges are sized to
+  change a ball's speed by 5%. They stay under 8% after stretches, and under 11% with holds as well.
 - `--recover` brings balls back, leaves a hopeless one alone, and doesn't drag its neighbors along.
 - A suggested adjustment gives Newton's ball the right period, to 1 part in 10,000, before it's
   rounded to 0.01 mm.

@@ -33,7 +33,8 @@ pub fn Lookout.new(tuning: Tuning) -> Lookout {
 // Returns the lit time that a swing this wide would have on the string that was timed, and how much
 // is safe of a nudge that the last shadow says is `gentle`.
 pub fn Lookout.review(edit self, pass: Pass, tuning: Tuning, gentle: Nanos) -> (Nanos, Nanos) {
-  expected = min(scale(pass.shadow, @lit_per_shadow), share(pass.shadow, tuning.lit, tuning.shadow))
+  at_full_width = share(pass.shadow, tuning.lit, tuning.shadow)
+  expected = min(scale(pass.shadow, @lit_per_shadow), at_full_width)
 
   // A swing widens only gradually, so a lit time far beyond that says nothing about its width.
   believed = min(pass.lit, expected + expected / 4 + pass.shadow / 1000)
@@ -44,6 +45,15 @@ pub fn Lookout.review(edit self, pass: Pass, tuning: Tuning, gentle: Nanos) -> (
   // If the string grew at that turn, the fall took all the extra time. Then the ball is slower by
   // as much, and a nudge would affect it more.
   twice_the_fall = max(2 * pass.lit - expected, expected)
-  usual_lit = share(tuning.shadow + tuning.lit, pass.lit, pass.shadow + pass.lit)
-  (usual_lit, share(gentle, expected, twice_the_fall))
+  usual = tuning.shadow + tuning.lit
+  var safe = share(gentle, expected, twice_the_fall)
+
+  // A narrow swing is lit too briefly to show that for sure, and a string that has shrunk can grow
+  // the most. So its nudges are then kept to about what the string that was timed would get.
+  if expected < at_full_width - at_full_width / 8 {
+    half_swing = pass.shadow + min(pass.lit_before, believed)
+    safe = min(safe, share(gentle, half_swing, usual - usual / 20))
+  }
+
+  (share(usual, pass.lit, pass.shadow + pass.lit), safe)
 }

@@ -1,3 +1,5 @@
+import math
+import ./design
 import ./director { Director }
 import ./lanes { lane_count }
 import ./newton { PlainBall }
@@ -470,32 +472,112 @@ test "a swing keeps its width under its magnet, whatever is done to its string" 
   }
 }
 
-fn expect_gentle_nudges(sketch: Sketch, sketched: [samples.SketchedEvent]) {
-  settings = sketch.settings(:disturbed)
-  var rig = Rig(sketch.pendulums()[..1], settings, sketch.events(sketched)), is_on_brink = false
-  for _ in 0..3000 {
+// How much a pulse changes a ball's speed, against its speed in the middle.
+fn kick(ball: Ball, pulse: Pulse, settings: Settings) -> F64 {
+  offset_mm = position_mm(ball, (pulse.start + pulse.end) / 2, settings).abs()
+  force = settings.strength_percent / 100.0 * design.gravity_mm * offset_mm / settings.reach_mm
+  width_mm = settings.swing_mm * fixed.to_float(ball.amplitude)
+  force * fixed.to_seconds(pulse.end - pulse.start)
+    / (math.pi * width_mm / fixed.to_seconds(ball.half_period))
+}
+
+// Runs a sketch's first pendulum, and returns the greatest kick that it got.
+fn expect_gentle_nudges(
+  sketch: Sketch,
+  happenings: [Event],
+  mode: design.Mode = :disturbed,
+) -> F64 {
+  settings = sketch.settings(mode)
+  var rig = Rig(sketch.pendulums()[..1], settings, happenings), greatest = 0.0
+  var steps_left = 3000
+  last_event = fixed.from_duration(happenings.map(event => event.at).max() else 0s)
+  while steps_left > 0 {
     before = rig.stations[0].ball
-    is_pulse = rig.step() is not none
-    after = rig.stations[0].ball
-    expect after.amplitude < 3 * fixed.one / 2
-    if is_pulse and not is_on_brink {
-      expect (after.amplitude - before.amplitude).abs() < before.amplitude / 8
+    if rig.step() is some(pulse) {
+      expect (rig.stations[0].ball.amplitude - before.amplitude).abs() < before.amplitude / 8
+      greatest = max(greatest, kick(before, pulse, settings))
     }
 
-    // A ball that all but stalls is lit for next to no time on any string, so no sensor could show
-    // a stretch at that turn.
-    if after.stage is :outside {
-      width_mm = fixed.to_float(after.amplitude) * settings.swing_mm
-      is_on_brink = after.pause is not none and width_mm < 1.005 * settings.shadow_mm()
-    }
+    expect rig.stations[0].ball.amplitude < 3 * fixed.one / 2
+    if before.last_edge >= last_event { steps_left -= 1 }
   }
+
+  greatest
 }
+
+// A nudge is sized for 5%. No sensor can show every stretch in time, but one that's accepted can
+// at most halve a ball's speed, and it takes holds to hide all of that.
+const most_kick_after_stretches = 0.08
+const most_kick = 0.11
 
 test "in any sculpture, no event makes a nudge violent or a swing wild" (
   sketch: Sketch,
   sketched: List<samples.SketchedEvent>,
 ) {
-  expect_gentle_nudges(sketch, sketched)
+  expect expect_gentle_nudges(sketch, sketch.events(sketched)) < most_kick
+}
+
+// A cut lets a ball die away, until it's `spare` turns from its last. There its power comes back,
+// and its string goes from one length to another.
+data Brink {
+  reach: samples.Notch,
+  friction: Int where 9 <= it <= 12,
+  strength: Int where 6 <= it <= 12,
+  from: samples.Notch,
+  to: samples.Notch,
+  spare: Int where 0 <= it <= 4,
+}
+
+// This string is 1.4 m long, so it may be halved or doubled.
+fn Brink.sketch(self) -> Sketch {
+  first = samples.SketchedPendulum { designed: 6, real: none, tuned: none }
+  Sketch { swing: 4, reach: @reach, friction: @friction, strength: @strength, first, others: [] }
+}
+
+fn Brink.events(self) -> List<Event> {
+  sketch = @sketch()
+  stretches =
+    sketch.events([@from, @to].map(to => samples.SketchedEvent { at: 0, what: :stretch(to) }))
+  var rig = Rig(sketch.pendulums(), sketch.settings(:disturbed), [
+    stretches[0],
+    samples.event(0s, 0, :cut(8760h)),
+  ])
+
+  var exits = List<Nanos>()
+  while rig.stations[0].stalled_at is none {
+    _ = rig.step()
+    if rig.stations[0].ball.stage is :outside { exits.push(rig.stations[0].ball.last_edge) }
+  }
+
+  at = Duration.from_ms(exits[max(exits.size - 1 - @spare, 0)] / ms)
+  [stretches[0], samples.event(0s, 0, :cut(at)), Event { ..stretches[1], at }]
+}
+
+test "no stretch makes a nudge violent as a ball all but stalls" (brink: Brink, recovers: Bool) {
+  mode: design.Mode = if recovers { :recovering } else { :disturbed }
+  expect expect_gentle_nudges(brink.sketch(), brink.events(), mode) < most_kick_after_stretches
+}
+
+test "a string that goes from half to twice as its ball all but stalls is nudged gently" {
+  (reach, friction, spare) = (each(9..=12), each(9..=12), each(0, 1))
+  brink = Brink { reach, friction, strength: each(9, 12), from: 0, to: 12, spare }
+  expect expect_gentle_nudges(brink.sketch(), brink.events()) < most_kick_after_stretches
+}
+
+test "nor do holds that disguise such a stretch make a nudge violent" (
+  brink: Brink,
+  holds: List<(u8, u8)>,
+) {
+  var happenings = brink.events()
+  stretched_at = happenings[2].at
+  for (before, length) in holds {
+    at = max(stretched_at - 20ms * Int(before), 0s)
+    happenings.push(samples.event(at, 0, :hold(5ms * (Int(length) + 1))))
+    happenings[2].at += 5ms * (Int(length) + 1)
+  }
+
+  happenings[1].what = :cut(happenings[2].at)
+  expect expect_gentle_nudges(brink.sketch(), happenings) < most_kick
 }
 
 test "a string that shrinks and at once grows isn't nudged as if it were still short" {
@@ -505,10 +587,11 @@ test "a string that shrinks and at once grows isn't nudged as if it were still s
     (0, 10, 12, 4, 4, [(9, 7), (11, 1), (16, 8)]),
   )
   first = samples.SketchedPendulum { designed: released, real: none, tuned: none }
-  expect_gentle_nudges(
-    Sketch { swing, reach, friction, strength, first, others: [] },
-    stretches.map(((at, length)) => samples.SketchedEvent { at, what: :stretch(length) }),
-  )
+  sketch = Sketch { swing, reach, friction, strength, first, others: [] }
+  sketched = stretches.map(((at, length)) => samples.SketchedEvent { at, what: :stretch(length) })
+
+  // These go far beyond the stretches that are accepted, which makes a slip easier to see.
+  _ = expect_gentle_nudges(sketch, sketch.events(sketched, factor: F64.infinity()))
 }
 
 // The classic wave with --recover, at this time.
@@ -645,6 +728,25 @@ test "whatever befalls a row, Newton's balls keep up, and no magnet is on in a c
         or fixed.from_duration(event.at + length) <= pulse.start
     }
   }
+}
+
+test "Newton's ball keeps up, within reach, when it's stretched as it all but stalls" {
+  (from, to) = each((0, 12), (12, 0))
+  brink = Brink { reach: each(9, 12), friction: 12, strength: 12, from, to, spare: each(0, 1) }
+  (pendulums, settings) = (brink.sketch().pendulums(), brink.sketch().settings(:disturbed))
+  (released_mm, waiting) = (pendulums[0].real_length_mm(), brink.events())
+  var rig = Rig(pendulums, settings, waiting), pulses = 0
+  var replay = Replay { plain: PlainBall(released_mm, settings), released_mm, waiting }
+  while pulses < 6 and rig.stations[0].stalled_at is none {
+    if rig.step() is some(pulse) {
+      expect replay.plain.feel(pulse) <= settings.reach_mm
+      pulses += 1
+    } else if rig.stations[0].ball.stage is :outside {
+      replay.turn(rig.stations[0].ball)
+    }
+  }
+
+  expect pulses > 0
 }
 
 test "whatever befalls a row, its record is of what its sensors saw" (mishaps: Mishaps) {

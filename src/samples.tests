@@ -91,11 +91,14 @@ pub fn Sketch.pendulums(self) -> List<Pendulum> {
 // An event for a sketch. Its time and length go by the first pendulum's period at release.
 pub data SketchedEvent { at: Int where 0 <= it <= 40, what: SketchedWhat }
 
-// A stretch takes the first string to this length.
+// A stretch takes the first string to this place in the range of lengths that it may have.
 pub type SketchedWhat = stretch(Notch) | hold(Notch) | cut(Notch)
 
-pub fn Sketch.events(self, sketched: [SketchedEvent]) -> List<Event> {
+// The string gets at most `factor` times longer or shorter than it was released.
+pub fn Sketch.events(self, sketched: [SketchedEvent], factor: F64 = 2.0) -> List<Event> {
   (shared, released_mm) = (@settings(), @pendulums()[0].real_length_mm())
+  low = max(shared.shortest_mm(), released_mm / factor)
+  high = min(shared.longest_mm(), released_mm * factor)
   period = Duration.from_ms(fixed.from_seconds(shared.period(released_mm, 0.0)) / 1_000_000)
   var length_mm = released_mm, found = List<Event>()
   for SketchedEvent { at, what } in sketched.sorted_by(sketch => sketch.at) {
@@ -103,7 +106,7 @@ pub fn Sketch.events(self, sketched: [SketchedEvent]) -> List<Event> {
       :hold(notch) => :hold(period * (1 << notch) / 256)
       :cut(notch) => :cut(period * (1 << notch) / 256)
       :stretch(notch) => {
-        before = replace(edit length_mm, between(shared.shortest_mm(), shared.longest_mm(), notch))
+        before = replace(edit length_mm, between(low, high, notch))
         :stretch(100.0 * (length_mm - before) / released_mm)
       }
     }))
