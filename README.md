@@ -138,64 +138,62 @@ These are the graded rows that test/load.sh runs. Each needs about 1 MB of memor
 A day of 15 pendulums with a thousand events takes 0.7 s, in test/gallery.sh.
 
 ## What's proved, and what's tested
-A magnet can act on a ball only in a step or in one window of a sprint. These are proved of both, so
-they cover a whole run. The claims are on `Rig.step` and `Sprint.run_window`.
+The proofs are about the simulation. Reading your files and options, the printing and the exit code
+are only tested. So is how well the magnets keep a ball on its beat.
+
+Proved of the supply, in steps and in sprints (the claims are on `Rig.step` and `Sprint.run_window`):
 - Only one magnet is powered at a time.
-- A magnet is powered only between its simulated ball's entering and leaving its sensor.
-- No pendulum gets the supply while one with a greater measured timing error has a nudge scheduled,
-  and a tie goes to the first in the row. With `--recover`, that's the error that remains.
+- A magnet is powered only while the simulation has its ball over its sensor. That the ball is then
+  within reach is proved only in part, as said below.
+- When nudges compete, the greatest measured timing error gets the supply, and a tie goes to the first
+  in the row. With `--recover`, that's the error that remains after forgiving.
 - The supply is never idle during a scheduled nudge. The scheduling is only tested.
 - Every timing error that's measured goes on record, in full.
 
-A window's proof is about the pulses that it lists, and takes its times and timing errors as the
-lanes hold them. The floating-point arithmetic that works those out, moves the balls by the pulses,
-and passes them to and from the rig is only tested.
+For a sprint, those proofs take its times and timing errors as given. The floating-point arithmetic
+that works them out, moves the balls, and hands over between steps and sprints is only tested.
 
 Proved for every run:
-- Nothing comes off the record. A worst drift never shrinks, a stray or a stall is never forgotten,
-  and no tolerance or pace changes. A window that fails a check partway is never kept.
+- Nothing comes off the record. A worst drift never shrinks, and going beyond tolerance or stalling is
+  never forgotten. The tolerance and the pace of each beat never change.
 - A run never stops short of its end. That it finishes at all is only tested.
-- A pendulum is on the list to be named exactly when its worst recorded timing error is beyond the
-  tolerance, it was recorded as stalled, it was never timed, or it's still held. Whether it's still
-  held, and the printing, are only tested.
-- `--worst N` picks N different pendulums, or all of a row that has fewer, in the order given above.
-  None that's left out has a greater worst drift, as rounded for printing, than one that's picked.
-  Reading N, the rounding and the printing are only tested.
-- Each pendulum's beat has the count of swings that it was given, and ends exactly on every repeat,
-  with no rounding that adds up. That the magnets keep a ball on it is only tested.
+- A pendulum counts as failed exactly when its record shows that it went beyond tolerance, stalled,
+  was never timed, or is still held. Telling whether it's still held is only tested.
+- `--worst N` picks N different pendulums, or all of a shorter row, greatest worst drift first, and in
+  a tie the earlier. None that's left out has a greater worst drift than one that's picked. It goes by
+  the drift as rounded for printing, and that rounding is only tested.
+- Each pendulum's beat keeps its count of swings, and ends exactly on every repeat, however long the
+  run. Working out the count from a length is only tested.
 - The magnet reaches at least a tenth farther than the sensor.
 
-Proved for the gallery, where there are no sprints:
-- No magnet is powered during any of its cuts, or competes for the supply then. Reading the cuts
-  from the file, and that the rest of a nudge is booked, are only tested.
-- No magnet is powered while its ball is held. A hold lies between the ball's leaving its sensor and
-  coming back, and no hold or stretch acts before the fourth turn. Which later turn it waits for, and
-  how they add up, are only tested.
+Proved for runs with `--events` or `--recover`, which go by steps alone:
+- No magnet is powered during any of its cuts, or competes for the supply then. That it still gets the
+  rest of its nudges is only tested.
+- No magnet is powered while its ball is held, and no hold or stretch acts before the fourth turn.
+  That each one does act, on the right ball, at the right turn and by the right amount, is only tested.
 - A beat moves only by whole swings, only with `--recover`, and only for an error of over half a
-  swing. At most half a swing remains, and the record has the error as it was before.
+  swing. At most half a swing then remains, and the record keeps the error as it was measured. That
+  isn't always all the time lost: with `--recover`, a long hold shows as about half its length.
 - A pendulum counts as back only from a measurement within tolerance, if all since were too, and it
   has neither stalled nor been left held. The time that it was out is only tested.
 
-Proved for steps, and only tested or checked for sprints:
-- A timing error is the middle of that ball's time away from its sensor, less the time that its own
-  beat gives for that turn. No turn is missed, no stall goes unrecorded, and nothing but a measured
-  error raises a worst drift. That a real ball turns at that moment is only tested.
-- Until it's nudged, a ball over its sensor is at most a sixteenth past the sensor's edge, and so is
-  within reach. The same holds for its way out, after a nudge. That goes by a swing that loses no
-  width after the last turn, or on the way out after the middle. It relies on a check at run time
-  that friction takes at most 4% in a quarter swing. Friction during the pass, and a nudged ball's
-  course during the pulse and on its way in, are only tested.
-- The supply's clock never goes back, and no ball is taken past the end of the run.
+Proved for steps but not for sprints, where a long calm run spends nearly all its time:
+- A timing error is how late the ball turned, against its own beat. A turn is taken to be the middle
+  of its time away from its sensor, and that a real ball turns then is only tested.
+- No turn is skipped, no stall goes unrecorded, and only a measured error raises a worst drift.
+- A ball over its sensor is within its magnet's reach until it's nudged, and again on its way out
+  afterward. That it's within reach during a nudge, or on its way in after one, is only tested. So is
+  the effect of friction during the pass, which the proof leaves out.
 
 Checked at run time, as each sprint ends:
-- The supply's clock hasn't gone back, no ball is past the end of the run, and the magnets have had
-  no more time in all than the supply gave out.
-- No pendulum has strayed for the first time, each one's last error is on record, and each nudge
-  that's still booked belongs to its ball's present pass.
-- Each controller has counted all of its ball's turns, and is exactly on its beat. For a ball that's
-  over its sensor, the last timing error is worked out again.
+- Time hasn't gone back, no ball is past the end of the run, and the magnets' time on adds up to no
+  more than the time that passed.
+- No pendulum went beyond tolerance for the first time, since only a step notes when that happens.
+- Each pendulum's last timing error is on record, none of its turns was skipped, and any nudge that's
+  still scheduled is for its present pass. If it's over its sensor, that error is worked out again.
 
-Overflow and indexes are checked at run time too.
+Overflow and indexes are checked at run time too, and so is the limit on friction that the proof of
+reach relies on.
 
 Only tested:
 - A sprint ends exactly where steps would, and gives the very same pulses. The two are compared on
@@ -204,12 +202,14 @@ Only tested:
   steps and of sprints are replayed through Newton's law.
 - A sensor changes as Newton's ball crosses its edge, and a measured timing error is that ball's,
   plus the lag that friction gives a real sensor. That's 0.06 ms with the defaults. NOTES.md has more.
-- The controller locks on and keeps the swing's width, for a whole day, and a hopeless pendulum
-  doesn't drag its neighbors along.
+- The controller locks on and keeps the swing's width, for a whole day.
+- A hopeless pendulum doesn't drag its neighbors along, with or without `--recover`. That holds in the
+  tested rows, but not in all: see REVIEWS.md.
 - Stretched and held balls move as Newton's do. The controller keeps their width.
 - No stretch that's accepted makes a nudge violent, even as a ball all but stalls. Nudges are sized to
   change a ball's speed by 5%. They stay under 8% after stretches, and under 11% with holds as well.
-- `--recover` brings balls back, leaves a hopeless one alone, and doesn't drag its neighbors along.
+- `--recover` brings balls back, and leaves a hopeless one alone. REVIEWS.md has a ball near its
+  magnet's limit that it fails to keep.
 - A suggested adjustment gives Newton's ball the right period, to 1 part in 10,000, before it's
   rounded to 0.01 mm.
 - `--worst` changes no figure. Its report is compared with the full one, on generated rows.
