@@ -62,3 +62,62 @@ These are all in the classic row, with `--repeat 60s`.
   in a scratch test, was 6.9%, which is within its 8%.
 - **A swing can overshoot as it recovers from a cut.** With `--strength 100`, a scratch test saw 1.22
   times its width. Frames draw such a ball at their edge, and the report doesn't mention it.
+
+## 2027-01-09, a second review, at 0cd4ec5
+The code is as it was for the first, whose findings still stand and aren't repeated here.
+
+### What was tried
+- 6,000 unpowered balls with holds, stretches and stalls, against a separate model of Newton's law and
+  of the report's rules. The frames, drifts, times out and times back agreed. Three runs differed by
+  one measurement, which was within 0.02 ms of the tolerance or of the run's end.
+- Sprints against steps, in 932 rows of up to 300 pendulums, 76 of them run for over 13 days. Also 339
+  rows with and without AVX-512. No figure differed.
+- 2,000 event files, each written six more ways: shuffled, with `all` spelled out, with each event
+  split in two, with cuts doubled, with events after the run, and with a stretch of 0. None differed.
+- Six million frames, 1 ms apart. No ball jumped, and no `@` was out of reach, in a cut or beside
+  another.
+- Holds, cuts and stretches of `all`, in rows of 15, 30 and 60. With `--recover` every ball was back
+  within 50 minutes, apart from those that stalled in a cut of 150 s.
+- Recovery of well-tuned strings under weak magnets and wide swings, and of strings near their limit.
+- Odd times, numbers and columns, and files that are pipes. Only bug 2 came of those.
+
+### Bugs
+Both are small.
+
+**1. `--recover` lets a ball slip farther off, though its magnet can bring it back.**
+
+    printf 'length_mm,error_mm,swings\n240.76,0,60\n' > one.csv
+    printf 'at,what,pendulum,amount\n10m,cut,1,18s\n' > cut.csv
+    tmp/main one.csv --repeat 60s --swing 120 --reach 5 --friction 1 --frames 0 --recover --events cut.csv
+
+- Right answer: its error shrinks from the -138.3 ms that it has at 20m. The gallery ticket says that
+  a ball over an eighth of a swing off is steered back, unless its magnet can't do it. This one can.
+  After a cut of 17s, which leaves the ball just under an eighth off, it goes from -123.7 ms at 20m to
+  -38.5 ms at 24h, and is back at 29:08:08.
+- The program: the error grows all day, to -296.6 ms. With `--run 240h` the ball slips a whole swing,
+  its worst drift is 500.0 ms, and it's back only at 59:28:33.
+- It happens with the default settings too, in 18 of 677 strings that keep their beat when calm. For
+  `343.8,-7.6` and `10m,hold,1,941ms`, the error goes from -253 ms at 10m5s to -586 ms at 11m30s. There
+  the long way round takes only two minutes, so it does little harm.
+- This isn't the first review's bug 1: it needs no hold or stretch, and the ball does stay once it's
+  back. README.md's rule for giving up may allow it, so the owner may prefer to leave it.
+
+**2. A string of exactly the shortest allowed length can be refused.**
+
+    printf 'length_mm,error_mm\n128.2,-28.2\n' | tmp/main - --repeat 60s
+
+- Right answer: it runs, as `128.3,-28.3` does. Both strings are really 100 mm long.
+- The program: exit code 2, and "a string must be from 100 to 50000 mm, with or without its error".
+- Likewise `256.4,-56.4` is refused `10m,stretch,1,-50`, which leaves exactly half, and exactly 100 mm.
+
+### Gaps, for the owner to decide
+- **Writing an adjusted length back into the file can change its count of swings, with no warning.**
+  With `--repeat 240s`, `248.4,0` gets 240 swings and "shorten 1.26 mm". The result, `247.14,0`, gets
+  241 swings and "shorten 2.07 mm", and exits with 0. NOTES.md does say that counts go by the textbook
+  formula, but adjustments don't. A `swings` column avoids it.
+- **With `--recover`, a hopeless ball can be said to be back.** It's within tolerance for a moment each
+  time that it slips a swing. `343.8,22` with `--repeat 60s` "has been back since 23:59:59.024", though
+  it slips a swing about every 37 s. `343.8,10` was called back at 39 of 1,100 lengths of run.
+- **With `--recover`, a tolerance of just over half a swing passes a hopeless ball.** `343.8,10` with
+  `--repeat 60s --tolerance 600ms` "stayed within 600ms" and exits with 0. Without `--recover` it's
+  named, and is 22 minutes late.
