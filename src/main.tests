@@ -471,6 +471,46 @@ test "a pendulum that's left out has no lines and widens no column, but still co
   })
 }
 
+test "a pendulum that drifted is named though it's left out of the table" with scenarios {
+  stdout = """
+    #    length  swings  worst drift  last drift  magnet on  string
+    3  317.6 mm      53      58.5 ms    -58.5 ms       0.0%  lengthen 1.27 mm
+
+    Pendulum 3 drifted beyond tolerance at 0:00:10.366.
+    Pendulum 1 drifted beyond tolerance at 0:00:17.874.
+    Pendulum 4 drifted beyond tolerance at 0:00:15.216.
+    1 of 4 pendulums stayed within 20ms for 0:00:30.
+    The supply was on for 0.0% of that time.
+
+    """
+  with_tool(() => {
+    expect run_freely(
+      "342.9,0.8\n329.9,0\n317.6,-1.5\n305.8,0.7\n",
+      "--run 30s --frames 0 --worst 1",
+    ) == CommandResult { exit_code: 1, stdout }
+  })
+}
+
+test "balls that are still held are named though the table has only a sound one" with scenarios {
+  stdout = """
+    #    length  swings  worst drift  last drift  magnet on  string
+    2  329.9 mm      52       5.9 ms      5.9 ms       0.0%  shorten 0.13 mm
+
+    Pendulum 1 was still held.
+    Pendulum 1 was out for 0:00:18.028 in all, and isn't back.
+    Pendulum 3 was still held.
+    Pendulum 3 was out for 0:00:09.988 in all, and isn't back.
+    1 of 3 pendulums stayed within 20ms for 0:00:30.
+    The supply was on for 0.0% of that time.
+
+    """
+  with_tool(() => {
+    options = "--run 30s {freely} --frames 0 --worst 1"
+    expect in_gallery("{free_pair}317.6,-0.2\n", options, "12s,hold,1,1h\n20s,hold,3,1h\n")
+      == CommandResult { exit_code: 1, stdout }
+  })
+}
+
 test "--worst takes only a whole number, 1 or more" with scenarios {
   count = each("0", "00", "-1", "-{"9".repeat(40)}", "1.5", "2.0", "1e3", "all", "+", "")
   stderr = "pendulum-wave: --worst must be a whole number, 1 or more (see --help)\n"
