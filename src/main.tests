@@ -533,7 +533,9 @@ fn cut_down(report: Str, count: Size) -> List<List<Text>> {
     )
   }
 
-  own = rows.flat_map(row => lines.filter(line => line.first_items(2) == ["Pendulum", row[0]]))
+  own = (rows + left).flat_map(
+    row => lines.filter(line => line.first_items(2) == ["Pendulum", row[0]])
+  )
   [lines[0]] + rows + [lines[blank]] + own + lines.last_items(2)
 }
 
@@ -547,19 +549,29 @@ data Flaw { steps: Int where -9 <= it <= 9, is_small: Bool }
 type Flaws = List<Flaw> where 1 <= it.size <= 12
 type Wanted = Int where 1 <= it <= 13
 
-test "in any row, --worst only cuts down and reorders the full report" (
+// Each way for a pendulum to fail. Only drifting puts it near the top of the table.
+table Trouble | options: Str | hold: Str {
+  drifting    | "--run 40s"  | "30ms"
+  held        | "--run 40s"  | "1h"
+  stalling    | "--run 40s --friction 5 --strength 0 --tolerance 500ms" | "30ms"
+  untimed     | "--run 1s"   | "30ms"
+}
+
+test "in any row, --worst only cuts down the full report's table and reorders its lines" (
   flaws: Flaws,
   count: Wanted,
+  trouble: Trouble,
   recovers: Bool,
   has_events: Bool,
 ) with scenarios {
   lines = flaws.map(flaw => "342.9,{flaw.steps}{if flaw.is_small { "e-2" } else { "" }}\n")
-  var command = "row.csv --repeat 60s --run 40s --frames 0"
+  var command = "row.csv --repeat 60s {trouble.options} --frames 0"
   if recovers { command.add(" --recover") }
   if has_events { command.add(" --events day.csv") }
   with_tool(() => {
     write_file("row.csv", "length_mm,error_mm\n{lines.join("")}")
-    write_file("day.csv", "at,what,pendulum,amount\n9s,hold,{flaws.size},30ms\n20s,cut,1,5s\n")
+    hold = "9s,hold,{flaws.size},{trouble.hold}"
+    write_file("day.csv", "at,what,pendulum,amount\n{hold}\n20s,cut,1,5s\n")
     (full, short) = (run_command(command), run_command("{command} --worst {count}"))
     expect short.exit_code == full.exit_code
     expect words_by_line(short.stdout) == cut_down(full.stdout, count)

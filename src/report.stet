@@ -161,6 +161,9 @@ fn time_out(station: Station, run: Nanos) -> Text? {
 
 // Only the listed pendulums get lines of their own, but the last two lines are for the whole row.
 pub fn verdict(stations: [Station], listed: [Size], settings: Settings, run: Nanos) -> Text {
+  // Whichever are listed, every pendulum that failed is named.
+  claim every index in failures(stations, run) { result.contains("Pendulum {index + 1} ") }
+
   var text = ""
   failed = Set.of(failures(stations, run))
   for index in listed.filter(index => failed.has(index)) {
