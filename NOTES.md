@@ -11,8 +11,9 @@
 2. A magnet is powered only while its ball is within reach.
 3. When nudges compete, the pendulum with the greatest timing error gets the supply. With
    `--recover`, that's the error that remains after forgiving.
-4. Every pendulum that drifts beyond the tolerance is named, and none is wrongly said to have. Drift
-   is what the sensor measures, lag included.
+4. Every pendulum that drifts beyond the tolerance, stalls, is still held or wasn't timed is named in
+   the printed report, whatever the options, and none is wrongly named. Drift is what the sensor
+   measures, lag included.
 5. The pattern that the controller aims for repeats exactly on time, however long the run.
 6. The simulated balls move as real pendulums would under the same pulses.
 7. Making a suggested string adjustment puts that pendulum, as it was released, on its beat.
@@ -59,13 +60,12 @@
   earliest stretch to break them or the allowed lengths is the one that's named.
 - Stretches with the same `at` are added up before the string's length is checked. Those with
   different times are checked one after another, even if they would act at the same turn.
-- A pendulum is also named if it stalls, or if the run ends before it has been timed.
 - The model's ranges are enforced: a string is from 10 mm to 50 m, and at least twice as long as the
   swing is wide. Friction is at most 5% a swing, and a run or a repeat at most a year. A count of
   swings is refused if no such string could keep it. Times are read to the microsecond.
 - `--worst N` lists the N greatest worst drifts as they're printed, greatest first, and in a tie the
-  earlier in the row. Only those get lines of their own, in that order. The frames, the last two lines
-  and the exit code are for the whole row.
+  earlier in the row. It shortens only the table. The lines that name pendulums go in the table's
+  order, and then in the row's.
 - Frames lead up to the end of the run, and any that would come before the release are left out.
 - A day of 15 pendulums takes seconds at most, even with a thousand events. A row that crowds the
   supply may be slow, and a gallery run may be slower than a calm one.

@@ -60,13 +60,14 @@ The exit code is 0 if the pattern held, 1 if a pendulum was named, 2 for bad inp
 output couldn't be written.
 
 ## Just the worst few
-`--worst N` cuts the report down to the N pendulums with the greatest worst drift, greatest first:
+`--worst N` cuts the table down to the N pendulums with the greatest worst drift, greatest first:
 
     tmp/main examples/classic.csv --repeat 60s --frames 0 --worst 3
 
-It goes by the worst drift as it's printed, and a tie goes to the earlier in the row. Only those in
-the table get lines of their own, in the same order. So a pendulum that stalled with little drift may
-be left out, but the frames, the last two lines and the exit code are still for the whole row.
+It goes by the worst drift as it's printed, and a tie goes to the earlier in the row. Every pendulum
+that failed is still named, even one that stalled with too little drift to be listed. The lines of
+those in the table come first, in its order, and then the others' in the row's order. The frames, the
+last two lines and the exit code are for the whole row.
 
 ## A day in the gallery
 `--events FILE` disturbs the row, and `--recover` has the pattern mend itself:
@@ -159,6 +160,8 @@ Proved for every run:
 - A run never stops short of its end. That it finishes at all is only tested.
 - A pendulum counts as failed exactly when its record shows that it went beyond tolerance, stalled,
   was never timed, or is still held. Telling whether it's still held is only tested.
+- The report's closing lines name every pendulum that failed, whichever ones the table lists. What
+  they say of it, their order, and that they name no other are only tested.
 - `--worst N` picks N different pendulums, or all of a shorter row, greatest worst drift first, and in
   a tie the earlier. None that's left out has a greater worst drift than one that's picked. It goes by
   the drift as rounded for printing, and that rounding is only tested.

@@ -453,13 +453,19 @@ test "with --worst, a pendulum's two lines stay together" with scenarios {
   })
 }
 
-test "a pendulum that's left out has no lines and widens no column, but still counts"
-    with scenarios {
+test "a pendulum that's left out widens no column, but is still named and counted" with scenarios {
+  lines = [3, 4, 5, 6, 7, 8, 9, 10].map(number => {
+    "Pendulum {number} was still held.\n"
+      + "Pendulum {number} was out for 0:00:23.297 in all, and isn't back.\n"
+  })
+
   stdout = """
     #    length  swings  worst drift  last drift  magnet on  string
     2  329.9 mm      52       5.9 ms      5.9 ms       0.0%  shorten 0.13 mm
 
-    1 of 10 pendulums stayed within 20ms for 0:00:30.
+    Pendulum 1 was still held.
+    Pendulum 1 was out for 0:00:28.028 in all, and isn't back.
+    {lines.join("")}1 of 10 pendulums stayed within 20ms for 0:00:30.
     The supply was on for 0.0% of that time.
 
     """

@@ -63,7 +63,7 @@ spec fn outranks(stations: [Station], first: Int, second: Int) -> Bool {
   a > b or (a == b and first < second)
 }
 
-// The positions of the pendulums that the report lists, in its order: the whole row, or just the
+// The positions of the pendulums that the table lists, in its order: the whole row, or just the
 // worst few.
 pub fn shortlist(stations: [Station], worst: Size?) -> List<Size> {
   claim result.size == min(worst else stations.size, stations.size)
@@ -159,16 +159,29 @@ fn time_out(station: Station, run: Nanos) -> Text? {
   "was out for {clock(spells.total(run, is_over: back is not none))} in all, and {ending}"
 }
 
-// Only the listed pendulums get lines of their own, but the last two lines are for the whole row.
+// The line that names a pendulum that failed, and any about its time out.
+fn lines_about(index: Size, station: Station, run: Nanos) -> Text {
+  claim result.starts_with("Pendulum {index + 1} ")
+
+  first = "Pendulum {index + 1} {what_went_wrong(station, run)}.\n"
+  words = time_out(station, run) else return first
+  first + "Pendulum {index + 1} {words}.\n"
+}
+
+// The listed pendulums' lines come first, and then the others' in the row's order.
 pub fn verdict(stations: [Station], listed: [Size], settings: Settings, run: Nanos) -> Text {
   // Whichever are listed, every pendulum that failed is named.
   claim every index in failures(stations, run) { result.contains("Pendulum {index + 1} ") }
 
   var text = ""
-  failed = Set.of(failures(stations, run))
-  for index in listed.filter(index => failed.has(index)) {
-    text.add("Pendulum {index + 1} {what_went_wrong(stations[index], run)}.\n")
-    if time_out(stations[index], run) is some(words) { text.add("Pendulum {index + 1} {words}.\n") }
+  failed = failures(stations, run)
+  (failed_set, listed_set) = (Set.of(failed), Set.of(listed))
+  named = listed.filter(index => failed_set.has(index))
+    + failed.filter(index => not listed_set.has(index))
+  for done, index in named {
+    invariant every earlier in named[..done] { text.contains("Pendulum {earlier + 1} ") }
+
+    text.add(lines_about(index, stations[index], run))
   }
 
   kept = "{(stations.size - failed.size).with_commas()} of {stations.size.with_noun("pendulum")}"
