@@ -345,6 +345,25 @@ test "--recover needs no events" with scenarios {
   })
 }
 
+// This string is nearly as short as its magnet can manage.
+const nearly_too_short = "length_mm,error_mm\n343.8,-7.8\n"
+
+test "a ball near its magnet's limit comes back for good from a hold or a passing stretch"
+    with scenarios {
+  trouble = each("10m,hold,1,100ms\n", "10m,stretch,1,10\n10m1s,stretch,1,-10\n")
+  with_tool(() => {
+    stdout = in_gallery(nearly_too_short, "--frames 0 --recover", trouble).stdout
+    expect stdout.contains("and has been back since 0:10:")
+  })
+}
+
+test "nor is such a ball named for a hold that's within tolerance" with scenarios {
+  options = "--frames 0 --tolerance 150ms {each("", "--recover")}"
+  with_tool(() => {
+    expect in_gallery(nearly_too_short, options, "10m,hold,1,100ms\n").exit_code == 0
+  })
+}
+
 // Runs a row with these lines, a 60s repeat, no friction and no magnets.
 fn run_freely(lines: Str, options: Str) -> CommandResult {
   run_command("- --repeat 60s {freely} {options}", input: "length_mm,error_mm\n{lines}")
