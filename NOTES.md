@@ -1,10 +1,7 @@
 # Notes
 
 ## Open questions about the spec
-- **How far over 5% may a nudge go, just after a stretch?** A sensor can't show every stretch in time,
-  and a string that goes from half to twice halves its ball's speed. That one pass's nudges are taken
-  to be gentle if they're under 8%, or under 11% where holds disguise the stretch too. Less would take
-  a tighter limit on stretches, or weaker nudges in ordinary runs.
+None.
 
 ## Rules that must always hold
 1. Only one magnet is powered at a time.
@@ -24,7 +21,10 @@
 11. No pendulum that's left out of the table has a greater worst drift, as printed, than one that's
     in it.
 12. `--worst` changes nothing in the run. Every figure shown is what it would be without it.
-13. No stretch that's accepted makes a nudge violent, even as a ball all but stalls.
+13. Nudges are gentle, even as a ball all but stalls. Each is sized to change a ball's speed by at
+    most 5%. A sensor can't show every stretch in time, so for one pass a nudge may go over that, but
+    it stays under 8% after any stretches that are accepted, and under 11% with holds too.
+14. Once a hold, or a stretch that's been undone, is well past, a magnet can correct as much as before.
 
 ## Other rules
 - Unless its count is given, a pendulum gets the whole number of swings per repeat that is nearest
@@ -43,8 +43,10 @@
 - No ball is nudged on its first three passes, while the controller times it.
 - Without `--recover`, a ball that's more than an eighth of a swing off is kept swinging, but its
   timing is left alone, so that it can't starve the others of the supply.
-- No nudge changes a ball's speed by much more than 5%. So past a point, a stronger magnet only
-  makes the nudges shorter, and can't correct a greater error.
+- Since nudges are gentle, past a point a stronger magnet only makes them shorter, and can't correct a
+  greater error.
+- A hold or an undone stretch is well past eight swings after the sensor last showed a sign of it. Until
+  then, nudges may be shorter. A ball near its magnet's limit may still take hours to work off its error.
 - The sensor covers the inner 90% of the magnet's reach. A ball that no longer swings clear of it
   has stalled, and is never nudged again.
 - The balls are released together from the right, all the same distance along their arcs. The

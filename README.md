@@ -211,8 +211,10 @@ Only tested:
 - Stretched and held balls move as Newton's do. The controller keeps their width.
 - No stretch that's accepted makes a nudge violent, even as a ball all but stalls. Nudges are sized to
   change a ball's speed by 5%. They stay under 8% after stretches, and under 11% with holds as well.
-- `--recover` brings balls back, and leaves a hopeless one alone. REVIEWS.md has a ball near its
-  magnet's limit that it fails to keep.
+- Once a hold or an undone stretch is well past, a magnet corrects as much as before. That's tried on
+  strings with the greatest error that their magnets can manage.
+- `--recover` brings balls back, and leaves a hopeless one alone. REVIEWS.md has a ball that it first
+  lets slip a whole swing, though its magnet could have brought it straight back.
 - A suggested adjustment gives Newton's ball the right period, to 1 part in 10,000, before it's
   rounded to 0.01 mm.
 - `--worst` changes no figure. Its report is compared with the full one, on generated rows.

@@ -20,8 +20,12 @@ fn Pass.fits(self, tuning: Tuning) -> Bool {
     and (@lit - @lit_before).abs() <= usual / 6
 }
 
+// Wariness costs a magnet some of what it can correct, so it ends once this many passes in a row
+// have fitted. A string that's still changed may fit for a few, as it's nudged.
+const passes_to_trust = 16
+
 pub type Lookout {
-  is_wary: Bool = false,  // Whether any pass hasn't fitted.
+  wary_passes: Size = 0,  // How many more have to fit.
   // This goes by the swing's width, on any string. It's the least that recent passes allow.
   lit_per_shadow: Fixed,
 }
@@ -39,8 +43,8 @@ pub fn Lookout.review(edit self, pass: Pass, tuning: Tuning, gentle: Nanos) -> (
   // A swing widens only gradually, so a lit time far beyond that says nothing about its width.
   believed = min(pass.lit, expected + expected / 4 + pass.shadow / 1000)
   @lit_per_shadow = share(one, believed, pass.shadow)
-  if not pass.fits(tuning) { @is_wary = true }
-  if not @is_wary { return (pass.lit, gentle) }
+  @wary_passes = if pass.fits(tuning) { max(@wary_passes - 1, 0) } else { passes_to_trust }
+  if @wary_passes == 0 { return (pass.lit, gentle) }
 
   // If the string grew at that turn, the fall took all the extra time. Then the ball is slower by
   // as much, and a nudge would affect it more.

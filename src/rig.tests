@@ -580,6 +580,14 @@ test "nor do holds that disguise such a stretch make a nudge violent" (
   expect expect_gentle_nudges(brink.sketch(), happenings) < most_kick
 }
 
+test "a hold that's well past leaves such a stretch as gentle" (brink: Brink) {
+  var happenings = brink.events()
+  happenings[2].at += 300ms
+  happenings[1].what = :cut(happenings[2].at)
+  happenings.push(samples.event(0s, 0, :hold(300ms)))
+  expect expect_gentle_nudges(brink.sketch(), happenings) < most_kick_after_stretches
+}
+
 test "a string that shrinks and at once grows isn't nudged as if it were still short" {
   (swing, reach, friction, strength, released, stretches) = each(
     (0, 0, 9, 1, 11, [(0, 5), (0, 5), (8, 11)]),
