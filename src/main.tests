@@ -345,6 +345,40 @@ test "--recover needs no events" with scenarios {
   })
 }
 
+fn too_loose(most: Str) -> CommandResult {
+  reason = "with --recover, --tolerance must be at most {most}, which is half the shortest swing"
+  CommandResult { exit_code: 2, stderr: "pendulum-wave: {reason}\n" }
+}
+
+test "a loose tolerance doesn't pass a hopeless ball" with scenarios {
+  (command, input) = ("- --repeat 60s --run 1h --tolerance 600ms", "length_mm,error_mm\n343.8,10\n")
+  with_tool(() => {
+    expect run_command("{command} --recover", input: input) == too_loose("588.235ms")
+    expect run_command(command, input: input).stdout.contains("Pendulum 1 drifted")
+  })
+}
+
+test "with --recover, the tolerance may be half the shortest swing and no more" with scenarios {
+  stdout = """
+    #    length  swings  worst drift  last drift  magnet on  string
+    1  342.9 mm      51       0.0 ms      0.0 ms       0.0%  leave as it is
+    2  247.2 mm      60     650.8 ms    303.6 ms       0.0%  shorten 0.06 mm
+
+    Pendulum 2 drifted beyond tolerance at 0:00:07.476.
+    Pendulum 2 was out for 0:00:02.3 in all, and has been back since 0:00:07.976.
+    1 of 2 pendulums stayed within 500ms for 0:00:30.
+    The supply was on for 0.0% of that time.
+
+    """
+  (row, hold) = ("length_mm,error_mm\n342.9,0\n247.2,0\n", "6s,hold,2,1300ms\n")
+  options = "--run 30s {freely} --frames 0 --recover --tolerance"
+  with_tool(() => {
+    expect in_gallery(row, "{options} 500ms", hold) == CommandResult { exit_code: 1, stdout }
+    expect in_gallery(row, "{options} {each("501ms", "500001us", "1y")}", hold)
+      == too_loose("500ms")
+  })
+}
+
 // This string is nearly as short as its magnet can manage.
 const nearly_too_short = "length_mm,error_mm\n343.8,-7.8\n"
 
