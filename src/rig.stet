@@ -37,6 +37,10 @@ pub type Rig {
   claim every index, station in @stations { @agenda.time_of(index) == station.ball.next_edge }
   claim every station in @stations { station.is_on_record() and station.is_tracking() }
   claim every station in @stations { station.ball.enters_within_reach() }
+  // No ball has a swing forgiven without going on record as beyond tolerance, which names it.
+  claim every station in @stations {
+    station.controller.beat.forgiven == 0 or station.drift.strayed_at is not none
+  }
   claim every nudge in @supply.booked {
     nudge.pendulum < @stations.size and @stations[nudge.pendulum].stands_behind(nudge)
   }
