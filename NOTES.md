@@ -15,7 +15,8 @@ None.
 6. The simulated balls move as real pendulums would under the same pulses.
 7. Making a suggested string adjustment puts that pendulum, as it was released, on its beat.
 8. No magnet is powered during its cut, or while its ball is held.
-9. Forgiving moves a beat only by whole swings, and takes nothing off the record.
+9. Forgiving moves a beat only by whole swings, and takes nothing off the record. No ball has a swing
+   forgiven without being named.
 10. A pendulum is said to be back only if every measurement since was within tolerance, and it has
     neither stalled nor been left held.
 11. No pendulum that's left out of the table has a greater worst drift, as printed, than one that's

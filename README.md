@@ -99,6 +99,10 @@ It's steered again as soon as one of its half swings is nearer to its beat's tha
 correct in one pass.** The controller's idea of that is 10% or 20% hopeful, so it does keep trying
 with a ball that's only just beyond its magnet.
 
+**With `--recover`, `--tolerance` may be at most half the shortest swing in the row,** where a swing is
+the repeat divided by a pendulum's count. That's 461.538ms for the classic row. More is refused, since
+forgiving could keep a hopeless ball within it. Without `--recover`, there's no such limit.
+
 A ball that hasn't reached its sensor since a hold began is named as still held. With either option,
 each pendulum that drifted, stalled or was still held gets a second line:
 
@@ -177,6 +181,7 @@ Proved for runs with `--events` or `--recover`, which go by steps alone:
 - A beat moves only by whole swings, only with `--recover`, and only for an error of over half a
   swing. At most half a swing then remains, and the record keeps the error as it was measured. That
   isn't always all the time lost: with `--recover`, a long hold shows as about half its length.
+- No ball has a swing forgiven without going on record as beyond tolerance, and so being named.
 - A pendulum counts as back only from a measurement within tolerance, if all since were too, and it
   has neither stalled nor been left held. The time that it was out is only tested.
 

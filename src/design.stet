@@ -73,6 +73,21 @@ pub fn Settings.intended_swings(self, length_mm: F64) -> Int {
 
 pub fn Settings.target_period(self, swings: Int) -> F64 { @repeat.float_seconds() / F64(swings) }
 
+pub spec fn Settings.fits_half_a_swing(self, time: Duration, pendulum: Pendulum) -> Bool {
+  2 * pendulum.swings * time.micros() <= @repeat.micros()
+}
+
+// Half the shortest swing in the row, rounded down to a microsecond.
+pub fn Settings.shortest_half_swing(self, pendulums: [Pendulum]) -> Duration {
+  require pendulums.size >= 1
+  claim every time: Duration {
+    (time <= result) == every pendulum in pendulums { @fits_half_a_swing(time, pendulum) }
+  }
+
+  most_swings = pendulums.map(pendulum => pendulum.swings).max() else panic("there's a pendulum")
+  @repeat / (2 * most_swings)
+}
+
 // The fraction by which friction shrinks a swing's width per radian of its cycle.
 pub fn Settings.damping(self) -> F64 { -(1.0 - @friction_percent / 100.0).ln() / tau }
 

@@ -106,6 +106,14 @@ fn main() -> u8 {
 
   settings = options.settings()
   pendulums = input.parse(bytes, settings) catch e { return report_error(:bad_input, e.message) }
+
+  // Forgiving leaves at most half a swing, so a looser tolerance could pass a hopeless ball.
+  loosest = settings.shortest_half_swing(pendulums)
+  if options.recover and settings.tolerance > loosest {
+    reason = "--tolerance must be at most {loosest}, which is half the shortest swing"
+    return report_error(:bad_input, "with --recover, {reason}")
+  }
+
   happenings = options.read_events(pendulums) catch e {
     return match e {
       input.Invalid(invalid) => report_error(:bad_input, "--events: {invalid.message}")

@@ -379,6 +379,24 @@ test "with --recover, the tolerance may be half the shortest swing and no more" 
   })
 }
 
+type Swings = Int where 5 <= it <= 93
+
+test "in any row, the refusal names the most tolerance that's allowed, in a form that's accepted" (
+  first: Swings,
+  second: Swings,
+) with scenarios {
+  input = "length_mm,error_mm,swings\n300,0,{first}\n300,0,{second}\n"
+  command = "- --repeat 60s --run 1s --recover --tolerance"
+  half_us = 30_000_000 / max(first, second)
+  most = "{1us * half_us}"
+  with_tool(() => {
+    expect run_command("{command} {half_us + 1}us", input: input) == too_loose(most)
+    for allowed in [most, "{half_us}us"] {
+      expect run_command("{command} {allowed}", input: input).stderr == ""
+    }
+  })
+}
+
 // This string is nearly as short as its magnet can manage.
 const nearly_too_short = "length_mm,error_mm\n343.8,-7.8\n"
 

@@ -41,6 +41,13 @@ pub type Rig {
   claim every station in @stations {
     station.controller.beat.forgiven == 0 or station.drift.strayed_at is not none
   }
+  // That's because only an error of over half a swing is forgiven, and the tolerance is no more.
+  claim every station in @stations {
+    station.controller.settings.mode == @settings.mode
+      and if @settings.mode is :recovering {
+        station.drift.tolerance <= station.controller.beat.interval
+      }
+  }
   claim every nudge in @supply.booked {
     nudge.pendulum < @stations.size and @stations[nudge.pendulum].stands_behind(nudge)
   }
@@ -115,6 +122,10 @@ fn Station.timing_error(self) -> Int { @controller.lateness.abs() }
 
 pub fn Rig.new(pendulums: [Pendulum], settings: Settings, happenings: [Event] = []) -> Rig {
   require pendulums.size >= 1, happenings.is_empty() or settings.mode is not :calm
+  proved require if settings.mode is :recovering {
+    every pendulum in pendulums { settings.fits_half_a_swing(settings.tolerance, pendulum) }
+  }
+
   claim every station in result.stations {
     station.drift.worst == 0 and station.drift.tolerance == 1000 * settings.tolerance.micros()
   }
