@@ -421,6 +421,44 @@ fn run_freely(lines: Str, options: Str) -> CommandResult {
   run_command("- --repeat 60s {freely} {options}", input: "length_mm,error_mm\n{lines}")
 }
 
+test "a hopeless ball isn't said to be back as it passes its beat" with scenarios {
+  stdout = """
+    #    length  swings  worst drift  last drift  magnet on  string
+    1  343.8 mm      51     596.0 ms     15.6 ms       0.0%  shorten 22.90 mm
+
+    Pendulum 1 drifted beyond tolerance at 0:00:01.428.
+    Pendulum 1 was out for 0:00:36.447 in all, and it's too soon to say if it's back.
+    0 of 1 pendulum stayed within 20ms for 0:00:38.
+    The supply was on for 0.0% of that time.
+
+    """
+  with_tool(() => {
+    expect run_freely("343.8,22\n", "--run 38s --frames 0 --recover")
+      == CommandResult { exit_code: 1, stdout }
+  })
+}
+
+test "whether it's too soon to say goes by a pendulum's own swings" with scenarios {
+  stdout = """
+    #    length  swings  worst drift  last drift  magnet on  string
+    1  329.9 mm      52    1151.3 ms     -4.0 ms       0.0%  shorten 0.13 mm
+    2  247.2 mm      60    1001.0 ms      2.4 ms       0.0%  shorten 0.06 mm
+
+    Pendulum 1 drifted beyond tolerance at 0:00:08.85.
+    Pendulum 1 was out for 0:00:04.031 in all, and it's too soon to say if it's back.
+    Pendulum 2 drifted beyond tolerance at 0:00:09.676.
+    Pendulum 2 was out for 0:00:03.5 in all, and has been back since 0:00:10.676.
+    0 of 2 pendulums stayed within 20ms for 0:00:21.
+    The supply was on for 0.0% of that time.
+
+    """
+  (row, holds) = ("length_mm,error_mm\n329.9,0\n247.2,0\n", "6s,hold,1,2300ms\n7300ms,hold,2,2s\n")
+  with_tool(() => {
+    expect in_gallery(row, "--run 21s {freely} --frames 0 --recover", holds)
+      == CommandResult { exit_code: 1, stdout }
+  })
+}
+
 test "--worst lists the greatest worst drifts first, whether early or late" with scenarios {
   stdout = """
     #    length  swings  worst drift  last drift  magnet on  string
