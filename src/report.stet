@@ -131,6 +131,12 @@ fn what_went_wrong(station: Station, run: Nanos) -> Text {
   events.join(", and ")
 }
 
+// Whether this time is as long as ten of the pendulum's swings, each the repeat over its count.
+spec fn lasts_ten_swings(time: Int, station: Station) -> Bool {
+  beat = station.controller.beat
+  time * beat.turns_per_repeat >= 10 * 2 * beat.repeat
+}
+
 // Since when a pendulum that drifted has been back, if it is.
 fn back_since(station: Station, run: Nanos) -> Nanos? {
   claim (result is not none)
@@ -140,6 +146,8 @@ fn back_since(station: Station, run: Nanos) -> Nanos? {
   claim if result is some(since) {
     station.spells?.standing is some(:back(time)) and time == since
   }
+
+  claim if result is some(since) { lasts_ten_swings(run - since, station) }
 
   if station.stalled_at is not none or station.ball.is_still_held(run) { return none }
   if station.spells?.standing is some(:back(since)) { since } else { none }

@@ -111,3 +111,16 @@ test "in any graded row, the verdict names just those that strayed or stalled" (
 
   expect lines[lines.size - 2].starts_with("{kept} of {row.count} ")
 }
+
+// An error that's well beyond what the magnet can correct.
+data Hopeless { error_mm: Int where 13 <= it <= 60, is_short: Bool }
+
+test "whenever the run ends, a hopeless ball isn't said to be back" (hopeless: Hopeless) {
+  error_mm = F64(if hopeless.is_short { -hopeless.error_mm } else { hopeless.error_mm })
+  settings = Settings { ..samples.settings, mode: :recovering }
+  var rig = Rig([Pendulum { length_mm: 343.8, error_mm, swings: 51 }], settings)
+  for run in second..300 * second by second / 2 {
+    rig.run_until(run)
+    expect not verdict(rig.stations, [0], settings, run).contains("has been back")
+  }
+}
