@@ -17,8 +17,8 @@ None.
 8. No magnet is powered during its cut, or while its ball is held.
 9. Forgiving moves a beat only by whole swings, and takes nothing off the record. No ball has a swing
    forgiven without being named.
-10. A pendulum is said to be back only if every measurement since was within tolerance, and it has
-    neither stalled nor been left held.
+10. A pendulum is said to be back only if every measurement since was within tolerance, at least ten
+    of its own swings have passed, and it has neither stalled nor been left held.
 11. No pendulum that's left out of the table has a greater worst drift, as printed, than one that's
     in it.
 12. `--worst` changes nothing in the run. Every figure shown is what it would be without it.
@@ -37,6 +37,8 @@ None.
   lag isn't subtracted. It's 0.06 ms for a 300 mm string with the defaults, and at most 1/3800 of a
   period for each 1% of friction.
 - "Last drift" is shown as measured, before any swings are forgiven.
+- The ten swings that it takes to be back are counted from the exact time of the measurement, which is
+  up to 1 ms after the time that's printed.
 - A last turn that isn't measured by the end of the run isn't judged.
 - A nudge may be interrupted. The greatest timing error has the supply at every instant, and the
   part of a nudge that loses, or that falls in a cut, is dropped.

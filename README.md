@@ -114,6 +114,10 @@ Pendulum 8 was out for 0:00:45.5 in all, and has been back since 0:10:45.683.
 Each spell out runs from the last measurement within tolerance, or the release, to the next one, or
 the run's end. A pendulum that came back is still named, with exit code 1.
 
+**To be back, a pendulum has to have come back at least ten of its own swings before the run's end.**
+With less, it may only be passing its beat, so its line ends `and it's too soon to say if it's back.`
+Its time out is the same either way.
+
 ## How it works
 The controller sees only when each sensor goes dark and lit. It times one free swing, and then plans
 two nudges for each pass, one on the way in and one on the way out. Their sum corrects the timing, in
@@ -183,7 +187,8 @@ Proved for runs with `--events` or `--recover`, which go by steps alone:
   isn't always all the time lost: with `--recover`, a long hold shows as about half its length.
 - No ball has a swing forgiven without going on record as beyond tolerance, and so being named.
 - A pendulum counts as back only from a measurement within tolerance, if all since were too, and it
-  has neither stalled nor been left held. The time that it was out is only tested.
+  has neither stalled nor been left held. It's too soon to say exactly when that measurement is less
+  than ten of its swings before the run's end. The time that it was out is only tested.
 
 Proved for steps but not for sprints, where a long calm run spends nearly all its time:
 - A timing error is how late the ball turned, against its own beat. A turn is taken to be the middle

@@ -131,26 +131,39 @@ fn what_went_wrong(station: Station, run: Nanos) -> Text {
   events.join(", and ")
 }
 
+const swings_to_be_back = 10
+
 // Whether this time is as long as ten of the pendulum's swings, each the repeat over its count.
 spec fn lasts_ten_swings(time: Int, station: Station) -> Bool {
   beat = station.controller.beat
   time * beat.turns_per_repeat >= 10 * 2 * beat.repeat
 }
 
-// Since when a pendulum that drifted has been back, if it is.
-fn back_since(station: Station, run: Nanos) -> Nanos? {
-  claim (result is not none)
+// What can be said of a pendulum that drifted, as the run ends.
+type Outcome =
+  | not_back
+  | too_soon  // It's within tolerance, but may only be passing its beat.
+  | back_since(Nanos)
+
+fn outcome(station: Station, run: Nanos) -> Outcome {
+  claim (result is not :not_back)
     == (station.spells?.standing is some(:back(_))
       and station.stalled_at is none
       and not station.ball.is_still_held(run))
-  claim if result is some(since) {
+  claim if result is :back_since(since) {
     station.spells?.standing is some(:back(time)) and time == since
   }
 
-  claim if result is some(since) { lasts_ten_swings(run - since, station) }
+  claim if result is :back_since(since) { lasts_ten_swings(run - since, station) }
+  claim if result is :too_soon {
+    station.spells?.standing is some(:back(since)) and not lasts_ten_swings(run - since, station)
+  }
 
-  if station.stalled_at is not none or station.ball.is_still_held(run) { return none }
-  if station.spells?.standing is some(:back(since)) { since } else { none }
+  if station.stalled_at is not none or station.ball.is_still_held(run) { return :not_back }
+  some(:back(since)) = station.spells?.standing else return :not_back
+  beat = station.controller.beat
+  swings_since = fixed.share(run - since, beat.turns_per_repeat, 2 * beat.repeat)
+  if swings_since < swings_to_be_back { :too_soon } else { :back_since(since) }
 }
 
 // This is none in a calm run, and for a pendulum whose only trouble is that it wasn't timed.
@@ -162,9 +175,14 @@ fn time_out(station: Station, run: Nanos) -> Text? {
     return none
   }
 
-  back = back_since(station, run)
-  ending = if back is some(since) { "has been back since {clock(since)}" } else { "isn't back" }
-  "was out for {clock(spells.total(run, is_over: back is not none))} in all, and {ending}"
+  ending = outcome(station, run)
+  words = match ending {
+    :not_back => "isn't back"
+    :too_soon => "it's too soon to say if it's back"
+    :back_since(since) => "has been back since {clock(since)}"
+  }
+
+  "was out for {clock(spells.total(run, is_over: ending is not :not_back))} in all, and {words}"
 }
 
 // The line that names a pendulum that failed, and any about its time out.

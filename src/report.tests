@@ -1,6 +1,7 @@
 import ./newton
 import ./rig { Rig }
 import ./samples { Sketch }
+import ./spells { Spells }
 
 const second = 1_000_000_000
 
@@ -123,4 +124,18 @@ test "whenever the run ends, a hopeless ball isn't said to be back" (hopeless: H
     rig.run_until(run)
     expect not verdict(rig.stations, [0], settings, run).contains("has been back")
   }
+}
+
+test "exactly ten swings are enough to be back, and a nanosecond less isn't" {
+  // The second count's ten swings aren't a whole number of nanoseconds.
+  (swings, enough) = each((60, 10 * second), (51, 11_764_705_883))
+  var station = Rig([Pendulum { ..samples.classic()[0], swings }], samples.disturbed).stations[0]
+  var spells = Spells()
+  spells.record(second, is_good: false)
+  spells.record(2 * second, is_good: true)
+  station.spells = spells
+  expect time_out(station, 2 * second + enough)
+    == "was out for 0:00:02 in all, and has been back since 0:00:02"
+  expect time_out(station, 2 * second + enough - 1)
+    == "was out for 0:00:02 in all, and it's too soon to say if it's back"
 }
