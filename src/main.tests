@@ -259,6 +259,29 @@ test "a string may not be too short even for a while" with scenarios {
   })
 }
 
+test "a string may be exactly the shortest allowed, with its error or after a stretch"
+    with scenarios {
+  stdout = """
+    #    length  swings  worst drift  last drift  magnet on  string
+    1  128.2 mm      93       4.7 ms     -4.7 ms       0.0%  lengthen 0.21 mm
+    2  256.4 mm      67      26.4 ms     26.4 ms       0.0%  shorten 2.38 mm
+
+    Pendulum 2 drifted beyond tolerance at 0:00:03.761.
+    Pendulum 2 was out for 0:00:01.688 in all, and isn't back.
+    1 of 2 pendulums stayed within 20ms for 0:00:05.
+    The supply was on for 0.0% of that time.
+
+    """
+  row = "length_mm,error_mm,swings\n128.2,-28.2,93\n256.4,-56.4,67\n"
+  options = "--run 5s {freely} --frames 0"
+  with_tool(() => {
+    expect in_gallery(row, options, "10m,stretch,2,-50\n") == CommandResult { exit_code: 1, stdout }
+    too_short = in_gallery(row.replace("-28.2", "-28.201"), options, "")
+    expect too_short.exit_code == 2 and too_short.stdout == ""
+    expect too_short.stderr.contains("line 2: at this --swing, a string must be from 100 to")
+  })
+}
+
 test "a string may be half or twice as long as it was released" with scenarios {
   stdout = """
     #    length  swings  worst drift  last drift  magnet on  string
