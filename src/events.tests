@@ -129,3 +129,33 @@ test "five hundred stretches of -0.1 are exactly half" {
   rows = List.filled_by(501, step => "{step}s,stretch,1,-0.1")
   expect unrealistic_line(rows.join(" ")) == 502
 }
+
+// Lengths in thousandths of a millimeter, so that the test's own arithmetic is exact.
+type Microns = Int where 0 <= it <= 4_000_000
+type SwingMicrons = Int where 1000 <= it <= 200_000
+type Hundredths = Int where 0 <= it <= 5000  // Of a percent.
+
+// Whether the two files are accepted, for one string with this real length and these stretches.
+fn accepts(designed: Int, real: Int, stretches: Str, swing: Int) -> Bool {
+  settings = Settings { ..samples.disturbed, swing_mm: F64(swing) / 1000.0 }
+  row = "length_mm,error_mm,swings\n{designed}e-3,{real - designed}e-3,10\n"
+  _ = parse(header + stretches, input.parse(row, settings), settings) catch _ { return false }
+  true
+}
+
+test "however a string gets to a limit it's allowed, and 0.001 mm beyond it isn't" (
+  swing: SwingMicrons,
+  inset: Microns,
+  detour: Hundredths,
+) {
+  (limit, inward) = each((max(10_000, 2 * swing), 1), (50_000_000, -1))
+  designed = limit + inward * inset
+  expect accepts(designed, limit, "", swing) and not accepts(designed, limit - inward, "", swing)
+
+  // These stretches leave half or twice the string, by way of some other length.
+  (real, beyond, percent) = if inward > 0 { (2 * limit, -2, -5000) } else { (limit / 2, 1, 10_000) }
+  first = -inward * detour
+  stretches = "1s,stretch,1,{first}e-2\n2s,stretch,1,{percent - first}e-2\n"
+  expect accepts(designed, real, stretches, swing)
+  expect not accepts(designed, real + beyond, stretches, swing)
+}
