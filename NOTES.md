@@ -68,6 +68,8 @@ None.
 - The model's ranges are enforced: a string is from 10 mm to 50 m, and at least twice as long as the
   swing is wide. Friction is at most 5% a swing, and a run or a repeat at most a year. A count of
   swings is refused if no such string could keep it. Times are read to the microsecond.
+- A string that's exactly on a limit of length is allowed, with its error and after its stretches. For
+  the sake of rounding, so is one that's up to a millionth of a millimeter beyond.
 - `--worst N` lists the N greatest worst drifts as they're printed, greatest first, and in a tie the
   earlier in the row. It shortens only the table. The lines that name pendulums go in the table's
   order, and then in the row's.

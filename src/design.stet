@@ -49,8 +49,11 @@ pub fn Settings.shortest_mm(self) -> F64 { max(min_length_mm, 2.0 * @swing_mm) }
 
 pub fn Settings.longest_mm(self) -> F64 { max_length_mm }
 
+// A length, its error and its stretches may add up to just a limit, yet miss it in floating point.
+const rounding_mm = 1e-6
+
 pub fn Settings.allows_length(self, length_mm: F64) -> Bool {
-  @shortest_mm() <= length_mm <= @longest_mm()
+  @shortest_mm() - rounding_mm <= length_mm <= @longest_mm() + rounding_mm
 }
 
 // Whether some allowed string swings this often in one repeat.
