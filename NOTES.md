@@ -1,7 +1,9 @@
 # Notes
 
 ## Open questions about the spec
-None.
+- **Should a string near a limit of length be refused for its count of swings?** `100,0` with a 60s
+  repeat has an allowed length, but by default it gets 95 swings, and no allowed string keeps more than
+  93. It's still refused for that, and runs with a `swings` column.
 
 ## Rules that must always hold
 1. Only one magnet is powered at a time.

@@ -108,7 +108,7 @@ each pendulum that drifted, stalled or was still held gets a second line:
 
 ```text
 Pendulum 8 drifted beyond tolerance at 0:10:02.249.
-Pendulum 8 was out for 0:00:45.5 in all, and has been back since 0:10:45.683.
+Pendulum 8 was out for 0:00:44.983 in all, and has been back since 0:10:45.165.
 ```
 
 Each spell out runs from the last measurement within tolerance, or the release, to the next one, or
@@ -168,8 +168,8 @@ Proved for every run:
 - A run never stops short of its end. That it finishes at all is only tested.
 - A pendulum counts as failed exactly when its record shows that it went beyond tolerance, stalled,
   was never timed, or is still held. Telling whether it's still held is only tested.
-- The report's closing lines name every pendulum that failed, whichever ones the table lists. What
-  they say of it, their order, and that they name no other are only tested.
+- The text that follows the table names every pendulum that failed, whichever ones the table lists.
+  What its lines say, their order, and that they name no other are only tested.
 - `--worst N` picks N different pendulums, or all of a shorter row, greatest worst drift first, and in
   a tie the earlier. None that's left out has a greater worst drift than one that's picked. It goes by
   the drift as rounded for printing, and that rounding is only tested.
@@ -187,8 +187,8 @@ Proved for runs with `--events` or `--recover`, which go by steps alone:
   isn't always all the time lost: with `--recover`, a long hold shows as about half its length.
 - No ball has a swing forgiven without going on record as beyond tolerance, and so being named.
 - A pendulum counts as back only from a measurement within tolerance, if all since were too, and it
-  has neither stalled nor been left held. It's too soon to say exactly when that measurement is less
-  than ten of its swings before the run's end. The time that it was out is only tested.
+  has neither stalled nor been left held. That measurement also has to be at least ten of its swings
+  before the run's end, or else it counts as too soon to say. The time that it was out is only tested.
 
 Proved for steps but not for sprints, where a long calm run spends nearly all its time:
 - A timing error is how late the ball turned, against its own beat. A turn is taken to be the middle
