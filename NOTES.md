@@ -1,10 +1,5 @@
 # Notes
 
-## Open questions about the spec
-- **Should a string near a limit of length be refused for its count of swings?** `100,0` with a 60s
-  repeat has an allowed length, but by default it gets 95 swings, and no allowed string keeps more than
-  93. It's still refused for that, and runs with a `swings` column.
-
 ## Rules that must always hold
 1. Only one magnet is powered at a time.
 2. A magnet is powered only while its ball is within reach.
@@ -69,7 +64,8 @@
   different times are checked one after another, even if they would act at the same turn.
 - The model's ranges are enforced: a string is from 10 mm to 50 m, and at least twice as long as the
   swing is wide. Friction is at most 5% a swing, and a run or a repeat at most a year. A count of
-  swings is refused if no such string could keep it. Times are read to the microsecond.
+  swings is refused if no such string could keep it, even the default count of an allowed length.
+  Times are read to the microsecond.
 - A string that's exactly on a limit of length is allowed, with its error and after its stretches. For
   the sake of rounding, so is one that's up to a millionth of a millimeter beyond.
 - `--worst N` lists the N greatest worst drifts as they're printed, greatest first, and in a tie the
