@@ -163,8 +163,9 @@ test "a bad event is refused with its line, even after the run" with scenarios {
   })
 }
 
-// With no friction and no magnets, these two keep nearly to their beats.
+// With no friction and no magnets, these keep nearly to their beats.
 const free_pair = "length_mm,error_mm\n342.9,0\n329.9,0\n"
+const free_single = "length_mm,error_mm\n342.9,0\n"
 const freely = "--friction 0 --strength 0"
 
 test "a ball that's held is late by as long" with scenarios {
@@ -713,5 +714,150 @@ test "in any row, --worst only cuts down the full report's table and reorders it
     (full, short) = (run_command(command), run_command("{command} --worst {count}"))
     expect short.exit_code == full.exit_code
     expect words_by_line(short.stdout) == cut_down(full.stdout, count)
+  })
+}
+
+test "a length that's been adjusted can get another count of swings, unless that's given"
+    with scenarios {
+  stdout = """
+    #    length  swings  worst drift  last drift  magnet on  string
+    1  248.4 mm     240      24.0 ms     24.0 ms       0.0%  shorten 1.26 mm
+    2  247.1 mm     241      39.5 ms     39.5 ms       0.0%  shorten 2.07 mm
+    3  247.1 mm     240       0.1 ms      0.1 ms       0.0%  leave as it is
+    4  248.4 mm     240       0.1 ms      0.1 ms       0.0%  leave as it is
+
+    Pendulum 1 drifted beyond tolerance at 0:00:08.196.
+    Pendulum 2 drifted beyond tolerance at 0:00:05.175.
+    2 of 4 pendulums stayed within 20ms for 0:00:10.
+    The supply was on for 0.0% of that time.
+
+    """
+  input = "error_mm, swings, length_mm\r\n0, , 248.4\r\n\r\n0, , 247.14\r\n0, 240, 247.14\r\n"
+    + "-1.26, , 248.4\r\n"
+  with_tool(() => {
+    expect run_command("- --repeat 240s --run 10s {freely} --frames 0", input: input)
+      == CommandResult { exit_code: 1, stdout }
+  })
+}
+
+test "no frame comes before the release, and a ball that wasn't timed has no time out"
+    with scenarios {
+  stdout = """
+      | 0:00:00.1             | 0:00:00.4             | 0:00:00.7             |
+    1 |           .        O  |     O     .           |  O        .           |
+    2 |           .        O  |  O        .           |        O  .           |
+
+      | 0:00:01               |
+    1 |           .     O     |
+    2 |           .          O|
+
+    #    length  swings  worst drift  last drift  magnet on  string
+    1  342.9 mm      51       0.0 ms      0.0 ms       0.0%  not timed
+    2  247.2 mm      60       0.1 ms      0.1 ms       0.0%  not timed
+
+    Pendulum 1 swung too few times to be timed.
+    Pendulum 2 swung too few times to be timed.
+    0 of 2 pendulums stayed within 20ms for 0:00:01.
+    The supply was on for 0.0% of that time.
+
+    """
+  with_tool(() => {
+    expect run_freely("342.9,0\n247.2,0\n", "--run 1s --frames 9 --every 300ms --recover")
+      == CommandResult { exit_code: 1, stdout }
+  })
+}
+
+test "a ball that stalls within tolerance is out from its last measurement" with scenarios {
+  stdout = """
+    #    length  swings  worst drift  last drift  magnet on  string
+    1  342.9 mm      51      11.5 ms     stalled       0.0%  shorten 0.02 mm
+
+    Pendulum 1 stalled at 0:00:18.811.
+    Pendulum 1 was out for 0:00:11.763 in all, and isn't back.
+    0 of 1 pendulum stayed within 500ms for 0:00:30.
+    The supply was on for 0.0% of that time.
+
+    """
+  options = "--run 30s --friction 5 --strength 0 --tolerance 500ms --frames 0"
+  with_tool(() => {
+    expect in_gallery(free_single, options, "25s,hold,1,1h\n")
+      == CommandResult { exit_code: 1, stdout }
+  })
+}
+
+test "a run that ends just after a hold has measured only half of it" with scenarios {
+  stdout = """
+    #    length  swings  worst drift  last drift  magnet on  string
+    1  342.9 mm      51      15.0 ms     15.0 ms       0.0%  leave as it is
+
+    1 of 1 pendulum stayed within 20ms for 0:00:03.
+    The supply was on for 0.0% of that time.
+
+    """
+  with_tool(() => {
+    write_file("row.csv", free_single)
+    write_file("day.csv", "amount,pendulum,what,at\n30ms,1,hold,0s\n")
+    expect run_command("row.csv --repeat 60s --run 3s {freely} --frames 0 --events day.csv")
+      == CommandResult { stdout }
+  })
+}
+
+test "a ball that came back and is then held is out for both spells" with scenarios {
+  stdout = """
+    #    length  swings  worst drift  last drift  magnet on  string
+    1  342.9 mm      51      34.0 ms     -0.2 ms       0.0%  leave as it is
+
+    Pendulum 1 drifted beyond tolerance at 0:00:06.698, and was still held.
+    Pendulum 1 was out for 0:00:10.967 in all, and isn't back.
+    0 of 1 pendulum stayed within 20ms for 0:00:30.
+    The supply was on for 0.0% of that time.
+
+    """
+  events = "0s,stretch,1,1\n9s,stretch,1,-2\n16s,stretch,1,1\n26s,hold,1,1m\n"
+  with_tool(() => {
+    expect in_gallery(free_single, "--run 30s {freely} --frames 0", events)
+      == CommandResult { exit_code: 1, stdout }
+  })
+}
+
+test "--recover brings balls back from a hold, a passing stretch and a cut" with scenarios {
+  stdout = """
+    #    length  swings  worst drift  last drift  magnet on  string
+    1  343.8 mm      51      92.9 ms      0.2 ms       3.0%  lengthen 6.90 mm
+    2  330.7 mm      52     581.8 ms      0.0 ms       0.2%  lengthen 0.17 mm
+    3  318.4 mm      53     104.8 ms      0.0 ms       0.6%  shorten 1.33 mm
+
+    Pendulum 1 drifted beyond tolerance at 0:10:00.304.
+    Pendulum 1 was out for 0:00:36.489 in all, and has been back since 0:10:38.419.
+    Pendulum 2 drifted beyond tolerance at 0:10:01.957.
+    Pendulum 2 was out for 0:02:30.521 in all, and has been back since 0:12:34.258.
+    Pendulum 3 drifted beyond tolerance at 0:15:10.404.
+    Pendulum 3 was out for 0:01:06.228 in all, and has been back since 0:16:16.065.
+    0 of 3 pendulums stayed within 20ms for 0:30:00.
+    The supply was on for 3.8% of that time.
+
+    """
+  row = "length_mm,error_mm\n343.8,-7.8\n330.7,-1.1\n318.4,0.3\n"
+  events = "10m,hold,1,100ms\n10m,stretch,2,5\n12m,stretch,2,-5\n15m,cut,3,1m\n"
+  with_tool(() => {
+    expect in_gallery(row, "--run 30m --frames 0 --recover", events)
+      == CommandResult { exit_code: 1, stdout }
+  })
+}
+
+test "a string of an allowed length can be refused for its default count of swings" with scenarios {
+  command = "- --repeat 60s --run 10s"
+  stderr = "pendulum-wave: line 2: no string from 100 to 50000 mm swings 95 times in 60s\n"
+  with_tool(() => {
+    expect run_command(command, input: "length_mm,error_mm\n100,0\n")
+      == CommandResult { exit_code: 2, stderr }
+    expect run_command(command, input: "length_mm,error_mm,swings\n100,0,93\n").stderr == ""
+  })
+}
+
+test "a tolerance that's too loose is refused before a bad event is" with scenarios {
+  with_tool(() => {
+    expect in_gallery(free_single, "--run 10s --recover --tolerance 600ms", "1s,kick,1,1s\n")
+      == too_loose("588.235ms")
   })
 }
