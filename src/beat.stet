@@ -55,17 +55,17 @@ pub fn Beat.count_turns(edit self, count: Size) {
 }
 
 // If the last turn was over half a swing off, moves the beat by the nearest whole number of swings.
-pub fn Beat.forgive(edit self, lateness: Nanos) {
+pub fn Beat.forgive(edit self, error: Nanos) {
   require @repeat >= 1
   claim @turns == old @turns and @due == @time_of(@turns) and @keeps_pace_with(old self)
-  claim if lateness.abs() * @turns_per_repeat <= @repeat { self == old self }
+  claim if error.abs() * @turns_per_repeat <= @repeat { self == old self }
 
   // No more than half a swing remains.
-  claim (lateness * @turns_per_repeat - 2 * (@forgiven - old @forgiven) * @repeat).abs() <= @repeat
-  claim (lateness - (@due - old @due)).abs() <= @interval + 1
+  claim (error * @turns_per_repeat - 2 * (@forgiven - old @forgiven) * @repeat).abs() <= @repeat
+  claim (error - (@due - old @due)).abs() <= @interval + 1
 
-  if lateness.abs() <= @interval { return }
-  rounding_up = i128(lateness) * i128(@turns_per_repeat) + i128(@repeat)
+  if error.abs() <= @interval { return }
+  rounding_up = i128(error) * i128(@turns_per_repeat) + i128(@repeat)
   self = @moved_to(@turns, @forgiven + Int(rounding_up.floor_div(2 * i128(@repeat))))
 }
 
@@ -102,10 +102,10 @@ test "counting turns at once is the same as counting them singly" (repeat: u32, 
 }
 
 test "only an error of over half a swing is forgiven, to the nearest swing" {
-  (lateness, moved) = each((50, 0), (-50, 0), (51, 100), (-51, -100), (249, 200), (-251, -300))
+  (error, moved) = each((50, 0), (-50, 0), (51, 100), (-51, -100), (249, 200), (-251, -300))
   var beat = Beat(300, swings: 3)
   beat.count_turns(20)
-  beat.forgive(lateness)
+  beat.forgive(error)
   beat.count_turn()
   expect beat.due == 1050 + moved
 }

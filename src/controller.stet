@@ -70,13 +70,16 @@ pub type Controller {
   first_lit: Nanos = 0,
   second_shadow: Nanos = 0,
   lock: Lock? = none,
-  pub readonly lateness: Nanos = 0,  // The timing error at the latest turn. Early is negative.
-  pub readonly excused: Nanos = 0,   // How much more it was, before whole swings were forgiven.
+  // The timing error at the latest turn. Early is negative.
+  // What remains of the timing error at the latest turn, once any whole swings are forgiven. This
+  // is what the nudges correct, and compete by. Early is negative.
+  pub readonly remaining_error: Nanos = 0,
+  pub readonly excused: Nanos = 0,  // The part of that turn's error that was forgiven.
 }
   claim if @settings.mode is not :recovering { @beat.forgiven == 0 and @excused == 0 }
 
-// The latest timing error in full.
-pub fn Controller.measured(self) -> Nanos { @lateness + @excused }
+// The timing error at the latest turn in full, which is what goes on record.
+pub fn Controller.measured_error(self) -> Nanos { @remaining_error + @excused }
 
 pub fn Controller.new(swings: Int, settings: Settings) -> Controller {
   Controller { settings, beat: Beat(fixed.from_duration(settings.repeat), swings) }
@@ -87,7 +90,7 @@ pub fn Controller.learned_length_mm(self) -> F64? { @lock?.tuning.length_mm }
 
 // The ball has left the sensor.
 pub fn Controller.see_light(edit self, now: Nanos) {
-  claim @went_lit == now and @lateness == old @lateness and @beat == old @beat
+  claim @went_lit == now and @remaining_error == old @remaining_error and @beat == old @beat
   claim @excused == old @excused
 
   @went_lit = now
@@ -97,29 +100,32 @@ pub fn Controller.see_light(edit self, now: Nanos) {
 pub fn Controller.see_dark(edit self, now: Nanos, pendulum: Size) -> [Nudge?; 2] {
   claim every planned in result {
     if planned is some(nudge) {
-      nudge.pendulum == pendulum and now <= nudge.start and nudge.urgency == @lateness.abs()
+      nudge.pendulum == pendulum and now <= nudge.start and nudge.urgency == @remaining_error.abs()
     }
   }
 
   claim @went_lit == old @went_lit and @beat.keeps_pace_with(old @beat)
   claim if @went_lit is some(lit) {
     @beat.turns == old @beat.turns + 1
-      and @lateness + @excused == (lit + now) / 2 - (old @beat).time_of(@beat.turns)
-      and @lateness == (lit + now) / 2 - @beat.time_of(@beat.turns)
+      and @remaining_error + @excused == (lit + now) / 2 - (old @beat).time_of(@beat.turns)
+      and @remaining_error == (lit + now) / 2 - @beat.time_of(@beat.turns)
   } else {
-    @beat == old @beat and @lateness == old @lateness and @excused == old @excused
+    @beat == old @beat and @remaining_error == old @remaining_error and @excused == old @excused
   }
 
   // Nothing is forgiven of half a swing or less, and with --recover no more than that remains.
-  claim if (@lateness + @excused).abs() <= @beat.interval { @beat.forgiven == old @beat.forgiven }
+  claim if (@remaining_error + @excused).abs() <= @beat.interval {
+    @beat.forgiven == old @beat.forgiven
+  }
+
   claim if @went_lit is not none and @settings.mode is :recovering {
-    @lateness.abs() <= @beat.interval + 1
+    @remaining_error.abs() <= @beat.interval + 1
   }
 
   went_dark = replace(edit @went_dark, now)
   went_lit = @went_lit else return [none, none]
   shadow: Size = went_lit - went_dark
-  (last_turn, last_error) = (@beat.due + @lateness, @lateness.abs())
+  (last_turn, last_error) = (@beat.due + @remaining_error, @remaining_error.abs())
   pass = Pass { lit_before: 2 * (went_dark - last_turn), shadow, lit: now - went_lit }
 
   // The ball turned halfway through the lit time, and no magnet can have disturbed that.
@@ -127,14 +133,14 @@ pub fn Controller.see_dark(edit self, now: Nanos, pendulum: Size) -> [Nudge?; 2]
   turn = (went_lit + now) / 2
   measured = turn - @beat.due
   if @settings.mode is :recovering { @beat.forgive(measured) }
-  @lateness = turn - @beat.due
-  @excused = measured - @lateness
+  @remaining_error = turn - @beat.due
+  @excused = measured - @remaining_error
   if @lock is none { @listen(turn, shadow, lit: pass.lit) }
 
   is_lost = @is_lost()
   edit lock = @lock else return [none, none]
   is_left_alone = if @settings.mode is :recovering {
-    is_slipping = is_lost and @lateness.abs() > last_error
+    is_slipping = is_lost and @remaining_error.abs() > last_error
     lock.gives_up(is_slipping, slowness: pass.half_swing() - @beat.interval)
   } else {
     is_lost
@@ -150,7 +156,7 @@ pub fn Controller.see_dark(edit self, now: Nanos, pendulum: Size) -> [Nudge?; 2]
 
   // The width comes first, since a ball that stalls is gone for good.
   widen = lock.width.update(lock.tuning.lit - lit, one)
-  hurry = if is_left_alone { 0 } else { lock.timing.update(@lateness, one - widen.abs()) }
+  hurry = if is_left_alone { 0 } else { lock.timing.update(@remaining_error, one - widen.abs()) }
 
   longest = min(Size(safe), shadow / 4)
   inward = scale(longest, hurry + widen)
@@ -179,7 +185,7 @@ fn Controller.listen(edit self, turn: Nanos, shadow: Nanos, lit: Nanos) {
 // A ball that's an eighth of a swing off may be more than its magnet can manage. Its long nudges
 // would win every contest, and starve any neighbor that it fell in with. So it's only kept
 // swinging, unless the run is to recover and it can be brought back.
-fn Controller.is_lost(self) -> Bool { @lateness.abs() > @beat.interval / 4 }
+fn Controller.is_lost(self) -> Bool { @remaining_error.abs() > @beat.interval / 4 }
 
 // A pull of this length, or a push if that's negative.
 fn Controller.nudge(self, pendulum: Size, start: Nanos, length: Nanos) -> Nudge? {
@@ -189,6 +195,6 @@ fn Controller.nudge(self, pendulum: Size, start: Nanos, length: Nanos) -> Nudge?
     start,
     end: start + length.abs(),
     polarity: if length > 0 { :pull } else { :push },
-    urgency: @lateness.abs(),
+    urgency: @remaining_error.abs(),
   }
 }

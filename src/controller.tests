@@ -42,7 +42,7 @@ test "with a supply to itself, a ball locks to its beat and keeps its width" {
 
     ball.advance()
     controller.see_light(ball.last_edge)
-    expect controller.lateness.abs() < if pass < 100 { 20 * ms } else { ms / 100 }
+    expect controller.remaining_error.abs() < if pass < 100 { 20 * ms } else { ms / 100 }
   }
 
   expect controller.learned_length_mm() is some(learned) and (learned - length_mm).abs() < 0.01

@@ -9,7 +9,7 @@ import ./supply_lanes { Bookings }
 // What seeing the dark changes, apart from the beat.
 data Sightings {
   went_dark: Row = zeros,
-  lateness: Row = zeros,
+  remaining_error: Row = zeros,
   timing_effort: Row = zeros,
   width_effort: Row = zeros,
 }
@@ -32,7 +32,7 @@ pub type Controllers {
 
 pub fn Controllers.new() -> Controllers { Controllers {} }
 
-pub inline fn Controllers.lateness(self, k: Lane) -> Whole { @planned.lateness[k] }
+pub inline fn Controllers.remaining_error(self, k: Lane) -> Whole { @planned.remaining_error[k] }
 
 // Whether it has learned its swing, and has a magnet that can change it.
 pub fn Controller.is_in_control(self) -> Bool {
@@ -43,7 +43,7 @@ fn Controller.learned(self) -> Lock { @lock else panic("only a locked controller
 
 fn Sightings.load(edit self, k: Lane, controller: Controller, origin: Nanos) {
   @went_dark[k] = F64(controller.went_dark - origin)
-  @lateness[k] = F64(controller.lateness)
+  @remaining_error[k] = F64(controller.remaining_error)
   @timing_effort[k] = F64(controller.learned().timing.steady_effort)
   @width_effort[k] = F64(controller.learned().width.steady_effort)
 }
@@ -86,7 +86,7 @@ pub fn Controllers.store(
   if origin + lanes.to_int(@due[k]) != planned.due { panic("a lane keeps its beat") }
 
   controller.went_dark = origin + lanes.to_int(last.went_dark[k])
-  controller.lateness = lanes.to_int(last.lateness[k])
+  controller.remaining_error = lanes.to_int(last.remaining_error[k])
   var lock = controller.learned()
   lock.timing.steady_effort = lanes.to_int(last.timing_effort[k])
   lock.width.steady_effort = lanes.to_int(last.width_effort[k])
@@ -123,7 +123,8 @@ pub inline fn Controllers.plan(
       and if exits[k] < horizon {
         identical(bookings.inward.start[k], entries[k])
       } else {
-        bookings.has_nudges_of(old bookings, k) and identical(@lateness(k), (old self).lateness(k))
+        bookings.has_nudges_of(old bookings, k)
+          and identical(@remaining_error(k), (old self).remaining_error(k))
       }
   }
 
@@ -136,14 +137,14 @@ pub inline fn Controllers.plan(
     owed = @owed[k] + @remainder[k]
     carry = if owed >= @turns_per_repeat[k] { 1.0 } else { 0.0 }
     due = @due[k] + @interval[k] + carry
-    lateness = ((went_lit + now) * 0.5).floor() - due
+    error = ((went_lit + now) * 0.5).floor() - due
 
     narrowness = @lit[k] + went_lit - now
     (width_effort, wider) =
       feed_back(edit check, @planned.width_effort[k], narrowness, @width_effect[k])
     (timing_effort, sooner) =
-      feed_back(edit check, @planned.timing_effort[k], lateness, @timing_effect[k])
-    is_lost = lateness.abs() > @lost_beyond[k]
+      feed_back(edit check, @planned.timing_effort[k], error, @timing_effect[k])
+    is_lost = error.abs() > @lost_beyond[k]
     widen = lanes.within(wider, lanes.one)
     hurry = if is_lost { 0.0 } else { lanes.within(sooner, lanes.one - widen.abs()) }
 
@@ -158,11 +159,11 @@ pub inline fn Controllers.plan(
       @owed[k] = owed - carry * @turns_per_repeat[k]
       @due[k] = due
       @previous.went_dark[k] = @planned.went_dark[k]
-      @previous.lateness[k] = @planned.lateness[k]
+      @previous.remaining_error[k] = @planned.remaining_error[k]
       @previous.timing_effort[k] = @planned.timing_effort[k]
       @previous.width_effort[k] = @planned.width_effort[k]
       @planned.went_dark[k] = now
-      @planned.lateness[k] = lateness
+      @planned.remaining_error[k] = error
       @planned.timing_effort[k] = if is_lost { @planned.timing_effort[k] } else { timing_effort }
       @planned.width_effort[k] = width_effort
       bookings.inward.start[k] = now

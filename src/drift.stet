@@ -22,11 +22,11 @@ pub spec fn Drift.follows(self, earlier: Drift) -> Bool {
     and (earlier.strayed_at is none or @strayed_at == earlier.strayed_at)
 }
 
-pub fn Drift.record(edit self, now: Nanos, lateness: Nanos) {
-  claim @worst == max(old @worst, lateness.abs()) and @follows(old self)
+pub fn Drift.record(edit self, now: Nanos, error: Nanos) {
+  claim @worst == max(old @worst, error.abs()) and @follows(old self)
   claim if old @strayed_at is none { @strayed_at is none or @strayed_at == now }
 
-  @worst = max(@worst, lateness.abs())
+  @worst = max(@worst, error.abs())
   if @strayed_at is none and @worst > @tolerance { @strayed_at = now }
 }
 

@@ -107,7 +107,7 @@ pub fn drift_table(
       "{pendulum.swings}",
       milliseconds(station.drift.worst),
       if station.stalled_at is none {
-        milliseconds(station.controller.measured())
+        milliseconds(station.controller.measured_error())
       } else {
         "stalled"
       },

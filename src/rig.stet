@@ -84,7 +84,7 @@ pub spec fn Station.follows(self, earlier: Station) -> Bool {
 }
 
 fn Station.is_on_record(self) -> Bool {
-  @controller.measured().abs() <= @drift.worst
+  @controller.measured_error().abs() <= @drift.worst
     and (@ball.stage is :stalled) == (@stalled_at is not none)
     and if @spells is some(spells) {
       (spells.standing is :out) == not @is_within_tolerance()
@@ -96,7 +96,7 @@ fn Station.is_on_record(self) -> Bool {
 
 // Going by its latest measurement.
 pub fn Station.is_within_tolerance(self) -> Bool {
-  @controller.measured().abs() <= @drift.tolerance
+  @controller.measured_error().abs() <= @drift.tolerance
 }
 
 // The controller has missed none of its ball's edges, so a whole swing can't be lost unnoticed.
@@ -108,7 +108,7 @@ fn Station.is_tracking(self) -> Bool {
     :outside => counted == @ball.turns - 1 and went_lit == @ball.last_edge
     :shading => counted == @ball.turns
       and went_lit is some(lit)
-      and @controller.lateness == (lit + @ball.last_edge) / 2 - @controller.beat.due
+      and @controller.remaining_error == (lit + @ball.last_edge) / 2 - @controller.beat.due
   }
 }
 
@@ -118,7 +118,7 @@ fn Station.stands_behind(self, nudge: Nudge) -> Bool {
 }
 
 // What remains of it, if swings have been forgiven.
-fn Station.timing_error(self) -> Int { @controller.lateness.abs() }
+fn Station.timing_error(self) -> Int { @controller.remaining_error.abs() }
 
 pub fn Rig.new(pendulums: [Pendulum], settings: Settings, happenings: [Event] = []) -> Rig {
   require pendulums.size >= 1, happenings.is_empty() or settings.mode is not :calm
@@ -316,11 +316,11 @@ fn Rig.step(edit self) -> Pulse? {
     (before, controller) = ((old @stations)[index], station.controller)
     if before.is_measured_by(station) {
       (turn, time) = (before.ball.turns, before.ball.turning_time())
-      controller.measured() == time - before.controller.beat.time_of(turn)
-        and controller.lateness == time - controller.beat.time_of(turn)
+      controller.measured_error() == time - before.controller.beat.time_of(turn)
+        and controller.remaining_error == time - controller.beat.time_of(turn)
     } else {
-      controller.measured() == before.controller.measured()
-        and controller.lateness == before.controller.lateness
+      controller.measured_error() == before.controller.measured_error()
+        and controller.remaining_error == before.controller.remaining_error
         and controller.beat == before.controller.beat
     }
   }
@@ -328,7 +328,7 @@ fn Rig.step(edit self) -> Pulse? {
   // Every timing error that's measured goes on record in full, and nothing else does.
   claim every index, station in @stations {
     station.drift.worst
-        == max((old @stations)[index].drift.worst, station.controller.measured().abs())
+        == max((old @stations)[index].drift.worst, station.controller.measured_error().abs())
       and station.drift.tolerance == (old @stations)[index].drift.tolerance
   }
 
@@ -362,7 +362,7 @@ fn Rig.step(edit self) -> Pulse? {
 
 // Puts the timing error that has just been measured on record.
 fn Station.record(edit self, now: Nanos) {
-  @drift.record(now, @controller.measured())
+  @drift.record(now, @controller.measured_error())
   is_good = @is_within_tolerance()
   if edit @spells is some(spells) { spells.record(now, is_good) }
 }

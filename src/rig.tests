@@ -27,7 +27,7 @@ fn nudges_in_lane(squad: Squad, k: Size, pendulum: Size, origin: Nanos) -> List<
       start: origin + lanes.to_int(nudges.start[k]),
       end: origin + lanes.to_int(nudges.end[k]),
       polarity: if nudges.sign[k] > 0.0 { :push } else { :pull },
-      urgency: lanes.to_int(squad.controllers.lateness(k)).abs(),
+      urgency: lanes.to_int(squad.controllers.remaining_error(k)).abs(),
     })
     .filter(nudge => nudge.start < nudge.end)
 }
@@ -173,12 +173,13 @@ test "a timing error is how far Newton's ball turns from its beat, even when tha
     expect errors.size - measured.size <= 1
     worst = measured.map(error => error.abs()).max() else panic("it has turned")
     expect (fixed.to_seconds(station.drift.worst) - worst).abs() < 0.0003
-    expect (fixed.to_seconds(station.controller.lateness) - measured[measured.size - 1]).abs()
-      < 0.0003
+    expect (
+      fixed.to_seconds(station.controller.remaining_error) - measured[measured.size - 1]
+    ).abs() < 0.0003
   }
 
-  expect rig.stations[3].controller.lateness > second
-    and rig.stations[7].controller.lateness < -second
+  expect rig.stations[3].controller.remaining_error > second
+    and rig.stations[7].controller.remaining_error < -second
 }
 
 test "in any sculpture, a nudged ball's timing error is that of Newton's ball" (sketch: Sketch) {
@@ -187,7 +188,7 @@ test "in any sculpture, a nudged ball's timing error is that of Newton's ball" (
   var rig = Rig([pendulum], settings)
   plain = audit(edit rig, :stepping, [pendulum], settings, fixed.from_seconds(4.0 * period))[0]
   controller = rig.stations[0].controller
-  measured = fixed.to_seconds(controller.beat.due + controller.lateness)
+  measured = fixed.to_seconds(controller.beat.due + controller.remaining_error)
 
   // A real sensor lags too, by up to this much.
   (most_lag, slack) = (period * settings.friction_percent / 3800.0, 5e-4 * period)
@@ -198,7 +199,7 @@ test "the classic wave keeps its pattern and its width" {
   var rig = Rig(samples.classic(), samples.settings)
   rig.run_until(10 * minute)
   for station in rig.stations {
-    expect station.drift.worst < 10 * ms and station.controller.lateness.abs() < ms
+    expect station.drift.worst < 10 * ms and station.controller.remaining_error.abs() < ms
     expect (fixed.to_float(station.ball.amplitude) - 1.0).abs() < 0.02
   }
 }
@@ -684,7 +685,7 @@ fn Rig.locks_on_by(edit self, time: Nanos) -> Bool {
   while @agenda.first().time <= time {
     _ = @step()
     now = @agenda.first().time
-    if @stations[0].controller.lateness.abs() > ms { last_off = now }
+    if @stations[0].controller.remaining_error.abs() > ms { last_off = now }
     if now - last_off > 5 * minute { return @stations[0].stalled_at is none }
   }
 
@@ -739,7 +740,8 @@ test "once holds and undone stretches are well past, a magnet corrects as much a
 test "without --recover, a ball that was held is neither forgiven nor steered back" {
   var rig = Rig(samples.classic(), samples.disturbed, [samples.event(10s, 7, :hold(1550ms))])
   rig.run_until(3 * minute)
-  expect rig.stations[7].controller.lateness > 1550 * ms and rig.stations[7].stalled_at is none
+  expect rig.stations[7].controller.remaining_error > 1550 * ms
+    and rig.stations[7].stalled_at is none
 }
 
 // An event in the first 20 seconds of a row of four, where it may well overlap another.
@@ -860,7 +862,7 @@ test "whatever befalls a row, its record is of what its sensors saw" (mishaps: M
     }
 
     station = rig.stations[index]
-    expect (F64(station.controller.measured()) - error).abs() < 2.0
+    expect (F64(station.controller.measured_error()) - error).abs() < 2.0
     expect (F64(station.drift.worst) - worst[index]).abs() < 2.0
     expect F64(station.controller.beat.forgiven) == forgiven[index]
     expect back[index] == if station.spells?.standing is some(:back(since)) { since } else { none }

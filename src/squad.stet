@@ -84,7 +84,7 @@ pub inline fn Outcome.replace_pulses<n>(edit self, k: Lane, rounds: [Pulses<n>],
 pub fn fits_a_lane(station: Station) -> Bool {
   station.ball.entry() is not none
     and station.controller.is_in_control()
-    and station.controller.lateness.abs() <= largest_exact
+    and station.controller.remaining_error.abs() <= largest_exact
 }
 
 // Loads the sixteen stations from `first` on. Any lanes past the end of the row get a ball that
@@ -178,12 +178,14 @@ pub fn Squad.store(
     start: origin + lanes.to_int(nudges.start[k]),
     end: origin + lanes.to_int(nudges.end[k]),
     polarity: if nudges.sign[k] > 0.0 { :push } else { :pull },
-    urgency: station.controller.lateness.abs(),
+    urgency: station.controller.remaining_error.abs(),
   })
 }
 
 // The size of the timing error that lane k's nudges were planned for, in whole nanoseconds.
-pub inline fn Squad.timing_error(self, k: Lane) -> Whole { @controllers.lateness(k).abs().floor() }
+pub inline fn Squad.timing_error(self, k: Lane) -> Whole {
+  @controllers.remaining_error(k).abs().floor()
+}
 
 // The greater timing error comes first, and then the earlier place in the row.
 inline fn Squad.rank(edit self) {
