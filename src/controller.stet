@@ -7,7 +7,7 @@
 part controller_lanes
 
 import ./beat { Beat }
-import ./design { Settings }
+import ./design { Mode, Settings }
 import ./fixed { Fixed, Nanos, one, ratio, scale }
 import ./lookout { Lookout, Pass }
 import ./supply { Nudge }
@@ -28,24 +28,31 @@ fn Feedback.update(edit self, error: Nanos, limit: Fixed) -> Fixed {
   (@steady_effort + needed / 2).clamp(-limit, limit)
 }
 
+// What's done about a ball that's far off its beat.
+type Rescue =
+  | not_wanted  // The run isn't to recover.
+  | trying
+  | given_up
+
 // The two loops, which start once the swing has been learned.
 type Lock {
   tuning: Tuning,
   timing: Feedback,
   width: Feedback,
-  lookout: Lookout,
-  has_given_up: Bool = false,
+  lookout: Lookout?,  // A calm run has none, as nothing can disturb its balls.
+  rescue: Rescue,
 }
 
 // `slowness` is how much longer than its beat the ball takes for half a swing.
-fn Lock.new(tuning: Tuning, slowness: Nanos) -> Lock {
+fn Lock.new(tuning: Tuning, slowness: Nanos, mode: Mode) -> Lock {
   var timing = Feedback { full_effect: tuning.timing_effect }
   timing.steady_effort = timing.effort_for(slowness).clamp(-one, one)
   Lock {
     tuning,
     timing,
     width: Feedback { full_effect: tuning.width_effect },
-    lookout: Lookout(tuning),
+    lookout: if mode is :calm { none } else { Lookout(tuning) },
+    rescue: if mode is :recovering { :trying } else { :not_wanted },
   }
 }
 
@@ -54,11 +61,47 @@ fn Lock.capacity(self) -> Nanos {
   scale(@tuning.timing_effect, one - @width.steady_effort.abs())
 }
 
-// Gives up on a ball that's slipping away in spite of its nudges. Each of its half swings then
-// shows how much slower than its beat it is by itself, and so whether to try again.
-fn Lock.gives_up(edit self, is_slipping: Bool, slowness: Nanos) -> Bool {
-  @has_given_up = if @has_given_up { slowness.abs() >= @capacity() } else { is_slipping }
-  @has_given_up
+// Whether to leave the ball's timing alone for this pass, and only keep it swinging.
+//
+// A ball that's an eighth of a swing off may be more than its magnet can manage. Its long nudges
+// would win every contest, and starve any neighbor that it fell in with. A rescue goes on steering
+// it, unless it slips away in spite of that. Each of its half swings then shows how much slower
+// than its beat it is by itself, and so whether to try again.
+fn Lock.gives_up(edit self, pass: Pass, beat: Beat, error: Nanos, last_error: Nanos) -> Bool {
+  is_far_off = error.abs() > far_off_beyond(beat)
+  is_hopeless = match @rescue {
+    :not_wanted => return is_far_off
+    :trying => is_far_off and error.abs() > last_error.abs()
+    :given_up => (pass.half_swing() - beat.interval).abs() >= @capacity()
+  }
+
+  @rescue = if is_hopeless { :given_up } else { :trying }
+  is_hopeless
+}
+
+// An eighth of a swing.
+fn far_off_beyond(beat: Beat) -> Nanos { beat.interval / 4 }
+
+// How long to pull on the way in and on the way out. A push is negative.
+data Pulls { inward: Nanos, outward: Nanos }
+
+// Runs both loops for the pass that follows this one. With no error to correct, it only keeps the
+// swing's width.
+fn Lock.steer(edit self, pass: Pass, error: Nanos?) -> Pulls {
+  // A long shadow means a slow ball, which the same nudge would affect more.
+  gentle: Size = scale(@tuning.longest_nudge, ratio(@tuning.shadow, pass.shadow))
+  (lit, safe) = if edit @lookout is some(lookout) {
+    lookout.review(pass, @tuning, gentle)
+  } else {
+    (pass.lit, gentle)
+  }
+
+  // The width comes first, since a ball that stalls is gone for good.
+  widen = @width.update(@tuning.lit - lit, one)
+  hurry = if error is some(late) { @timing.update(late, one - widen.abs()) } else { 0 }
+
+  longest = min(Size(safe), pass.shadow / 4)
+  Pulls { inward: scale(longest, hurry + widen), outward: scale(longest, hurry - widen) }
 }
 
 pub type Controller {
@@ -124,68 +167,64 @@ pub fn Controller.see_dark(edit self, now: Nanos, pendulum: Size) -> [Nudge?; 2]
 
   went_dark = replace(edit @went_dark, now)
   went_lit = @went_lit else return [none, none]
-  shadow: Size = went_lit - went_dark
-  (last_turn, last_error) = (@beat.due + @remaining_error, @remaining_error.abs())
-  pass = Pass { lit_before: 2 * (went_dark - last_turn), shadow, lit: now - went_lit }
+  last_error = @remaining_error
+  last_turn = @beat.due + last_error
+  pass = Pass {
+    lit_before: 2 * (went_dark - last_turn),
+    shadow: went_lit - went_dark,
+    lit: now - went_lit,
+  }
 
   // The ball turned halfway through the lit time, and no magnet can have disturbed that.
-  @beat.count_turn()
   turn = (went_lit + now) / 2
-  measured = turn - @beat.due
-  if @settings.mode is :recovering { @beat.forgive(measured) }
-  @remaining_error = turn - @beat.due
-  @excused = measured - @remaining_error
-  if @lock is none { @listen(turn, shadow, lit: pass.lit) }
+  @measure(turn)
+  if @lock is none { @listen(turn, pass) }
 
-  is_lost = @is_lost()
   edit lock = @lock else return [none, none]
-  is_left_alone = if @settings.mode is :recovering {
-    is_slipping = is_lost and @remaining_error.abs() > last_error
-    lock.gives_up(is_slipping, slowness: pass.half_swing() - @beat.interval)
-  } else {
-    is_lost
-  }
+  is_left_alone = lock.gives_up(pass, @beat, @remaining_error, last_error)
+  pulls = lock.steer(pass, if is_left_alone { none } else { @remaining_error })
+  @schedule(pulls, pendulum, now, pass.shadow)
+}
 
-  // A long shadow means a slow ball, which the same nudge would affect more.
-  gentle: Size = scale(lock.tuning.longest_nudge, ratio(lock.tuning.shadow, shadow))
-  (lit, safe) = if @settings.mode is :calm {
-    (pass.lit, gentle)
-  } else {
-    lock.lookout.review(pass, lock.tuning, gentle)
-  }
-
-  // The width comes first, since a ball that stalls is gone for good.
-  widen = lock.width.update(lock.tuning.lit - lit, one)
-  hurry = if is_left_alone { 0 } else { lock.timing.update(@remaining_error, one - widen.abs()) }
-
-  longest = min(Size(safe), shadow / 4)
-  inward = scale(longest, hurry + widen)
-  outward = scale(longest, hurry - widen)
-
-  // The outward nudge ends early, in case this shadow is shorter than the last.
-  outward_end = now + shadow - shadow / 16
-  [@nudge(pendulum, now, inward), @nudge(pendulum, outward_end - outward.abs(), outward)]
+// Counts a turn that came at this time, and forgives any whole swings if the run is to recover.
+fn Controller.measure(edit self, turn: Nanos) {
+  @beat.count_turn()
+  error = turn - @beat.due
+  if @settings.mode is :recovering { @beat.forgive(error) }
+  @remaining_error = turn - @beat.due
+  @excused = error - @remaining_error
 }
 
 // Times one whole free swing, from the first turn to the third. The middle of a shadow wouldn't do,
 // as friction moves it by more with each pass.
-fn Controller.listen(edit self, turn: Nanos, shadow: Nanos, lit: Nanos) {
+fn Controller.listen(edit self, turn: Nanos, pass: Pass) {
   if @beat.turns == 1 {
-    (@first_turn, @first_lit) = (turn, lit)
+    (@first_turn, @first_lit) = (turn, pass.lit)
   } else if @beat.turns == 2 {
-    @second_shadow = shadow
+    @second_shadow = pass.shadow
   } else {
     apart = turn - @first_turn
-    period = apart + lag(@first_lit, apart, @settings) - lag(lit, apart, @settings)
-    tuning = Tuning(period, (@second_shadow + shadow) / 2, @settings)
-    @lock = Lock(tuning, slowness: period / 2 - @beat.interval)
+    period = apart + lag(@first_lit, apart, @settings) - lag(pass.lit, apart, @settings)
+    tuning = Tuning(period, (@second_shadow + pass.shadow) / 2, @settings)
+    @lock = Lock(tuning, slowness: period / 2 - @beat.interval, mode: @settings.mode)
   }
 }
 
-// A ball that's an eighth of a swing off may be more than its magnet can manage. Its long nudges
-// would win every contest, and starve any neighbor that it fell in with. So it's only kept
-// swinging, unless the run is to recover and it can be brought back.
-fn Controller.is_lost(self) -> Bool { @remaining_error.abs() > @beat.interval / 4 }
+// Puts a nudge at each end of the shadow that begins now, going by the last one's length.
+fn Controller.schedule(
+  self,
+  pulls: Pulls,
+  pendulum: Size,
+  now: Nanos,
+  shadow: Nanos,
+) -> [Nudge?; 2] {
+  // The outward nudge ends early, in case this shadow is shorter than the last.
+  outward_end = now + shadow - shadow / 16
+  [
+    @nudge(pendulum, now, pulls.inward),
+    @nudge(pendulum, outward_end - pulls.outward.abs(), pulls.outward),
+  ]
+}
 
 // A pull of this length, or a push if that's negative.
 fn Controller.nudge(self, pendulum: Size, start: Nanos, length: Nanos) -> Nudge? {

@@ -20,7 +20,7 @@ pub type Controllers {
   longest_nudge: Row = zeros,
   timing_effect: Row = zeros,
   width_effect: Row = zeros,
-  lost_beyond: Row = zeros,
+  far_off_beyond: Row = zeros,
   interval: Row = zeros,
   remainder: Row = zeros,
   turns_per_repeat: Row = zeros,
@@ -57,7 +57,7 @@ pub fn Controllers.load(edit self, k: Lane, now: Controller, planned: Controller
   @longest_nudge[k] = F64(tuning.longest_nudge)
   @timing_effect[k] = F64(tuning.timing_effect)
   @width_effect[k] = F64(tuning.width_effect)
-  @lost_beyond[k] = F64(beat.interval / 4)
+  @far_off_beyond[k] = F64(far_off_beyond(beat))
   @interval[k] = F64(beat.interval)
   @remainder[k] = F64(beat.repeat % beat.turns_per_repeat)
   @turns_per_repeat[k] = F64(beat.turns_per_repeat)
@@ -144,9 +144,9 @@ pub inline fn Controllers.plan(
       feed_back(edit check, @planned.width_effort[k], narrowness, @width_effect[k])
     (timing_effort, sooner) =
       feed_back(edit check, @planned.timing_effort[k], error, @timing_effect[k])
-    is_lost = error.abs() > @lost_beyond[k]
+    is_far_off = error.abs() > @far_off_beyond[k]
     widen = lanes.within(wider, lanes.one)
-    hurry = if is_lost { 0.0 } else { lanes.within(sooner, lanes.one - widen.abs()) }
+    hurry = if is_far_off { 0.0 } else { lanes.within(sooner, lanes.one - widen.abs()) }
 
     gentle = check.scale(check.ratio(@shadow[k], shadow), @longest_nudge[k])
     longest = lanes.lesser(gentle, (shadow / 4.0).floor())
@@ -164,7 +164,7 @@ pub inline fn Controllers.plan(
       @previous.width_effort[k] = @planned.width_effort[k]
       @planned.went_dark[k] = now
       @planned.remaining_error[k] = error
-      @planned.timing_effort[k] = if is_lost { @planned.timing_effort[k] } else { timing_effort }
+      @planned.timing_effort[k] = if is_far_off { @planned.timing_effort[k] } else { timing_effort }
       @planned.width_effort[k] = width_effort
       bookings.inward.start[k] = now
       bookings.inward.end[k] = now + inward.abs()

@@ -4,7 +4,7 @@ import ./fixed { Fixed, Nanos, one, scale, share }
 import ./tuning { Tuning }
 
 // What the sensor saw of one pass, and of the turns on either side of it.
-pub data Pass { lit_before: Nanos, shadow: Nanos, lit: Nanos }
+pub data Pass { lit_before: Nanos, shadow: Size, lit: Nanos }
 
 // The time from the one turn to the other.
 pub fn Pass.half_swing(self) -> Nanos { @shadow + (@lit_before + @lit) / 2 }
