@@ -9,7 +9,7 @@ part controller_lanes
 import ./beat { Beat }
 import ./design { Mode, Settings }
 import ./fixed { Fixed, Nanos, one, ratio, scale }
-import ./lookout { Lookout, Pass }
+import ./lookout { Lookout, Pass, Reading }
 import ./supply { Nudge }
 import ./tuning { Tuning, lag }
 
@@ -90,17 +90,14 @@ data Pulls { inward: Nanos, outward: Nanos }
 fn Lock.steer(edit self, pass: Pass, error: Nanos?) -> Pulls {
   // A long shadow means a slow ball, which the same nudge would affect more.
   gentle: Size = scale(@tuning.longest_nudge, ratio(@tuning.shadow, pass.shadow))
-  (lit, safe) = if edit @lookout is some(lookout) {
-    lookout.review(pass, @tuning, gentle)
-  } else {
-    (pass.lit, gentle)
-  }
+  var reading = Reading { lit: pass.lit, longest_nudge: gentle }
+  if edit @lookout is some(lookout) { reading = lookout.review(pass, @tuning, reading) }
 
   // The width comes first, since a ball that stalls is gone for good.
-  widen = @width.update(@tuning.lit - lit, one)
+  widen = @width.update(@tuning.lit - reading.lit, one)
   hurry = if error is some(late) { @timing.update(late, one - widen.abs()) } else { 0 }
 
-  longest = min(Size(safe), pass.shadow / 4)
+  longest = min(Size(reading.longest_nudge), pass.shadow / 4)
   Pulls { inward: scale(longest, hurry + widen), outward: scale(longest, hurry - widen) }
 }
 

@@ -16,6 +16,8 @@ pub data Tuning {
   widening: Nanos,       // How much longer half a swing takes than if it were very narrow.
 }
 
+pub fn Tuning.half_swing(self) -> Nanos { @shadow + @lit }
+
 // How long after a ball's turn the middle of its lit time comes, since friction makes the fall
 // slower than the rise. It's the damping, less the ball's `lead` at the sensor's edge.
 pub fn lag(lit: Nanos, period: Nanos, settings: Settings) -> Nanos {
