@@ -1,11 +1,9 @@
 import ./newton { PlainBall }
-import ./samples
+import ./samples { second }
 import ./supply { Nudge, Polarity }
 
-const second = 1_000_000_000
-
-fn Ball.position_mm(self, time: Nanos, settings: Settings) -> F64 {
-  fixed.to_float(@position_at(time)) * settings.swing_mm
+pub fn position_mm(ball: Ball, time: Nanos, settings: Settings) -> F64 {
+  fixed.to_float(ball.position_at(time)) * settings.swing_mm
 }
 
 test "a free ball follows Newton's law, and its edges are where its shadow's are" {
@@ -15,7 +13,7 @@ test "a free ball follows Newton's law, and its edges are where its shadow's are
   while ball.next_edge < 20 * second {
     plain.coast_to(ball.next_edge)
     expect (plain.position_mm.abs() - settings.shadow_mm()).abs() < 0.2
-    expect (plain.position_mm - ball.position_mm(ball.next_edge, settings)).abs() < 0.2
+    expect (plain.position_mm - position_mm(ball, ball.next_edge, settings)).abs() < 0.2
     ball.advance()
   }
 }
@@ -86,7 +84,7 @@ test "a pull or a push, on the way in or out, does what Newton's law says" {
   for time in [ball.crossing - ball.half_period / 2, ball.crossing] {
     plain.coast_to(time)
     free.coast_to(time)
-    expect (plain.position_mm - ball.position_mm(time, settings)).abs() < 0.05
+    expect (plain.position_mm - position_mm(ball, time, settings)).abs() < 0.05
     expect (plain.position_mm - free.position_mm).abs() > 1.0
   }
 }
@@ -100,7 +98,7 @@ test "a ball that friction slows to its shadow's width stalls, and swings on dow
   expect ball.last_edge / second == 17
   while ball.next_edge < 60 * second { ball.advance() }
   plain.coast_to(60 * second)
-  expect (plain.position_mm - ball.position_mm(60 * second, settings)).abs() < 0.05
+  expect (plain.position_mm - position_mm(ball, 60 * second, settings)).abs() < 0.05
   while ball.next_edge < 600 * second { ball.advance() }
   expect ball.stage is :stalled and ball.amplitude == 0
 }
@@ -114,7 +112,7 @@ test "an interrupted ball rises, stays still and falls as Newton's does" {
   pause = ball.pause else panic("it was interrupted")
   for time in ball.last_edge..pause.start - second / 100 by second / 100 {
     plain.coast_to(time)
-    expect (plain.position_mm - ball.position_mm(time, settings)).abs() < 0.2
+    expect (plain.position_mm - position_mm(ball, time, settings)).abs() < 0.2
   }
 
   plain.interrupt(20.0, length_mm)
@@ -122,7 +120,7 @@ test "an interrupted ball rises, stays still and falls as Newton's does" {
   for time in pause.start..pause.end + 5 * second by second / 100 {
     while ball.next_edge <= time { ball.advance() }
     plain.coast_to(time)
-    expect (plain.position_mm - ball.position_mm(time, settings)).abs() < 0.2
+    expect (plain.position_mm - position_mm(ball, time, settings)).abs() < 0.2
   }
 }
 

@@ -1,9 +1,7 @@
 import ./ball { Ball }
-import ./samples
+import ./samples { ms }
 import ./supply { Polarity, Pulse }
 import ./supply_lanes
-
-const ms = 1_000_000
 
 fn first_controller() -> Controller { Controller(51, samples.settings) }
 

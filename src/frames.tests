@@ -1,8 +1,5 @@
 import math { tau }
-import ./samples
-
-const ms = 1_000_000
-const second = 1000 * ms
+import ./samples { ms, second }
 
 test draw_ball {
   -one, false          => "O          .           "

@@ -1,16 +1,15 @@
 import ./samples
 
-const minute = samples.settings
-
 fn refusal(text: Str) -> Text {
-  _ = parse(text, minute) catch e { return e.message }
+  _ = parse(text, samples.settings) catch e { return e.message }
   "accepted"
 }
 
 test "a count of swings comes from the length, unless it's given" {
-  expect parse("length_mm,error_mm\n343.8,-0.5\n", minute)
+  expect parse("length_mm,error_mm\n343.8,-0.5\n", samples.settings)
     == [Pendulum { length_mm: 343.8, error_mm: -0.5, swings: 51 }]
-  pendulums = parse("error_mm, length_mm, swings\r\n+1, 343.8, 52\r\n\r\n0, 211.7,\r\n", minute)
+  pendulums =
+    parse("error_mm, length_mm, swings\r\n+1, 343.8, 52\r\n\r\n0, 211.7,\r\n", samples.settings)
   expect pendulums.map(pendulum => pendulum.swings) == [52, 65]
 }
 

@@ -1,9 +1,7 @@
 import ./newton
 import ./rig { Rig }
-import ./samples { Sketch }
+import ./samples { Sketch, second }
 import ./spells { Spells }
-
-const second = 1_000_000_000
 
 test clock {
   0                   => "0:00:00"
@@ -118,7 +116,7 @@ data Hopeless { error_mm: Int where 13 <= it <= 60, is_short: Bool }
 
 test "whenever the run ends, a hopeless ball isn't said to be back" (hopeless: Hopeless) {
   error_mm = F64(if hopeless.is_short { -hopeless.error_mm } else { hopeless.error_mm })
-  settings = Settings { ..samples.settings, mode: :recovering }
+  settings = samples.recovering
   var rig = Rig([Pendulum { length_mm: 343.8, error_mm, swings: 51 }], settings)
   for run in second..300 * second by second / 2 {
     rig.run_until(run)

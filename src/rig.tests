@@ -1,14 +1,11 @@
 import math
+import ./ball { position_mm }
 import ./design
 import ./director { Director }
 import ./lanes { lane_count }
 import ./newton { PlainBall }
-import ./samples { Sketch }
+import ./samples { Sketch, minute, ms, second }
 import ./squad { Squad, never_due }
-
-const ms = 1_000_000
-const second = 1000 * ms
-const minute = 60 * second
 
 // A pulse, and the other pendulums that wanted some of its time.
 data Contest { pulse: Pulse, losers: List<Size> }
@@ -129,10 +126,6 @@ fn audit(
 
   for edit ball in plain { ball.coast_to(end) }
   plain
-}
-
-fn position_mm(ball: Ball, time: Nanos, settings: Settings) -> F64 {
-  settings.swing_mm * fixed.to_float(ball.position_at(time))
 }
 
 test "under the same pulses, Newton's balls are where the simulated ones are" {
@@ -605,7 +598,7 @@ test "a string that shrinks and at once grows isn't nudged as if it were still s
 
 // The classic wave with --recover, at this time.
 fn recovering(happenings: [Event], time: Nanos) -> Rig {
-  var rig = Rig(samples.classic(), Settings { ..samples.settings, mode: :recovering }, happenings)
+  var rig = Rig(samples.classic(), samples.recovering, happenings)
   rig.run_until(time)
   rig
 }
@@ -650,7 +643,7 @@ test "the whole row comes back from a power cut" {
 test "a ball that its magnet can only just manage isn't given up on" {
   pendulum = Pendulum { length_mm: 265.0, error_mm: each(-5.2, 5.2), swings: 58 }
   hold = samples.event(1m, 0, :hold(each(1300ms, 1800ms)))
-  var rig = Rig([pendulum], Settings { ..samples.settings, mode: :recovering }, [hold])
+  var rig = Rig([pendulum], samples.recovering, [hold])
   rig.run_until(60 * minute)
   expect rig.stations[0].is_back_by(50 * minute)
 }
@@ -667,11 +660,10 @@ data Soloist {
 // Its string is too short or too long by this fraction.
 fn Soloist.rig(self, flaw: F64, happenings: [Event]) -> Rig {
   settings = Settings {
-    ..samples.settings,
+    ..samples.recovering,
     reach_mm: F64(@reach_mm),
     friction_percent: F64(@friction_tenths) / 10.0,
     strength_percent: F64(@strength),
-    mode: :recovering,
   }
 
   length_mm = settings.length_for(settings.target_period(@swings), settings.swing_mm)
@@ -796,7 +788,7 @@ test "whatever befalls a row, Newton's balls keep up, and no magnet is on in a c
   mishaps: Mishaps,
   recovers: Bool,
 ) {
-  settings = Settings { ..samples.settings, mode: if recovers { :recovering } else { :disturbed } }
+  settings = if recovers { samples.recovering } else { samples.disturbed }
   (pendulums, happenings) = (samples.classic()[..4], mishaps.map(mishap => mishap.event()))
   own = List.filled_by(4, index => happenings.filter(event => (event.pendulum else index) == index))
   var rig = Rig(pendulums, settings, happenings)
@@ -842,9 +834,8 @@ test "Newton's ball keeps up, within reach, when it's stretched as it all but st
 }
 
 test "whatever befalls a row, its record is of what its sensors saw" (mishaps: Mishaps) {
-  settings = Settings { ..samples.settings, mode: :recovering }
   pendulums = samples.classic()[..4]
-  var rig = Rig(pendulums, settings, mishaps.map(mishap => mishap.event()))
+  var rig = Rig(pendulums, samples.recovering, mishaps.map(mishap => mishap.event()))
   var forgiven = [0.0; 4], worst = [0.0; 4], back: [Nanos?; 4] = [none; 4], is_out = [false; 4]
   while rig.agenda.first().time < 90 * second {
     index = rig.agenda.first().pendulum
@@ -873,8 +864,8 @@ test "whatever befalls a row, its record is of what its sensors saw" (mishaps: M
 }
 
 test "pausing changes nothing in the gallery" (mishaps: Mishaps) {
-  settings = Settings { ..samples.settings, mode: :recovering }
-  var paused = Rig(samples.classic()[..4], settings, mishaps.map(mishap => mishap.event()))
+  var paused =
+    Rig(samples.classic()[..4], samples.recovering, mishaps.map(mishap => mishap.event()))
   var straight = copy paused
   for time in 0..=25 * second by 20 * ms {
     paused.run_until(time)

@@ -1,7 +1,12 @@
 // Inputs that several modules' tests share.
 import ./design { Pendulum, Settings }
 import ./events { Event, What }
-import ./fixed
+import ./fixed { Nanos }
+
+// Times as the simulation counts them.
+pub const ms: Nanos = 1_000_000
+pub const second: Nanos = 1000 * ms
+pub const minute: Nanos = 60 * second
 
 // The command's defaults.
 pub const settings = Settings {
@@ -14,6 +19,7 @@ pub const settings = Settings {
 }
 
 pub const disturbed = Settings { ..settings, mode: :disturbed }
+pub const recovering = Settings { ..settings, mode: :recovering }
 
 pub fn event(at: Duration, pendulum: Size?, what: What) -> Event {
   Event { line: 0, at, pendulum, what }
