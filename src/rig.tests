@@ -528,12 +528,18 @@ fn Brink.sketch(self) -> Sketch {
   Sketch { swing: 4, reach: @reach, friction: @friction, strength: @strength, first, others: [] }
 }
 
-fn Brink.events(self) -> List<Event> {
+data Hold { at: Duration, length: Duration }
+
+// A ball's two stretches. Its power is cut until the second, at the brink.
+data Ordeal { at_release: Event, at_brink: Event }
+
+fn Brink.ordeal(self) -> Ordeal {
   sketch = @sketch()
   stretches =
     sketch.events([@from, @to].map(to => samples.SketchedEvent { at: 0, what: :stretch(to) }))
+  [at_release, at_brink] = stretches else panic("two were sketched")
   var rig = Rig(sketch.pendulums(), sketch.settings(:disturbed), [
-    stretches[0],
+    at_release,
     samples.event(0s, 0, :cut(8760h)),
   ])
 
@@ -544,8 +550,19 @@ fn Brink.events(self) -> List<Event> {
   }
 
   at = Duration.from_ms(exits[max(exits.size - 1 - @spare, 0)] / ms)
-  [stretches[0], samples.event(0s, 0, :cut(at)), Event { ..stretches[1], at }]
+  Ordeal { at_release, at_brink: Event { ..at_brink, at } }
 }
+
+// Holds on the way put off the brink by as long as they last.
+fn Ordeal.events(self, holds: [Hold] = []) -> List<Event> {
+  var at = @at_brink.at
+  for hold in holds { at += hold.length }
+  var all: List<Event> = [@at_release, samples.event(0s, 0, :cut(at)), Event { ..@at_brink, at }]
+  for hold in holds { all.push(samples.event(hold.at, 0, :hold(hold.length))) }
+  all
+}
+
+fn Brink.events(self) -> List<Event> { @ordeal().events() }
 
 test "no stretch makes a nudge violent as a ball all but stalls" (brink: Brink, recovers: Bool) {
   mode: design.Mode = if recovers { :recovering } else { :disturbed }
@@ -558,28 +575,24 @@ test "a string that goes from half to twice as its ball all but stalls is nudged
   expect expect_gentle_nudges(brink.sketch(), brink.events()) < most_kick_after_stretches
 }
 
-test "nor do holds that disguise such a stretch make a nudge violent" (
+test "no holds that disguise a stretch make a nudge violent as a ball all but stalls" (
   brink: Brink,
-  holds: List<(u8, u8)>,
+  drawn: List<(u8, u8)>,
 ) {
-  var happenings = brink.events()
-  stretched_at = happenings[2].at
-  for (before, length) in holds {
-    at = max(stretched_at - 20ms * Int(before), 0s)
-    happenings.push(samples.event(at, 0, :hold(5ms * (Int(length) + 1))))
-    happenings[2].at += 5ms * (Int(length) + 1)
-  }
+  ordeal = brink.ordeal()
+  holds = drawn.map(((before, length)) => Hold {
+    at: max(ordeal.at_brink.at - 20ms * Int(before), 0s),
+    length: 5ms * (Int(length) + 1),
+  })
 
-  happenings[1].what = :cut(happenings[2].at)
-  expect expect_gentle_nudges(brink.sketch(), happenings) < most_kick
+  expect expect_gentle_nudges(brink.sketch(), ordeal.events(holds)) < most_kick
 }
 
-test "a hold that's well past leaves such a stretch as gentle" (brink: Brink) {
-  var happenings = brink.events()
-  happenings[2].at += 300ms
-  happenings[1].what = :cut(happenings[2].at)
-  happenings.push(samples.event(0s, 0, :hold(300ms)))
-  expect expect_gentle_nudges(brink.sketch(), happenings) < most_kick_after_stretches
+test "a hold that's well past makes nudges no rougher when a ball is stretched as it all but stalls" (
+  brink: Brink,
+) {
+  events = brink.ordeal().events([Hold { at: 0s, length: 300ms }])
+  expect expect_gentle_nudges(brink.sketch(), events) < most_kick_after_stretches
 }
 
 test "a string that shrinks and at once grows isn't nudged as if it were still short" {
