@@ -125,7 +125,7 @@ a phase-locked loop, and their difference makes up for friction. With the defaul
 correct about 1% of a period, which is 5 mm on a 300 mm string. A shorter reach corrects less.
 
 The simulation's state is integer nanoseconds and fixed point, and it has two ways to move on:
-- A **step** jumps to the next event. This defines what the simulation does. Start reading at
+- A **step** jumps to the next pulse, or to the next change in a sensor. This defines what the simulation does. Start reading at
   src/rig.stet.
 - A **sprint** runs sixteen pendulums side by side with vector instructions, about half a swing at a
   time, and ends in exactly the state that steps would. It holds the same integers in floating-point

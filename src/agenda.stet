@@ -1,17 +1,18 @@
-// Finds the pendulum whose next event comes first, in time that grows with the log of their number.
+// Finds the pendulum whose next edge comes first, in time that grows with the log of their number.
 import ./fixed { Nanos }
 
-pub data Event { time: Nanos, pendulum: Size }
+// When a ball enters or leaves its shadow.
+pub data Edge { time: Nanos, pendulum: Size }
 
-// A knockout tournament. The second half of `nodes` has each pendulum's event, in order. Node k of
+// A knockout tournament. The second half of `nodes` has each pendulum's edge, in order. Node k of
 // the first half is the earlier of nodes 2k and 2k + 1, so node 1 is the earliest of all.
-pub type Agenda { nodes: List<Event>, pub readonly size: Size }
+pub type Agenda { nodes: List<Edge>, pub readonly size: Size }
   where size >= 1, nodes.size == 2 * size
   claim every k in 2..2 * @size { @nodes[k / 2].time <= @nodes[k].time }
   claim every k in 1..@size { is_a_child(@nodes, k) }
   claim every pendulum in 0..@size { @nodes[@size + pendulum].pendulum == pendulum }
 
-spec fn is_a_child(nodes: [Event], k: Int) -> Bool {
+spec fn is_a_child(nodes: [Edge], k: Int) -> Bool {
   0 <= k and 2 * k + 1 < nodes.size and (nodes[k] == nodes[2 * k] or nodes[k] == nodes[2 * k + 1])
 }
 
@@ -25,8 +26,8 @@ pub fn Agenda.new(times: [Nanos]) -> Agenda {
   claim every pendulum, time in times { result.time_of(pendulum) == time }
 
   size = times.size
-  events = List.filled_by(size, pendulum => Event { time: times[pendulum], pendulum })
-  var nodes = events + events
+  edges = List.filled_by(size, pendulum => Edge { time: times[pendulum], pendulum })
+  var nodes = edges + edges
   for k in reverse 1..size {
     invariant every j in 2 * k..2 * size { nodes[j / 2].time <= nodes[j].time }
     invariant every j in k..size { is_a_child(nodes, j) }
@@ -37,11 +38,11 @@ pub fn Agenda.new(times: [Nanos]) -> Agenda {
   Agenda { nodes, size }
 }
 
-fn earlier(a: Event, b: Event) -> Event {
+fn earlier(a: Edge, b: Edge) -> Edge {
   if b.time < a.time { b } else { a }
 }
 
-pub fn Agenda.first(self) -> Event {
+pub fn Agenda.first(self) -> Edge {
   claim every pendulum in 0..@size { result.time <= @time_of(pendulum) } by {
     root_is_earliest(self, @size + pendulum)
   }
@@ -79,7 +80,7 @@ pub fn Agenda.reschedule(edit self, pendulum: Size, time: Nanos) {
     @time_of(other) == if other == pendulum { time } else { (old self).time_of(other) }
   }
 
-  var k = @size + pendulum, winner = Event { time, pendulum }
+  var k = @size + pendulum, winner = Edge { time, pendulum }
   @nodes[k] = winner
   while k > 1 {
     invariant 1 <= k < 2 * @size and @nodes[k] == winner and @nodes[@size + pendulum].time == time
@@ -92,7 +93,7 @@ pub fn Agenda.reschedule(edit self, pendulum: Size, time: Nanos) {
   }
 }
 
-test "the first event is the earliest" (start: i8, rest: List<i8>, moves: List<(u8, i8)>) {
+test "the first edge is the earliest" (start: i8, rest: List<i8>, moves: List<(u8, i8)>) {
   var times: List<Nanos> = [start]
   for time in rest { times.push(time) }
   var agenda = Agenda(times)

@@ -114,7 +114,7 @@ fn main() -> u8 {
     return report_error(:bad_input, "with --recover, {reason}")
   }
 
-  happenings = options.read_events(pendulums) catch e {
+  events = options.read_events(pendulums) catch e {
     return match e {
       input.Invalid(invalid) => report_error(:bad_input, "--events: {invalid.message}")
       io.Error(reason) => report_error(:bad_input, "{reason}")
@@ -122,7 +122,7 @@ fn main() -> u8 {
   }
 
   run = fixed.from_duration(options.run)
-  var rig = Rig(pendulums, settings, happenings)
+  var rig = Rig(pendulums, settings, events)
   io.with_stdout(write => {
     frames.film(edit rig, options.schedule(pendulums.size), write)
     rig.run_until(run)

@@ -120,15 +120,15 @@ pub fn drift_table(
 }
 
 fn what_went_wrong(station: Station, run: Nanos) -> Text {
-  var events = List<Text>()
+  var troubles = List<Text>()
   if station.drift.strayed_at is some(time) {
-    events.push("drifted beyond tolerance at {clock(time)}")
+    troubles.push("drifted beyond tolerance at {clock(time)}")
   }
 
-  if station.stalled_at is some(time) { events.push("stalled at {clock(time)}") }
-  if not station.is_timed() { events.push("swung too few times to be timed") }
-  if station.ball.is_still_held(run) { events.push("was still held") }
-  events.join(", and ")
+  if station.stalled_at is some(time) { troubles.push("stalled at {clock(time)}") }
+  if not station.is_timed() { troubles.push("swung too few times to be timed") }
+  if station.ball.is_still_held(run) { troubles.push("was still held") }
+  troubles.join(", and ")
 }
 
 const swings_to_be_back = 10

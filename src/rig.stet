@@ -1,12 +1,12 @@
 // The whole sculpture: every ball with its sensor and controller, and the supply that they share.
-// It runs from one event to the next, which is a pulse or a ball reaching an edge of its shadow.
+// It runs in steps, each of which is a pulse or a ball reaching an edge of its shadow.
 import ./agenda { Agenda }
 import ./ball { Ball }
 import ./controller { Controller }
 import ./cuts { Cuts }
 import ./design { Pendulum, Settings }
 import ./drift { Drift }
-import ./events { Event }
+import ./events { Event, cuts_of, is_cut_off, upsets_of }
 import ./fixed { Nanos }
 import ./spells { Spells }
 import ./sprint
@@ -120,8 +120,8 @@ fn Station.stands_behind(self, nudge: Nudge) -> Bool {
 // What remains of it, if swings have been forgiven.
 fn Station.timing_error(self) -> Int { @controller.remaining_error.abs() }
 
-pub fn Rig.new(pendulums: [Pendulum], settings: Settings, happenings: [Event] = []) -> Rig {
-  require pendulums.size >= 1, happenings.is_empty() or settings.mode is not :calm
+pub fn Rig.new(pendulums: [Pendulum], settings: Settings, events: [Event] = []) -> Rig {
+  require pendulums.size >= 1, events.is_empty() or settings.mode is not :calm
   proved require if settings.mode is :recovering {
     every pendulum in pendulums { settings.fits_half_a_swing(settings.tolerance, pendulum) }
   }
@@ -140,9 +140,7 @@ pub fn Rig.new(pendulums: [Pendulum], settings: Settings, happenings: [Event] = 
 
   // Each magnet gets just the cuts that are meant for it.
   claim every index, magnet in result.cuts {
-    every time: Int {
-      magnet.cover(time) == events.is_cut_off(happenings, index, time)
-    }
+    every time: Int { magnet.cover(time) == is_cut_off(events, index, time) }
   }
 
   stations = pendulums.map(pendulum => Station {
@@ -153,9 +151,8 @@ pub fn Rig.new(pendulums: [Pendulum], settings: Settings, happenings: [Event] = 
   })
 
   agenda = Agenda(stations.map(station => station.ball.next_edge))
-  cuts = List.filled_by(pendulums.size, index => events.cuts_of(happenings, index))
-  upsets =
-    List.filled_by(pendulums.size, index => events.upsets_of(happenings, index, pendulums[index]))
+  cuts = List.filled_by(pendulums.size, index => cuts_of(events, index))
+  upsets = List.filled_by(pendulums.size, index => upsets_of(events, index, pendulums[index]))
   Rig { settings, stations, supply: Supply(), agenda, cuts, upsets }
 }
 
@@ -164,7 +161,7 @@ const shortest_sprint = 24  // Loading and storing a shorter one would cost more
 const shortest_rest = 2
 const longest_rest = 4096
 
-// Runs every event up to and including the last edge by `time`. A pause never splits a pulse, so
+// Takes every step up to and including the last edge by `time`. A pause never splits a pulse, so
 // looking at the rig can't change what it does.
 pub fn Rig.run_until(edit self, time: Nanos) {
   // No ball is left behind with an error still to be measured, and none is judged by a later one.
@@ -255,7 +252,7 @@ spec fn Station.is_measured_by(self, later: Station) -> Bool {
   @ball.turns > 0 and @ball.stage is :outside and later.ball.stage is not :outside
 }
 
-// Runs the next event, and returns it if it's a pulse.
+// Gives out the next pulse and returns it, unless a ball reaches an edge first.
 fn Rig.step(edit self) -> Pulse? {
   // Only one magnet is powered at a time, as each pulse starts after the last has ended.
   claim if result is some(pulse) {

@@ -476,15 +476,11 @@ fn kick(ball: Ball, pulse: Pulse, settings: Settings) -> F64 {
 }
 
 // Runs a sketch's first pendulum, and returns the greatest kick that it got.
-fn expect_gentle_nudges(
-  sketch: Sketch,
-  happenings: [Event],
-  mode: design.Mode = :disturbed,
-) -> F64 {
+fn expect_gentle_nudges(sketch: Sketch, events: [Event], mode: design.Mode = :disturbed) -> F64 {
   settings = sketch.settings(mode)
-  var rig = Rig(sketch.pendulums()[..1], settings, happenings), greatest = 0.0
+  var rig = Rig(sketch.pendulums()[..1], settings, events), greatest = 0.0
   var steps_left = 3000
-  last_event = fixed.from_duration(happenings.map(event => event.at).max() else 0s)
+  last_event = fixed.from_duration(events.map(event => event.at).max() else 0s)
   while steps_left > 0 {
     before = rig.stations[0].ball
     if rig.step() is some(pulse) {
@@ -610,8 +606,8 @@ test "a string that shrinks and at once grows isn't nudged as if it were still s
 }
 
 // The classic wave with --recover, at this time.
-fn recovering(happenings: [Event], time: Nanos) -> Rig {
-  var rig = Rig(samples.classic(), samples.recovering, happenings)
+fn recovering(events: [Event], time: Nanos) -> Rig {
+  var rig = Rig(samples.classic(), samples.recovering, events)
   rig.run_until(time)
   rig
 }
@@ -671,7 +667,7 @@ data Soloist {
 }
 
 // Its string is too short or too long by this fraction.
-fn Soloist.rig(self, flaw: F64, happenings: [Event]) -> Rig {
+fn Soloist.rig(self, flaw: F64, events: [Event]) -> Rig {
   settings = Settings {
     ..samples.recovering,
     reach_mm: F64(@reach_mm),
@@ -681,7 +677,7 @@ fn Soloist.rig(self, flaw: F64, happenings: [Event]) -> Rig {
 
   length_mm = settings.length_for(settings.target_period(@swings), settings.swing_mm)
   error_mm = length_mm * if @is_short { -flaw } else { flaw }
-  Rig([Pendulum { length_mm, error_mm, swings: @swings }], settings, happenings)
+  Rig([Pendulum { length_mm, error_mm, swings: @swings }], settings, events)
 }
 
 // Whether the first ball comes to stay within 1 ms of its beat for five minutes, by this time.
@@ -802,9 +798,9 @@ test "whatever befalls a row, Newton's balls keep up, and no magnet is on in a c
   recovers: Bool,
 ) {
   settings = if recovers { samples.recovering } else { samples.disturbed }
-  (pendulums, happenings) = (samples.classic()[..4], mishaps.map(mishap => mishap.event()))
-  own = List.filled_by(4, index => happenings.filter(event => (event.pendulum else index) == index))
-  var rig = Rig(pendulums, settings, happenings)
+  (pendulums, events) = (samples.classic()[..4], mishaps.map(mishap => mishap.event()))
+  own = List.filled_by(4, index => events.filter(event => (event.pendulum else index) == index))
+  var rig = Rig(pendulums, settings, events)
   var replays = List.filled_by(4, index => {
     released_mm = pendulums[index].real_length_mm()
     Replay { plain: PlainBall(released_mm, settings), released_mm, waiting: own[index] }

@@ -1,6 +1,6 @@
 #!/bin/sh
 # Runs the load that the program is tuned for through $PROGRAM, and prints how long each row takes.
-# The checksums are of what it printed when it ran one event at a time. The two longer rows are
+# The checksums are of what it printed when it ran one step at a time. The two longer rows are
 # chaotic, so a nanosecond's difference anywhere in the day would change their last drifts.
 set -eu
 
