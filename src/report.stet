@@ -2,7 +2,7 @@
 import unicode
 import ./design { Pendulum, Settings }
 import ./fixed { Nanos }
-import ./rig { Station }
+import ./station { Station, time_powered }
 
 // The positions in the row of the pendulums that have to be named. One that was never timed may be
 // far off its beat without having reached its sensor to show it.
@@ -211,7 +211,7 @@ pub fn verdict(stations: [Station], listed: [Size], settings: Settings, run: Nan
   }
 
   kept = "{(stations.size - failed.size).with_commas()} of {stations.size.with_noun("pendulum")}"
-  busy = percent(rig.time_powered(stations), run)
+  busy = percent(time_powered(stations), run)
   text.add("{kept} stayed within {settings.tolerance} for {clock(run)}.\n")
   text + "The supply was on for {busy} of that time.\n"
 }

@@ -1,29 +1,14 @@
 // The whole sculpture: every ball with its sensor and controller, and the supply that they share.
 // It runs in steps, each of which is a pulse or a ball reaching an edge of its shadow.
 import ./agenda { Agenda }
-import ./ball { Ball }
-import ./controller { Controller }
 import ./cuts { Cuts }
 import ./design { Pendulum, Settings }
-import ./drift { Drift }
 import ./events { Event, cuts_of, is_cut_off, upsets_of }
 import ./fixed { Nanos }
-import ./spells { Spells }
 import ./sprint
-import ./supply { Nudge, Pulse, Supply }
+import ./station { Station, all_follow, stop_by, time_powered }
+import ./supply { Pulse, Supply }
 import ./upsets { Upsets }
-
-// All that belongs to one pendulum.
-pub data Station {
-  ball: Ball,
-  controller: Controller,
-  drift: Drift,
-  powered: Nanos = 0,  // How long its magnet has been on, in all.
-  stalled_at: Nanos? = none,
-  spells: Spells? = none,  // A calm run doesn't keep these, as its sprints couldn't.
-}
-
-pub fn Station.is_timed(self) -> Bool { @controller.learned_length_mm() is not none }
 
 pub type Rig {
   settings: Settings,
@@ -42,12 +27,11 @@ pub type Rig {
     station.controller.beat.forgiven == 0 or station.drift.strayed_at is not none
   }
   // That's because only an error of over half a swing is forgiven, and the tolerance is no more.
-  claim every station in @stations {
-    station.controller.settings.mode == @settings.mode
-      and if @settings.mode is :recovering {
-        station.drift.tolerance <= station.controller.beat.interval
-      }
+  claim if @settings.mode is :recovering {
+    every station in @stations { station.drift.tolerance <= station.controller.beat.interval }
   }
+  // Every controller runs in the rig's mode, so none forgives a swing unless the rig is to recover.
+  claim every station in @stations { station.controller.settings.mode == @settings.mode }
   claim every nudge in @supply.booked {
     nudge.pendulum < @stations.size and @stations[nudge.pendulum].stands_behind(nudge)
   }
@@ -69,56 +53,6 @@ spec fn Rig.follows(self, earlier: Rig) -> Bool {
     and identical(@cuts, earlier.cuts)
     and identical(@settings, earlier.settings)
 }
-
-pub spec fn all_follow(stations: [Station], earlier: [Station]) -> Bool {
-  stations.size == earlier.size
-    and every index, station in stations { station.follows(earlier[index]) }
-}
-
-pub spec fn Station.follows(self, earlier: Station) -> Bool {
-  @drift.follows(earlier.drift)
-    and (earlier.stalled_at is none or @stalled_at == earlier.stalled_at)
-    and (@is_timed() or not earlier.is_timed())
-    and @controller.beat.keeps_pace_with(earlier.controller.beat)
-    and @controller.settings.mode == earlier.controller.settings.mode
-}
-
-fn Station.is_on_record(self) -> Bool {
-  @controller.measured_error().abs() <= @drift.worst
-    and (@ball.stage is :stalled) == (@stalled_at is not none)
-    and if @spells is some(spells) {
-      (spells.standing is :out) == not @is_within_tolerance()
-        and (spells.standing is :steady) == (@drift.strayed_at is none)
-    } else {
-      true
-    }
-}
-
-// Going by its latest measurement.
-pub fn Station.is_within_tolerance(self) -> Bool {
-  @controller.measured_error().abs() <= @drift.tolerance
-}
-
-// The controller has missed none of its ball's edges, so a whole swing can't be lost unnoticed.
-fn Station.is_tracking(self) -> Bool {
-  (counted, went_lit) = (@controller.beat.turns, @controller.went_lit)
-  match @ball.stage {
-    :stalled => true
-    _ if @ball.turns == 0 => counted == 0 and went_lit is none
-    :outside => counted == @ball.turns - 1 and went_lit == @ball.last_edge
-    :shading => counted == @ball.turns
-      and went_lit is some(lit)
-      and @controller.remaining_error == (lit + @ball.last_edge) / 2 - @controller.beat.due
-  }
-}
-
-// A nudge is booked only during its ball's pass, and is as urgent as the ball is off its beat.
-fn Station.stands_behind(self, nudge: Nudge) -> Bool {
-  @ball.stage is :shading and @ball.last_edge <= nudge.start and nudge.urgency == @timing_error()
-}
-
-// What remains of it, if swings have been forgiven.
-fn Station.timing_error(self) -> Int { @controller.remaining_error.abs() }
 
 pub fn Rig.new(pendulums: [Pendulum], settings: Settings, events: [Event] = []) -> Rig {
   require pendulums.size >= 1, events.is_empty() or settings.mode is not :calm
@@ -143,13 +77,7 @@ pub fn Rig.new(pendulums: [Pendulum], settings: Settings, events: [Event] = []) 
     every time: Int { magnet.cover(time) == is_cut_off(events, index, time) }
   }
 
-  stations = pendulums.map(pendulum => Station {
-    ball: Ball(pendulum.real_length_mm(), settings),
-    controller: Controller(pendulum.swings, settings),
-    drift: Drift(fixed.from_duration(settings.tolerance)),
-    spells: if settings.mode is :calm { none } else { Spells() },
-  })
-
+  stations = pendulums.map(pendulum => Station(pendulum, settings))
   agenda = Agenda(stations.map(station => station.ball.next_edge))
   cuts = List.filled_by(pendulums.size, index => cuts_of(events, index))
   upsets = List.filled_by(pendulums.size, index => upsets_of(events, index, pendulums[index]))
@@ -186,13 +114,6 @@ pub fn Rig.run_until(edit self, time: Nanos) {
   }
 
   @step_until(time)
-}
-
-// Whether no ball has been taken to an edge that's after this time.
-spec fn stop_by(stations: [Station], earlier: [Station], time: Int) -> Bool {
-  stations.size == earlier.size and every index, station in stations {
-    station.ball.last_edge <= max(time, earlier[index].ball.last_edge)
-  }
 }
 
 // This is the plain way to do what `run_until` does.
@@ -243,13 +164,6 @@ fn Rig.could_sprint_to(self, stations: [Station], supply: Supply, end: Nanos) ->
   // With one magnet on at a time, they can't have had more time than the supply has given out.
   time_used = time_powered(stations) - time_powered(@stations)
   stations_agree and nudges_agree and 0 <= time_used <= supply.now - @supply.now
-}
-
-pub fn time_powered(stations: [Station]) -> Nanos { stations.sum(station => station.powered) }
-
-// Whether the ball has come back from a turn, by the later of these.
-spec fn Station.is_measured_by(self, later: Station) -> Bool {
-  @ball.turns > 0 and @ball.stage is :outside and later.ball.stage is not :outside
 }
 
 // Gives out the next pulse and returns it, unless a ball reaches an edge first.
@@ -355,13 +269,6 @@ fn Rig.step(edit self) -> Pulse? {
   station.powered += pulse.end - pulse.start
   @agenda.reschedule(pulse.nudge.pendulum, station.ball.next_edge)
   pulse
-}
-
-// Puts the timing error that has just been measured on record.
-fn Station.record(edit self, now: Nanos) {
-  @drift.record(now, @controller.measured_error())
-  is_good = @is_within_tolerance()
-  if edit @spells is some(spells) { spells.record(now, is_good) }
 }
 
 inline fn Rig.cross_edge(edit self, pendulum: Size) {

@@ -1,11 +1,13 @@
 import math
-import ./ball { position_mm }
+import ./ball { Ball, position_mm }
 import ./design
 import ./director { Director }
+import ./drift { Drift }
 import ./lanes { lane_count }
 import ./newton { PlainBall }
 import ./samples { Sketch, minute, ms, second }
 import ./squad { Squad, never_due }
+import ./supply { Nudge }
 
 // A pulse, and the other pendulums that wanted some of its time.
 data Contest { pulse: Pulse, losers: List<Size> }

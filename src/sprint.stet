@@ -14,9 +14,9 @@ import ./director { Director }
 import ./fairness { is_settled, wins }
 import ./fixed { Nanos }
 import ./lanes { Whole, greater, lane_count, lesser }
-import ./rig { Station }
 import ./spans { Window }
 import ./squad { Squad, fits_a_lane }
+import ./station { Station, all_follow }
 import ./supply { Nudge, Supply }
 
 // How many windows are run between checkpoints.
@@ -81,7 +81,7 @@ pub fn run(stations: [Station], supply: Supply, next_edge: Nanos, end: Nanos) ->
 // Brings the stations that it started from up to date, and returns their supply.
 pub fn Sprint.store(self, edit stations: [Station]) -> Supply {
   proved require @is_intact
-  claim rig.all_follow(stations, old stations)
+  claim all_follow(stations, old stations)
   claim every index, station in stations {
     index < @squads.size * lane_count
       and station.drift.worst >= lanes.to_int(@squads[index / lane_count].worst[index % lane_count])

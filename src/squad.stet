@@ -5,7 +5,7 @@ import ./ball { Balls, Progress, Pulses, has_same_pulses }
 import ./controller { Controllers }
 import ./fixed { Nanos }
 import ./lanes { Check, Lane, Row, Whole, greater, lane_count, zeros }
-import ./rig { Station }
+import ./station { Station }
 import ./supply { Nudge }
 import ./supply_lanes { Bookings, Nudges }
 
