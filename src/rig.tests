@@ -1,6 +1,6 @@
-import math
+import ./agenda { Edge }
 import ./ball { Ball, position_mm }
-import ./design
+import ./brink { Brink }
 import ./director { Director }
 import ./lanes { lane_count }
 import ./newton { PlainBall }
@@ -71,6 +71,11 @@ fn Rig.watch_sprint(edit self, end: Nanos) -> List<Contest> {
 
   contests
 }
+
+// Other test files can't reach inside a rig, so they step it by these two.
+pub fn take_step(edit rig: Rig) -> Pulse? { rig.step() }
+
+pub fn next_edge(rig: Rig) -> Edge { rig.agenda.first() }
 
 type Gait = stepping | sprinting
 
@@ -245,14 +250,6 @@ test "in any sculpture, a magnet is on only while its ball is within reach" (ske
   _ = audit(edit rig, each(Gait.all), pendulums, settings, end)
 }
 
-test "in any sculpture, no swing grows wild" (sketch: Sketch) {
-  var rig = Rig(sketch.pendulums(), sketch.settings())
-  for _ in 0..3000 {
-    _ = rig.step()
-    expect rig.stations.all(station => station.ball.amplitude < 3 * fixed.one / 2)
-  }
-}
-
 test "a cut takes the middle out of a nudge, and leaves that time to a rival" {
   twins = List.filled(2, samples.classic()[0])
   first = Rig(twins, samples.settings).first_pulses()[0]
@@ -276,156 +273,6 @@ test "in any sculpture, being ready for events changes nothing until there is on
   var calm = Rig(sketch.pendulums(), sketch.settings())
   var ready = Rig(sketch.pendulums(), sketch.settings(:disturbed))
   for _ in 0..2000 { expect ready.step() == calm.step() }
-}
-
-test "a swing keeps its width under its magnet, whatever is done to its string" {
-  what: events.What =
-    each(:stretch(-70.0), :stretch(-20.0), :stretch(50.0), :stretch(14_000.0), :hold(2s))
-  settings = Settings { ..samples.disturbed, reach_mm: each(5.0, 25.0, 45.0) }
-  var rig = Rig(samples.classic()[..1], settings, [samples.event(20s, 0, what)])
-  for _ in 0..3000 {
-    _ = rig.step()
-    expect (fixed.to_float(rig.stations[0].ball.amplitude) - 1.0).abs() < 0.1
-  }
-}
-
-// How much a pulse changes a ball's speed, against its speed in the middle.
-fn kick(ball: Ball, pulse: Pulse, settings: Settings) -> F64 {
-  offset_mm = position_mm(ball, (pulse.start + pulse.end) / 2, settings).abs()
-  force = settings.strength_percent / 100.0 * design.gravity_mm * offset_mm / settings.reach_mm
-  width_mm = settings.swing_mm * fixed.to_float(ball.amplitude)
-  force * fixed.to_seconds(pulse.end - pulse.start)
-    / (math.pi * width_mm / fixed.to_seconds(ball.half_period))
-}
-
-// Runs a sketch's first pendulum, and returns the greatest kick that it got.
-fn expect_gentle_nudges(sketch: Sketch, events: [Event], mode: design.Mode = :disturbed) -> F64 {
-  settings = sketch.settings(mode)
-  var rig = Rig(sketch.pendulums()[..1], settings, events), greatest = 0.0
-  var steps_left = 3000
-  last_event = fixed.from_duration(events.map(event => event.at).max() else 0s)
-  while steps_left > 0 {
-    before = rig.stations[0].ball
-    if rig.step() is some(pulse) {
-      expect (rig.stations[0].ball.amplitude - before.amplitude).abs() < before.amplitude / 8
-      greatest = max(greatest, kick(before, pulse, settings))
-    }
-
-    expect rig.stations[0].ball.amplitude < 3 * fixed.one / 2
-    if before.last_edge >= last_event { steps_left -= 1 }
-  }
-
-  greatest
-}
-
-// A nudge is sized for 5%. No sensor can show every stretch in time, but one that's accepted can
-// at most halve a ball's speed, and it takes holds to hide all of that.
-const most_kick_after_stretches = 0.08
-const most_kick = 0.11
-
-test "in any sculpture, no event makes a nudge violent or a swing wild" (
-  sketch: Sketch,
-  sketched: List<samples.SketchedEvent>,
-) {
-  expect expect_gentle_nudges(sketch, sketch.events(sketched)) < most_kick
-}
-
-// A cut lets a ball die away, until it's `spare` turns from its last. There its power comes back,
-// and its string goes from one length to another.
-data Brink {
-  reach: samples.Notch,
-  friction: Int where 9 <= it <= 12,
-  strength: Int where 6 <= it <= 12,
-  from: samples.Notch,
-  to: samples.Notch,
-  spare: Int where 0 <= it <= 4,
-}
-
-// This string is 1.4 m long, so it may be halved or doubled.
-fn Brink.sketch(self) -> Sketch {
-  first = samples.SketchedPendulum { designed: 6, real: none, tuned: none }
-  Sketch { swing: 4, reach: @reach, friction: @friction, strength: @strength, first, others: [] }
-}
-
-data Hold { at: Duration, length: Duration }
-
-// A ball's two stretches. Its power is cut until the second, at the brink.
-data Ordeal { at_release: Event, at_brink: Event }
-
-fn Brink.ordeal(self) -> Ordeal {
-  sketch = @sketch()
-  stretches =
-    sketch.events([@from, @to].map(to => samples.SketchedEvent { at: 0, what: :stretch(to) }))
-  [at_release, at_brink] = stretches else panic("two were sketched")
-  var rig = Rig(sketch.pendulums(), sketch.settings(:disturbed), [
-    at_release,
-    samples.event(0s, 0, :cut(8760h)),
-  ])
-
-  var exits = List<Nanos>()
-  while rig.stations[0].stalled_at is none {
-    _ = rig.step()
-    if rig.stations[0].ball.stage is :outside { exits.push(rig.stations[0].ball.last_edge) }
-  }
-
-  at = Duration.from_ms(exits[max(exits.size - 1 - @spare, 0)] / ms)
-  Ordeal { at_release, at_brink: Event { ..at_brink, at } }
-}
-
-// Holds on the way put off the brink by as long as they last.
-fn Ordeal.events(self, holds: [Hold] = []) -> List<Event> {
-  var at = @at_brink.at
-  for hold in holds { at += hold.length }
-  var all: List<Event> = [@at_release, samples.event(0s, 0, :cut(at)), Event { ..@at_brink, at }]
-  for hold in holds { all.push(samples.event(hold.at, 0, :hold(hold.length))) }
-  all
-}
-
-fn Brink.events(self) -> List<Event> { @ordeal().events() }
-
-test "no stretch makes a nudge violent as a ball all but stalls" (brink: Brink, recovers: Bool) {
-  mode: design.Mode = if recovers { :recovering } else { :disturbed }
-  expect expect_gentle_nudges(brink.sketch(), brink.events(), mode) < most_kick_after_stretches
-}
-
-test "a string that goes from half to twice as its ball all but stalls is nudged gently" {
-  (reach, friction, spare) = (each(9..=12), each(9..=12), each(0, 1))
-  brink = Brink { reach, friction, strength: each(9, 12), from: 0, to: 12, spare }
-  expect expect_gentle_nudges(brink.sketch(), brink.events()) < most_kick_after_stretches
-}
-
-test "no holds that disguise a stretch make a nudge violent as a ball all but stalls" (
-  brink: Brink,
-  drawn: List<(u8, u8)>,
-) {
-  ordeal = brink.ordeal()
-  holds = drawn.map(((before, length)) => Hold {
-    at: max(ordeal.at_brink.at - 20ms * Int(before), 0s),
-    length: 5ms * (Int(length) + 1),
-  })
-
-  expect expect_gentle_nudges(brink.sketch(), ordeal.events(holds)) < most_kick
-}
-
-test "a hold that's well past makes nudges no rougher when a ball is stretched as it all but stalls" (
-  brink: Brink,
-) {
-  events = brink.ordeal().events([Hold { at: 0s, length: 300ms }])
-  expect expect_gentle_nudges(brink.sketch(), events) < most_kick_after_stretches
-}
-
-test "a string that shrinks and at once grows isn't nudged as if it were still short" {
-  (swing, reach, friction, strength, released, stretches) = each(
-    (0, 0, 9, 1, 11, [(0, 5), (0, 5), (8, 11)]),
-    (6, 12, 0, 7, 4, [(0, 3), (0, 3), (9, 10)]),
-    (0, 10, 12, 4, 4, [(9, 7), (11, 1), (16, 8)]),
-  )
-  first = samples.SketchedPendulum { designed: released, real: none, tuned: none }
-  sketch = Sketch { swing, reach, friction, strength, first, others: [] }
-  sketched = stretches.map(((at, length)) => samples.SketchedEvent { at, what: :stretch(length) })
-
-  // These go far beyond the stretches that are accepted, which makes a slip easier to see.
-  _ = expect_gentle_nudges(sketch, sketch.events(sketched, factor: F64.infinity()))
 }
 
 // The classic wave with --recover, at this time.

@@ -1,7 +1,8 @@
 // Sprints, against the steps that they stand in for.
 import ./drift { Drift }
-import ./squad { Squad, never_due }
 import ./samples { Sketch, minute, ms, second }
+import ./squad { Squad, never_due }
+import ./supply { Nudge }
 
 fn Rig.stepped_until(self, time: Nanos) -> Rig {
   var rig = self
@@ -175,8 +176,7 @@ test "a sprint is refused if what it hands back doesn't add up" {
     5 => stations[3].stalled_at = second
     6 => stations[3].controller = before.stations[3].controller
     7 => end = 10 * second
-    else =>
-      supply = Supply.resume(supply.now, [supply.Nudge { ..nudge, urgency: nudge.urgency + 1 }])
+    else => supply = Supply.resume(supply.now, [Nudge { ..nudge, urgency: nudge.urgency + 1 }])
   }
 
   expect not before.could_sprint_to(stations, supply, end)
