@@ -1,15 +1,14 @@
+// Ways to watch a rig run, and the tests of its steps. Sprints, Newton's replays, gentle nudges and
+// recovery are tested in the other rig_*.tests files.
 import ./agenda { Edge }
-import ./ball { Ball, position_mm }
-import ./brink { Brink }
 import ./director { Director }
 import ./lanes { lane_count }
-import ./newton { PlainBall }
-import ./samples { Sketch, minute, ms, second }
+import ./samples { Mishaps, Sketch, minute, ms, second }
 import ./squad { Squad }
 import ./supply { Nudge }
 
 // A pulse, and the other pendulums that wanted some of its time.
-data Contest { pulse: Pulse, losers: List<Size> }
+pub data Contest { pulse: Pulse, losers: List<Size> }
 
 fn contest(pulse: Pulse, booked: [Nudge]) -> Contest {
   rivals = booked.filter(nudge => nudge.start < pulse.end and pulse.start < nudge.end)
@@ -77,121 +76,28 @@ pub fn take_step(edit rig: Rig) -> Pulse? { rig.step() }
 
 pub fn next_edge(rig: Rig) -> Edge { rig.agenda.first() }
 
-type Gait = stepping | sprinting
+pub type Gait = stepping | sprinting
 
 // Runs the rig, and returns its pulses. Sprinting takes steps only where no sprint can go.
-fn Rig.watch(edit self, gait: Gait, end: Nanos) -> List<Contest> {
-  pace = @stations.map(station => station.ball.half_period).min() else panic("there's one")
+pub fn watch(edit rig: Rig, gait: Gait, end: Nanos) -> List<Contest> {
+  pace = rig.stations.map(station => station.ball.half_period).min() else panic("there's one")
   var contests = List<Contest>()
-  while @agenda.first().time <= end {
+  while rig.agenda.first().time <= end {
     // As in `run_until`, a sprint stops short, so as to give no pulse after the last edge by `end`.
-    if gait is :sprinting { contests.append(@watch_sprint(end - 2 * pace)) }
-    for _ in 0..4 * @stations.size {
-      if @agenda.first().time > end { break }
-      booked = copy @supply.booked
-      if @step() is some(pulse) { contests.push(contest(pulse, booked)) }
+    if gait is :sprinting { contests.append(rig.watch_sprint(end - 2 * pace)) }
+    for _ in 0..4 * rig.stations.size {
+      if rig.agenda.first().time > end { break }
+      booked = copy rig.supply.booked
+      if rig.step() is some(pulse) { contests.push(contest(pulse, booked)) }
     }
   }
 
   contests
 }
 
-// Runs the rig, checks its pulses, and replays them on plain balls, which it returns as they are at
-// the end. No sensor corrects the replay, so the plain balls slowly part from the simulated ones.
-fn audit(
-  edit rig: Rig,
-  gait: Gait,
-  pendulums: [Pendulum],
-  settings: Settings,
-  end: Nanos,
-) -> List<PlainBall> {
-  var plain = pendulums.map(pendulum => PlainBall(pendulum.real_length_mm(), settings))
-  var balls = rig.stations.map(station => station.ball), free_from = 0
-  for Contest { pulse, .. } in rig.watch(gait, end) {
-    expect free_from <= pulse.start < pulse.end
-    free_from = pulse.end
-
-    // A lone ball that's given the same pulses shows where the simulated one was at the time.
-    index = pulse.nudge.pendulum
-    edit ball = balls[index]
-    while not ball.shades(pulse.start, pulse.end) {
-      expect ball.next_edge <= pulse.start
-      ball.advance()
-    }
-
-    expect position_mm(ball, pulse.start, settings).abs() <= settings.reach_mm
-    ball.feel(pulse)
-    expect position_mm(ball, pulse.end, settings).abs() <= settings.reach_mm
-    expect plain[index].feel(pulse) <= settings.reach_mm + settings.swing_mm / 1000.0
-  }
-
-  for index, edit ball in balls {
-    while ball.next_edge <= end { ball.advance() }
-    expect ball == rig.stations[index].ball
-  }
-
-  for edit ball in plain { ball.coast_to(end) }
-  plain
-}
-
-test "under the same pulses, Newton's balls are where the simulated ones are" {
-  var rig = Rig(samples.classic(), samples.settings)
-  for index, plain in audit(
-    edit rig,
-    each(Gait.all),
-    samples.classic(),
-    samples.settings,
-    13 * second,
-  ) {
-    expect (
-      plain.position_mm - position_mm(rig.stations[index].ball, 13 * second, samples.settings)
-    ).abs() < 0.1
-  }
-}
-
-test "under the same pulses, Newton's balls are back in line after a repeat" {
-  var rig = Rig(samples.classic(), samples.settings)
-  for plain in audit(edit rig, each(Gait.all), samples.classic(), samples.settings, minute) {
-    expect (plain.position_mm - 50.0).abs() < 1.5
-  }
-}
-
-test "a timing error is how far Newton's ball turns from its beat, even when that's whole swings" {
-  var pendulums = samples.classic()
-  (pendulums[3].error_mm, pendulums[7].error_mm) = (200.0, -120.0)
-  var rig = Rig(pendulums, samples.settings)
-  plain = audit(edit rig, each(Gait.all), pendulums, samples.settings, 9 * second)
-  for index, station in rig.stations {
-    var errors = List<F64>()
-    for earlier, time in plain[index].turns {
-      errors.push(time - F64(earlier + 1) * 30.0 / F64(pendulums[index].swings))
-    }
-
-    // The last turn isn't measured until the ball is back over its sensor.
-    measured = errors[..station.controller.beat.turns]
-    expect errors.size - measured.size <= 1
-    worst = measured.map(error => error.abs()).max() else panic("it has turned")
-    expect (fixed.to_seconds(station.drift.worst) - worst).abs() < 0.0003
-    expect (
-      fixed.to_seconds(station.controller.remaining_error) - measured[measured.size - 1]
-    ).abs() < 0.0003
-  }
-
-  expect rig.stations[3].controller.remaining_error > second
-    and rig.stations[7].controller.remaining_error < -second
-}
-
-test "in any sculpture, a nudged ball's timing error is that of Newton's ball" (sketch: Sketch) {
-  (pendulum, settings) = (sketch.pendulums()[0], sketch.settings())
-  period = settings.period(pendulum.real_length_mm(), 0.0)
-  var rig = Rig([pendulum], settings)
-  plain = audit(edit rig, :stepping, [pendulum], settings, fixed.from_seconds(4.0 * period))[0]
-  controller = rig.stations[0].controller
-  measured = fixed.to_seconds(controller.beat.due + controller.remaining_error)
-
-  // A real sensor lags too, by up to this much.
-  (most_lag, slack) = (period * settings.friction_percent / 3800.0, 5e-4 * period)
-  expect -slack < measured - plain.turns[controller.beat.turns - 1] < most_lag + slack
+fn Rig.first_pulses(self) -> List<Pulse> {
+  var rig = self
+  watch(edit rig, :stepping, 3 * second).map(found => found.pulse)
 }
 
 test "the classic wave keeps its pattern and its width" {
@@ -217,7 +123,7 @@ test "a hopeless pendulum wins every contest, and strays without taking the othe
   pendulums[7].error_mm = each(-18.0, -9.0, 9.0, 15.0)
   var rig = Rig(pendulums, samples.settings)
   rig.run_until(10 * second)
-  for Contest { pulse, losers } in rig.watch(each(Gait.all), 3 * minute) {
+  for Contest { pulse, losers } in watch(edit rig, each(Gait.all), 3 * minute) {
     expect not losers.has(7)
     if pulse.nudge.pendulum == 7 and not losers.is_empty() { wins += 1 }
   }
@@ -242,14 +148,6 @@ test "pausing changes nothing" {
   expect paused == straight
 }
 
-test "in any sculpture, a magnet is on only while its ball is within reach" (sketch: Sketch) {
-  (pendulums, settings) = (sketch.pendulums(), sketch.settings())
-  shortest = pendulums.map(pendulum => pendulum.real_length_mm()).min() else panic("there's one")
-  var rig = Rig(pendulums, settings)
-  end = fixed.from_seconds(5.0 * settings.period(shortest, 0.0))
-  _ = audit(edit rig, each(Gait.all), pendulums, settings, end)
-}
-
 test "a cut takes the middle out of a nudge, and leaves that time to a rival" {
   twins = List.filled(2, samples.classic()[0])
   first = Rig(twins, samples.settings).first_pulses()[0]
@@ -262,114 +160,12 @@ test "a cut takes the middle out of a nudge, and leaves that time to a rival" {
     == [(0, first.start, start), (1, start, start + ms), (0, start + ms, first.end)]
 }
 
-fn Rig.first_pulses(self) -> List<Pulse> {
-  var rig = self
-  rig.watch(:stepping, 3 * second).map(found => found.pulse)
-}
-
 test "in any sculpture, being ready for events changes nothing until there is one" (
   sketch: Sketch,
 ) {
   var calm = Rig(sketch.pendulums(), sketch.settings())
   var ready = Rig(sketch.pendulums(), sketch.settings(:disturbed))
   for _ in 0..2000 { expect ready.step() == calm.step() }
-}
-
-// An event in the first 20 seconds of a row of four, where it may well overlap another.
-data Mishap {
-  tenths: Int where 0 <= it <= 200,
-  pendulum: Int where 0 <= it <= 4,  // 4 is all of them.
-  kind: Int where 0 <= it <= 2,
-  amount: Int where 1 <= it <= 60,
-}
-
-type Mishaps = List<Mishap> where it.size <= 12
-
-fn Mishap.event(self) -> Event {
-  samples.event(100ms * @tenths, if @pendulum == 4 { none } else { @pendulum }, match @kind {
-    0 => :stretch(F64(@amount - 30) / 8.0)
-    1 => :hold(50ms * @amount)
-    else => :cut(77ms * @amount)
-  })
-}
-
-// Newton's ball, with the stretches and holds that it has coming.
-data Replay {
-  plain: PlainBall,
-  released_mm: F64,
-  waiting: List<Event>,
-  percent: F64 = 0.0,
-  let_go: Nanos = 0,
-}
-
-// Takes Newton's ball through the turn that the simulated one is on its way to.
-fn Replay.turn(edit self, ball: Ball) {
-  turn = ball.pause?.start else ball.next_turn()
-  is_due = @waiting.map(event => ball.turns >= 4 and fixed.from_duration(event.at) <= turn)
-  var hold = 0s, later = List<Event>()
-  for index, event in @waiting {
-    match event.what {
-      _ if not is_due[index] => later.push(event)
-      :stretch(percent) => @percent += percent
-      :hold(length) => hold += length
-      :cut(_) => {}
-    }
-  }
-
-  @waiting = later
-  @plain.interrupt(hold.float_seconds(), @released_mm * (1.0 + @percent / 100.0))
-  @let_go = turn + fixed.from_duration(hold)
-  expect @plain.turns.size == ball.turns
-  expect (@plain.turns[ball.turns - 1] - fixed.to_seconds(turn)).abs() < 0.003
-}
-
-test "whatever befalls a row, Newton's balls keep up, and no magnet is on in a cut or a hold" (
-  mishaps: Mishaps,
-  recovers: Bool,
-) {
-  settings = if recovers { samples.recovering } else { samples.disturbed }
-  (pendulums, events) = (samples.classic()[..4], mishaps.map(mishap => mishap.event()))
-  own = List.filled_by(4, index => events.filter(event => (event.pendulum else index) == index))
-  var rig = Rig(pendulums, settings, events)
-  var replays = List.filled_by(4, index => {
-    released_mm = pendulums[index].real_length_mm()
-    Replay { plain: PlainBall(released_mm, settings), released_mm, waiting: own[index] }
-  })
-
-  while rig.agenda.first().time < 25 * second {
-    next = rig.agenda.first().pendulum
-    pulse = rig.step() else {
-      if rig.stations[next].ball.stage is :outside { replays[next].turn(rig.stations[next].ball) }
-      continue
-    }
-
-    edit replay = replays[pulse.nudge.pendulum]
-    expect replay.let_go < pulse.start and replay.plain.feel(pulse) <= settings.reach_mm
-    for event in own[pulse.nudge.pendulum] {
-      :cut(length) = event.what else continue
-      expect pulse.end <= fixed.from_duration(event.at)
-        or fixed.from_duration(event.at + length) <= pulse.start
-    }
-  }
-}
-
-test "Newton's ball keeps up, within reach, when it's stretched as it all but stalls" {
-  (from, to) = each((0, 12), (12, 0))
-  brink = Brink { reach: each(9, 12), friction: 12, strength: 12, from, to, spare: each(0, 1) }
-  (pendulums, settings) = (brink.sketch().pendulums(), brink.sketch().settings(:disturbed))
-  (released_mm, waiting) = (pendulums[0].real_length_mm(), brink.events())
-  var rig = Rig(pendulums, settings, waiting), pulses = 0
-  var replay = Replay { plain: PlainBall(released_mm, settings), released_mm, waiting }
-  while pulses < 6 and rig.stations[0].stalled_at is none {
-    if rig.step() is some(pulse) {
-      expect replay.plain.feel(pulse) <= settings.reach_mm
-      pulses += 1
-    } else if rig.stations[0].ball.stage is :outside {
-      replay.turn(rig.stations[0].ball)
-    }
-  }
-
-  expect pulses > 0
 }
 
 test "whatever befalls a row, its record is of what its sensors saw" (mishaps: Mishaps) {

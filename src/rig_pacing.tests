@@ -28,7 +28,7 @@ fn expect_same_as_stepping(edit rig: Rig, time: Nanos) {
 
 fn expect_same_pulses(rig: Rig, end: Nanos) {
   var stepped = copy rig, sprinted = copy rig
-  (expected, actual) = (stepped.watch(:stepping, end), sprinted.watch(:sprinting, end))
+  (expected, actual) = (watch(edit stepped, :stepping, end), watch(edit sprinted, :sprinting, end))
   expect actual.size == expected.size
   for at, found in actual {
     expect found.pulse == expected[at].pulse

@@ -142,3 +142,21 @@ pub fn GradedRow.settings(self) -> Settings {
 }
 
 pub fn GradedRow.pendulums(self) -> List<Pendulum> { graded(@count, @swings, @settings()) }
+
+// An event in the first 20 seconds of a row of four, where it may well overlap another.
+pub data Mishap {
+  tenths: Int where 0 <= it <= 200,
+  pendulum: Int where 0 <= it <= 4,  // 4 is all of them.
+  kind: Int where 0 <= it <= 2,
+  amount: Int where 1 <= it <= 60,
+}
+
+pub type Mishaps = List<Mishap> where it.size <= 12
+
+pub fn Mishap.event(self) -> Event {
+  event(100ms * @tenths, if @pendulum == 4 { none } else { @pendulum }, match @kind {
+    0 => :stretch(F64(@amount - 30) / 8.0)
+    1 => :hold(50ms * @amount)
+    else => :cut(77ms * @amount)
+  })
+}
