@@ -1,6 +1,6 @@
 // Pictures of the row from above, with a line for each pendulum, laid side by side like a film.
+import ./clock { clock }
 import ./fixed { Fixed, Nanos, one }
-import ./report
 import ./rig { Rig }
 
 // Three frames and their labels fit in 80 columns.
@@ -34,7 +34,7 @@ fn draw_ball(position: Fixed, is_powered: Bool) -> Text {
 fn take_frame(edit rig: Rig, time: Nanos) -> List<Text> {
   rig.run_until(time)
   powered = rig.supply.winner_at(time)?.pendulum
-  var lines: List<Text> = [" {report.clock(time)}".pad_end(frame_width)]
+  var lines: List<Text> = [" {clock(time)}".pad_end(frame_width)]
   for index, station in rig.stations {
     lines.push(draw_ball(station.ball.position_at(time), is_powered: powered == index))
   }

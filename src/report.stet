@@ -1,5 +1,6 @@
 // What the sculptor reads after a run: each pendulum's drift and adjustment, and which ones failed.
 import unicode
+import ./clock { clock }
 import ./design { Pendulum, Settings }
 import ./fixed { Nanos }
 import ./station { Station, time_powered }
@@ -39,13 +40,6 @@ fn advice(adjustment_mm: F64?) -> Text {
   amount = change.abs().to_fixed(2)
   if amount == "0.00" { return "leave as it is" }
   "{if change > 0.0 { "lengthen" } else { "shorten" }} {amount} mm"
-}
-
-// Such as 24:00:00 or 0:01:07.25.
-pub fn clock(time: Nanos) -> Text {
-  ms = time / 1_000_000
-  whole = "{ms / 3_600_000}:{(ms / 60_000 % 60).zero_pad(2)}:{(ms / 1000 % 60).zero_pad(2)}"
-  if ms % 1000 == 0 { whole } else { "{whole}.{(ms % 1000).zero_pad(3).trim_end_chars("0")}" }
 }
 
 // A drift as it's printed, in tenths of a millisecond.
