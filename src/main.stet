@@ -5,6 +5,7 @@ import system
 import ./ball
 import ./design { Pendulum, Settings }
 import ./events { Event }
+import ./findings
 import ./fixed
 import ./frames { Schedule }
 import ./input
@@ -133,7 +134,7 @@ fn main() -> u8 {
     return report_error(:output_lost, "the output is incomplete: {e}")
   }
 
-  if report.failures(rig.stations, run).is_empty() {
+  if findings.failures(rig.stations, run).is_empty() {
     Exit.success.code
   } else {
     Exit.pattern_lost.code

@@ -2,38 +2,9 @@
 import unicode
 import ./clock { clock }
 import ./design { Pendulum, Settings }
+import ./findings { Finding, TimeOut, adjustment_mm, failures }
 import ./fixed { Nanos }
 import ./station { Station, time_powered }
-
-// The positions in the row of the pendulums that have to be named. One that was never timed may be
-// far off its beat without having reached its sensor to show it.
-pub fn failures(stations: [Station], run: Nanos) -> List<Size> {
-  claim every index, station in stations {
-    result.has(index)
-      == (station.drift.worst > station.drift.tolerance
-        or station.stalled_at is not none
-        or not station.is_timed()
-        or station.ball.is_still_held(run))
-  }
-
-  var indexes = List<Size>()
-  for index, station in stations {
-    if station.drift.strayed_at is not none
-        or station.stalled_at is not none
-        or not station.is_timed()
-        or station.ball.is_still_held(run) {
-      indexes.push(index)
-    }
-  }
-
-  indexes
-}
-
-// How much longer the string should be, going only by what the controller measured.
-fn adjustment_mm(pendulum: Pendulum, station: Station, settings: Settings) -> F64? {
-  ideal_mm = settings.length_for(settings.target_period(pendulum.swings), settings.swing_mm)
-  ideal_mm - try station.controller.learned_length_mm()
-}
 
 fn advice(adjustment_mm: F64?) -> Text {
   change = adjustment_mm else return "not timed"
@@ -113,79 +84,32 @@ pub fn drift_table(
   unicode.format_table(rows, [:right, :right, :right, :right, :right, :right])
 }
 
-fn what_went_wrong(station: Station, run: Nanos) -> Text {
+fn what_went_wrong(finding: Finding) -> Text {
   var troubles = List<Text>()
-  if station.drift.strayed_at is some(time) {
-    troubles.push("drifted beyond tolerance at {clock(time)}")
-  }
-
-  if station.stalled_at is some(time) { troubles.push("stalled at {clock(time)}") }
-  if not station.is_timed() { troubles.push("swung too few times to be timed") }
-  if station.ball.is_still_held(run) { troubles.push("was still held") }
+  if finding.strayed_at is some(time) { troubles.push("drifted beyond tolerance at {clock(time)}") }
+  if finding.stalled_at is some(time) { troubles.push("stalled at {clock(time)}") }
+  if not finding.is_timed { troubles.push("swung too few times to be timed") }
+  if finding.is_still_held { troubles.push("was still held") }
   troubles.join(", and ")
 }
 
-const swings_to_be_back = 10
-
-// Whether this time is as long as ten of the pendulum's swings, each the repeat over its count.
-spec fn lasts_ten_swings(time: Int, station: Station) -> Bool {
-  beat = station.controller.beat
-  time * beat.turns_per_repeat >= 10 * 2 * beat.repeat
-}
-
-// What can be said of a pendulum that drifted, as the run ends.
-type Outcome =
-  | not_back
-  | too_soon  // It's within tolerance, but may only be passing its beat.
-  | back_since(Nanos)
-
-fn outcome(station: Station, run: Nanos) -> Outcome {
-  claim (result is not :not_back)
-    == (station.spells?.standing is some(:back(_))
-      and station.stalled_at is none
-      and not station.ball.is_still_held(run))
-  claim if result is :back_since(since) {
-    station.spells?.standing is some(:back(time)) and time == since
-  }
-
-  claim if result is :back_since(since) { lasts_ten_swings(run - since, station) }
-  claim if result is :too_soon {
-    station.spells?.standing is some(:back(since)) and not lasts_ten_swings(run - since, station)
-  }
-
-  if station.stalled_at is not none or station.ball.is_still_held(run) { return :not_back }
-  some(:back(since)) = station.spells?.standing else return :not_back
-  beat = station.controller.beat
-  swings_since = fixed.share(run - since, beat.turns_per_repeat, 2 * beat.repeat)
-  if swings_since < swings_to_be_back { :too_soon } else { :back_since(since) }
-}
-
-// This is none in a calm run, and for a pendulum whose only trouble is that it wasn't timed.
-fn time_out(station: Station, run: Nanos) -> Text? {
-  spells = try station.spells
-  if spells.standing is :steady
-      and station.stalled_at is none
-      and not station.ball.is_still_held(run) {
-    return none
-  }
-
-  ending = outcome(station, run)
-  words = match ending {
+fn how_long_out(time_out: TimeOut) -> Text {
+  ending = match time_out.comeback {
     :not_back => "isn't back"
     :too_soon => "it's too soon to say if it's back"
     :back_since(since) => "has been back since {clock(since)}"
   }
 
-  "was out for {clock(spells.total(run, is_over: ending is not :not_back))} in all, and {words}"
+  "was out for {clock(time_out.total)} in all, and {ending}"
 }
 
 // The line that names a pendulum that failed, and any about its time out.
-fn lines_about(index: Size, station: Station, run: Nanos) -> Text {
+fn lines_about(index: Size, finding: Finding) -> Text {
   claim result.starts_with("Pendulum {index + 1} ")
 
-  first = "Pendulum {index + 1} {what_went_wrong(station, run)}.\n"
-  words = time_out(station, run) else return first
-  first + "Pendulum {index + 1} {words}.\n"
+  first = "Pendulum {index + 1} {what_went_wrong(finding)}.\n"
+  time_out = finding.time_out else return first
+  first + "Pendulum {index + 1} {how_long_out(time_out)}.\n"
 }
 
 // The listed pendulums' lines come first, and then the others' in the row's order.
@@ -201,7 +125,7 @@ pub fn verdict(stations: [Station], listed: [Size], settings: Settings, run: Nan
   for done, index in named {
     invariant every earlier in named[..done] { text.contains("Pendulum {earlier + 1} ") }
 
-    text.add(lines_about(index, stations[index], run))
+    text.add(lines_about(index, Finding(stations[index], run)))
   }
 
   kept = "{(stations.size - failed.size).with_commas()} of {stations.size.with_noun("pendulum")}"

@@ -10,7 +10,7 @@ pub type Standing =
 pub type Spells {
   pub readonly standing: Standing = :steady,
   last_good: Nanos = 0,
-  finished: Nanos = 0,  // The length of the spells that are over, in all.
+  pub readonly finished: Nanos = 0,  // The length of the spells that are over, in all.
 }
 
 pub fn Spells.new() -> Spells { Spells {} }
@@ -40,10 +40,8 @@ pub fn Spells.record(edit self, now: Nanos, is_good: Bool) {
   @last_good = now
 }
 
-// The time out in all. If the trouble isn't over, its spell lasts to the end of the run.
-pub fn Spells.total(self, run: Nanos, is_over: Bool) -> Nanos {
-  if is_over { @finished } else { @finished + run - @last_good }
-}
+// The time out in all, if the trouble since the last good measurement lasts to the end of the run.
+pub fn Spells.total_if_still_out(self, run: Nanos) -> Nanos { @finished + run - @last_good }
 
 test "the time out is every gap between good measurements that has a bad one in it" (
   measurements: List<Bool>,
@@ -54,8 +52,9 @@ test "the time out is every gap between good measurements that has a bad one in 
   // There's one measurement at each whole time, and the release at time 0 counts as good.
   good = [true] + measurements
   gaps = List.filled_by(measurements.size, time => good[time] and good[time + 1])
-  expect spells.total(measurements.size, is_over: spells.standing is not :out)
-    == gaps.count(is_fine => not is_fine)
+  run = measurements.size
+  total = if spells.standing is :out { spells.total_if_still_out(run) } else { spells.finished }
+  expect total == gaps.count(is_fine => not is_fine)
   expect spells.standing == match good.find_last_where(is_good => not is_good) {
     none => Standing.steady
     some(time) if time == measurements.size => Standing.out
