@@ -4,7 +4,7 @@ import time
 import ./cuts { Cut, Cuts }
 import ./design { Pendulum, Settings, Span }
 import ./fixed
-import ./input { Invalid }
+import ./input { Invalid, allowed_lengths, refusal }
 import ./upsets { Upset, Upsets }
 
 pub type What =
@@ -113,13 +113,13 @@ fn check_lengths(events: [Event], pendulums: [Pendulum], settings: Settings) {
   }
 
   (change, index) = faults.min_by(((change, _)) => (change.event.at, change.event.line)) else return
-  rule = "string {index + 1} must stay from"
+  rule = "string {index + 1} must stay"
   fail refusal(
     change.event.line,
     if settings.allows_length(change.length_mm) {
-      "{rule} half to twice its real length at release"
+      "{rule} from half to twice its real length at release"
     } else {
-      "at this --swing, {rule} {settings.shortest_mm()} to {settings.longest_mm()} mm"
+      "at this --swing, {rule} {allowed_lengths(settings)}"
     },
   )
 }
@@ -127,8 +127,6 @@ fn check_lengths(events: [Event], pendulums: [Pendulum], settings: Settings) {
 data Row { at: Text, what: Text, pendulum: Text, amount: Text }
 
 Row is csv.Csv
-
-fn refusal(line: Int, reason: Str) -> Invalid { Invalid { message: "line {line}: {reason}" } }
 
 fn Row.length(self, line: Int) -> Span {
   problem = refusal(line, "a {@what} must last a time above 0s, and at most a year")
@@ -154,30 +152,20 @@ fn Row.to_event(self, line: Int, count: Size) -> Event {
   Event { line, at, pendulum: @position(line, count), what }
 }
 
-fn read_rows(text: Str, count: Size) -> List<Event> {
-  var reader = csv.named_reader(text, ','), events = List<Event>()
-  reader.rename_columns(name => name.trim())
-  if reader.names.sorted() != csv.column_names<Row>().sorted() {
-    fail refusal(reader.line, "the columns must be at, what, pendulum and amount")
+fn check_columns(names: [Text], line: Int) {
+  if names.sorted() != csv.column_names<Row>().sorted() {
+    fail refusal(line, "the columns must be at, what, pendulum and amount")
   }
-
-  while reader.next() {
-    row = reader.decode<Row>(csv.RecordOptions { trim_cells: true })
-    events.push(row.to_event(reader.line, count))
-  }
-
-  events
 }
 
 // A byte that isn't UTF-8 spoils its cell, so it's refused along with its line.
 pub fn parse(bytes: [u8], pendulums: [Pendulum], settings: Settings) -> List<Event> {
-  events = read_rows(bytes.utf8_lossy(), pendulums.size) catch e {
-    fail match e {
-      Invalid(invalid) => invalid
-      csv.ParseError(reason) => Invalid { message: "{reason}" }
-      csv.RecordError(reason) => Invalid { message: "{reason}" }
-    }
-  }
+  events = input.read_rows<Row, Event>(
+    bytes.utf8_lossy(),
+    optional_columns: [],
+    check_columns: (names, line) => check_columns(names, line),
+    convert: (row, line) => row.to_event(line, pendulums.size),
+  )
 
   check_lengths(events, pendulums, settings)
   events

@@ -1,3 +1,4 @@
+import ./row_file
 import ./samples
 
 const header = "at,what,pendulum,amount\n"
@@ -139,7 +140,7 @@ type Hundredths = Int where 0 <= it <= 5000  // Of a percent.
 fn accepts(designed: Int, real: Int, stretches: Str, swing: Int) -> Bool {
   settings = Settings { ..samples.disturbed, swing_mm: F64(swing) / 1000.0 }
   row = "length_mm,error_mm,swings\n{designed}e-3,{real - designed}e-3,10\n"
-  _ = parse(header + stretches, input.parse(row, settings), settings) catch _ { return false }
+  _ = parse(header + stretches, row_file.parse(row, settings), settings) catch _ { return false }
   true
 }
 

@@ -1,63 +1,37 @@
-// Reads the sculptor's CSV file, which has a row for each pendulum.
+// What the row's file and the events' file share: reading CSV, and the wording of a refusal.
 import csv
-import ./design { Pendulum, Settings }
+import ./design { Settings }
 
 pub data Invalid { message: Text }
 
-data Row { length_mm: F64, error_mm: F64, swings: Int? }
+pub fn refusal(line: Int, reason: Str) -> Invalid { Invalid { message: "line {line}: {reason}" } }
 
-Row is csv.Csv
-
-fn check_columns(names: [Text]) {
-  for name in names {
-    if not csv.column_names<Row>().has(name) {
-      fail Invalid { message: "the columns must be length_mm, error_mm and, if you like, swings" }
-    }
-  }
+pub fn allowed_lengths(settings: Settings) -> Text {
+  "from {settings.shortest_mm()} to {settings.longest_mm()} mm"
 }
 
-fn to_pendulum(row: Row, line: Int, settings: Settings) -> Pendulum {
-  lengths = "from {settings.shortest_mm()} to {settings.longest_mm()} mm"
-  if not [row.length_mm, row.length_mm + row.error_mm].all(mm => settings.allows_length(mm)) {
-    fail Invalid {
-      message: "line {line}: at this --swing, a string must be {lengths}, with or without its error",
+// Checks the names in the header, and then converts each row. Both functions are told their line.
+pub fn read_rows<Row: csv.Csv + Owned, T: Owned>(
+  text: Str,
+  optional_columns: [Str],
+  check_columns: fn([Text], Int) fails Invalid,
+  convert: fn(Row, Int) -> T fails Invalid,
+) -> List<T> {
+  {
+    var reader = csv.named_reader(text, ','), items = List<T>()
+    reader.rename_columns(name => name.trim())
+    check_columns(reader.names, reader.line)
+    options = csv.RecordOptions { allow_missing: optional_columns, trim_cells: true }
+    while reader.next() {
+      items.push(convert(reader.decode<Row>(options), reader.line))
     }
-  }
 
-  swings = row.swings else settings.intended_swings(row.length_mm)
-  if not settings.allows_swings(swings) {
-    fail Invalid {
-      message: "line {line}: no string {lengths} swings {swings} times in {settings.repeat}",
-    }
-  }
-
-  Pendulum { length_mm: row.length_mm, error_mm: row.error_mm, swings }
-}
-
-fn read_rows(text: Str, settings: Settings) -> List<Pendulum> {
-  var reader = csv.named_reader(text, ','), pendulums = List<Pendulum>()
-  reader.rename_columns(name => name.trim())
-  check_columns(reader.names)
-  while reader.next() {
-    row = reader.decode<Row>(csv.RecordOptions { allow_missing: ["swings"], trim_cells: true })
-    pendulums.push(to_pendulum(row, reader.line, settings))
-  }
-
-  pendulums
-}
-
-pub fn parse(bytes: [u8], settings: Settings) -> List<Pendulum> {
-  claim if succeeds { result.size >= 1 }
-
-  text = bytes.utf8() else fail Invalid { message: "the file isn't UTF-8" }
-  pendulums = read_rows(text, settings) catch e {
+    items
+  } catch e {
     fail match e {
       Invalid(invalid) => invalid
       csv.ParseError(reason) => Invalid { message: "{reason}" }
       csv.RecordError(reason) => Invalid { message: "{reason}" }
     }
   }
-
-  if pendulums.is_empty() { fail Invalid { message: "there are no pendulums" } }
-  pendulums
 }

@@ -11,6 +11,7 @@ import ./frames { Schedule }
 import ./input
 import ./report
 import ./rig { Rig }
+import ./row_file
 import ./sprint
 
 // A magnet acts on a ball only in a step or in a sprint's window, whose claims give the rules.
@@ -106,7 +107,7 @@ fn main() -> u8 {
   }
 
   settings = options.settings()
-  pendulums = input.parse(bytes, settings) catch e { return report_error(:bad_input, e.message) }
+  pendulums = row_file.parse(bytes, settings) catch e { return report_error(:bad_input, e.message) }
 
   // Forgiving leaves at most half a swing, so a looser tolerance could pass a hopeless ball.
   loosest = settings.shortest_half_swing(pendulums)
