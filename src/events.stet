@@ -5,6 +5,7 @@ import ./cuts { Cut, Cuts }
 import ./design { Pendulum, Settings, Span }
 import ./fixed
 import ./input { Invalid, allowed_lengths, refusal }
+import ./stretches
 import ./upsets { Upset, Upsets }
 
 pub type What =
@@ -19,10 +20,14 @@ pub data Event {
   what: What,
 }
 
-fn Event.befalls(self, index: Size) -> Bool { @pendulum is none or @pendulum == index }
+pub fn Event.befalls(self, index: Size) -> Bool { @pendulum is none or @pendulum == index }
 
 // A later one is checked like any other, but its time may not fit in a Nanos.
 fn Event.can_happen(self) -> Bool { @at <= design.longest_span }
+
+pub fn Event.growth_percent(self) -> F64 {
+  if @what is :stretch(percent) { percent } else { 0.0 }
+}
 
 // Whether this event takes that magnet's power at this time, in a run that's long enough.
 spec fn Event.cuts_off(self, index: Int, time: Int) -> Bool {
@@ -54,32 +59,9 @@ pub fn cuts_of(events: [Event], index: Size) -> Cuts {
   Cuts(own)
 }
 
-fn Event.growth_percent(self) -> F64 {
-  if @what is :stretch(percent) { percent } else { 0.0 }
-}
-
-// A stretch or a hold, and how much the string has grown and how long it is after that.
-data Change { event: Event, percent: F64, length_mm: F64 }
-
-// Whether the string is from half to twice as long as it was released. Amounts that add up to just
-// that may miss it in floating point, so this goes by their sum to nine places.
-fn Change.is_realistic(self) -> Bool { -50.0 <= @percent.round_to(9) <= 100.0 }
-
-// One pendulum's, in order of time. Stretches at the same time are sorted too, so that the rounding
-// of their sum can't depend on the order of the rows.
-fn changes_of(events: [Event], index: Size, pendulum: Pendulum) -> List<Change> {
-  var percent = 0.0, changes = List<Change>()
-  own = events.filter(event => event.befalls(index) and event.what is not :cut(_))
-  for event in own.sorted_by(event => (event.at, event.growth_percent())) {
-    percent += event.growth_percent()
-    changes.push(Change { event, percent, length_mm: pendulum.stretched_mm(percent) })
-  }
-
-  changes
-}
-
 pub fn upsets_of(events: [Event], index: Size, pendulum: Pendulum) -> Upsets {
-  changes = changes_of(events, index, pendulum).filter(change => change.event.can_happen())
+  changes =
+    stretches.changes_of(events, index, pendulum).filter(change => change.event.can_happen())
   Upsets(changes.map(change => Upset {
     at: fixed.from_duration(change.event.at),
     hold: if change.event.what is :hold(length) { fixed.from_duration(length) } else { 0 },
@@ -87,41 +69,13 @@ pub fn upsets_of(events: [Event], index: Size, pendulum: Pendulum) -> Upsets {
   }))
 }
 
-// The first stretch that leaves this string too short or too long, with the length that it leaves.
-// Those at the same time act together, and the one that goes farthest the wrong way is blamed.
-fn overstretch(changes: [Change], settings: Settings) -> Change? {
-  stretches = changes.filter(change => change.event.growth_percent() != 0.0)
-  for together in stretches.chunks_by(change => change.event.at) {
-    last = together[together.size - 1]
-    if not (settings.allows_length(last.length_mm) and last.is_realistic()) {
-      return Change {
-        ..last,
-        event: if last.percent < 0.0 { together[0].event } else { last.event },
-      }
-    }
-  }
-
-  none
-}
-
-fn check_lengths(events: [Event], pendulums: [Pendulum], settings: Settings) {
-  var faults = List<(Change, Size)>()
-  for index, pendulum in pendulums {
-    if overstretch(changes_of(events, index, pendulum), settings) is some(change) {
-      faults.push((change, index))
-    }
-  }
-
-  (change, index) = faults.min_by(((change, _)) => (change.event.at, change.event.line)) else return
-  rule = "string {index + 1} must stay"
-  fail refusal(
-    change.event.line,
-    if settings.allows_length(change.length_mm) {
-      "{rule} from half to twice its real length at release"
-    } else {
-      "at this --swing, {rule} {allowed_lengths(settings)}"
-    },
-  )
+fn check_stretches(events: [Event], pendulums: [Pendulum], settings: Settings) {
+  overstretch = stretches.first_overstretch(events, pendulums, settings) else return
+  rule = "string {overstretch.pendulum + 1} must stay"
+  fail refusal(overstretch.culprit.line, match overstretch.limit {
+    :allowed_lengths => "at this --swing, {rule} {allowed_lengths(settings)}"
+    :half_to_twice => "{rule} from half to twice its real length at release"
+  })
 }
 
 data Row { at: Text, what: Text, pendulum: Text, amount: Text }
@@ -167,6 +121,6 @@ pub fn parse(bytes: [u8], pendulums: [Pendulum], settings: Settings) -> List<Eve
     convert: (row, line) => row.to_event(line, pendulums.size),
   )
 
-  check_lengths(events, pendulums, settings)
+  check_stretches(events, pendulums, settings)
   events
 }
