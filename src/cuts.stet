@@ -1,4 +1,5 @@
 // The times at which one magnet has no power.
+import ./events { Event, is_cut_off }
 import ./fixed { Nanos }
 import ./supply { Nudge, Supply }
 
@@ -14,7 +15,7 @@ spec fn are_apart(cuts: [Cut]) -> Bool {
   }
 }
 
-pub spec fn is_in_any(cuts: [Cut], time: Int) -> Bool {
+spec fn is_in_any(cuts: [Cut], time: Int) -> Bool {
   any cut in cuts { cut.start <= time < cut.end }
 }
 
@@ -45,6 +46,25 @@ pub fn Cuts.new(cuts: [Cut]) -> Cuts {
   }
 
   Cuts { merged }
+}
+
+// Those that the events deal to the magnet at this place in the row.
+pub fn cuts_of(events: [Event], index: Size) -> Cuts {
+  claim every time: Int { result.cover(time) == is_cut_off(events, index, time) }
+
+  var own = List<Cut>()
+  for done, event in events {
+    invariant every time: Int {
+      is_in_any(own, time) == is_cut_off(events[..done], index, time)
+    }
+
+    if event.befalls(index) and event.can_happen() and event.what is :cut(length) {
+      start = fixed.from_duration(event.at)
+      own.push(Cut { start, end: start + fixed.from_duration(length) })
+    }
+  }
+
+  Cuts(own)
 }
 
 // Books the parts of a nudge that have power. The rest never competes for the supply.

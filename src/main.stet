@@ -5,6 +5,7 @@ import system
 import ./ball
 import ./design { Pendulum, Settings }
 import ./events { Event }
+import ./events_file
 import ./findings
 import ./fixed
 import ./frames { Schedule }
@@ -85,7 +86,7 @@ fn Options.settings(self) -> Settings {
 
 fn Options.read_events(self, pendulums: [Pendulum]) -> List<Event> {
   file = @events else return []
-  events.parse(io.read(file.path()), pendulums, @settings())
+  events_file.parse(io.read(file.path()), pendulums, @settings())
 }
 
 // In a graded row, each ball gains one swing on its neighbor per repeat, so the row gains half a

@@ -3,13 +3,13 @@
 part rig_pacing
 
 import ./agenda { Agenda }
-import ./cuts { Cuts }
+import ./cuts { Cuts, cuts_of }
 import ./design { Pendulum, Settings }
-import ./events { Event, cuts_of, is_cut_off, upsets_of }
+import ./events { Event, is_cut_off }
 import ./fixed { Nanos }
 import ./station { Station, all_follow, stop_by }
 import ./supply { Pulse, Supply }
-import ./upsets { Upsets }
+import ./upsets { Upsets, upsets_of }
 
 pub type Rig {
   settings: Settings,

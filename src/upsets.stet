@@ -1,8 +1,10 @@
 // The stretches and holds that one ball has coming. Each waits for a turn, where the ball is at
 // rest.
 import ./ball { Ball }
-import ./design { Settings }
+import ./design { Pendulum, Settings }
+import ./events { Event }
 import ./fixed { Nanos }
+import ./stretches
 
 // Until then, the controller is timing the ball as it was released.
 const first_turn = 4
@@ -19,6 +21,17 @@ pub data Upset {
 pub type Upsets { latest_first: List<Upset> }
 
 pub fn Upsets.new(in_order: [Upset]) -> Upsets { Upsets { latest_first: in_order.reversed() } }
+
+// Those that the events deal to the ball at this place in the row.
+pub fn upsets_of(events: [Event], index: Size, pendulum: Pendulum) -> Upsets {
+  changes =
+    stretches.changes_of(events, index, pendulum).filter(change => change.event.can_happen())
+  Upsets(changes.map(change => Upset {
+    at: fixed.from_duration(change.event.at),
+    hold: if change.event.what is :hold(length) { fixed.from_duration(length) } else { 0 },
+    length_mm: change.length_mm,
+  }))
+}
 
 // Does all that's due by the next turn to a ball that has just left its sensor.
 pub inline fn Upsets.act_on(edit self, edit ball: Ball, settings: Settings) {

@@ -1,5 +1,8 @@
+import ./cuts { Cuts, cuts_of }
+import ./input { Invalid }
 import ./row_file
 import ./samples
+import ./upsets { Upsets, upsets_of }
 
 const header = "at,what,pendulum,amount\n"
 
