@@ -9,7 +9,7 @@ import ./events_file
 import ./findings
 import ./fixed
 import ./frames { Schedule }
-import ./input
+import ./input { Invalid }
 import ./report
 import ./rig { Rig }
 import ./row_file
@@ -84,9 +84,33 @@ fn Options.settings(self) -> Settings {
   }
 }
 
-fn Options.read_events(self, pendulums: [Pendulum]) -> List<Event> {
+fn Options.read_row(self, settings: Settings) -> List<Pendulum> {
+  row_file.parse(io.reader_or_stdin(@file.path()).read_all(), settings)
+}
+
+// Forgiving leaves at most half a swing, so a looser tolerance could pass a hopeless ball.
+fn check_tolerance(pendulums: [Pendulum], settings: Settings) {
+  loosest = settings.shortest_half_swing(pendulums)
+  if settings.mode is :recovering and settings.tolerance > loosest {
+    reason = "--tolerance must be at most {loosest}, which is half the shortest swing"
+    fail Invalid { message: "with --recover, {reason}" }
+  }
+}
+
+fn Options.read_events(self, pendulums: [Pendulum], settings: Settings) -> List<Event> {
   file = @events else return []
-  events_file.parse(io.read(file.path()), pendulums, @settings())
+  bytes = io.read(file.path())
+  events_file.parse(bytes, pendulums, settings) catch e {
+    fail Invalid { message: "--events: {e.message}" }
+  }
+}
+
+// Only the first fault is reported, so the order here is one that a user sees.
+fn Options.read_input(self, settings: Settings) -> (List<Pendulum>, List<Event>) {
+  pendulums = @read_row(settings)
+  check_tolerance(pendulums, settings)
+  events = @read_events(pendulums, settings)
+  (pendulums, events)
 }
 
 // In a graded row, each ball gains one swing on its neighbor per repeat, so the row gains half a
@@ -103,23 +127,10 @@ fn report_error(exit: Exit, message: Str) -> u8 {
 
 fn main() -> u8 {
   options = cli.read<Options>("pendulum-wave") catch e { return cli.report(e) }
-  bytes = io.reader_or_stdin(options.file.path()).read_all() catch e {
-    return report_error(:bad_input, "{e}")
-  }
-
   settings = options.settings()
-  pendulums = row_file.parse(bytes, settings) catch e { return report_error(:bad_input, e.message) }
-
-  // Forgiving leaves at most half a swing, so a looser tolerance could pass a hopeless ball.
-  loosest = settings.shortest_half_swing(pendulums)
-  if options.recover and settings.tolerance > loosest {
-    reason = "--tolerance must be at most {loosest}, which is half the shortest swing"
-    return report_error(:bad_input, "with --recover, {reason}")
-  }
-
-  events = options.read_events(pendulums) catch e {
+  (pendulums, events) = options.read_input(settings) catch e {
     return match e {
-      input.Invalid(invalid) => report_error(:bad_input, "--events: {invalid.message}")
+      Invalid(invalid) => report_error(:bad_input, invalid.message)
       io.Error(reason) => report_error(:bad_input, "{reason}")
     }
   }
