@@ -110,7 +110,6 @@ pub type Controller {
   first_lit: Nanos = 0,
   second_shadow: Nanos = 0,
   lock: Lock? = none,
-  // The timing error at the latest turn. Early is negative.
   // What remains of the timing error at the latest turn, once any whole swings are forgiven. This
   // is what the nudges correct, and compete by. Early is negative.
   pub readonly remaining_error: Nanos = 0,
