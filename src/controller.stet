@@ -87,7 +87,7 @@ data Pulls { inward: Nanos, outward: Nanos }
 
 // Runs both loops for the pass that follows this one. With no error to correct, it only keeps the
 // swing's width.
-fn Lock.steer(edit self, pass: Pass, error: Nanos?) -> Pulls {
+inline fn Lock.steer(edit self, pass: Pass, error: Nanos?) -> Pulls {
   // A long shadow means a slow ball, which the same nudge would affect more.
   gentle: Size = scale(@tuning.longest_nudge, ratio(@tuning.shadow, pass.shadow))
   var reading = Reading { lit: pass.lit, longest_nudge: gentle }
@@ -136,7 +136,7 @@ pub fn Controller.see_light(edit self, now: Nanos) {
 }
 
 // The ball has come over the sensor. Returns the nudges for its way in and its way out.
-pub fn Controller.see_dark(edit self, now: Nanos, pendulum: Size) -> [Nudge?; 2] {
+pub inline fn Controller.see_dark(edit self, now: Nanos, pendulum: Size) -> [Nudge?; 2] {
   claim every planned in result {
     if planned is some(nudge) {
       nudge.pendulum == pendulum and now <= nudge.start and nudge.urgency == @remaining_error.abs()
