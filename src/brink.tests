@@ -23,8 +23,8 @@ pub fn Brink.sketch(self) -> Sketch {
 
 pub data Hold { at: Duration, length: Duration }
 
-// A ball's two stretches. Its power is cut until the second, at the brink.
-pub data Ordeal { at_release: Event, at_brink: Event }
+// A ball's two stretches. Its power is cut until the second, at the brink, which is this `turn`.
+pub data Ordeal { at_release: Event, at_brink: Event, turn: Int }
 
 pub fn Brink.ordeal(self) -> Ordeal {
   sketch = @sketch()
@@ -42,8 +42,9 @@ pub fn Brink.ordeal(self) -> Ordeal {
     if rig.stations[0].ball.stage is :outside { exits.push(rig.stations[0].ball.last_edge) }
   }
 
-  at = Duration.from_ms(exits[max(exits.size - 1 - @spare, 0)] / ms)
-  Ordeal { at_release, at_brink: Event { ..at_brink, at } }
+  turn = max(exits.size - @spare, 1)
+  at = Duration.from_ms(exits[turn - 1] / ms)
+  Ordeal { at_release, at_brink: Event { ..at_brink, at }, turn }
 }
 
 // Holds on the way put off the brink by as long as they last.

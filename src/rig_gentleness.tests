@@ -109,6 +109,19 @@ test "no holds that disguise a stretch make a nudge violent as a ball all but st
 test "a hold that's well past makes nudges no rougher when a ball is stretched as it all but stalls" (
   brink: Brink,
 ) {
-  events = brink.ordeal().events([Hold { at: 0s, length: 300ms }])
-  expect expect_gentle_nudges(brink.sketch(), events) < most_kick_after_stretches
+  ordeal = brink.ordeal()
+  events = ordeal.events([Hold { at: 0s, length: 300ms }])
+
+  // The hold acts at the fourth turn, so it can still disguise a stretch at that turn or the next.
+  limit = if ordeal.turn is 4 | 5 { most_kick } else { most_kick_after_stretches }
+  expect expect_gentle_nudges(brink.sketch(), events) < limit
+}
+
+test "a hold at the turn before a stretch keeps within the limit for holds" {
+  brink = Brink { reach: 12, friction: 11, strength: 6, from: 1, to: 11, spare: 1 }
+  ordeal = brink.ordeal()
+  expect ordeal.turn == 5
+  expect expect_gentle_nudges(brink.sketch(), ordeal.events()) < most_kick_after_stretches
+  events = ordeal.events([Hold { at: 0s, length: 300ms }])
+  expect expect_gentle_nudges(brink.sketch(), events) < most_kick
 }
